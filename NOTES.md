@@ -1,0 +1,20 @@
+# Notes
+
+## Open questions about the spec
+- **What does a transcript look like?** The spec gives no format. It's plain text with `|` between
+  cells, since the commonest ditto mark is CSV's quote. README.md describes it.
+- **Does a ditto beneath a crossed-out row repeat that row?** That depends on when the clerk crossed
+  it out, which the page doesn't show. It passes over the row, unless the register declares otherwise.
+- **What is a ditto beneath a blank cell?** It's unknown. To reach past the blank would be to treat
+  the blank as a ditto.
+- **Are two entries with the same number one specimen or two?** Both get a record, and the clash is
+  queried.
+
+## Rules that must always hold
+1. A blank cell is never treated as a ditto.
+2. A ditto beneath an illegible value stays unknown.
+3. A range produces exactly one record per number.
+4. A date known only to the month never acquires a day.
+5. Every value is written on the line that its record cites for it.
+6. A crossed-out row gets no record, and a later insertion never changes what an older ditto means.
+7. The list for a proposed correction has every record that would change, and no other.
