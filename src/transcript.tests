@@ -1,0 +1,38 @@
+fn mistakes_in(text: Str) -> List<Text> {
+  _ = read(text) catch e {
+    return e.mistakes.map(mistake => "{mistake.at}: {mistake.message}")
+  }
+
+  []
+}
+
+test "a row keeps its line number, its page and its trimmed cells" {
+  register =
+    read("\u{feff}@columns No: number | Name\r\n@note by AB\n\n@page 4v\n 1 |\u{a0}Oak \n2|")
+  expect register.columns
+    == [Column { name: "No", kind: :number }, Column { name: "Name", kind: :text }]
+  expect register.lines.map(line => "{line.at} {line.page} {line.cells.join("/")}")
+    == ["5 4v 1/Oak", "6 4v 2/"]
+}
+
+test "every mistake is reported" {
+  expect mistakes_in("@columns No: number | Name\n1\n2|a|b\n@pgae 3\n@page\n@ page 2\n@columns A")
+    == [
+      "2: expected 2 cells, but found 1",
+      "3: expected 2 cells, but found 3",
+      "4: there's no directive called @pgae",
+      "5: @page needs the page's number or name",
+      "6: there's a space after the @",
+      "7: @columns is declared twice",
+    ]
+}
+
+test "the columns have to make sense" {
+  expect mistakes_in("") == ["1: the transcript has no @columns line"]
+  expect mistakes_in("1|a\n2|b") == ["1: @columns has to come before the first row"]
+  expect mistakes_in("@columns No: number | no") == ["1: two columns are called no"]
+  expect mistakes_in("@columns No: number |") == ["1: a column has no name"]
+  expect mistakes_in("@columns No: numero")[0].starts_with("1: the kind of the column No has to be")
+  expect mistakes_in(each("@columns Name", "@columns A: number | B: number"))
+    == ["1: exactly one column has to be of the kind number, as in `No: number`"]
+}
