@@ -2,6 +2,7 @@
 import cli
 import io
 import system
+import ./records
 import ./sheet
 import ./transcript
 
@@ -18,8 +19,9 @@ fn read_transcript(file: cli.FileOrDash) -> Text {
 type NotUtf8 {}
 
 fn expand(file: cli.FileOrDash) {
-  register = transcript.read(read_transcript(file))
-  io.with_stdout(add => sheet.write(register, add))
+  expansion = records.expand(transcript.read(read_transcript(file)))
+  io.with_stdout(add => sheet.write(expansion, add))
+  for query in expansion.queries { tell("{query}") }
 }
 
 fn tell(message: Str) { Log.line("unditto: {system.unquoted_line(message)}") }

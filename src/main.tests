@@ -4,7 +4,7 @@ import server/scenarios { CommandResult, run_command }
 const register = """
   @columns No: number | Locality
   @page 7
-  1 | Keswick, Cumberland
+  1-2 | Keswick, Cumberland
   """
 
 fn with_tool(scene: fn()) {
@@ -15,6 +15,7 @@ test "expand prints the records of a file or of standard input" with scenarios {
   records = """
     No,Locality,(page),(line)
     1,"Keswick, Cumberland",7,3
+    2,"Keswick, Cumberland",7,3
 
     """
   with_tool(() => {
@@ -39,5 +40,14 @@ test "a missing file or a wrong command exits with 2" with scenarios {
     expect run_command("expand x")
       == CommandResult { exit_code: 2, stderr: "unditto: \"x\": no such file or folder\n" }
     expect run_command("shrink register").exit_code == 2
+  })
+}
+
+test "a query goes to standard error, and doesn't stop the run" with scenarios {
+  with_tool(() => {
+    result = run_command("expand -", input: "@columns No: number\n9-3\n10")
+    expect result.exit_code == 0
+    expect result.stdout.lines().size == 3
+    expect result.stderr == "unditto: line 2, No: not a number, a range or a rising list of them\n"
   })
 }

@@ -1,0 +1,43 @@
+fn labels(cell: Str) -> Text {
+  runs = read(cell) else return "unreadable"
+  var found = List<Text>()
+  for run in runs {
+    for number in run.first..=run.last { found.push(run.label(number)) }
+  }
+
+  found.join(" ")
+}
+
+test "a range can be written in several ways" {
+  expect labels(each("109-111", "109–111", "109 — 111", "109 to 111", "109-11")) == "109 110 111"
+  expect labels("101-3") == "101 102 103"
+  expect labels("99-101") == "99 100 101"
+  expect labels("7-7") == "7"
+}
+
+test "prefixes, suffixes and leading zeros are kept" {
+  expect labels(each("ZM-0099-100", "ZM-0099 - ZM-0100")) == "ZM-0099 ZM-0100"
+  expect labels("1887.5.3.9-10") == "1887.5.3.9 1887.5.3.10"
+  expect labels("Ö12-13") == "Ö12 Ö13"
+  expect labels("17a") == "17a"
+}
+
+test "a list can mix numbers and ranges" {
+  expect labels("1, 3-4; 6 & 7a and 7b") == "1 3 4 6 7a 7b"
+  expect labels("B.8, 10-11, C.1") == "B.8 B.10 B.11 C.1"
+}
+
+test "numbers that aren't certain are refused" {
+  expect labels(each("", "\"", "1[?]2", "12?", "-5", "5-", "1 2", "1..5", "1,204", "1, "))
+    == "unreadable"
+  expect labels(each("105-101", "198-02", "1-2-3", "A1-B3", "1a-c", "1a-3a")) == "unreadable"
+  expect labels(each("1-3, 2", "101, 3", "A1, B1, A1", "99999999999999999999")) == "unreadable"
+}
+
+test "a range reads back as its two ends" (first: u32, extra: u16) {
+  last = Int(first) + extra
+  runs = read("{first}-{last}") else []
+  expect runs.map(run => "{run.first} {run.last}") == ["{first} {last}"]
+}
+
+test "any cell can be read without a panic" (cell: Text) { _ = read(cell) }
