@@ -5,6 +5,7 @@ const register = """
   @columns No: number | Locality
   @page 7
   1-2 | Keswick, Cumberland
+  3   | do.
   """
 
 fn with_tool(scene: fn()) {
@@ -13,9 +14,10 @@ fn with_tool(scene: fn()) {
 
 test "expand prints the records of a file or of standard input" with scenarios {
   records = """
-    No,Locality,(page),(line)
-    1,"Keswick, Cumberland",7,3
-    2,"Keswick, Cumberland",7,3
+    No,Locality,(page),(line),No (written),Locality (written),Locality (how),Locality (source)
+    1,"Keswick, Cumberland",7,3,1-2,"Keswick, Cumberland",written,line 3
+    2,"Keswick, Cumberland",7,3,1-2,"Keswick, Cumberland",written,line 3
+    3,"Keswick, Cumberland",7,4,3,do.,ditto,line 3
 
     """
   with_tool(() => {
@@ -27,7 +29,7 @@ test "expand prints the records of a file or of standard input" with scenarios {
 test "a malformed transcript gives no records" with scenarios {
   with_tool(() => {
     expect run_command("expand -", input: register + "\n2")
-      == CommandResult { exit_code: 1, stderr: "unditto: line 4: expected 2 cells, but found 1\n" }
+      == CommandResult { exit_code: 1, stderr: "unditto: line 5: expected 2 cells, but found 1\n" }
     expect run_command("expand -", input: [0xff]) == CommandResult {
       exit_code: 1,
       stderr: "unditto: the transcript has to be saved as UTF-8\n",

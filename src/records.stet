@@ -1,10 +1,24 @@
 // Expands a register into its entries, each of which stands for one record per specimen number.
+import ./cells { Cell }
+import ./column { Slot }
+import ./doubts { Doubt }
 import ./numbers { Run }
 import ./transcript { Column, Register }
+import ./values { Value }
+
+// How a value was arrived at.
+pub table How | label: Str {
+  written     | "written"
+  ditto       | "ditto"
+  blank       | "blank"
+  unknown     | "unknown"
+}
+
+pub data Field { written: Text, value: Value, how: How }
 
 // A range isn't spelled out here, so that memory doesn't grow with its length. An entry whose
 // number can't be read has no runs, and stands for one record without a number.
-pub data Entry { at: Int, page: Text, runs: List<Run>, cells: List<Text> }
+pub data Entry { at: Int, page: Text, written_number: Text, runs: List<Run>, fields: List<Field> }
 
 // Something that a curator should check against the book.
 pub data Query { at: Int, column: Text, message: Text }
@@ -13,7 +27,7 @@ pub Query is Shown {
   fn text(self) -> Text { "line {@at}, {@column}: {@message}" }
 }
 
-// `columns` leaves out the column of numbers, and so do each entry's cells.
+// `columns` leaves out the column of numbers, and each entry has a field for each of the others.
 pub data Expansion {
   number_column: Text,
   columns: List<Column>,
@@ -22,21 +36,67 @@ pub data Expansion {
 }
 
 pub fn expand(register: Register) -> Expansion {
-  number_index = register.columns.find_where(column => column.kind is :number)
+  number_index = register.columns.find_where(each_column => each_column.kind is :number)
     else panic("a register has a column of numbers")
   number_column = register.columns[number_index].name
-  var entries = List<Entry>(), queries = List<Query>()
-  for line in register.lines {
-    runs = numbers.read(line.cells[number_index]) else []
-    if runs.is_empty() {
-      message = "not a number, a range or a rising list of them"
-      queries.push(Query { at: line.at, column: number_column, message })
-    }
+  var entries = register.lines.map(line => {
+    written_number = line.cells[number_index]
+    runs = numbers.read(written_number) else []
+    Entry { at: line.at, page: line.page, written_number, runs, fields: [] }
+  })
 
-    cells = line.cells[..number_index] + line.cells[number_index + 1..]
-    entries.push(Entry { at: line.at, page: line.page, runs, cells })
+  for index in 0..register.columns.size {
+    if index != number_index { add_fields(edit entries, register, index) }
   }
 
-  columns = register.columns.filter(column => column.kind is not :number)
+  columns = register.columns.filter(each_column => each_column.kind is not :number)
+  var queries = number_queries(entries, number_column) + value_queries(entries, columns)
+  queries.sort_by_int(query => query.at)
   Expansion { number_column, columns, entries, queries }
+}
+
+fn add_fields(edit entries: List<Entry>, register: Register, column_index: Size) {
+  slots = register.lines.map(line => {
+    Slot { at: line.at, cell: cells.read(line.cells[column_index], register.conventions) }
+  })
+
+  for index, value in column.resolve(slots) {
+    written = register.lines[index].cells[column_index]
+    entries[index].fields.push(Field { written, how: how(slots[index].cell, value), value })
+  }
+}
+
+fn how(cell: Cell, value: Value) -> How {
+  if value is :unknown(_) { return :unknown }
+  match cell {
+    :blank => :blank
+    :doubtful(_) => :unknown
+    :ditto => :ditto
+    :text(_) => :written
+  }
+}
+
+fn number_queries(entries: [Entry], number_column: Str) -> List<Query> {
+  message = "not a number, a range or a rising list of them"
+  entries.filter_map(entry => {
+    if entry.runs.is_empty() {
+      Query { at: entry.at, column: number_column, message }
+    } else {
+      none
+    }
+  })
+}
+
+// A doubt is queried once, on the line where it arose, however many records it reaches.
+fn value_queries(entries: [Entry], columns: [Column]) -> List<Query> {
+  var queries = List<Query>()
+  for index, each_column in columns {
+    var seen = Set<Doubt>()
+    for entry in entries { seen.extend(entry.fields[index].value.doubts()) }
+    for doubt in seen {
+      queries.push(Query { at: doubt.at, column: each_column.name, message: doubt.reason.message })
+    }
+  }
+
+  queries
 }

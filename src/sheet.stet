@@ -1,17 +1,37 @@
 // Writes the records as CSV.
 import csv
 import ./numbers { Run }
-import ./records { Expansion }
+import ./records { Entry, Expansion }
 
 pub fn write<E>(expansion: Expansion, add: fn([u8]) fails E) {
   var writer = csv.Writer.for_programs(',', line_ending: :lf)
-  names = expansion.columns.map(column => column.name)
-  write_row(edit writer, expansion.number_column, names + ["(page)", "(line)"], add)
+  write_row(edit writer, expansion.number_column, header_after_number(expansion), add)
   for entry in expansion.entries {
-    cells = entry.cells + [entry.page, "{entry.at}"]
+    cells = cells_after_number(entry)
     if entry.runs.is_empty() { write_row(edit writer, "", cells, add) }
     for run in entry.runs { write_run(edit writer, run, cells, add) }
   }
+}
+
+// The values come first, so that a reader sees a whole record before the columns that trace it.
+fn header_after_number(expansion: Expansion) -> List<Text> {
+  names = expansion.columns.map(column => column.name)
+  var header = names + ["(page)", "(line)", "{expansion.number_column} (written)"]
+  for name in names {
+    header.append(["{name} (written)", "{name} (how)", "{name} (source)"])
+  }
+
+  header
+}
+
+fn cells_after_number(entry: Entry) -> List<Text> {
+  var cells = entry.fields.map(field => field.value.known_text())
+  cells.append([entry.page, "{entry.at}", entry.written_number])
+  for field in entry.fields {
+    cells.append([field.written, field.how.label, field.value.source()])
+  }
+
+  cells
 }
 
 fn write_run<E>(edit writer: csv.Writer, run: Run, cells: [Text], add: fn([u8]) fails E) {

@@ -1,5 +1,6 @@
 // Reads a transcript into its columns and lines. What a cell means is decided elsewhere.
 import unicode
+import ./conventions { Conventions, refused }
 
 pub type ColumnKind = number | text
 pub data Column { name: Text, kind: ColumnKind }
@@ -7,22 +8,21 @@ pub data Column { name: Text, kind: ColumnKind }
 // One line of the register, with a cell for each column. `at` is its line number in the transcript.
 pub data Line { at: Int, page: Text, cells: List<Text> }
 
-pub data Register { columns: List<Column>, lines: List<Line> }
+pub data Register {
+  columns: List<Column> = [],
+  conventions: Conventions = Conventions {},
+  lines: List<Line> = [],
+}
 
 // A fault in the typing of the transcript, as opposed to a doubt about what the register says.
 pub data Mistake { at: Int, message: Text }
 pub data Malformed { mistakes: List<Mistake> }
 
-type Refused { message: Text }
-
-fn refused(message: Str) -> Refused { Refused { message } }
-
-type Reader { register: Register, page: Text = "" }
+type Reader { register: Register = Register {}, declared: Set<Text> = Set(), page: Text = "" }
 
 // Fails with every mistake, so that a typist can mend them all in one go.
 pub fn read(text: Str) -> Register {
-  var reader = Reader { register: Register { columns: [], lines: [] } }
-  var mistakes = List<Mistake>()
+  var reader = Reader {}, mistakes = List<Mistake>()
   for index, line in text.trim_prefix("\u{feff}").lines() {
     reader.add(index + 1, unicode.trim(line)) catch e {
       mistakes.push(Mistake { at: index + 1, message: e.message })
@@ -48,16 +48,25 @@ fn Reader.add(edit self, at: Int, line: Str) {
   argument = unicode.trim(rest)
   match name {
     "note" => {}
-    "columns" => {
-      if not @register.columns.is_empty() { fail refused("@columns is declared twice") }
-      @register.columns = read_columns(argument)
-    }
     "page" => {
       if argument.is_empty() { fail refused("@page needs the page's number or name") }
       @page = argument
     }
-    else => fail refused("there's no directive called @{name}")
+    else => @declare(name, argument)
   }
+}
+
+// A declaration holds for the whole register, so it's made once, at the top.
+fn Reader.declare(edit self, name: Str, argument: Str) {
+  if name == "columns" {
+    columns = read_columns(argument)
+    if @register.columns.is_empty() { @register.columns = columns }
+  } else {
+    @register.conventions.declare(name, argument)
+  }
+
+  if not @register.lines.is_empty() { fail refused("@{name} has to come before the first row") }
+  if not @declared.add(name) { fail refused("@{name} is declared twice") }
 }
 
 fn Reader.add_row(edit self, at: Int, row: Str) {

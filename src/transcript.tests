@@ -16,7 +16,9 @@ test "a row keeps its line number, its page and its trimmed cells" {
 }
 
 test "every mistake is reported" {
-  expect mistakes_in("@columns No: number | Name\n1\n2|a|b\n@pgae 3\n@page\n@ page 2\n@columns A")
+  expect mistakes_in(
+    "@columns No: number | Name\n1\n2|a|b\n@pgae 3\n@page\n@ page 2\n@columns A: number"
+  )
     == [
       "2: expected 2 cells, but found 1",
       "3: expected 2 cells, but found 3",
@@ -35,4 +37,13 @@ test "the columns have to make sense" {
   expect mistakes_in("@columns No: numero")[0].starts_with("1: the kind of the column No has to be")
   expect mistakes_in(each("@columns Name", "@columns A: number | B: number"))
     == ["1: exactly one column has to be of the kind number, as in `No: number`"]
+}
+
+test "conventions are declared once, before the first row" {
+  expect mistakes_in("@columns No: number\n@ditto a |\n@illegible ?\n@illegible x\n1\n@ditto b")
+    == [
+      "2: @ditto has an empty mark",
+      "4: @illegible is declared twice",
+      "6: @ditto has to come before the first row",
+    ]
 }

@@ -1,0 +1,39 @@
+// The habits of a register's clerks, as its transcript declares them.
+import unicode
+
+// Marks are kept in lower case.
+pub data Conventions {
+  ditto_marks: List<Text> = ["\"", "”", "“", "„", "\u{3003}", "''", ",,", "do", "do.", "ditto"],
+  illegible_marks: List<Text> = ["[?]", "[illegible]"],
+}
+
+pub data Refused { message: Text }
+
+pub fn refused(message: Str) -> Refused { Refused { message } }
+
+pub fn Conventions.declare(edit self, name: Str, argument: Str) {
+  match name {
+    "ditto" => {
+      @ditto_marks = read_marks(name, argument)
+      if @ditto_marks.any(mark => mark.contains(" ")) { fail refused("a ditto mark is one word") }
+    }
+    "illegible" => @illegible_marks = read_marks(name, argument)
+    else => fail refused("there's no directive called @{name}")
+  }
+}
+
+fn read_marks(name: Str, argument: Str) -> List<Text> {
+  marks = argument.split('|').map(mark => normalized(mark))
+
+  // An empty mark would turn every blank cell into a ditto.
+  if marks.any(mark => mark.is_empty()) { fail refused("@{name} has an empty mark") }
+  marks
+}
+
+pub fn Conventions.is_ditto(self, word: Str) -> Bool {
+  key = unicode.lower(word)
+  @ditto_marks.any(mark => mark == key)
+}
+
+// The form in which text is compared with marks: lower case, with single spaces.
+pub fn normalized(text: Str) -> Text { unicode.lower(unicode.words(text).join(" ")) }

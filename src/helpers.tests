@@ -1,0 +1,35 @@
+import ./records { Expansion }
+import ./transcript
+
+// Expands a register with one column besides its numbers. The declarations come first, and take no
+// line numbers from the lines, which count from 1. A row gets its position as its number, unless it
+// has a `|`.
+pub fn expand_column(kind: Str, lines: [Str], declarations: [Str] = []) -> Expansion {
+  var text = "@columns No: number | Cell: {kind}\n"
+  for declaration in declarations { text.add("{declaration}\n") }
+  for index, line in lines {
+    is_whole = line.starts_with("@") or line.contains("|")
+    text.add(if is_whole { "{line}\n" } else { "{index + 1} | {line}\n" })
+  }
+
+  var register = transcript.read(text)
+  for edit line in register.lines { line.at -= 1 + declarations.size }
+  records.expand(register)
+}
+
+// Each entry's value, how it was arrived at, and its source.
+pub fn traced(kind: Str, lines: [Str], declarations: [Str] = []) -> List<Text> {
+  expand_column(kind, lines, declarations).entries.map(entry => {
+    field = entry.fields[0]
+    copy "{field.value.known_text()} <{field.how.label}, {field.value.source()}>".trim()
+  })
+}
+
+// Each entry's value.
+pub fn values_of(kind: Str, lines: [Str], declarations: [Str] = []) -> List<Text> {
+  expand_column(kind, lines, declarations).entries.map(entry => entry.fields[0].value.known_text())
+}
+
+pub fn queries_of(kind: Str, lines: [Str], declarations: [Str] = []) -> List<Text> {
+  expand_column(kind, lines, declarations).queries.map(query => "{query}")
+}
