@@ -18,3 +18,7 @@
 5. Every value is written on the line that its record cites for it.
 6. A crossed-out row gets no record, and a later insertion never changes what an older ditto means.
 7. The list for a proposed correction has every record that would change, and no other.
+
+## Other rules
+- A heading that's inserted or crossed out is treated as such a row would be.
+- An insertion beneath another insertion reads that one, since the page doesn't show which is older.

@@ -1,9 +1,16 @@
 // Resolves one column of a register from top to bottom. Columns never depend on one another.
 import ./cells { Cell }
+import ./layers { Layer, nearest_above, sees }
 import ./values { Value }
 
 // One line's part of the column.
-pub data Slot { at: Int, cell: Cell }
+pub data Slot { at: Int, cell: Cell, layer: Layer }
+
+spec fn is_beneath(slots: [Slot], lower: Int, upper: Int) -> Bool {
+  0 <= upper < lower < slots.size
+    and sees(slots[lower].layer, slots[upper].layer)
+    and every i in upper + 1..lower { not sees(slots[lower].layer, slots[i].layer) }
+}
 
 pub fn resolve(slots: [Slot]) -> List<Value> {
   claim result.size == slots.size
@@ -11,18 +18,28 @@ pub fn resolve(slots: [Slot]) -> List<Value> {
   // A blank cell is never treated as a ditto.
   claim every i in 0..slots.size { (slots[i].cell is :blank) == (result[i] is :blank(_)) }
 
-  // A ditto beneath an illegible value stays unknown, however many dittos come between.
+  // A ditto has exactly the value above it, so one beneath an illegible value stays unknown,
+  // however many dittos come between. One beneath a blank is unknown too.
   claim every i in 0..slots.size {
     if slots[i].cell is :doubtful(_) { result[i] is :unknown(_) }
   }
 
-  claim every i in 1..slots.size {
-    if slots[i].cell is :ditto and result[i - 1] is :unknown(_) { result[i] == result[i - 1] }
+  claim every i in 0..slots.size {
+    every upper in 0..i {
+      if slots[i].cell is :ditto and is_beneath(slots, i, upper) {
+        if result[upper] is :blank(_) {
+          result[i] is :unknown(_)
+        } else {
+          result[i] == result[upper]
+        }
+      }
+    }
   }
 
+  above = nearest_above(slots.map(slot => slot.layer))
   var resolved = List<Value>()
-  for slot in slots {
-    resolved.push(values.resolve(slot.cell, slot.at, resolved.last()))
+  for index, slot in slots {
+    resolved.push(values.resolve(slot.cell, slot.at, above[index].map(at => resolved[at])))
   }
 
   resolved

@@ -1,10 +1,14 @@
 // The habits of a register's clerks, as its transcript declares them.
 import unicode
 
+// Whether the lines beneath a crossed-out one pass over it, or were written while it still stood.
+pub type CrossedOut = skip | follow
+
 // Marks are kept in lower case.
 pub data Conventions {
   ditto_marks: List<Text> = ["\"", "”", "“", "„", "\u{3003}", "''", ",,", "do", "do.", "ditto"],
   illegible_marks: List<Text> = ["[?]", "[illegible]"],
+  crossed_out: CrossedOut = :skip,
 }
 
 pub data Refused { message: Text }
@@ -18,6 +22,9 @@ pub fn Conventions.declare(edit self, name: Str, argument: Str) {
       if @ditto_marks.any(mark => mark.contains(" ")) { fail refused("a ditto mark is one word") }
     }
     "illegible" => @illegible_marks = read_marks(name, argument)
+    "crossed-out" => {
+      @crossed_out = CrossedOut.from_name(argument) else fail refused("@{name} is skip or follow")
+    }
     else => fail refused("there's no directive called @{name}")
   }
 }

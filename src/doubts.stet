@@ -2,6 +2,7 @@
 
 pub table Reason | message: Str {
   illegible      | "illegible"
+  gap            | "part of the register is missing here"
   nothing_above  | "there's nothing above to repeat"
   blank_above    | "the cell above is blank"
 }

@@ -3,12 +3,12 @@ import ./transcript
 
 // Expands a register with one column besides its numbers. The declarations come first, and take no
 // line numbers from the lines, which count from 1. A row gets its position as its number, unless it
-// has a `|`.
+// has a `|`. So a row with a mark is written in full.
 pub fn expand_column(kind: Str, lines: [Str], declarations: [Str] = []) -> Expansion {
   var text = "@columns No: number | Cell: {kind}\n"
   for declaration in declarations { text.add("{declaration}\n") }
   for index, line in lines {
-    is_whole = line.starts_with("@") or line.contains("|")
+    is_whole = line.contains("@") or line.contains("|")
     text.add(if is_whole { "{line}\n" } else { "{index + 1} | {line}\n" })
   }
 

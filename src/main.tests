@@ -14,10 +14,10 @@ fn with_tool(scene: fn()) {
 
 test "expand prints the records of a file or of standard input" with scenarios {
   records = """
-    No,Locality,(page),(line),No (written),Locality (written),Locality (how),Locality (source)
-    1,"Keswick, Cumberland",7,3,1-2,"Keswick, Cumberland",written,line 3
-    2,"Keswick, Cumberland",7,3,1-2,"Keswick, Cumberland",written,line 3
-    3,"Keswick, Cumberland",7,4,3,do.,ditto,line 3
+    No,Locality,(page),(line),(inserted),No (written),Locality (written),Locality (how),Locality (source)
+    1,"Keswick, Cumberland",7,3,no,1-2,"Keswick, Cumberland",written,line 3
+    2,"Keswick, Cumberland",7,3,no,1-2,"Keswick, Cumberland",written,line 3
+    3,"Keswick, Cumberland",7,4,no,3,do.,ditto,line 3
 
     """
   with_tool(() => {

@@ -1,9 +1,11 @@
 // Expands a register into its entries, each of which stands for one record per specimen number.
 import ./cells { Cell }
 import ./column { Slot }
+import ./conventions { Conventions }
 import ./doubts { Doubt }
+import ./layers { Layer }
 import ./numbers { Run }
-import ./transcript { Column, Register }
+import ./transcript { Column, Line, Register }
 import ./values { Value }
 
 // How a value was arrived at.
@@ -18,7 +20,14 @@ pub data Field { written: Text, value: Value, how: How }
 
 // A range isn't spelled out here, so that memory doesn't grow with its length. An entry whose
 // number can't be read has no runs, and stands for one record without a number.
-pub data Entry { at: Int, page: Text, written_number: Text, runs: List<Run>, fields: List<Field> }
+pub data Entry {
+  at: Int,
+  page: Text,
+  is_inserted: Bool,
+  written_number: Text,
+  runs: List<Run>,
+  fields: List<Field>,
+}
 
 // Something that a curator should check against the book.
 pub data Query { at: Int, column: Text, message: Text }
@@ -39,11 +48,8 @@ pub fn expand(register: Register) -> Expansion {
   number_index = register.columns.find_where(each_column => each_column.kind is :number)
     else panic("a register has a column of numbers")
   number_column = register.columns[number_index].name
-  var entries = register.lines.map(line => {
-    written_number = line.cells[number_index]
-    runs = numbers.read(written_number) else []
-    Entry { at: line.at, page: line.page, written_number, runs, fields: [] }
-  })
+  var entries =
+    specimen_lines(register.lines).map(index => { new_entry(register.lines[index], number_index) })
 
   for index in 0..register.columns.size {
     if index != number_index { add_fields(edit entries, register, index) }
@@ -55,15 +61,49 @@ pub fn expand(register: Register) -> Expansion {
   Expansion { number_column, columns, entries, queries }
 }
 
-fn add_fields(edit entries: List<Entry>, register: Register, column_index: Size) {
-  slots = register.lines.map(line => {
-    Slot { at: line.at, cell: cells.read(line.cells[column_index], register.conventions) }
-  })
-
-  for index, value in column.resolve(slots) {
-    written = register.lines[index].cells[column_index]
-    entries[index].fields.push(Field { written, how: how(slots[index].cell, value), value })
+// The positions of the lines that get records.
+fn specimen_lines(lines: [Line]) -> List<Size> {
+  claim every i in 0..lines.size {
+    result.has(i) == (lines[i].kind is :entry and not lines[i].flags.is_crossed_out)
   }
+
+  var found = List<Size>()
+  for index, line in lines {
+    if line.kind is :entry and not line.flags.is_crossed_out { found.push(index) }
+  }
+
+  found
+}
+
+fn new_entry(line: Line, number_index: Size) -> Entry {
+  written_number = line.cells[number_index] else panic("an entry has every cell")
+  runs = numbers.read(written_number) else []
+  is_inserted = line.flags.is_inserted
+  Entry { at: line.at, page: line.page, is_inserted, written_number, runs, fields: [] }
+}
+
+fn add_fields(edit entries: List<Entry>, register: Register, column_index: Size) {
+  slots = register.lines.map(line => slot_of(line, column_index, register.conventions))
+  resolved = column.resolve(slots)
+  for entry_index, index in specimen_lines(register.lines) {
+    written = register.lines[index].cells[column_index] else panic("an entry has every cell")
+    value = resolved[index]
+    entries[entry_index].fields.push(Field { written, how: how(slots[index].cell, value), value })
+  }
+}
+
+fn slot_of(line: Line, column_index: Size, conventions: Conventions) -> Slot {
+  if line.kind is :gap {
+    return Slot { at: line.at, cell: :doubtful(:gap), layer: :original }
+  }
+
+  written = line.cells[column_index] else return Slot { at: line.at, cell: :blank, layer: :hidden }
+  Slot { at: line.at, cell: cells.read(written, conventions), layer: layer_of(line, conventions) }
+}
+
+fn layer_of(line: Line, conventions: Conventions) -> Layer {
+  if line.flags.is_crossed_out and conventions.crossed_out is :skip { return :hidden }
+  if line.flags.is_inserted { :insertion } else { :original }
 }
 
 fn how(cell: Cell, value: Value) -> How {

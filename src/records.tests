@@ -35,3 +35,37 @@ test "an entry whose number can't be read still passes its values on" {
   expect values_of("text", lines) == ["Skye", "Skye", "Skye"]
   expect queries_of("text", lines).size == 2
 }
+
+test "a heading supplies the dittos beneath it, but not the blanks" {
+  expect traced("text", ["Skye", "@page 2", "@heading Cell: Mull", `"`, ""])
+    == ["Skye <written, line 1>", "Mull <ditto, line 3>", "<blank, line 5>"]
+}
+
+test "a ditto passes a heading that's about another column" {
+  text = "@columns No: number | A | B\n1 | a | b\n@heading A: c\n2 | do | do"
+  fields = expand(transcript.read(text)).entries[1].fields
+  expect fields.map(field => field.value.known_text()) == ["c", "b"]
+}
+
+test "a crossed-out row gets no record, and is followed only if the register says so" {
+  lines: List<Str> = ["Skye", "[x] 2 | Mull", `"`]
+  expect traced("text", lines) == ["Skye <written, line 1>", "Skye <ditto, line 1>"]
+  expect traced("text", lines, ["@crossed-out follow"])
+    == ["Skye <written, line 1>", "Mull <ditto, line 2>"]
+}
+
+test "an illegible crossed-out row is queried only if a record depends on it" {
+  lines: List<Str> = ["Skye", "[x] 2 | [?]", `"`]
+  expect queries_of("text", lines) == []
+  expect queries_of("text", lines, ["@crossed-out follow"]) == ["line 2, Cell: illegible"]
+}
+
+test "an insertion reads the line above it, but older dittos don't read the insertion" {
+  expect values_of("text", ["Skye", `[+] 1a | "`, "[+] 1b | Mull", `[+] 1c | "`, `"`, `[+] 5a | "`])
+    == ["Skye", "Skye", "Mull", "Mull", "Skye", "Skye"]
+}
+
+test "nothing is carried across a gap" {
+  expect traced("text", ["Skye", "@gap", `"`])[1]
+    == "<unknown, line 2: part of the register is missing here>"
+}

@@ -16,7 +16,7 @@ pub fn write<E>(expansion: Expansion, add: fn([u8]) fails E) {
 // The values come first, so that a reader sees a whole record before the columns that trace it.
 fn header_after_number(expansion: Expansion) -> List<Text> {
   names = expansion.columns.map(column => column.name)
-  var header = names + ["(page)", "(line)", "{expansion.number_column} (written)"]
+  var header = names + ["(page)", "(line)", "(inserted)", "{expansion.number_column} (written)"]
   for name in names {
     header.append(["{name} (written)", "{name} (how)", "{name} (source)"])
   }
@@ -26,7 +26,8 @@ fn header_after_number(expansion: Expansion) -> List<Text> {
 
 fn cells_after_number(entry: Entry) -> List<Text> {
   var cells = entry.fields.map(field => field.value.known_text())
-  cells.append([entry.page, "{entry.at}", entry.written_number])
+  inserted = if entry.is_inserted { "yes" } else { "no" }
+  cells.append([entry.page, "{entry.at}", inserted, entry.written_number])
   for field in entry.fields {
     cells.append([field.written, field.how.label, field.value.source()])
   }

@@ -5,8 +5,14 @@ import ./conventions { Conventions, refused }
 pub type ColumnKind = number | text
 pub data Column { name: Text, kind: ColumnKind }
 
-// One line of the register, with a cell for each column. `at` is its line number in the transcript.
-pub data Line { at: Int, page: Text, cells: List<Text> }
+// A gap stands for lines that are lost, or haven't been transcribed.
+pub type LineKind = entry | heading | gap
+
+pub data Flags { is_crossed_out: Bool = false, is_inserted: Bool = false }
+
+// One line of the register. `at` is its line number in the transcript. It has a cell for each
+// column, which is none if the line isn't an entry, and doesn't name that column.
+pub data Line { at: Int, page: Text, kind: LineKind, flags: Flags, cells: List<Text?> }
 
 pub data Register {
   columns: List<Column> = [],
@@ -42,18 +48,36 @@ pub fn read(text: Str) -> Register {
 
 fn Reader.add(edit self, at: Int, line: Str) {
   if line.is_empty() { return }
-  directive = line.strip_prefix("@") else return @add_row(at, line)
+  (flags, body) = read_flags(line)
+  directive =
+    body.strip_prefix("@") else return @push(at, :entry, flags, read_row(@columns(), body))
+
   name = unicode.words(directive).first() else ""
   rest = directive.strip_prefix(name) else fail refused("there's a space after the @")
   argument = unicode.trim(rest)
+  if name != "heading" and flags != Flags {} {
+    fail refused("only a row or a heading can be marked [x] or [+]")
+  }
+
   match name {
     "note" => {}
     "page" => {
       if argument.is_empty() { fail refused("@page needs the page's number or name") }
       @page = argument
     }
+    "heading" => @push(at, :heading, flags, read_heading(@columns(), argument))
+    "gap" => @push(at, :gap, flags, List.filled(@columns().size, none))
     else => @declare(name, argument)
   }
+}
+
+fn Reader.columns(self) -> [Column] {
+  if @register.columns.is_empty() { fail refused("@columns has to come before the first row") }
+  @register.columns
+}
+
+fn Reader.push(edit self, at: Int, kind: LineKind, flags: Flags, take cells: List<Text?>) {
+  @register.lines.push(Line { at, page: @page, kind, flags, cells })
 }
 
 // A declaration holds for the whole register, so it's made once, at the top.
@@ -69,15 +93,46 @@ fn Reader.declare(edit self, name: Str, argument: Str) {
   if not @declared.add(name) { fail refused("@{name} is declared twice") }
 }
 
-fn Reader.add_row(edit self, at: Int, row: Str) {
-  expected = @register.columns.size
-  if expected == 0 { fail refused("@columns has to come before the first row") }
+// Splits the marks `[x]` and `[+]` from the start of a line.
+fn read_flags(line: Str) -> (Flags, Str) {
+  var flags = Flags {}, rest = line
+  loop {
+    if (rest.strip_prefix("[x]") else rest.strip_prefix("[X]")) is some(after) {
+      flags.is_crossed_out = true
+      rest = unicode.trim(after)
+    } else if rest.strip_prefix("[+]") is some(after) {
+      flags.is_inserted = true
+      rest = unicode.trim(after)
+    } else {
+      return (flags, rest)
+    }
+  }
+}
+
+fn read_row(columns: [Column], row: Str) -> List<Text?> {
   cells = split_cells(row)
-  if cells.size != expected {
-    fail refused("expected {expected.with_noun("cell", "cells")}, but found {cells.size}")
+  if cells.size != columns.size {
+    fail refused("expected {columns.size.with_noun("cell", "cells")}, but found {cells.size}")
   }
 
-  @register.lines.push(Line { at, page: @page, cells })
+  cells.map(cell => some(cell))
+}
+
+// Reads `Locality: Skye | Collector: J. Smith`.
+fn read_heading(columns: [Column], heading: Str) -> List<Text?> {
+  var cells: List<Text?> = List.filled(columns.size, none)
+  for part in split_cells(heading) {
+    (name, some(value)) = part.cut(':') else fail refused("a heading is written `COLUMN: VALUE`")
+    index = find_column(columns, name) else fail refused("there's no column called {name.trim()}")
+    if columns[index].kind is :number { fail refused("a heading can't give a specimen's number") }
+    if cells[index] is not none {
+      fail refused("the heading names {columns[index].name} twice")
+    }
+
+    cells[index] = unicode.trim(value)
+  }
+
+  cells
 }
 
 fn split_cells(row: Str) -> List<Text> { row.split('|').map(cell => copy unicode.trim(cell)) }

@@ -11,8 +11,9 @@ test "a row keeps its line number, its page and its trimmed cells" {
     read("\u{feff}@columns No: number | Name\r\n@note by AB\n\n@page 4v\n 1 |\u{a0}Oak \n2|")
   expect register.columns
     == [Column { name: "No", kind: :number }, Column { name: "Name", kind: :text }]
-  expect register.lines.map(line => "{line.at} {line.page} {line.cells.join("/")}")
-    == ["5 4v 1/Oak", "6 4v 2/"]
+  expect register.lines.map(
+    line => "{line.at} {line.page} {line.cells.filter_map(cell => cell).join("/")}"
+  ) == ["5 4v 1/Oak", "6 4v 2/"]
 }
 
 test "every mistake is reported" {
@@ -46,4 +47,25 @@ test "conventions are declared once, before the first row" {
       "4: @illegible is declared twice",
       "6: @ditto has to come before the first row",
     ]
+}
+
+test "a row or a heading can be crossed out, inserted or both" {
+  register = read("@columns No: number | A\n[x] 1|\n[+]2|\n[+] [X] @heading a: b")
+  expect register.lines.map(line => line.flags) == [
+    Flags { is_crossed_out: true },
+    Flags { is_inserted: true },
+    Flags { is_crossed_out: true, is_inserted: true },
+  ]
+  expect register.lines[2].cells == [none, "b"]
+}
+
+test "a heading has to name columns other than the number" {
+  headings = "@heading Skye\n@heading B: b\n@heading No: 1\n@heading A: a | a: b\n[x] @page 2"
+  expect mistakes_in("@columns No: number | A\n{headings}") == [
+    "2: a heading is written `COLUMN: VALUE`",
+    "3: there's no column called B",
+    "4: a heading can't give a specimen's number",
+    "5: the heading names A twice",
+    "6: only a row or a heading can be marked [x] or [+]",
+  ]
 }
