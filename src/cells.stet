@@ -1,10 +1,14 @@
 // What a cell says by itself, before any other line is consulted.
+import unicode
 import ./conventions { Conventions, normalized }
 import ./doubts { Reason }
+import ./transcript { ColumnKind }
 
-pub type Cell = blank | doubtful(Reason) | ditto | text(Text)
+// Text has a piece for each word in a column of words, where none stands for a ditto mark. In other
+// columns it's all one piece.
+pub type Cell = blank | doubtful(Reason) | ditto | text(pieces: List<Text?>)
 
-pub fn read(written: Str, conventions: Conventions) -> Cell {
+pub fn read(written: Str, kind: ColumnKind, conventions: Conventions) -> Cell {
   // An empty cell is blank whatever the register declares, and no other cell is.
   claim (result is :blank) == written.is_empty()
 
@@ -12,5 +16,30 @@ pub fn read(written: Str, conventions: Conventions) -> Cell {
   key = normalized(written)
   if key.words().all(word => conventions.is_ditto(word)) { return :ditto }
   if conventions.illegible_marks.any(mark => key.contains(mark)) { return :doubtful(:illegible) }
-  :text(written)
+  read_text(written, kind, conventions)
+}
+
+fn read_text(written: Str, kind: ColumnKind, conventions: Conventions) -> Cell {
+  words = unicode.words(written)
+  if not has_ditto(words, conventions) {
+    return :text(if kind is :words { words.map(word => some(copy word)) } else { [written] })
+  }
+
+  is_punctuated = words.any(word => conventions.is_ditto(word) != is_like_ditto(word, conventions))
+  if kind is not :words or is_punctuated { return :doubtful(:partial_ditto) }
+  :text(words.map(word => if conventions.is_ditto(word) { none } else { some(copy word) }))
+}
+
+// A mark that's all letters is an ordinary word in the middle of a cell, as in Serra do Mar.
+fn has_ditto(words: [Str], conventions: Conventions) -> Bool {
+  for index, word in words {
+    is_plain_word = 0 < index < words.size - 1 and word.chars.all(c => unicode.is_letter(c))
+    if not is_plain_word and is_like_ditto(word, conventions) { return true }
+  }
+
+  false
+}
+
+fn is_like_ditto(word: Str, conventions: Conventions) -> Bool {
+  conventions.is_ditto(word) or conventions.is_ditto(word.trim_suffix(",").trim_suffix(";"))
 }

@@ -6,7 +6,19 @@ pub type CrossedOut = skip | follow
 
 // Marks are kept in lower case.
 pub data Conventions {
-  ditto_marks: List<Text> = ["\"", "”", "“", "„", "\u{3003}", "''", ",,", "do", "do.", "ditto"],
+  ditto_marks: List<Text> = [
+    "\"",
+    "\"\"",
+    "”",
+    "“",
+    "„",
+    "\u{3003}",
+    "''",
+    ",,",
+    "do",
+    "do.",
+    "ditto",
+  ],
   illegible_marks: List<Text> = ["[?]", "[illegible]"],
   crossed_out: CrossedOut = :skip,
 }

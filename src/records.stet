@@ -9,11 +9,12 @@ import ./transcript { Column, Line, Register }
 import ./values { Value }
 
 // How a value was arrived at.
-pub table How | label: Str {
-  written     | "written"
-  ditto       | "ditto"
-  blank       | "blank"
-  unknown     | "unknown"
+pub table How  | label: Str {
+  written      | "written"
+  ditto        | "ditto"
+  partly_ditto | "partly ditto"
+  blank        | "blank"
+  unknown      | "unknown"
 }
 
 pub data Field { written: Text, value: Value, how: How }
@@ -83,7 +84,7 @@ fn new_entry(line: Line, number_index: Size) -> Entry {
 }
 
 fn add_fields(edit entries: List<Entry>, register: Register, column_index: Size) {
-  slots = register.lines.map(line => slot_of(line, column_index, register.conventions))
+  slots = register.lines.map(line => slot_of(line, column_index, register))
   resolved = column.resolve(slots)
   for entry_index, index in specimen_lines(register.lines) {
     written = register.lines[index].cells[column_index] else panic("an entry has every cell")
@@ -92,13 +93,14 @@ fn add_fields(edit entries: List<Entry>, register: Register, column_index: Size)
   }
 }
 
-fn slot_of(line: Line, column_index: Size, conventions: Conventions) -> Slot {
+fn slot_of(line: Line, column_index: Size, register: Register) -> Slot {
   if line.kind is :gap {
     return Slot { at: line.at, cell: :doubtful(:gap), layer: :original }
   }
 
   written = line.cells[column_index] else return Slot { at: line.at, cell: :blank, layer: :hidden }
-  Slot { at: line.at, cell: cells.read(written, conventions), layer: layer_of(line, conventions) }
+  cell = cells.read(written, register.columns[column_index].kind, register.conventions)
+  Slot { at: line.at, cell, layer: layer_of(line, register.conventions) }
 }
 
 fn layer_of(line: Line, conventions: Conventions) -> Layer {
@@ -112,7 +114,7 @@ fn how(cell: Cell, value: Value) -> How {
     :blank => :blank
     :doubtful(_) => :unknown
     :ditto => :ditto
-    :text(_) => :written
+    :text(pieces) => if pieces.has(none) { :partly_ditto } else { :written }
   }
 }
 

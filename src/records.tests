@@ -69,3 +69,30 @@ test "nothing is carried across a gap" {
   expect traced("text", ["Skye", "@gap", `"`])[1]
     == "<unknown, line 2: part of the register is missing here>"
 }
+
+test "in a column of words, a mark repeats the word above it" {
+  expect traced("words", ["Quercus robur", `" ilex`, "do do var. alba", `"`]) == [
+    "Quercus robur <written, line 1>",
+    "Quercus ilex <partly ditto, Quercus line 1; ilex line 2>",
+    "Quercus ilex var. alba <partly ditto, Quercus line 1; ilex line 2; var. line 3; alba line 3>",
+    "Quercus ilex var. alba <ditto, Quercus line 1; ilex line 2; var. line 3; alba line 3>",
+  ]
+}
+
+test "a word's ditto needs a legible word above it" {
+  expect traced("words", ["Quercus [?]", `" ilex`])[1] == "<unknown, line 1: illegible>"
+  expect traced("words", ["", `" ilex`])[1] == "<unknown, line 2: the cell above is blank>"
+  expect traced("words", ["Quercus", `Pinus "`])[1]
+    == "<unknown, line 2: a ditto mark has no word above it>"
+}
+
+test "a mark among words is queried where it can't be placed" {
+  doubt = "<unknown, line 2: it isn't clear how much the ditto mark repeats>"
+  expect traced("text", ["Ben Nevis", each(`" N. slope`, "do., N. slope", "near do")])[1] == doubt
+  expect traced("words", ["Ben Nevis", "do., N. slope"])[1] == doubt
+}
+
+test "words and signs that only look like marks are kept" {
+  text = each("Serra do Mar", `shell 6" long`, `"The Firs"`)
+  expect values_of(each("text", "words"), ["Skye", text])[1] == text
+}

@@ -2,7 +2,8 @@
 import unicode
 import ./conventions { Conventions, refused }
 
-pub type ColumnKind = number | text
+// In a column of words, a ditto mark can stand for a single word of the cell above.
+pub type ColumnKind = number | text | words
 pub data Column { name: Text, kind: ColumnKind }
 
 // A gap stands for lines that are lost, or haven't been transcribed.
