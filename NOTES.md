@@ -22,3 +22,4 @@
 ## Other rules
 - A heading that's inserted or crossed out is treated as such a row would be.
 - An insertion beneath another insertion reads that one, since the page doesn't show which is older.
+- Leading zeros are kept in a record, but 012 and 12 are the same specimen number.

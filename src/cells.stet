@@ -2,11 +2,18 @@
 import unicode
 import ./conventions { Conventions, normalized }
 import ./doubts { Reason }
+import ./numbers { Run, Series }
 import ./transcript { ColumnKind }
 
 // Text has a piece for each word in a column of words, where none stands for a ditto mark. In other
 // columns it's all one piece.
-pub type Cell = blank | doubtful(Reason) | ditto | text(pieces: List<Text?>)
+pub type Cell =
+  | blank
+  | doubtful(Reason)
+  | ditto
+  | same_place
+  | same_place_as(series: Series, number: Int)
+  | text(pieces: List<Text?>)
 
 pub fn read(written: Str, kind: ColumnKind, conventions: Conventions) -> Cell {
   // An empty cell is blank whatever the register declares, and no other cell is.
@@ -16,7 +23,34 @@ pub fn read(written: Str, kind: ColumnKind, conventions: Conventions) -> Cell {
   key = normalized(written)
   if key.words().all(word => conventions.is_ditto(word)) { return :ditto }
   if conventions.illegible_marks.any(mark => key.contains(mark)) { return :doubtful(:illegible) }
+  if kind is :place and read_note(written, conventions) is some(note) { return note }
   read_text(written, kind, conventions)
+}
+
+// Reads `same place` or `same place as no. 102`, or returns none if the cell has no such note.
+fn read_note(written: Str, conventions: Conventions) -> Cell? {
+  words = unicode.words(written)
+  key = normalized(written)
+  if conventions.same_place_notes.any(note => key.trim_suffix(".") == note.trim_suffix(".")) {
+    return :same_place
+  }
+
+  note = try conventions.same_place_notes
+    .filter(note => starts_with_words(key, note))
+    .max_by(note => note.size)
+  reference = named_specimen(words[note.words().count()..]) else return :doubtful(:unclear_note)
+  :same_place_as(reference.series, reference.first)
+}
+
+fn starts_with_words(text: Str, start: Str) -> Bool {
+  rest = text.strip_prefix(start) else return false
+  not (rest.chars.first() is some(next) and unicode.is_letter(next))
+}
+
+fn named_specimen(words: [Str]) -> Run? {
+  if words.is_empty() or normalized(words[0]) != "as" { return none }
+  has_label = words.get(1) is some(word) and normalized(word) is "no" | "no."
+  numbers.read_number(words[if has_label { 2 } else { 1 }..].join(" "))
 }
 
 fn read_text(written: Str, kind: ColumnKind, conventions: Conventions) -> Cell {

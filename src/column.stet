@@ -1,4 +1,5 @@
 // Resolves one column of a register from top to bottom. Columns never depend on one another.
+import ./catalog { Catalog }
 import ./cells { Cell }
 import ./layers { Layer, nearest_above, sees }
 import ./values { Value }
@@ -12,7 +13,7 @@ spec fn is_beneath(slots: [Slot], lower: Int, upper: Int) -> Bool {
     and every i in upper + 1..lower { not sees(slots[lower].layer, slots[i].layer) }
 }
 
-pub fn resolve(slots: [Slot]) -> List<Value> {
+pub fn resolve(slots: [Slot], specimens: Catalog) -> List<Value> {
   claim result.size == slots.size
 
   // A blank cell is never treated as a ditto.
@@ -26,7 +27,7 @@ pub fn resolve(slots: [Slot]) -> List<Value> {
 
   claim every i in 0..slots.size {
     every upper in 0..i {
-      if slots[i].cell is :ditto and is_beneath(slots, i, upper) {
+      if slots[i].cell is :ditto | :same_place and is_beneath(slots, i, upper) {
         if result[upper] is :blank(_) {
           result[i] is :unknown(_)
         } else {
@@ -39,7 +40,13 @@ pub fn resolve(slots: [Slot]) -> List<Value> {
   above = nearest_above(slots.map(slot => slot.layer))
   var resolved = List<Value>()
   for index, slot in slots {
-    resolved.push(values.resolve(slot.cell, slot.at, above[index].map(at => resolved[at])))
+    source = if slot.cell is :same_place_as(series, number) {
+      specimens.find_before(index, series, number)
+    } else {
+      above[index]
+    }
+
+    resolved.push(values.resolve(slot.cell, slot.at, source.map(position => resolved[position])))
   }
 
   resolved

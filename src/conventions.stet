@@ -19,6 +19,9 @@ pub data Conventions {
     "do.",
     "ditto",
   ],
+  same_place_notes: List<Text> = [
+    "same place", "same locality", "same loc.", "ibid", "ibid.", "ib.",
+  ],
   illegible_marks: List<Text> = ["[?]", "[illegible]"],
   crossed_out: CrossedOut = :skip,
 }
@@ -33,6 +36,7 @@ pub fn Conventions.declare(edit self, name: Str, argument: Str) {
       @ditto_marks = read_marks(name, argument)
       if @ditto_marks.any(mark => mark.contains(" ")) { fail refused("a ditto mark is one word") }
     }
+    "same-place" => @same_place_notes = read_marks(name, argument)
     "illegible" => @illegible_marks = read_marks(name, argument)
     "crossed-out" => {
       @crossed_out = CrossedOut.from_name(argument) else fail refused("@{name} is skip or follow")

@@ -1,12 +1,14 @@
 // Why a value is unknown.
 
-pub table Reason | message: Str {
-  illegible      | "illegible"
-  gap            | "part of the register is missing here"
-  nothing_above  | "there's nothing above to repeat"
-  blank_above    | "the cell above is blank"
-  no_word_above  | "a ditto mark has no word above it"
-  partial_ditto  | "it isn't clear how much the ditto mark repeats"
+pub table Reason   | message: Str {
+  illegible        | "illegible"
+  gap              | "part of the register is missing here"
+  nothing_above    | "there's nothing above to repeat"
+  blank_above      | "the cell that it repeats is blank"
+  no_word_above    | "a ditto mark has no word above it"
+  partial_ditto    | "it isn't clear how much the ditto mark repeats"
+  unclear_note     | "the same-place note has more to it than a specimen's number"
+  no_such_specimen | "the number in the note isn't on exactly one line above"
 }
 
 // `at` is the line where the doubt arose. Every value that depends on that line shares the doubt.

@@ -1,4 +1,5 @@
 // Expands a register into its entries, each of which stands for one record per specimen number.
+import ./catalog { Catalog, Holding }
 import ./cells { Cell }
 import ./column { Slot }
 import ./conventions { Conventions }
@@ -13,6 +14,7 @@ pub table How  | label: Str {
   written      | "written"
   ditto        | "ditto"
   partly_ditto | "partly ditto"
+  same_place   | "same place"
   blank        | "blank"
   unknown      | "unknown"
 }
@@ -22,6 +24,7 @@ pub data Field { written: Text, value: Value, how: How }
 // A range isn't spelled out here, so that memory doesn't grow with its length. An entry whose
 // number can't be read has no runs, and stands for one record without a number.
 pub data Entry {
+  position: Size,  // among the register's lines
   at: Int,
   page: Text,
   is_inserted: Bool,
@@ -50,14 +53,17 @@ pub fn expand(register: Register) -> Expansion {
     else panic("a register has a column of numbers")
   number_column = register.columns[number_index].name
   var entries =
-    specimen_lines(register.lines).map(index => { new_entry(register.lines[index], number_index) })
+    specimen_lines(register.lines).map(index => { new_entry(register.lines, index, number_index) })
 
+  specimens = catalog_of(entries)
   for index in 0..register.columns.size {
-    if index != number_index { add_fields(edit entries, register, index) }
+    if index != number_index { add_fields(edit entries, register, index, specimens) }
   }
 
   columns = register.columns.filter(each_column => each_column.kind is not :number)
-  var queries = number_queries(entries, number_column) + value_queries(entries, columns)
+  var queries = number_queries(entries, number_column)
+    + clash_queries(specimens, register.lines, number_column)
+    + value_queries(entries, columns)
   queries.sort_by_int(query => query.at)
   Expansion { number_column, columns, entries, queries }
 }
@@ -76,20 +82,34 @@ fn specimen_lines(lines: [Line]) -> List<Size> {
   found
 }
 
-fn new_entry(line: Line, number_index: Size) -> Entry {
+fn new_entry(lines: [Line], position: Size, number_index: Size) -> Entry {
+  line = lines[position]
   written_number = line.cells[number_index] else panic("an entry has every cell")
   runs = numbers.read(written_number) else []
   is_inserted = line.flags.is_inserted
-  Entry { at: line.at, page: line.page, is_inserted, written_number, runs, fields: [] }
+  Entry { position, at: line.at, page: line.page, is_inserted, written_number, runs, fields: [] }
 }
 
-fn add_fields(edit entries: List<Entry>, register: Register, column_index: Size) {
+fn catalog_of(entries: [Entry]) -> Catalog {
+  Catalog(entries.flat_map(entry => entry.runs.map(run => Holding {
+    run,
+    position: entry.position,
+  })))
+}
+
+fn add_fields(
+  edit entries: List<Entry>,
+  register: Register,
+  column_index: Size,
+  specimens: Catalog,
+) {
   slots = register.lines.map(line => slot_of(line, column_index, register))
-  resolved = column.resolve(slots)
-  for entry_index, index in specimen_lines(register.lines) {
+  resolved = column.resolve(slots, specimens)
+  for edit entry in entries {
+    index = entry.position
     written = register.lines[index].cells[column_index] else panic("an entry has every cell")
     value = resolved[index]
-    entries[entry_index].fields.push(Field { written, how: how(slots[index].cell, value), value })
+    entry.fields.push(Field { written, how: how(slots[index].cell, value), value })
   }
 }
 
@@ -114,6 +134,7 @@ fn how(cell: Cell, value: Value) -> How {
     :blank => :blank
     :doubtful(_) => :unknown
     :ditto => :ditto
+    :same_place | :same_place_as(_, _) => :same_place
     :text(pieces) => if pieces.has(none) { :partly_ditto } else { :written }
   }
 }
@@ -126,6 +147,13 @@ fn number_queries(entries: [Entry], number_column: Str) -> List<Query> {
     } else {
       none
     }
+  })
+}
+
+fn clash_queries(specimens: Catalog, lines: [Line], number_column: Str) -> List<Query> {
+  specimens.clashes().map(clash => {
+    message = "{clash.label} is also on line {lines[clash.earlier].at}"
+    Query { at: lines[clash.later].at, column: number_column, message }
   })
 }
 

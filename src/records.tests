@@ -7,8 +7,11 @@ test "a ditto repeats the value above, and cites the line where it's written" {
 }
 
 test "a blank cell stays blank, and a ditto can't reach past it" {
-  expect traced("text", ["Skye", "", `"`])
-    == ["Skye <written, line 1>", "<blank, line 2>", "<unknown, line 3: the cell above is blank>"]
+  expect traced("text", ["Skye", "", `"`]) == [
+    "Skye <written, line 1>",
+    "<blank, line 2>",
+    "<unknown, line 3: the cell that it repeats is blank>",
+  ]
 }
 
 test "dittos beneath an illegible value stay unknown, and are queried once" {
@@ -81,7 +84,8 @@ test "in a column of words, a mark repeats the word above it" {
 
 test "a word's ditto needs a legible word above it" {
   expect traced("words", ["Quercus [?]", `" ilex`])[1] == "<unknown, line 1: illegible>"
-  expect traced("words", ["", `" ilex`])[1] == "<unknown, line 2: the cell above is blank>"
+  expect traced("words", ["", `" ilex`])[1]
+    == "<unknown, line 2: the cell that it repeats is blank>"
   expect traced("words", ["Quercus", `Pinus "`])[1]
     == "<unknown, line 2: a ditto mark has no word above it>"
 }
@@ -95,4 +99,42 @@ test "a mark among words is queried where it can't be placed" {
 test "words and signs that only look like marks are kept" {
   text = each("Serra do Mar", `shell 6" long`, `"The Firs"`)
   expect values_of(each("text", "words"), ["Skye", text])[1] == text
+}
+
+test "a same-place note repeats the place above, and only in a column of places" {
+  note = each("same place", "Same  Place.", "ibid.", "Ibid")
+  expect traced("place", ["Skye", note, `"`]).last_items(2)
+    == ["Skye <same place, line 1>", "Skye <ditto, line 1>"]
+  expect values_of("place", ["[?]", note]) == ["", ""]
+  expect values_of("text", ["Skye", note]) == ["Skye", note]
+  expect values_of("place", ["Skye", "Ibiza", "Ibidem Hall"]) == ["Skye", "Ibiza", "Ibidem Hall"]
+  expect values_of("place", ["Skye", "Ebenda"], ["@same-place ebenda"]) == ["Skye", "Skye"]
+}
+
+test "a same-place note can name an earlier specimen, even inside a range" {
+  note = each("same place as B12", "ibid. as No. B012")
+  expect traced("place", ["B10-14 | Skye", "Mull", note])[2] == "Skye <same place, line 1>"
+}
+
+test "a note is queried if its specimen is missing, crossed out, below or on two lines" {
+  lines: List<Str> = [
+    "[x] 7 | Skye",
+    "8 | Mull",
+    "8 | Iona",
+    "same place as {each(6..10)}",
+    "9 | Rum",
+  ]
+  expect traced("place", lines)[2]
+    == "<unknown, line 4: the number in the note isn't on exactly one line above>"
+}
+
+test "a note with more words isn't guessed at" {
+  expect traced("place", ["Skye", each("same place, higher up", "ibid. 1", "same place as")])[1]
+    == "<unknown, line 2: the same-place note has more to it than a specimen's number>"
+}
+
+test "a number that's used twice gets both records, and a query" {
+  lines: List<Str> = ["10-14 | Skye", "[x] 11 | Rum", "012 | Mull"]
+  expect values_of("text", lines) == ["Skye", "Mull"]
+  expect queries_of("text", lines) == ["line 3, No: 012 is also on line 1"]
 }

@@ -2,8 +2,9 @@
 import unicode
 import ./conventions { Conventions, refused }
 
-// In a column of words, a ditto mark can stand for a single word of the cell above.
-pub type ColumnKind = number | text | words
+// In a column of words, a ditto mark can stand for a single word of the cell above. Same-place
+// notes are understood only in a column of places.
+pub type ColumnKind = number | text | words | place
 pub data Column { name: Text, kind: ColumnKind }
 
 // A gap stands for lines that are lost, or haven't been transcribed.

@@ -7,11 +7,19 @@ pub data Piece { text: Text, at: Int }
 // Each case records the lines that supplied it.
 pub type Value = blank(at: Int) | unknown(Doubt) | text(List<Piece>)
 
+// `above` is the value of the line that the cell refers to, if there is one.
 pub fn resolve(cell: Cell, at: Int, above: Value?) -> Value {
   match cell {
     :blank => :blank(at)
     :doubtful(reason) => :unknown(Doubt { reason, at })
-    :ditto => repeat(above, at)
+    :ditto | :same_place => repeat(above, at)
+    :same_place_as(_, _) => {
+      if above is none {
+        :unknown(Doubt { reason: :no_such_specimen, at })
+      } else {
+        repeat(above, at)
+      }
+    }
     :text(pieces) => fill_words(pieces, at, above)
   }
 }
