@@ -4,6 +4,16 @@ import unicode
 // Whether the lines beneath a crossed-out one pass over it, or were written while it still stood.
 pub type CrossedOut = skip | follow
 
+pub type DateOrder = day_first | month_first
+
+pub type Year = Int where 1000 <= it <= 9999
+pub data Years { first: Year, last: Year }
+
+// The years of the span whose last two digits are these.
+pub fn Years.ending_in(self, digits: Int) -> List<Int> {
+  List.filled_by(90, index => (index + 10) * 100 + digits).filter(year => @first <= year <= @last)
+}
+
 // Marks are kept in lower case.
 pub data Conventions {
   ditto_marks: List<Text> = [
@@ -24,6 +34,8 @@ pub data Conventions {
   ],
   illegible_marks: List<Text> = ["[?]", "[illegible]"],
   crossed_out: CrossedOut = :skip,
+  date_order: DateOrder? = none,
+  years: Years? = none,
 }
 
 pub data Refused { message: Text }
@@ -41,8 +53,21 @@ pub fn Conventions.declare(edit self, name: Str, argument: Str) {
     "crossed-out" => {
       @crossed_out = CrossedOut.from_name(argument) else fail refused("@{name} is skip or follow")
     }
+    "date-order" => {
+      @date_order = DateOrder.from_name(argument.replace("-", "_"))
+        else fail refused("@{name} is day-first or month-first")
+    }
+    "years" =>
+      @years = read_years(argument) else fail refused("@{name} is a span such as 1880-1905")
     else => fail refused("there's no directive called @{name}")
   }
+}
+
+fn read_years(span: Str) -> Years? {
+  (start, end) = span.cut('-')
+  first = try Year.of(try start.trim().to_int())
+  last = try Year.of(try (try end).trim().to_int())
+  if first <= last { Years { first, last } } else { none }
 }
 
 fn read_marks(name: Str, argument: Str) -> List<Text> {

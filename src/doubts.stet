@@ -9,6 +9,9 @@ pub table Reason   | message: Str {
   partial_ditto    | "it isn't clear how much the ditto mark repeats"
   unclear_note     | "the same-place note has more to it than a specimen's number"
   no_such_specimen | "the number in the note isn't on exactly one line above"
+  not_a_date       | "not a single date"
+  ambiguous_date   | "the date can be read in two ways (see @date-order and @years)"
+  no_century       | "the century isn't certain (see @years)"
 }
 
 // `at` is the line where the doubt arose. Every value that depends on that line shares the doubt.

@@ -69,3 +69,11 @@ test "a heading has to name columns other than the number" {
     "6: only a row or a heading can be marked [x] or [+]",
   ]
 }
+
+test "a convention has to be one of its choices" {
+  expect mistakes_in("@columns No: number\n@crossed-out no\n@date-order dmy\n@years 1905-1880") == [
+    "2: @crossed-out is skip or follow",
+    "3: @date-order is day-first or month-first",
+    "4: @years is a span such as 1880-1905",
+  ]
+}

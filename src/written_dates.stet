@@ -1,0 +1,195 @@
+// Reads the parts of a date that a cell gives. A date that can be read in two ways isn't read.
+import time
+import ./conventions { Conventions }
+import ./doubts { Reason }
+
+pub type Written = absent | ditto | doubtful(Reason) | number(Int)
+
+pub data WrittenDate { year: Written = :absent, month: Written = :absent, day: Written = :absent }
+
+type Token =
+  | one_digit(Int)
+  | two_digits(Int)
+  | ordinal(Int)  // 3rd
+  | month_name(Int)
+  | roman(Int)
+  | short_year(Int)  // '87
+  | full_year(Int)
+  | ditto
+  | illegible
+
+// `text` is in the normalized form. Fails with the reason that the date is unknown.
+pub fn read(text: Str, conventions: Conventions) -> WrittenDate {
+  var marked = copy text
+  for mark in conventions.illegible_marks { marked = marked.replace(mark, illegible_sign) }
+  found = readings(tokens_of(marked, conventions) else [], conventions)
+  if found.size > 0 and found.all(date => date == found[0]) { return found[0] }
+  if marked.contains(illegible_sign) { fail Reason.illegible }
+  fail if found.is_empty() { Reason.not_a_date } else { Reason.ambiguous_date }
+}
+
+const illegible_sign = "\u{fffd}"
+const separators = ascii_set("./,-")
+
+fn tokens_of(text: Str, conventions: Conventions) -> List<Token>? {
+  var tokens = List<Token>(), has_comma = false
+  for word in text.words() {
+    if conventions.is_ditto(word) {
+      tokens.push(:ditto)
+      continue
+    }
+
+    if word.contains("-") and not is_hyphenated_date(text) { return none }
+    if word.contains(",") { has_comma = true }
+    for piece in word.split_in(separators) {
+      if piece is not "" | "of" { tokens.push(try token_of(piece, conventions)) }
+    }
+  }
+
+  // Among bare numbers, a comma lists days, as in `4, 5`.
+  if has_comma and not tokens.any(token => token is :month_name(_)) { return none }
+  tokens
+}
+
+// Tells 3-5-1887 and 1887-05 from a span of days, such as `May 10-12` or `10-12`.
+fn is_hyphenated_date(text: Str) -> Bool {
+  pieces = text.split('-').list()
+  text.find_in(ascii_set(" ./,")) is none
+    and (pieces.size == 3 or pieces.any(piece => piece.size == 4 and piece.to_int() is not none))
+}
+
+const roman_months: [Str; 12] = [
+  "i", "ii", "iii", "iv", "v", "vi", "vii", "viii", "ix", "x", "xi", "xii",
+]
+
+fn token_of(piece: Str, conventions: Conventions) -> Token? {
+  if piece.contains(illegible_sign) { return :illegible }
+  if conventions.is_ditto(piece) { return :ditto }
+  if roman_months.find(piece) is some(index) { return :roman(index + 1) }
+  month = time.month_names.find_where(name => name.lower_ascii().starts_with(piece))
+  if piece.size >= 3 and month is some(index) { return :month_name(index + 1) }
+  if (piece.strip_prefix("'") else piece.strip_prefix("’")) is some(digits) {
+    return if digits.size == 2 { :short_year(try small_number(digits)) } else { none }
+  }
+
+  for ending in ["st", "nd", "rd", "th"] {
+    if piece.strip_suffix(ending) is some(digits) { return :ordinal(try small_number(digits)) }
+  }
+
+  number = try small_number(piece)
+  match piece.size {
+    1 => :one_digit(number)
+    2 => :two_digits(number)
+    4 if number >= 1000 => :full_year(number)
+    else => none
+  }
+}
+
+fn small_number(digits: Str) -> Int? { Int(try u16.of(try digits.parse_digits(10))) }
+
+// Every way of reading the tokens that the conventions allow.
+fn readings(tokens: [Token], conventions: Conventions) -> List<WrittenDate> {
+  candidates: List<WrittenDate?> = match tokens {
+    [:month_name(month)] => [WrittenDate { month: :number(month) }]
+    [:full_year(year)] => [WrittenDate { year: :number(year) }]
+    [:short_year(year)] => [WrittenDate { year: in_full(year, conventions) }]
+    [:one_digit(_) | :two_digits(_) | :ordinal(_)] => [
+      as_day(tokens[0]).map(day => WrittenDate { day }),
+    ]
+    // 1901-02 and 1901/2 may be a season that runs into 1902.
+    [:full_year(year), :two_digits(next)] if next == (year + 1) % 100 => []
+    [:full_year(year), :one_digit(next)] if next == (year + 1) % 10 => []
+    [:full_year(year), month] => [year_first(year, month, none)]
+    [:full_year(year), month, day] => [year_first(year, month, day)]
+    [a, b] => [
+      day_first(a, b, conventions),
+      month_first(a, b, conventions),
+      month_and_year(a, b, conventions),
+    ]
+    [a, b, c] => [
+      with_year(day_first(a, b, conventions), c, conventions),
+      with_year(month_first(a, b, conventions, has_year: true), c, conventions),
+    ]
+    else => []
+  }
+
+  candidates.filter_map(candidate => candidate)
+}
+
+fn year_first(year: Int, month: Token, day: Token?) -> WrittenDate? {
+  var date = WrittenDate { year: :number(year), month: try as_month(month) }
+  if day is some(token) { date.day = try as_day(token) }
+  date
+}
+
+// A month in letters is plain in any order. One in figures has to be where the register puts it.
+fn day_first(day: Token, month: Token, conventions: Conventions) -> WrittenDate? {
+  if conventions.date_order is some(:month_first) and not is_in_letters(month) { return none }
+  WrittenDate { day: try as_day(day), month: try as_month(month) }
+}
+
+fn month_first(
+  month: Token,
+  day: Token,
+  conventions: Conventions,
+  has_year: Bool = false,
+) -> WrittenDate? {
+  if conventions.date_order is some(:day_first) and not is_in_letters(month) { return none }
+
+  // In `May "` the mark is the year, and in `4 " "` the number is the day.
+  if day is :ditto and not (has_year and is_in_letters(month)) { return none }
+  if day is :illegible and not has_year { return none }
+  WrittenDate { day: try as_day(day), month: try as_month(month) }
+}
+
+// `May 12` may mean May 1912, unless the register's years rule that out.
+fn month_and_year(month: Token, year: Token, conventions: Conventions) -> WrittenDate? {
+  if year is :two_digits(digits)
+      and 1 <= digits <= 31
+      and conventions.years is some(span)
+      and span.ending_in(digits).is_empty() {
+    return none
+  }
+
+  // In `4 "` the number is the day.
+  if year is :ditto and not is_in_letters(month) { return none }
+  with_year(WrittenDate { month: try as_month(month) }, year, conventions)
+}
+
+fn with_year(date: WrittenDate?, token: Token, conventions: Conventions) -> WrittenDate? {
+  year: Written = match token {
+    :full_year(number) => :number(number)
+    :short_year(digits) | :two_digits(digits) => in_full(digits, conventions)
+    :ditto => :ditto
+    :illegible => :doubtful(:illegible)
+    else => return none
+  }
+
+  WrittenDate { ..try date, year }
+}
+
+fn in_full(digits: Int, conventions: Conventions) -> Written {
+  if conventions.years is some(span) and span.ending_in(digits) is [year] { return :number(year) }
+  :doubtful(:no_century)
+}
+
+fn is_in_letters(token: Token) -> Bool { token is :month_name(_) | :roman(_) }
+
+fn as_month(token: Token) -> Written? {
+  match token {
+    :month_name(month) | :roman(month) => :number(month)
+    :one_digit(month) | :two_digits(month) if 1 <= month <= 12 => :number(month)
+    :ditto => :ditto
+    :illegible => :doubtful(:illegible)
+    else => none
+  }
+}
+
+fn as_day(token: Token) -> Written? {
+  match token {
+    :one_digit(day) | :two_digits(day) | :ordinal(day) if 1 <= day <= 31 => :number(day)
+    :ditto => :ditto
+    :illegible => :doubtful(:illegible)
+    else => none
+  }
+}
