@@ -23,3 +23,8 @@
 - A heading that's inserted or crossed out is treated as such a row would be.
 - An insertion beneath another insertion reads that one, since the page doesn't show which is older.
 - Leading zeros are kept in a record, but 012 and 12 are the same specimen number.
+- A ditto mark can't stand for the day alone (`" June 1887`), since it may only fill the space.
+- A date that's completed from the one above passes over blank cells. A ditto mark never does.
+- A borrowed month brings its own year with it, whatever @missing-year says.
+- A date that's completed from a heading isn't checked for stepping back.
+- Dates are checked against the Gregorian calendar. A year in full may lie outside @years.

@@ -4,6 +4,7 @@ import ./conventions { Conventions, normalized }
 import ./doubts { Reason }
 import ./numbers { Run, Series }
 import ./transcript { ColumnKind }
+import ./written_dates { WrittenDate }
 
 // Text has a piece for each word in a column of words, where none stands for a ditto mark. In other
 // columns it's all one piece.
@@ -14,6 +15,7 @@ pub type Cell =
   | same_place
   | same_place_as(series: Series, number: Int)
   | text(pieces: List<Text?>)
+  | date(WrittenDate)
 
 pub fn read(written: Str, kind: ColumnKind, conventions: Conventions) -> Cell {
   // An empty cell is blank whatever the register declares, and no other cell is.
@@ -22,6 +24,11 @@ pub fn read(written: Str, kind: ColumnKind, conventions: Conventions) -> Cell {
   if written.is_empty() { return :blank }
   key = normalized(written)
   if key.words().all(word => conventions.is_ditto(word)) { return :ditto }
+  if kind is :date {
+    date = written_dates.read(key, conventions) catch reason { return :doubtful(reason) }
+    return :date(date)
+  }
+
   if conventions.illegible_marks.any(mark => key.contains(mark)) { return :doubtful(:illegible) }
   if kind is :place and read_note(written, conventions) is some(note) { return note }
   read_text(written, kind, conventions)

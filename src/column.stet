@@ -1,11 +1,12 @@
 // Resolves one column of a register from top to bottom. Columns never depend on one another.
 import ./catalog { Catalog }
 import ./cells { Cell }
+import ./conventions { Conventions }
 import ./layers { Layer, nearest_above, sees }
-import ./values { Value }
+import ./values { Context, Value }
 
 // One line's part of the column.
-pub data Slot { at: Int, cell: Cell, layer: Layer }
+pub data Slot { at: Int, cell: Cell, layer: Layer, page_at: Int, is_heading: Bool }
 
 spec fn is_beneath(slots: [Slot], lower: Int, upper: Int) -> Bool {
   0 <= upper < lower < slots.size
@@ -13,7 +14,7 @@ spec fn is_beneath(slots: [Slot], lower: Int, upper: Int) -> Bool {
     and every i in upper + 1..lower { not sees(slots[lower].layer, slots[i].layer) }
 }
 
-pub fn resolve(slots: [Slot], specimens: Catalog) -> List<Value> {
+pub fn resolve(slots: [Slot], specimens: Catalog, conventions: Conventions) -> List<Value> {
   claim result.size == slots.size
 
   // A blank cell is never treated as a ditto.
@@ -37,7 +38,17 @@ pub fn resolve(slots: [Slot], specimens: Catalog) -> List<Value> {
     }
   }
 
-  above = nearest_above(slots.map(slot => slot.layer))
+  // A date known only to the month never acquires a day.
+  claim every i in 0..slots.size {
+    if slots[i].cell is :date(written) and written.day is :absent and result[i] is :date(date) {
+      date.day is :absent
+    }
+  }
+
+  stack = slots.map(slot => slot.layer)
+  above = nearest_above(stack, slots.map(_ => true))
+  latest = nearest_above(stack, slots.map(slot => slot.cell is not :blank))
+  headings = nearest_above(stack, slots.map(slot => slot.is_heading))
   var resolved = List<Value>()
   for index, slot in slots {
     source = if slot.cell is :same_place_as(series, number) {
@@ -46,7 +57,14 @@ pub fn resolve(slots: [Slot], specimens: Catalog) -> List<Value> {
       above[index]
     }
 
-    resolved.push(values.resolve(slot.cell, slot.at, source.map(position => resolved[position])))
+    is_on_page = headings[index] is some(position) and slots[position].page_at == slot.page_at
+    context = Context {
+      above: source.map(position => resolved[position]),
+      latest: latest[index].map(position => resolved[position]),
+      heading: if is_on_page { headings[index].map(position => resolved[position]) } else { none },
+    }
+
+    resolved.push(values.resolve(slot.cell, slot.at, context, conventions))
   }
 
   resolved

@@ -6,6 +6,12 @@ pub type CrossedOut = skip | follow
 
 pub type DateOrder = day_first | month_first
 
+// Where to find a part of a date that a clerk left out.
+pub type DateSource = above | heading
+
+// What to do with a partial date that would come out earlier than the date above it.
+pub type BackwardDates = query | complete
+
 pub type Year = Int where 1000 <= it <= 9999
 pub data Years { first: Year, last: Year }
 
@@ -36,6 +42,9 @@ pub data Conventions {
   crossed_out: CrossedOut = :skip,
   date_order: DateOrder? = none,
   years: Years? = none,
+  missing_month: DateSource? = none,
+  missing_year: DateSource? = none,
+  backward_dates: BackwardDates = :query,
 }
 
 pub data Refused { message: Text }
@@ -59,8 +68,18 @@ pub fn Conventions.declare(edit self, name: Str, argument: Str) {
     }
     "years" =>
       @years = read_years(argument) else fail refused("@{name} is a span such as 1880-1905")
+    "missing-month" => @missing_month = read_source(name, argument)
+    "missing-year" => @missing_year = read_source(name, argument)
+    "backward-dates" => {
+      @backward_dates =
+        BackwardDates.from_name(argument) else fail refused("@{name} is query or complete")
+    }
     else => fail refused("there's no directive called @{name}")
   }
+}
+
+fn read_source(name: Str, argument: Str) -> DateSource {
+  DateSource.from_name(argument) else fail refused("@{name} is above or heading")
 }
 
 fn read_years(span: Str) -> Years? {

@@ -10,13 +10,15 @@ import ./transcript { Column, Line, Register }
 import ./values { Value }
 
 // How a value was arrived at.
-pub table How  | label: Str {
-  written      | "written"
-  ditto        | "ditto"
-  partly_ditto | "partly ditto"
-  same_place   | "same place"
-  blank        | "blank"
-  unknown      | "unknown"
+pub table How    | label: Str {
+  written        | "written"
+  ditto          | "ditto"
+  partly_ditto   | "partly ditto"
+  same_place     | "same place"
+  completed      | "completed"
+  blank          | "blank"
+  unknown        | "unknown"
+  partly_unknown | "partly unknown"
 }
 
 pub data Field { written: Text, value: Value, how: How }
@@ -87,7 +89,15 @@ fn new_entry(lines: [Line], position: Size, number_index: Size) -> Entry {
   written_number = line.cells[number_index] else panic("an entry has every cell")
   runs = numbers.read(written_number) else []
   is_inserted = line.flags.is_inserted
-  Entry { position, at: line.at, page: line.page, is_inserted, written_number, runs, fields: [] }
+  Entry {
+    position,
+    at: line.at,
+    page: line.page.name,
+    is_inserted,
+    written_number,
+    runs,
+    fields: [],
+  }
 }
 
 fn catalog_of(entries: [Entry]) -> Catalog {
@@ -104,7 +114,7 @@ fn add_fields(
   specimens: Catalog,
 ) {
   slots = register.lines.map(line => slot_of(line, column_index, register))
-  resolved = column.resolve(slots, specimens)
+  resolved = column.resolve(slots, specimens, register.conventions)
   for edit entry in entries {
     index = entry.position
     written = register.lines[index].cells[column_index] else panic("an entry has every cell")
@@ -114,13 +124,16 @@ fn add_fields(
 }
 
 fn slot_of(line: Line, column_index: Size, register: Register) -> Slot {
+  // A gap counts as a heading, since the missing lines may have had one.
+  is_heading = line.kind is not :entry
+  slot = Slot { at: line.at, cell: :blank, layer: :hidden, page_at: line.page.at, is_heading }
   if line.kind is :gap {
-    return Slot { at: line.at, cell: :doubtful(:gap), layer: :original }
+    return Slot { ..slot, cell: :doubtful(:gap), layer: :original }
   }
 
-  written = line.cells[column_index] else return Slot { at: line.at, cell: :blank, layer: :hidden }
+  written = line.cells[column_index] else return slot
   cell = cells.read(written, register.columns[column_index].kind, register.conventions)
-  Slot { at: line.at, cell, layer: layer_of(line, register.conventions) }
+  Slot { ..slot, cell, layer: layer_of(line, register.conventions) }
 }
 
 fn layer_of(line: Line, conventions: Conventions) -> Layer {
@@ -130,12 +143,15 @@ fn layer_of(line: Line, conventions: Conventions) -> Layer {
 
 fn how(cell: Cell, value: Value) -> How {
   if value is :unknown(_) { return :unknown }
+  if not value.doubts().is_empty() { return :partly_unknown }
   match cell {
     :blank => :blank
     :doubtful(_) => :unknown
     :ditto => :ditto
     :same_place | :same_place_as(_, _) => :same_place
     :text(pieces) => if pieces.has(none) { :partly_ditto } else { :written }
+    :date(date) if date.year is :ditto or date.month is :ditto => :partly_ditto
+    :date(date) => if date.year is :absent { :completed } else { :written }
   }
 }
 

@@ -4,7 +4,7 @@ import ./conventions { Conventions, refused }
 
 // In a column of words, a ditto mark can stand for a single word of the cell above. Same-place
 // notes are understood only in a column of places.
-pub type ColumnKind = number | text | words | place
+pub type ColumnKind = number | text | words | place | date
 pub data Column { name: Text, kind: ColumnKind }
 
 // A gap stands for lines that are lost, or haven't been transcribed.
@@ -12,9 +12,12 @@ pub type LineKind = entry | heading | gap
 
 pub data Flags { is_crossed_out: Bool = false, is_inserted: Bool = false }
 
+// `at` is the line of the page's directive, which tells apart two pages with the same name.
+pub data Page { name: Text = "", at: Int = 0 }
+
 // One line of the register. `at` is its line number in the transcript. It has a cell for each
 // column, which is none if the line isn't an entry, and doesn't name that column.
-pub data Line { at: Int, page: Text, kind: LineKind, flags: Flags, cells: List<Text?> }
+pub data Line { at: Int, page: Page, kind: LineKind, flags: Flags, cells: List<Text?> }
 
 pub data Register {
   columns: List<Column> = [],
@@ -26,7 +29,7 @@ pub data Register {
 pub data Mistake { at: Int, message: Text }
 pub data Malformed { mistakes: List<Mistake> }
 
-type Reader { register: Register = Register {}, declared: Set<Text> = Set(), page: Text = "" }
+type Reader { register: Register = Register {}, declared: Set<Text> = Set(), page: Page = Page {} }
 
 // Fails with every mistake, so that a typist can mend them all in one go.
 pub fn read(text: Str) -> Register {
@@ -65,7 +68,7 @@ fn Reader.add(edit self, at: Int, line: Str) {
     "note" => {}
     "page" => {
       if argument.is_empty() { fail refused("@page needs the page's number or name") }
-      @page = argument
+      @page = Page { name: argument, at }
     }
     "heading" => @push(at, :heading, flags, read_heading(@columns(), argument))
     "gap" => @push(at, :gap, flags, List.filled(@columns().size, none))

@@ -12,7 +12,7 @@ test "a row keeps its line number, its page and its trimmed cells" {
   expect register.columns
     == [Column { name: "No", kind: :number }, Column { name: "Name", kind: :text }]
   expect register.lines.map(
-    line => "{line.at} {line.page} {line.cells.filter_map(cell => cell).join("/")}"
+    line => "{line.at} {line.page.name} {line.cells.filter_map(cell => cell).join("/")}"
   ) == ["5 4v 1/Oak", "6 4v 2/"]
 }
 

@@ -1,14 +1,24 @@
 // Works out a cell's value from the values that it refers to.
 import ./cells { Cell }
+import ./conventions { Conventions }
+import ./dates { Date }
 import ./doubts { Doubt }
+import ./written_dates { WrittenDate }
 
 pub data Piece { text: Text, at: Int }
 
 // Each case records the lines that supplied it.
-pub type Value = blank(at: Int) | unknown(Doubt) | text(List<Piece>)
+pub type Value = blank(at: Int) | unknown(Doubt) | text(List<Piece>) | date(Date)
 
-// `above` is the value of the line that the cell refers to, if there is one.
-pub fn resolve(cell: Cell, at: Int, above: Value?) -> Value {
+// The values that a cell may refer to.
+pub data Context {
+  above: Value?,    // the line that a ditto mark or a same-place note means
+  latest: Value?,   // the nearest above that isn't blank
+  heading: Value?,  // the nearest heading above on this page
+}
+
+pub fn resolve(cell: Cell, at: Int, context: Context, conventions: Conventions) -> Value {
+  above = context.above
   match cell {
     :blank => :blank(at)
     :doubtful(reason) => :unknown(Doubt { reason, at })
@@ -21,6 +31,28 @@ pub fn resolve(cell: Cell, at: Int, above: Value?) -> Value {
       }
     }
     :text(pieces) => fill_words(pieces, at, above)
+    :date(written) => fill_date(written, at, context, conventions)
+  }
+}
+
+fn fill_date(written: WrittenDate, at: Int, context: Context, conventions: Conventions) -> Value {
+  lenders = dates.Context {
+    above: as_date(repeat(context.above, at), at),
+    latest: as_date(context.latest, at),
+    heading: as_date(context.heading, at),
+  }
+
+  date = dates.complete(written, at, lenders, conventions)
+  if not date.is_in_calendar() { return :unknown(Doubt { reason: :no_such_date, at }) }
+  if date.is_wholly_unknown() { return :unknown(date.doubts()[0]) }
+  :date(date)
+}
+
+fn as_date(value: Value?, at: Int) -> Date {
+  match value {
+    some(:date(date)) => date
+    some(:unknown(doubt)) => dates.unknown_date(doubt)
+    else => dates.unknown_date(Doubt { reason: :nothing_to_borrow, at })
   }
 }
 
@@ -53,6 +85,7 @@ pub fn Value.known_text(self) -> Text {
   match self {
     :blank(_) | :unknown(_) => ""
     :text(pieces) => pieces.map(piece => piece.text).join(" ")
+    :date(date) => date.iso_text()
   }
 }
 
@@ -63,7 +96,8 @@ pub fn Value.source(self) -> Text {
       if pieces.all(piece => piece.at == pieces[0].at) { return "line {pieces[0].at}" }
       pieces.map(piece => "{piece.text} line {piece.at}").join("; ")
     }
-    :unknown(doubt) => "line {doubt.at}: {doubt.reason.message}"
+    :unknown(doubt) => "{doubt}"
+    :date(date) => date.source()
   }
 }
 
@@ -71,5 +105,6 @@ pub fn Value.doubts(self) -> List<Doubt> {
   match self {
     :blank(_) | :text(_) => []
     :unknown(doubt) => [doubt]
+    :date(date) => date.doubts()
   }
 }
