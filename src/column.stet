@@ -3,7 +3,7 @@ import ./catalog { Catalog }
 import ./cells { Cell }
 import ./conventions { Conventions }
 import ./layers { Layer, nearest_above, sees }
-import ./values { Context, Value }
+import ./values { Context, Piece, Value }
 
 // One line's part of the column.
 pub data Slot { at: Int, cell: Cell, layer: Layer, page_at: Int, is_heading: Bool }
@@ -12,6 +12,40 @@ spec fn is_beneath(slots: [Slot], lower: Int, upper: Int) -> Bool {
   0 <= upper < lower < slots.size
     and sees(slots[lower].layer, slots[upper].layer)
     and every i in upper + 1..lower { not sees(slots[lower].layer, slots[i].layer) }
+}
+
+spec fn has_piece(slot: Slot, piece: Piece) -> Bool {
+  slot.at == piece.at and slot.cell is :text(pieces) and pieces.has(some(piece.text))
+}
+
+spec fn has_year(slot: Slot, year: Int, at: Int) -> Bool {
+  slot.at == at and slot.cell is :date(written) and written.year is :number(n) and n == year
+}
+
+spec fn has_month(slot: Slot, month: Int, at: Int) -> Bool {
+  slot.at == at and slot.cell is :date(written) and written.month is :number(n) and n == month
+}
+
+spec fn has_day(slot: Slot, day: Int, at: Int) -> Bool {
+  slot.at == at and slot.cell is :date(written) and written.day is :number(n) and n == day
+}
+
+spec fn is_traceable(value: Value, slots: [Slot]) -> Bool {
+  match value {
+    :blank(_) | :unknown(_) => true
+    :text(pieces) => every piece in pieces {
+      any slot in slots { has_piece(slot, piece) }
+    }
+    :date(date) => (if date.year is :known(n, at) {
+      any slot in slots { has_year(slot, n, at) }
+    })
+      and (if date.month is :known(n, at) {
+        any slot in slots { has_month(slot, n, at) }
+      })
+      and (if date.day is :known(n, at) {
+        any slot in slots { has_day(slot, n, at) }
+      })
+  }
 }
 
 pub fn resolve(slots: [Slot], specimens: Catalog, conventions: Conventions) -> List<Value> {
@@ -44,6 +78,9 @@ pub fn resolve(slots: [Slot], specimens: Catalog, conventions: Conventions) -> L
       date.day is :absent
     }
   }
+
+  // Every word, year, month and day is written on the line that's cited for it.
+  claim every value in result { is_traceable(value, slots) }
 
   stack = slots.map(slot => slot.layer)
   above = nearest_above(stack, slots.map(_ => true))
