@@ -28,3 +28,5 @@
 - A borrowed month brings its own year with it, whatever @missing-year says.
 - A date that's completed from a heading isn't checked for stepping back.
 - Dates are checked against the Gregorian calendar. A year in full may lie outside @years.
+- A record is affected by a correction if any cell of its row would change, even one that only traces
+  a value. A specimen is followed by its line and number, so a new number is one removed and one added.

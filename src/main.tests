@@ -53,3 +53,16 @@ test "a query goes to standard error, and doesn't stop the run" with scenarios {
     expect result.stderr == "unditto: line 2, No: not a number, a range or a rising list of them\n"
   })
 }
+
+test "affected lists the records and the new queries, and leaves the file alone" with scenarios {
+  with_tool(() => {
+    result = run_command("affected register --line 4 --column Locality --to [?]")
+    expect result.stdout == "3 (line 4): Locality: Keswick, Cumberland -> (empty)\n"
+    expect result.stderr.lines()
+      == ["unditto: new query: line 4, Locality: illegible", "unditto: 1 record would be affected"]
+    expect result.exit_code == 0
+    expect scenarios.read_file("register") == register
+    expect run_command("affected register --line 9 --to x")
+      == CommandResult { exit_code: 2, stderr: "unditto: there's no line 9\n" }
+  })
+}

@@ -14,7 +14,7 @@ pub fn write<E>(expansion: Expansion, add: fn([u8]) fails E) {
 }
 
 // The values come first, so that a reader sees a whole record before the columns that trace it.
-fn header_after_number(expansion: Expansion) -> List<Text> {
+pub fn header_after_number(expansion: Expansion) -> List<Text> {
   names = expansion.columns.map(column => column.name)
   var header = names + ["(page)", "(line)", "(inserted)", "{expansion.number_column} (written)"]
   for name in names {
@@ -24,7 +24,7 @@ fn header_after_number(expansion: Expansion) -> List<Text> {
   header
 }
 
-fn cells_after_number(entry: Entry) -> List<Text> {
+pub fn cells_after_number(entry: Entry) -> List<Text> {
   var cells = entry.fields.map(field => field.value.known_text())
   inserted = if entry.is_inserted { "yes" } else { "no" }
   cells.append([entry.page, "{entry.at}", inserted, entry.written_number])

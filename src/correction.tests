@@ -1,0 +1,67 @@
+const register = """
+  @columns No: number | Locality: place | Date: date
+  @missing-year above
+  1   | Keswik           | 3 May 1887
+  2-3 | do.              | 4 June
+  4   |                  | 1 Jan 1888
+  5   | same place as 3  | do.
+  """
+
+fn affected(at: Int, column: Text?, text: Str) -> List<Text> {
+  original = transcript.read(register)
+  corrected = apply(Correction { at, column, text }, register, original)
+  var found = List<Text>()
+  each_affected(records.expand(original), records.expand(corrected), line => found.push(line))
+  found
+}
+
+fn refusal(at: Int, column: Text?, text: Str) -> Text {
+  _ = affected(at, column, text) catch Unusable(e) { return e.message }
+  "accepted"
+}
+
+test "a corrected cell affects every record that draws on it" {
+  expect affected(3, "locality", " Keswick ") == [
+    "1 (line 3): Locality: Keswik -> Keswick",
+    "2 (line 4): Locality: Keswik -> Keswick",
+    "3 (line 4): Locality: Keswik -> Keswick",
+    "5 (line 6): Locality: Keswik -> Keswick",
+  ]
+}
+
+test "a record whose value would only come from elsewhere is listed as such" {
+  expect affected(4, "Locality", "Keswik").last()
+    == "5 (line 6): same values; Locality (source): line 3 -> line 4"
+}
+
+test "a corrected range adds and removes records" {
+  expect affected(4, "No", "02, 6") == [
+    "2 (line 4): now 02; same values; No (written): 2-3 -> 02, 6",
+    "3 (line 4): removed",
+    "6 (line 4): added",
+    "5 (line 6): Locality: Keswik -> (empty)",
+  ]
+  expect affected(5, "No", "[?]") == ["4 (line 5): removed", "no number (line 5): added"]
+}
+
+test "a whole line can be crossed out, and a convention can be changed" {
+  expect affected(5, none, "[x] 4 | | 1 Jan 1888")
+    == ["4 (line 5): removed", "5 (line 6): Date: 1888-01-01 -> 1887-06-04"]
+  expect affected(2, none, "")
+    == ["2 (line 4): Date: 1887-06-04 -> XXXX-06-04", "3 (line 4): Date: 1887-06-04 -> XXXX-06-04"]
+}
+
+test "a correction that changes nothing affects nothing" {
+  expect affected(3, none, "1|Keswik|3 May 1887") == []
+}
+
+test "a correction that makes no sense is refused" {
+  expect refusal(7, none, "") == "there's no line 7"
+  expect refusal(0, "Date", "") == "there's no line 0"
+  expect refusal(3, "Place", "") == "there's no column called Place"
+  expect refusal(2, "Date", "") == "line 2 has no cell for Date"
+  expect refusal(3, "Date", "a|b") == "a cell can't have a | in it"
+  expect refusal(3, none, "1||\n2||") == "a correction can't have a line break"
+  expect refusal(3, none, "1|") == "with the correction, line 3: expected 3 cells, but found 2"
+  expect refusal(1, none, "@columns No: number | A | B").starts_with("a correction can't rename")
+}
