@@ -1,0 +1,206 @@
+// Compares the program with a slow reading of README.md, on generated registers. The model never
+// parses anything. It answers each cell by looking back up the page, as a curator would.
+import csv
+import ./correction { Correction }
+import ./records
+import ./sheet
+import ./transcript
+
+table Place  | text: Str {
+  skye       | "Skye"
+  mull       | "Mull"
+  blank      | ""
+  smudged    | "M[?]"
+  ditto      | "\""
+  also_ditto | "do."
+  note       | "same place"
+}
+
+// A part that's 0 is left out.
+table When   | text: Str    | year: Int = 0 | month: Int = 0 | day: Int = 0 {
+  full       | "9 May 1887" | 1887          | 5              | 9
+  month_year | "July 1888"  | 1888          | 7
+  year_only  | "1889"       | 1889
+  day_month  | "20 March"   | 0             | 3              | 20
+  month_only | "Aug"        | 0             | 8
+  early_day  | "2"          | 0             | 0              | 2
+  late_day   | "25"         | 0             | 0              | 25
+  blank      | ""
+  smudged    | "[?]"
+  ditto      | "\""
+}
+
+table Mark   | text: Str {
+  plain      | ""
+  also_plain | ""
+  crossed    | "[x] "
+  inserted   | "[+] "
+}
+
+type Count = Int where 1 <= it <= 3
+data Row { mark: Mark, count: Count, place: Place, when: When }
+type Item = row(Row) | another_row(Row) | place_heading(Place) | date_heading(When) | page | gap
+type Source = above | heading
+data Book { follows_crossed: Bool, source: Source, items: List<Item> }
+
+const first_line = 5
+
+fn Item.as_row(self) -> Row? {
+  if self is :row(row) | :another_row(row) { row } else { none }
+}
+
+fn Item.text(self, index: Int) -> Text {
+  match self {
+    :row(row) | :another_row(row) => {
+      numbers = "{index * 10}-{index * 10 + row.count - 1}"
+      "{row.mark.text}{numbers} | {row.place.text} | {row.when.text}"
+    }
+    :place_heading(place) => "@heading Place: {place.text}"
+    :date_heading(when) => "@heading Date: {when.text}"
+    :page => "@page p"
+    :gap => "@gap"
+  }
+}
+
+fn Book.text(self) -> Text {
+  var text = "@columns No: number | Place: place | Date: date\n"
+  text.add("@crossed-out {if @follows_crossed { "follow" } else { "skip" }}\n")
+  text.add("@missing-year {@source.name}\n@missing-month {@source.name}\n")
+  for index, item in @items { text.add("{item.text(index)}\n") }
+  text
+}
+
+// The items that the writer of this one could have meant, nearest first, as far as any gap.
+fn Book.visible(self, index: Size) -> List<Size> {
+  is_inserted = @items[index].as_row()?.mark == :inserted
+  var found = List<Size>()
+  for upper in reverse 0..index {
+    if @items[upper] is :gap { break }
+    mark = @items[upper].as_row()?.mark else :plain
+    if mark is :crossed and not @follows_crossed { continue }
+    if mark is :inserted and not is_inserted { continue }
+    found.push(upper)
+  }
+
+  found
+}
+
+fn Book.place_cell(self, index: Size) -> Place? {
+  if @items[index] is :place_heading(place) { place } else { @items[index].as_row()?.place }
+}
+
+fn Book.date_cell(self, index: Size) -> When? {
+  if @items[index] is :date_heading(when) { when } else { @items[index].as_row()?.when }
+}
+
+// The item that supplies this one's place, or none if it has no known place.
+fn Book.place_source(self, index: Size) -> Size? {
+  match try @place_cell(index) {
+    :skye | :mull => index
+    :blank | :smudged => none
+    :ditto | :also_ditto | :note => {
+      @place_source(try @visible(index).first_where(upper => @place_cell(upper) is not none))
+    }
+  }
+}
+
+// A part is -1 if it's unknown, and 0 if the date doesn't have it.
+data Parts { year: Int = -1, month: Int = -1, day: Int = -1 }
+
+fn Book.date(self, index: Size) -> Parts {
+  when = @date_cell(index) else panic("this item has a date")
+  dated = @visible(index).filter(upper => @date_cell(upper) is not none)
+  if when is :blank | :smudged { return Parts {} }
+  if when is :ditto {
+    return dated.first().map(upper => @date(upper)) else Parts {}
+  }
+
+  own = Parts { year: when.year, month: when.month, day: when.day }
+  if own.year != 0 { return own }
+
+  lender = dated.first_where(upper => match @source {
+    :above => @date_cell(upper) != :blank
+    :heading => @items[upper] is :date_heading(_) and not @items[upper..index].has(:page)
+  })
+
+  var lent = lender.map(upper => @date(upper)) else Parts {}
+  steps_back = if own.month == 0 { own.day < lent.day } else { own.month < lent.month }
+  if @source is :above and steps_back { lent = Parts {} }
+  month = if own.month != 0 { own.month } else if lent.month > 0 { lent.month } else { -1 }
+  Parts { year: lent.year, month, day: own.day }
+}
+
+fn Parts.text(self) -> Text {
+  if self == Parts {} { return "" }
+  var text = if @year < 0 { "XXXX" } else { "{@year}" }
+  for part in [@month, @day] {
+    if part != 0 {
+      text.add(if part < 0 { "-XX" } else { "-{part.zero_pad(2)}" })
+    }
+  }
+
+  text
+}
+
+fn Book.expected(self) -> List<Text> {
+  var rows = List<Text>()
+  for index, item in @items {
+    row = item.as_row() else continue
+    if row.mark is :crossed { continue }
+    place = @place_source(index).map(source => {
+      "{@place_cell(source)?.text else ""} line {source + first_line}"
+    })
+
+    for offset in 0..row.count {
+      rows.push("{index * 10 + offset} / {place else ""} / {@date(index).text()}")
+    }
+  }
+
+  rows
+}
+
+fn sheet_rows(text: Str) -> List<List<Text>> {
+  var out = List<u8>()
+  sheet.write(records.expand(transcript.read(text)), bytes => out.extend(bytes))
+  csv.rows(out.utf8() else panic("the sheet is text"), ',').split_off(1)
+}
+
+test "the sheet matches the model" (book: Book) {
+  found = sheet_rows(book.text()).map(row => {
+    place = if row[1].is_empty() { "" } else { "{row[1]} {row[9]}" }
+    "{row[0]} / {place} / {row[2]}"
+  })
+
+  expect found == book.expected()
+}
+
+test "an insertion or a skipped row changes no older record" (book: Book, at: u8, row: Row) {
+  var with_row = Book { ..book, follows_crossed: false }
+  index = Int(at) % (book.items.size + 1)
+  with_row.items.insert(index, :row(Row { ..row, mark: each(Mark.inserted, Mark.crossed) }))
+  var lines = with_row.text().lines().map(line => copy line)
+  lines[index + first_line - 1] = "@note"
+
+  older = sheet_rows(with_row.text()).filter(cells => cells[5] == "no")
+  expect older == sheet_rows(lines.join("\n")).filter(cells => cells[5] == "no")
+}
+
+test "the affected records are those whose rows differ" (book: Book, at: u8, item: Item) {
+  if book.items.is_empty() { return }
+  index = Int(at) % book.items.size
+  var changed = copy book
+  changed.items[index] = item
+  before = sheet_rows(book.text())
+  after = sheet_rows(changed.text())
+  differing = (before + after).filter(row => not before.has(row) or not after.has(row))
+
+  register = transcript.read(book.text())
+  proposed = Correction { at: index + first_line, column: none, text: item.text(index) }
+  corrected = correction.apply(proposed, book.text(), register)
+  var listed = List<Text>()
+  correction.each_affected(records.expand(register), records.expand(corrected), line => {
+    listed.push(line.cut(' ').0)
+  })
+
+  expect listed.sorted() == Set.of(differing.map(row => row[0])).keys().sorted()
+}
