@@ -9,8 +9,12 @@ import ./transcript
 
 // Expands the shortcuts in a transcribed museum register into complete specimen records.
 type Command =
-  | expand(register: cli.FileOrDash)              // print one CSV record for each specimen
+  | expand(register: cli.FileOrDash, Output)      // print one CSV record for each specimen
   | affected(register: cli.FileOrDash, Proposal)  // list the records that a correction would change
+
+data Output {
+  spreadsheet: Bool,  // stop a spreadsheet from changing dates and numbers, or running formulas
+}
 
 data Proposal {
   line: Int,        // the line of the transcript to correct
@@ -30,9 +34,10 @@ fn read_transcript(file: cli.FileOrDash) -> Text {
 
 type NotUtf8 {}
 
-fn expand(file: cli.FileOrDash) {
+fn expand(file: cli.FileOrDash, output: Output) {
   expansion = records.expand(transcript.read(read_transcript(file)))
-  io.with_stdout(add => sheet.write(expansion, add))
+  audience: sheet.Audience = if output.spreadsheet { :spreadsheet } else { :program }
+  io.with_stdout(add => sheet.write(expansion, audience, add))
   for query in expansion.queries { tell("{query}") }
 }
 
@@ -61,7 +66,7 @@ fn tell(message: Str) { Log.line("unditto: {system.unquoted_line(message)}") }
 
 fn run(command: Command) {
   match command {
-    :expand(file) => expand(file)
+    :expand(file, output) => expand(file, output)
     :affected(file, proposal) => list_affected(file, proposal)
   }
 }

@@ -1,4 +1,5 @@
 // These tests run the real main on a simulated machine.
+import csv
 import server/scenarios { CommandResult, run_command }
 
 const register = """
@@ -64,5 +65,14 @@ test "affected lists the records and the new queries, and leaves the file alone"
     expect scenarios.read_file("register") == register
     expect run_command("affected register --line 9 --to x")
       == CommandResult { exit_code: 2, stderr: "unditto: there's no line 9\n" }
+  })
+}
+
+test "a spreadsheet can't give a month a day, drop zeros or run a cell" with scenarios {
+  with_tool(() => {
+    input = "@columns No: number | Date: date | Note\n007 | May 1912 | =1+1"
+    printed = run_command("expand - --spreadsheet", input: input).stdout
+    expect printed.starts_with("\u{feff}No,")
+    expect csv.rows(printed, ',')[1].first_items(3).join(" ") == "'007 '1912-05 '=1+1"
   })
 }

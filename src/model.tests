@@ -161,7 +161,7 @@ fn Book.expected(self) -> List<Text> {
 
 fn sheet_rows(text: Str) -> List<List<Text>> {
   var out = List<u8>()
-  sheet.write(records.expand(transcript.read(text)), bytes => out.extend(bytes))
+  sheet.write(records.expand(transcript.read(text)), :program, bytes => out.extend(bytes))
   csv.rows(out.utf8() else panic("the sheet is text"), ',').split_off(1)
 }
 

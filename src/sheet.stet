@@ -3,9 +3,18 @@ import csv
 import ./numbers { Run }
 import ./records { Entry, Expansion }
 
-pub fn write<E>(expansion: Expansion, add: fn([u8]) fails E) {
+pub type Audience = program | spreadsheet
+
+pub fn write<E>(expansion: Expansion, audience: Audience, add: fn([u8]) fails E) {
+  header = header_after_number(expansion)
   var writer = csv.Writer.for_programs(',', line_ending: :lf)
-  write_row(edit writer, expansion.number_column, header_after_number(expansion), add)
+  if audience is :spreadsheet {
+    // Every cell is marked as text, or a spreadsheet would turn 1912-05 into the first of May.
+    writer = csv.Writer.for_people(',', List.filled(header.size + 1, :codes))
+    add("\u{feff}")
+  }
+
+  write_row(edit writer, expansion.number_column, header, add)
   for entry in expansion.entries {
     cells = cells_after_number(entry)
     if entry.runs.is_empty() { write_row(edit writer, "", cells, add) }
