@@ -29,9 +29,16 @@ pub fn read(written: Str, kind: ColumnKind, conventions: Conventions) -> Cell {
     return :date(date)
   }
 
-  if conventions.illegible_marks.any(mark => key.contains(mark)) { return :doubtful(:illegible) }
+  if conventions.has_illegible(written) { return :doubtful(:illegible) }
   if kind is :place and read_note(written, conventions) is some(note) { return note }
   read_text(written, kind, conventions)
+}
+
+// Reads a cell in the column of numbers, which has no runs unless it's plainly written out.
+pub fn read_numbers(written: Str, conventions: Conventions) -> List<Run> {
+  starts_with_ditto = unicode.words(written).first() is some(word) and conventions.is_ditto(word)
+  if starts_with_ditto or conventions.has_illegible(written) { return [] }
+  numbers.read(written) else []
 }
 
 // Reads `same place` or `same place as no. 102`, or returns none if the cell has no such note.

@@ -102,5 +102,10 @@ pub fn Conventions.is_ditto(self, word: Str) -> Bool {
   @ditto_marks.any(mark => mark == key)
 }
 
+pub fn Conventions.has_illegible(self, text: Str) -> Bool {
+  key = normalized(text)
+  @illegible_marks.any(mark => key.contains(mark))
+}
+
 // The form in which text is compared with marks: lower case, with single spaces.
 pub fn normalized(text: Str) -> Text { unicode.lower(unicode.words(text).join(" ")) }

@@ -55,7 +55,7 @@ pub fn expand(register: Register) -> Expansion {
     else panic("a register has a column of numbers")
   number_column = register.columns[number_index].name
   var entries =
-    specimen_lines(register.lines).map(index => { new_entry(register.lines, index, number_index) })
+    specimen_lines(register.lines).map(index => { new_entry(register, index, number_index) })
 
   specimens = catalog_of(entries)
   for index in 0..register.columns.size {
@@ -84,10 +84,10 @@ fn specimen_lines(lines: [Line]) -> List<Size> {
   found
 }
 
-fn new_entry(lines: [Line], position: Size, number_index: Size) -> Entry {
-  line = lines[position]
+fn new_entry(register: Register, position: Size, number_index: Size) -> Entry {
+  line = register.lines[position]
   written_number = line.cells[number_index] else panic("an entry has every cell")
-  runs = numbers.read(written_number) else []
+  runs = cells.read_numbers(written_number, register.conventions)
   is_inserted = line.flags.is_inserted
   Entry {
     position,

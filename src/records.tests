@@ -138,3 +138,8 @@ test "a number that's used twice gets both records, and a query" {
   expect values_of("text", lines) == ["Skye", "Mull"]
   expect queries_of("text", lines) == ["line 3, No: 012 is also on line 1"]
 }
+
+test "a ditto or an illegible mark isn't taken for part of a number" {
+  expect queries_of("text", [each("do. 5 | Skye", "12x | Skye")], ["@illegible x"])
+    == ["line 1, No: not a number, a range or a rising list of them"]
+}
