@@ -5,6 +5,8 @@
   cells, since the commonest ditto mark is CSV's quote. README.md describes it.
 - **Does a ditto beneath a crossed-out row repeat that row?** That depends on when the clerk crossed
   it out, which the page doesn't show. It passes over the row, unless the register declares otherwise.
+- **Does a ditto just beneath a heading repeat the heading, or the last page's row?** It repeats the
+  heading if that names its column, and otherwise the row.
 - **What is a ditto beneath a blank cell?** It's unknown. To reach past the blank would be to treat
   the blank as a ditto.
 - **Are two entries with the same number one specimen or two?** Both get a record, and the clash is
@@ -30,3 +32,7 @@
 - Dates are checked against the Gregorian calendar. A year in full may lie outside @years.
 - A record is affected by a correction if any cell of its row would change, even one that only traces
   a value. A specimen is followed by its line and number, so a new number is one removed and one added.
+- A dash between two numbers always makes a range, so a register can't use 91-104 as one number.
+- A row whose cells are all blank is still an entry. It gets a record without a number, and a query.
+- A cell that's only partly legible is unknown, except that a date keeps its legible parts.
+- A same-place note can only name a specimen that's above it.

@@ -76,3 +76,24 @@ test "a spreadsheet can't give a month a day, drop zeros or run a cell" with sce
     expect csv.rows(printed, ',')[1].first_items(3).join(" ") == "'007 '1912-05 '=1+1"
   })
 }
+
+const herbarium: [u8] = embed "../examples/herbarium.txt"
+
+test "the example in README.md" with scenarios {
+  with_tool(() => {
+    result = run_command("expand -", input: herbarium)
+    expect csv.rows(result.stdout, ',').map(row => row.first_items(5).join(",")) == [
+      "No,Species,Locality,Collector,Date",
+      "101,Quercus robur,Keswik,A. Ley,1887-05-03",
+      "102,Quercus petraea,Keswik,A. Ley,1887-05-04",
+      "103,Quercus petraea,Keswik,A. Ley,1887-05-04",
+      "104,Quercus petraea,Keswik,A. Ley,1887-05-04",
+      "105,Quercus petraea,Keswik,,1887-06",
+      "105a,Salix herbacea,Helvellyn,E. Todd,1891-08-02",
+      "106,Quercus cerris,,J. Dunn,1887-06",
+      "107,Ulmus glabra,,J. Dunn,1887-07-12",
+      "108,Ulmus glabra,Keswik,J. Dunn,1887-07-14",
+    ]
+    expect result.stderr == "unditto: line 17, Locality: illegible\n"
+  })
+}
