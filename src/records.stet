@@ -55,7 +55,7 @@ pub fn expand(register: Register) -> Expansion {
     else panic("a register has a column of numbers")
   number_column = register.columns[number_index].name
   var entries =
-    specimen_lines(register.lines).map(index => { new_entry(register, index, number_index) })
+    specimen_lines(register.lines).map(index => new_entry(register, index, number_index))
 
   specimens = catalog_of(entries)
   for index in 0..register.columns.size {
