@@ -78,3 +78,68 @@ test "a date that isn't in the calendar is unknown" {
   expect values_of("date", ["29 Feb 1900", "29 Feb 1888", "29 Feb"])
     == ["", "1888-02-29", "XXXX-02-29"]
 }
+
+const in_the_1880s: [Str; 3] = ["@years 1880-1899", "@missing-year above", "@missing-month above"]
+const any_order: [Str; 3] = ["@date-order day-first", "@date-order month-first", "@note no order"]
+const two_ways = "the date can be read in two ways (see @date-order and @years)"
+
+test "a leading mark beneath May 3 is May, whatever the order of dates in figures" {
+  lines: List<Str> = ["May 3 1887", `" 6`, `" 9`, "12", `"`, `" 13 "`]
+  expect traced("date", lines, in_the_1880s[..] + [each(any_order)]) == [
+    "1887-05-03 <written, line 1>",
+    "1887-05-06 <partly ditto, year line 1; month line 1; day line 2>",
+    "1887-05-09 <partly ditto, year line 1; month line 1; day line 3>",
+    "1887-05-12 <completed, year line 1; month line 1; day line 4>",
+    "1887-05-12 <ditto, year line 1; month line 1; day line 4>",
+    "1887-05-13 <partly ditto, year line 1; month line 1; day line 6>",
+  ]
+}
+
+test "a leading mark finds a heading's month past crossed-out rows, insertions and pages" {
+  lines: List<Str> = [
+    "@page 1",
+    "@heading Cell: May 1887",
+    `1 | " 4`,
+    "[x] 2 | 9 June 1887",
+    "[+] 1a | 2.viii.91",
+    "@page 2",
+    "2-3 | do. 12",
+    `4 | " 5 1888`,
+  ]
+  expect traced("date", lines, ["@years 1880-1899", each(any_order)]) == [
+    "1887-05-04 <partly ditto, year line 2; month line 2; day line 3>",
+    "1891-08-02 <written, line 5>",
+    "1887-05-12 <partly ditto, year line 2; month line 2; day line 7>",
+    "1888-05-05 <partly ditto, year line 8; month line 2; day line 8>",
+  ]
+}
+
+test "a number after a leading mark may be a year, as it may after the name" {
+  expect traced("date", ["May 1911", `" 1912`, `" 13`], ["@years 1900-1920", each(any_order)]) == [
+    "1911-05 <written, line 1>",
+    "1912-05 <partly ditto, year line 2; month line 1>",
+    "<unknown, line 3: {two_ways}>",
+  ]
+}
+
+test "a mark after a day repeats the month of 11 May, even in a month-first register" {
+  lines: List<Str> = ["11 May 1887", `12 "`, `13 " "`, "6/7/1887", `" 8`]
+  expect traced("date", lines, ["@date-order month-first"]) == [
+    "1887-05-11 <written, line 1>",
+    "1887-05-12 <partly ditto, year line 1; month line 1; day line 2>",
+    "1887-05-13 <partly ditto, year line 1; month line 1; day line 3>",
+    "1887-06-07 <written, line 4>",
+    "1887-06-08 <partly ditto, year line 4; month line 4; day line 5>",
+  ]
+}
+
+test "a number after a leading mark isn't a month unless the month above is known" {
+  lines: List<Str> = ["3/5/1887", `" 6 1887`, "[?]", `" 7`, "12"]
+  expect traced("date", lines, from_above[..] + ["@date-order day-first"]) == [
+    "1887-05-03 <written, line 1>",
+    "1887-06-XX <partly unknown, year line 2; month line 2; day line 2: a ditto mark alone doesn't give a day>",
+    "<unknown, line 3: illegible>",
+    "<unknown, line 4: {two_ways}>",
+    "XXXX-XX-12 <partly unknown, year line 4: {two_ways}; month line 4: {two_ways}; day line 5>",
+  ]
+}

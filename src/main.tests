@@ -97,3 +97,31 @@ test "the example in README.md" with scenarios {
     expect result.stderr == "unditto: line 17, Locality: illegible\n"
   })
 }
+
+test "correcting a month affects every date whose mark stands for it" with scenarios {
+  dates = """
+    @columns No: number | Date: date
+    @date-order day-first
+    @years 1880-1899
+    @missing-year above
+    @missing-month above
+    1 | May 3 1887
+    2 | " 6
+    3 | " 9
+    4 | 12
+    5 | "
+    6 | " 13 "
+    """
+  with_tool(() => {
+    result = run_command(`affected - --line 6 --column Date --to "June 3 1887"`, input: dates)
+    expect result.exit_code == 0
+    expect result.stdout.lines() == [
+      "1 (line 6): Date: 1887-05-03 -> 1887-06-03",
+      "2 (line 7): Date: 1887-05-06 -> 1887-06-06",
+      "3 (line 8): Date: 1887-05-09 -> 1887-06-09",
+      "4 (line 9): Date: 1887-05-12 -> 1887-06-12",
+      "5 (line 10): Date: 1887-05-12 -> 1887-06-12",
+      "6 (line 11): Date: 1887-05-13 -> 1887-06-13",
+    ]
+  })
+}
