@@ -25,6 +25,11 @@ table When   | text: Str    | year: Int = 0 | month: Int = 0 | day: Int = 0 {
   month_only | "Aug"        | 0             | 8
   early_day  | "2"          | 0             | 0              | 2
   late_day   | "25"         | 0             | 0              | 25
+  name_first | "May 3 1887" | 1887          | 5              | 3
+  figures    | "1887-04-08" | 1887          | 4              | 8
+  mark_six   | "\" 6"       | 0             | 0              | 6
+  mark_year  | "\" 1890"    | 1890
+  day_mark   | "12 \""      | 0             | 0              | 12
   blank      | ""
   smudged    | "[?]"
   ditto      | "\""
@@ -41,9 +46,10 @@ type Count = Int where 1 <= it <= 3
 data Row { mark: Mark, count: Count, place: Place, when: When }
 type Item = row(Row) | another_row(Row) | place_heading(Place) | date_heading(When) | page | gap
 type Source = above | heading
-data Book { follows_crossed: Bool, source: Source, items: List<Item> }
+type Order = day_first | month_first
+data Book { follows_crossed: Bool, source: Source, order: Order?, items: List<Item> }
 
-const first_line = 5
+const first_line = 6
 
 fn Item.as_row(self) -> Row? {
   if self is :row(row) | :another_row(row) { row } else { none }
@@ -66,6 +72,12 @@ fn Book.text(self) -> Text {
   var text = "@columns No: number | Place: place | Date: date\n"
   text.add("@crossed-out {if @follows_crossed { "follow" } else { "skip" }}\n")
   text.add("@missing-year {@source.name}\n@missing-month {@source.name}\n")
+  text.add(match @order {
+    some(:day_first) => "@date-order day-first\n"
+    some(:month_first) => "@date-order month-first\n"
+    none => "@note no order\n"
+  })
+
   for index, item in @items { text.add("{item.text(index)}\n") }
   text
 }
@@ -105,33 +117,76 @@ fn Book.place_source(self, index: Size) -> Size? {
 }
 
 // A part is -1 if it's unknown, and 0 if the date doesn't have it.
-data Parts { year: Int = -1, month: Int = -1, day: Int = -1 }
+data Parts { year: Int = -1, month: Int = -1, day: Int = -1, month_cell: When? = none }
 
 fn Book.date(self, index: Size) -> Parts {
   when = @date_cell(index) else panic("this item has a date")
-  dated = @visible(index).filter(upper => @date_cell(upper) is not none)
   if when is :blank | :smudged { return Parts {} }
-  if when is :ditto {
-    return dated.first().map(upper => @date(upper)) else Parts {}
-  }
+  if when is :ditto { return @date_above(index) }
+  if when is :mark_six | :mark_year | :day_mark { return @marked_date(index, when) }
 
-  own = Parts { year: when.year, month: when.month, day: when.day }
+  month_cell = if when.month == 0 { none } else { some(when) }
+  own = Parts { year: when.year, month: when.month, day: when.day, month_cell }
   if own.year != 0 { return own }
 
+  lent = @lent_date(index, own)
+  if own.month != 0 { return Parts { ..own, year: lent.year } }
+  Parts { ..lent, month: if lent.month > 0 { lent.month } else { -1 }, day: own.day }
+}
+
+fn Book.date_above(self, index: Size) -> Parts {
+  upper = @visible(index).first_where(upper => @date_cell(upper) is not none)
+  upper.map(found => @date(found)) else Parts {}
+}
+
+// The date that fills in what `own` leaves out.
+fn Book.lent_date(self, index: Size, own: Parts) -> Parts {
+  dated = @visible(index).filter(upper => @date_cell(upper) is not none)
   lender = dated.first_where(upper => match @source {
     :above => @date_cell(upper) != :blank
     :heading => @items[upper] is :date_heading(_) and not @items[upper..index].has(:page)
   })
 
-  var lent = lender.map(upper => @date(upper)) else Parts {}
-  steps_back = if own.month == 0 { own.day < lent.day } else { own.month < lent.month }
-  if @source is :above and steps_back { lent = Parts {} }
-  month = if own.month != 0 { own.month } else if lent.month > 0 { lent.month } else { -1 }
-  Parts { year: lent.year, month, day: own.day }
+  lent = lender.map(upper => @date(upper)) else Parts {}
+  steps_back = if own.month == 0 { own.day < lent.day } else { 0 < own.month < lent.month }
+  if @source is :above and steps_back { Parts {} } else { lent }
+}
+
+// A date that has a mark beside a number.
+fn Book.marked_date(self, index: Size, when: When) -> Parts {
+  above = @date_above(index)
+  has_month = above.month > 0
+  if when is :mark_year {
+    return Parts {
+      ..above,
+      year: when.year,
+      month: if has_month { above.month } else { -1 },
+      day: 0,
+    }
+  }
+
+  if when is :mark_six {
+    if above.month_cell is some(:name_first | :month_year | :month_only) {
+      return Parts { ..above, day: when.day }
+    }
+
+    if @order == :day_first and has_month {
+      june = Parts { month: 6, month_cell: when }
+      return Parts { ..june, year: @lent_date(index, june).year }
+    }
+
+    if @order != :month_first { return Parts {} }
+  } else if @order == :month_first and above.month_cell is not some(:full | :day_month) {
+    return Parts {}
+  }
+
+  // The mark is the month, unless there's no day above, when the number may be the month instead.
+  if has_month and above.day != 0 { return Parts { ..above, day: when.day } }
+  Parts { year: @lent_date(index, Parts {}).year, day: when.day }
 }
 
 fn Parts.text(self) -> Text {
-  if self == Parts {} { return "" }
+  if @year < 0 and @month <= 0 and @day <= 0 { return "" }
   var text = if @year < 0 { "XXXX" } else { "{@year}" }
   for part in [@month, @day] {
     if part != 0 {

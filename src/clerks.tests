@@ -1,0 +1,109 @@
+// Has clerks write down dates that the test knows, and expects the program to give them back.
+import time
+import ./helpers { traced, values_of }
+
+table Order   | declaration: Str {
+  day_first   | "@date-order day-first"
+  month_first | "@date-order month-first"
+  undeclared  | "@note no order"
+}
+
+table Mark | text: Str {
+  quote    | "\""
+  commas   | ",,"
+  word     | "Do."
+}
+
+type Year = Int where 1880 <= it <= 1899
+type Month = Int where 1 <= it <= 12
+type Day = Int where 1 <= it <= 28
+
+// How a later line of a trip is shortened. A mark stands for the month in all but the last.
+type Shortening = no_year | mark_for_year | new_year(Year) | day_alone
+
+data Outing { day: Day, mark: Mark, shortening: Shortening }
+
+// One clerk's dates in one month, which is written in letters on the first line alone.
+data Trip {
+  year: Year,
+  month: Month,
+  day: Day,
+  is_month_first: Bool,
+  is_roman: Bool,
+  has_heading: Bool,
+  later: List<Outing>,
+}
+
+const numerals: [Str; 12] = [
+  "I", "II", "III", "IV", "V", "VI", "VII", "VIII", "IX", "X", "XI", "XII",
+]
+
+fn Trip.in_order(self, month: Str, day: Day) -> Text {
+  if @is_month_first { "{month} {day}" } else { "{day} {month}" }
+}
+
+fn Trip.first_line(self) -> Text {
+  month = if @is_roman { numerals[@month - 1] } else { time.month_names[@month - 1] }
+  if not @has_heading { return "{@in_order(month, @day)} {@year}" }
+  "@heading Cell: {if @is_month_first { month } else { @in_order(month, @day) }} {@year}"
+}
+
+fn Trip.later_line(self, outing: Outing) -> Text {
+  marked = @in_order(outing.mark.text, outing.day)
+  match outing.shortening {
+    :no_year => marked
+    :mark_for_year => "{marked} {outing.mark.text}"
+    :new_year(year) => "{marked} {year}"
+    :day_alone => "{outing.day}"
+  }
+}
+
+fn iso(year: Year, month: Month, day: Day) -> Text {
+  "{year}-{month.zero_pad(2)}-{day.zero_pad(2)}"
+}
+
+test "dates with their months in letters come out as the clerks meant them" (
+  trips: List<Trip>,
+  order: Order,
+) {
+  var lines = List<Text>(), meant = List<Text>()
+  for trip in trips {
+    lines.push(trip.first_line())
+    if not trip.has_heading { meant.push(iso(trip.year, trip.month, trip.day)) }
+    var year = trip.year
+    for outing in trip.later {
+      if outing.shortening is :new_year(new_year) { year = new_year }
+      lines.push(trip.later_line(outing))
+      meant.push(iso(year, trip.month, outing.day))
+    }
+  }
+
+  declarations: List<Str> = [
+    order.declaration,
+    "@years 1880-1899",
+    "@missing-month above",
+    "@backward-dates complete",
+  ]
+  expect values_of("date", lines.map(line => line[..]), declarations) == meant
+}
+
+test "a number and what follows it read the same after a mark as after the month's name" {
+  above = each("May 3 1887", "v.1887")
+  rest = each(" 6", " 06", " 12", " 31st", " 32", " 88", " '88", " 1888", "/6", ", 6")
+    + each("", ` "`, " 1888", ", 1888", " 88", " [?]", " 7", " June", "-7")
+  declarations: List<Str> = [
+    each(Order.all).declaration,
+    each("@years 1880-1899", "@years 1880-1920"),
+    "@missing-year above",
+  ]
+  expect values_of("date", [above, "\"{rest}"], declarations)
+    == values_of("date", [above, "May{rest}"], declarations)
+}
+
+test "where no month is known above, no number after a leading mark becomes one" {
+  above = each("@note the first row", "@gap", "", "[?]", "May 3-5", "1887", "4", "[?] 1887")
+  cell = "\" {each("6", "06", "12", "25")}{each("", ` "`, " 1888", " [?]")}"
+  declarations: List<Str> = [each(Order.all).declaration, each("@years 1880-1899", "@note")]
+  found = values_of("date", [above, cell], declarations).last() else panic("the cell has a record")
+  expect found.split('-').get(1) is none | some("XX")
+}
