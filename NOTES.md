@@ -20,12 +20,16 @@
 5. Every value is written on the line that its record cites for it.
 6. A crossed-out row gets no record, and a later insertion never changes what an older ditto means.
 7. The list for a proposed correction has every record that would change, and no other.
+8. A mark that stands under a month in letters never turns the day after it into another month.
 
 ## Other rules
 - A heading that's inserted or crossed out is treated as such a row would be.
 - An insertion beneath another insertion reads that one, since the page doesn't show which is older.
 - Leading zeros are kept in a record, but 012 and 12 are the same specimen number.
 - A ditto mark can't stand for the day alone (`" June 1887`), since it may only fill the space.
+- `1[?] May` and `" May` count as beginning with a day and then the month. `1887 May` begins with
+  neither, so the marks beneath it follow @date-order.
+- An illegible number or a second mark isn't a number, so `[?] "` and `" " 1888` follow @date-order.
 - A date that's completed from the one above passes over blank cells. A ditto mark never does.
 - A borrowed month brings its own year with it, whatever @missing-year says.
 - A date that's completed from a heading isn't checked for stepping back.

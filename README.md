@@ -98,6 +98,25 @@ The declarations go before the first row. Only `@columns` is required.
 - **date:** `3 May 1887`, `3.v.87`, `May 3rd`, `5/1887`, `1887`, `4` or `4 " "`, with English months.
   A span such as `3-5 May` is queried, and so is `May 12` unless `@years` rules out a year in '12.
 
+### Marks in dates
+
+Where a mark stands for a month in letters (a name or a Roman numeral), `@date-order` doesn't matter.
+What counts is the cell that supplied the month of the date above, in a row or a heading, however far
+up it is.
+
+- If that cell begins with the month (`May 3`, `May 1887`, `May`), a leading mark followed by a number
+  is that month, and the rest is read as it would be after the name. So `" 6`, `" 6 "` and `" 6 1888`
+  are the sixth of May, and `" 1888` is May 1888. Like `May 12`, `" 12` is queried unless `@years`
+  rules out a year in '12. The record says `partly ditto`, and cites the line where the month is
+  written. A year that's left out comes with the month.
+- If it begins with a day and then the month (`11 May 1887`), then `12 "`, `12 " "` and `12 " 1888`
+  are read as in a day-first register.
+- If the date above has no known month, or there is none, a number straight after a leading mark is
+  never taken for the month. A date that would be read that way, such as `" 6` in a day-first
+  register, is unknown, with the query that it can be read in two ways.
+
+Any other date with a mark follows `@date-order`, as one in figures does.
+
 ## What's proved, and what's only tested
 
 These are proved for every column, once its cells have been recognized:
@@ -107,12 +126,16 @@ These are proved for every column, once its cells have been recognized:
   see, and an original line can't see an insertion. So a ditto beneath an illegible value stays
   unknown. One beneath a blank is unknown too.
 - A date that's read as having no day is never given one, by completion or by a ditto.
+- If the month above came from a cell that begins with it in letters, a leading mark followed by a
+  day gives that month or an unknown date, and never another month.
 - Every known word, year, month and day was read from the line that's cited for it.
 
 It's also proved that the lines chosen for records are just the rows that aren't crossed out, and
 that once a range's ends are read, the record writer is called once for each number, in order.
 
-Only tested: reading the transcript; recognizing marks, ranges and dates; which lines count as
-insertions or are skipped; which line lends a missing month or year, a single word or a numbered
-same-place note; the queries; the text of the CSV; and the list of affected records. Generated
-registers are compared with a slow model, and a million records go through the built program.
+Only tested: reading the transcript; recognizing marks, ranges and dates; the rest of the rules for
+marks in dates, including that `" 6` beneath `May 3` is read at all; which lines count as insertions
+or are skipped; which line lends a missing month or year, a single word or a numbered same-place
+note; the queries; the text of the CSV; and the list of affected records. Generated registers are
+compared with a slow model and with the dates that their clerks meant, and a million records go
+through the built program.

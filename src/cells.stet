@@ -4,7 +4,7 @@ import ./conventions { Conventions, normalized }
 import ./doubts { Reason }
 import ./numbers { Run, Series }
 import ./transcript { ColumnKind }
-import ./written_dates { WrittenDate }
+import ./written_dates { DateCell }
 
 // Text has a piece for each word in a column of words, where none stands for a ditto mark. In other
 // columns it's all one piece.
@@ -15,7 +15,7 @@ pub type Cell =
   | same_place
   | same_place_as(series: Series, number: Int)
   | text(pieces: List<Text?>)
-  | date(WrittenDate)
+  | date(DateCell)
 
 pub fn read(written: Str, kind: ColumnKind, conventions: Conventions) -> Cell {
   // An empty cell is blank whatever the register declares, and no other cell is.
@@ -25,7 +25,7 @@ pub fn read(written: Str, kind: ColumnKind, conventions: Conventions) -> Cell {
   key = normalized(written)
   if key.words().all(word => conventions.is_ditto(word)) { return :ditto }
   if kind is :date {
-    date = written_dates.read(key, conventions) catch reason { return :doubtful(reason) }
+    date = written_dates.scan(key, conventions) catch reason { return :doubtful(reason) }
     return :date(date)
   }
 

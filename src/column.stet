@@ -4,6 +4,7 @@ import ./cells { Cell }
 import ./conventions { Conventions }
 import ./layers { Layer, nearest_above, sees }
 import ./values { Context, Piece, Value }
+import ./written_dates { MonthStyle, WrittenDate }
 
 // One line's part of the column.
 pub data Slot { at: Int, cell: Cell, layer: Layer, page_at: Int, is_heading: Bool }
@@ -18,34 +19,56 @@ spec fn has_piece(slot: Slot, piece: Piece) -> Bool {
   slot.at == piece.at and slot.cell is :text(pieces) and pieces.has(some(piece.text))
 }
 
-spec fn has_year(slot: Slot, year: Int, at: Int) -> Bool {
-  slot.at == at and slot.cell is :date(written) and written.year is :number(n) and n == year
+// How the date in a slot reads, beneath the nearest value that the slot sees.
+spec fn reading(
+  slots: [Slot],
+  resolved: [Value],
+  index: Int,
+  conventions: Conventions,
+) -> WrittenDate? {
+  upper = range_list(0, index).find_last_where(i => sees(slots[index].layer, slots[i].layer))
+  values.reading(slots[index].cell, upper.map(i => resolved[i]), conventions)
 }
 
-spec fn has_month(slot: Slot, month: Int, at: Int) -> Bool {
-  slot.at == at and slot.cell is :date(written) and written.month is :number(n) and n == month
-}
-
-spec fn has_day(slot: Slot, day: Int, at: Int) -> Bool {
-  slot.at == at and slot.cell is :date(written) and written.day is :number(n) and n == day
-}
-
-spec fn is_traceable(value: Value, slots: [Slot]) -> Bool {
+spec fn is_traceable(
+  value: Value,
+  slots: [Slot],
+  resolved: [Value],
+  conventions: Conventions,
+) -> Bool {
   match value {
     :blank(_) | :unknown(_) => true
     :text(pieces) => every piece in pieces {
       any slot in slots { has_piece(slot, piece) }
     }
     :date(date) => (if date.year is :known(n, at) {
-      any slot in slots { has_year(slot, n, at) }
+      any i in 0..resolved.size {
+        slots[i].at == at and has_year(reading(slots, resolved, i, conventions), n)
+      }
     })
       and (if date.month is :known(n, at) {
-        any slot in slots { has_month(slot, n, at) }
+        any i in 0..resolved.size {
+          slots[i].at == at and has_month(reading(slots, resolved, i, conventions), n, date.style)
+        }
       })
       and (if date.day is :known(n, at) {
-        any slot in slots { has_day(slot, n, at) }
+        any i in 0..resolved.size {
+          slots[i].at == at and has_day(reading(slots, resolved, i, conventions), n)
+        }
       })
   }
+}
+
+spec fn has_year(date: WrittenDate?, year: Int) -> Bool {
+  date is some(written) and written.year is :number(n) and n == year
+}
+
+spec fn has_month(date: WrittenDate?, month: Int, style: MonthStyle) -> Bool {
+  date is some(written) and written.month is :number(n) and n == month and written.style == style
+}
+
+spec fn has_day(date: WrittenDate?, day: Int) -> Bool {
+  date is some(written) and written.day is :number(n) and n == day
 }
 
 pub fn resolve(slots: [Slot], specimens: Catalog, conventions: Conventions) -> List<Value> {
@@ -58,6 +81,12 @@ pub fn resolve(slots: [Slot], specimens: Catalog, conventions: Conventions) -> L
   // however many dittos come between. One beneath a blank is unknown too.
   claim every i in 0..slots.size {
     if slots[i].cell is :doubtful(_) { result[i] is :unknown(_) }
+  }
+
+  claim every i in 0..slots.size {
+    if slots[i].cell is :date(_) and reading(slots, result, i, conventions) is none {
+      result[i] is :unknown(_)
+    }
   }
 
   claim every i in 0..slots.size {
@@ -74,13 +103,30 @@ pub fn resolve(slots: [Slot], specimens: Catalog, conventions: Conventions) -> L
 
   // A date known only to the month never acquires a day.
   claim every i in 0..slots.size {
-    if slots[i].cell is :date(written) and written.day is :absent and result[i] is :date(date) {
+    if reading(slots, result, i, conventions) is some(written)
+        and written.day is :absent
+        and result[i] is :date(date) {
       date.day is :absent
     }
   }
 
+  // A mark that stands under a month in letters never turns the day after it into another month.
+  claim every i in 0..slots.size {
+    every upper in 0..i {
+      if slots[i].cell is :date(cell)
+          and cell.is_mark_then_day()
+          and is_beneath(slots, i, upper)
+          and result[upper] is :date(over)
+          and over.month is :known(_, _)
+          and over.style is :letters_first
+          and result[i] is :date(date) {
+        date.month == over.month
+      }
+    }
+  }
+
   // Every word, year, month and day is written on the line that's cited for it.
-  claim every value in result { is_traceable(value, slots) }
+  claim every value in result { is_traceable(value, slots, result, conventions) }
 
   stack = slots.map(slot => slot.layer)
   above = nearest_above(stack, slots.map(_ => true))
@@ -88,6 +134,9 @@ pub fn resolve(slots: [Slot], specimens: Catalog, conventions: Conventions) -> L
   headings = nearest_above(stack, slots.map(slot => slot.is_heading))
   var resolved = List<Value>()
   for index, slot in slots {
+    invariant resolved.size == index
+    invariant every value in resolved { is_traceable(value, slots, resolved, conventions) }
+
     source = if slot.cell is :same_place_as(series, number) {
       specimens.find_before(index, series, number)
     } else {
@@ -101,7 +150,21 @@ pub fn resolve(slots: [Slot], specimens: Catalog, conventions: Conventions) -> L
       heading: if is_on_page { headings[index].map(position => resolved[position]) } else { none },
     }
 
+    spec before = resolved
     resolved.push(values.resolve(slot.cell, slot.at, context, conventions))
+    prove every i in 0..index {
+      reading(slots, resolved, i, conventions) == reading(slots, before, i, conventions)
+    }
+
+    prove range_list(0, index).find_last_where(i => sees(slots[index].layer, slots[i].layer))
+      == above[index]
+    prove if slot.cell is :date(_) {
+      reading(slots, resolved, index, conventions)
+        == values.reading(slot.cell, context.above, conventions)
+    }
+
+    prove every value in before { is_traceable(value, slots, resolved, conventions) }
+    prove is_traceable(resolved[index], slots, resolved, conventions)
   }
 
   resolved

@@ -2,12 +2,13 @@
 import time
 import ./conventions { Conventions, DateSource }
 import ./doubts { Doubt, Reason }
-import ./written_dates { Written, WrittenDate }
+import ./written_dates { MonthStyle, Written, WrittenDate }
 
 // An absent part is one that the date was never meant to have, such as the day of May 1887.
 pub type Part = absent | unknown(Doubt) | known(number: Int, at: Int)
 
-pub data Date { year: Part, month: Part, day: Part }
+// `style` is that of the cell that supplied the month.
+pub data Date { year: Part, month: Part, day: Part, style: MonthStyle = :other }
 
 pub fn unknown_date(doubt: Doubt) -> Date {
   Date { year: :unknown(doubt), month: :unknown(doubt), day: :unknown(doubt) }
@@ -27,10 +28,12 @@ pub fn complete(written: WrittenDate, at: Int, context: Context, conventions: Co
 
   day = own_part(written.day, at)
   var month = own_part(written.month, at), year = own_part(written.year, at)
+  var style = written.style
   var year_lender = lender(conventions.missing_year, written, at, context, conventions)
   if written.month is :ditto or (written.month is :absent and written.day is not :absent) {
     month_lender = lender_of_month(written, at, context, conventions)
     month = borrowed(month_lender.month, at)
+    style = month_lender.style
 
     // A borrowed month brings its own year.
     if month is :known(_, _) { year_lender = month_lender }
@@ -38,7 +41,7 @@ pub fn complete(written: WrittenDate, at: Int, context: Context, conventions: Co
 
   if written.year is :ditto { year = borrowed(context.above.year, at) }
   if written.year is :absent { year = borrowed(year_lender.year, at) }
-  Date { year, month, day }
+  Date { year, month, day, style }
 }
 
 fn own_part(written: Written, at: Int) -> Part {
@@ -64,8 +67,12 @@ fn lender_of_month(
     return lender(conventions.missing_month, written, at, context, conventions)
   }
 
-  // Beneath `4 1887`, the cell `5 "` may mean May, and not the fifth of April.
-  could_be_month = written.year is :absent and written.day is :number(day) and day <= 12
+  // Beneath `4 1887`, the cell `5 "` may mean May, and not the fifth of April. But beneath
+  // `April 1887`, the mark in `" 5` can only be April.
+  could_be_month = written.style is not :letters_first
+    and written.year is :absent
+    and written.day is :number(day)
+    and day <= 12
   if could_be_month and context.above.day is :absent { return doubted(:ambiguous_date, at) }
   context.above
 }
@@ -99,6 +106,10 @@ fn is_less(written: Written, part: Part) -> Bool {
 }
 
 fn doubted(reason: Reason, at: Int) -> Date { unknown_date(Doubt { reason, at }) }
+
+pub fn Date.known_month_style(self) -> MonthStyle? {
+  if @month is :known(_, _) { @style } else { none }
+}
 
 pub fn Date.is_in_calendar(self) -> Bool {
   (:known(month, _), :known(day, _)) = (@month, @day) else return true

@@ -143,3 +143,21 @@ test "a number after a leading mark isn't a month unless the month above is know
     "XXXX-XX-12 <partly unknown, year line 4: {two_ways}; month line 4: {two_ways}; day line 5>",
   ]
 }
+
+test "a mark that isn't in the place of a month in letters still follows the declared order" {
+  day_first: List<Str> = from_above[..] + ["@date-order day-first"]
+  month_first: List<Str> = from_above[..] + ["@date-order month-first"]
+  not_letters_first = each("3 May 1887", "1887 May 3", "5/5/1887")
+  expect values_of("date", [not_letters_first, `" 6`], day_first)[1] == "1887-06-XX"
+  expect values_of("date", [not_letters_first, `" 6`], month_first)[1] == "1887-05-06"
+  expect values_of("date", ["May 3 1887", `12 "`], day_first)[1] == "1887-05-12"
+  expect queries_of("date", ["May 3 1887", `12 "`], month_first)
+    == ["line 2, Cell: not a single date"]
+  expect values_of("date", ["May 1887", `5 "`], day_first)[1] == "1887-XX-05"
+  expect values_of("date", [each("May 3 1887", "[?]"), `" vi 1888`], day_first)[1] == "1888-06-XX"
+}
+
+test "a month in letters guides the marks beneath it even if its day is illegible" {
+  expect values_of("date", ["May 1[?] 1887", `" 6`], [each(any_order)])[1] == "1887-05-06"
+  expect values_of("date", ["1[?] May 1887", `20 "`], [each(any_order)])[1] == "1887-05-20"
+}

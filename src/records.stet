@@ -1,6 +1,6 @@
 // Expands a register into its entries, each of which stands for one record per specimen number.
 import ./catalog { Catalog, Holding }
-import ./cells { Cell }
+import ./cells
 import ./column { Slot }
 import ./conventions { Conventions }
 import ./doubts { Doubt }
@@ -119,7 +119,7 @@ fn add_fields(
     index = entry.position
     written = register.lines[index].cells[column_index] else panic("an entry has every cell")
     value = resolved[index]
-    entry.fields.push(Field { written, how: how(slots[index].cell, value), value })
+    entry.fields.push(Field { written, how: how(slots[index], value), value })
   }
 }
 
@@ -141,17 +141,18 @@ fn layer_of(line: Line, conventions: Conventions) -> Layer {
   if line.flags.is_inserted { :insertion } else { :original }
 }
 
-fn how(cell: Cell, value: Value) -> How {
+fn how(slot: Slot, value: Value) -> How {
   if value is :unknown(_) { return :unknown }
   if not value.doubts().is_empty() { return :partly_unknown }
-  match cell {
+  match slot.cell {
     :blank => :blank
     :doubtful(_) => :unknown
     :ditto => :ditto
     :same_place | :same_place_as(_, _) => :same_place
     :text(pieces) => if pieces.has(none) { :partly_ditto } else { :written }
-    :date(date) if date.year is :ditto or date.month is :ditto => :partly_ditto
-    :date(date) => if date.year is :absent { :completed } else { :written }
+    :date(cell) if cell.tokens.has(:ditto) => :partly_ditto
+    :date(_) if value is :date(date) and date.year is :known(_, at) and at != slot.at => :completed
+    :date(_) => :written
   }
 }
 

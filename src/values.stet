@@ -3,7 +3,7 @@ import ./cells { Cell }
 import ./conventions { Conventions }
 import ./dates { Date }
 import ./doubts { Doubt }
-import ./written_dates { WrittenDate }
+import ./written_dates { DateCell, WrittenDate }
 
 pub data Piece { text: Text, at: Int }
 
@@ -15,6 +15,20 @@ pub data Context {
   above: Value?,    // the line that a ditto mark or a same-place note means
   latest: Value?,   // the nearest above that isn't blank
   heading: Value?,  // the nearest heading above on this page
+}
+
+// How a cell's date reads beneath this value, or none if the cell has no date that can be read.
+pub spec fn reading(cell: Cell, above: Value?, conventions: Conventions) -> WrittenDate? {
+  opaque
+  :date(date_cell) = cell else return none
+  style = if above is some(:date(date)) { date.known_month_style() } else { none }
+  written_dates.read(date_cell, style, conventions) catch _ { return none }
+}
+
+spec fn Context.has_date(self, is_wanted: fn(Date) -> Bool) -> Bool {
+  (@above is some(:date(above)) and is_wanted(above))
+    or (@latest is some(:date(latest)) and is_wanted(latest))
+    or (@heading is some(:date(heading)) and is_wanted(heading))
 }
 
 pub fn resolve(cell: Cell, at: Int, context: Context, conventions: Conventions) -> Value {
@@ -31,15 +45,43 @@ pub fn resolve(cell: Cell, at: Int, context: Context, conventions: Conventions) 
       }
     }
     :text(pieces) => fill_words(pieces, at, above)
-    :date(written) => fill_date(written, at, context, conventions)
+    :date(date) => fill_date(date, at, context, conventions)
   }
 }
 
-fn fill_date(written: WrittenDate, at: Int, context: Context, conventions: Conventions) -> Value {
+fn fill_date(cell: DateCell, at: Int, context: Context, conventions: Conventions) -> Value {
+  claim result is :unknown(_) | :date(_)
+
+  // Each known part is the cell's own, or is lent as it stands.
+  claim if result is :date(date) {
+    reading(:date(cell), context.above, conventions) is some(written)
+      and (if written.day is :absent { date.day is :absent })
+      and (if date.day is :known(day, line) { line == at and written.day == :number(day) })
+      and (if date.month is :known(month, line) {
+        (line == at and written.month == :number(month) and date.style == written.style)
+          or context.has_date(lent => lent.month == date.month and lent.style == date.style)
+      })
+      and (if date.year is :known(year, line) {
+        (line == at and written.year == :number(year))
+          or context.has_date(lent => lent.year == date.year)
+      })
+  }
+
+  claim if cell.is_mark_then_day()
+      and context.above is some(:date(over))
+      and over.known_month_style() is some(:letters_first)
+      and result is :date(date) {
+    date.month == over.month
+  }
+
   lenders = dates.Context {
     above: as_date(repeat(context.above, at), at),
     latest: as_date(context.latest, at),
     heading: as_date(context.heading, at),
+  }
+
+  written = written_dates.read(cell, lenders.above.known_month_style(), conventions) catch reason {
+    return :unknown(Doubt { reason, at })
   }
 
   date = dates.complete(written, at, lenders, conventions)
@@ -58,6 +100,15 @@ fn as_date(value: Value?, at: Int) -> Date {
 
 // Replaces each ditto mark with the word in the same position above.
 fn fill_words(written: [Text?], at: Int, above: Value?) -> Value {
+  claim result is not :blank(_)
+  claim if result is :date(_) { above == result }
+  claim if result is :text(pieces) {
+    every piece in pieces {
+      (piece.at == at and written.has(some(piece.text)))
+        or (above is some(:text(upper)) and upper.has(piece))
+    }
+  }
+
   var pieces = List<Piece>()
   for position, word in written {
     if word is some(text) {

@@ -5,9 +5,17 @@ import ./doubts { Reason }
 
 pub type Written = absent | ditto | doubtful(Reason) | number(Int)
 
-pub data WrittenDate { year: Written = :absent, month: Written = :absent, day: Written = :absent }
+// Whether a cell begins as `May 3` does, or as `3 May` does, or in some other way.
+pub type MonthStyle = letters_first | letters_after_day | other
 
-type Token =
+pub data WrittenDate {
+  year: Written = :absent,
+  month: Written = :absent,
+  day: Written = :absent,
+  style: MonthStyle = :other,
+}
+
+pub type Token =
   | one_digit(Int)
   | two_digits(Int)
   | ordinal(Int)  // 3rd
@@ -16,22 +24,91 @@ type Token =
   | short_year(Int)  // '87
   | full_year(Int)
   | ditto
+  | month_ditto  // a mark that's known to stand for a month in letters
   | illegible
 
+// A date's words and numbers. Which of them is the month may depend on the date above.
+pub data DateCell { tokens: List<Token>, has_comma: Bool }
+
+// As in `" 6`, `" 13 1888` or `do. 6th`.
+pub spec fn DateCell.is_mark_then_day(self) -> Bool {
+  @tokens is [:ditto, :one_digit(_) | :two_digits(_) | :ordinal(_), ..]
+}
+
 // `text` is in the normalized form. Fails with the reason that the date is unknown.
-pub fn read(text: Str, conventions: Conventions) -> WrittenDate {
+pub fn scan(text: Str, conventions: Conventions) -> DateCell {
   var marked = copy text
   for mark in conventions.illegible_marks { marked = marked.replace(mark, illegible_sign) }
-  found = readings(tokens_of(marked, conventions) else [], conventions)
-  if found.size > 0 and found.all(date => date == found[0]) { return found[0] }
-  if marked.contains(illegible_sign) { fail Reason.illegible }
-  fail if found.is_empty() { Reason.not_a_date } else { Reason.ambiguous_date }
+  tokens_of(marked, conventions)
+    else fail if marked.contains(illegible_sign) { Reason.illegible } else { Reason.not_a_date }
+}
+
+// `above` is the style of the cell that supplied the month of the date above, or none if that
+// month isn't known. Fails with the reason that the date is unknown.
+pub fn read(cell: DateCell, above: MonthStyle?, conventions: Conventions) -> WrittenDate {
+  claim if succeeds and cell.tokens is [:month_name(_) | :roman(_), ..] {
+    result.style is :letters_first
+  }
+
+  // Beneath `May 3`, a leading mark is the month, whatever order the register declares.
+  claim if succeeds and above is some(:letters_first) and cell.is_mark_then_day() {
+    result.month is :ditto and result.style is :letters_first
+  }
+
+  tokens = with_month_ditto(cell.tokens, above)
+  found = if cell.has_comma and not allows_comma(tokens) {
+    []
+  } else {
+    readings(tokens, conventions)
+  }
+
+  if found.is_empty() or found.any(date => date != found[0]) {
+    if tokens.has(:illegible) { fail Reason.illegible }
+    fail if found.is_empty() { Reason.not_a_date } else { Reason.ambiguous_date }
+  }
+
+  // The mark in `" 6` may stand under a month that can't be read, and then 6 is the day.
+  if above is none and is_mark_then_number(tokens) and found[0].month is :number(_) {
+    fail Reason.ambiguous_date
+  }
+
+  WrittenDate { ..found[0], style: style_of(tokens) }
+}
+
+// Picks out the mark that's in the place of the month in letters above, if there is one.
+fn with_month_ditto(take tokens: List<Token>, above: MonthStyle?) -> List<Token> {
+  if above is some(:letters_first) and is_mark_then_number(tokens) {
+    tokens[0] = :month_ditto
+  } else if above is some(:letters_after_day)
+      and tokens is [day, :ditto, ..]
+      and is_small_number(day) {
+    tokens[1] = :month_ditto
+  }
+
+  tokens
+}
+
+fn is_mark_then_number(tokens: [Token]) -> Bool {
+  tokens is [:ditto, next, ..] and (is_small_number(next) or next is :short_year(_) | :full_year(_))
+}
+
+fn style_of(tokens: [Token]) -> MonthStyle {
+  match tokens {
+    [month, ..] if is_in_letters(month) => :letters_first
+    [day, month, ..] if as_day(day) is not none and is_in_letters(month) => :letters_after_day
+    else => :other
+  }
+}
+
+// Among bare numbers, a comma lists days, as in `4, 5`.
+fn allows_comma(tokens: [Token]) -> Bool {
+  tokens is [:month_ditto, ..] or tokens.any(token => token is :month_name(_))
 }
 
 const illegible_sign = "\u{fffd}"
 const separators = ascii_set("./,-")
 
-fn tokens_of(text: Str, conventions: Conventions) -> List<Token>? {
+fn tokens_of(text: Str, conventions: Conventions) -> DateCell? {
   var tokens = List<Token>(), has_comma = false
   for word in text.words() {
     if conventions.is_ditto(word) {
@@ -46,9 +123,7 @@ fn tokens_of(text: Str, conventions: Conventions) -> List<Token>? {
     }
   }
 
-  // Among bare numbers, a comma lists days, as in `4, 5`.
-  if has_comma and not tokens.any(token => token is :month_name(_)) { return none }
-  tokens
+  DateCell { tokens, has_comma }
 }
 
 // Tells 3-5-1887 and 1887-05 from a span of days, such as `May 10-12` or `10-12`.
@@ -173,13 +248,15 @@ fn in_full(digits: Int, conventions: Conventions) -> Written {
   :doubtful(:no_century)
 }
 
-fn is_in_letters(token: Token) -> Bool { token is :month_name(_) | :roman(_) }
+fn is_in_letters(token: Token) -> Bool { token is :month_name(_) | :roman(_) | :month_ditto }
+
+fn is_small_number(token: Token) -> Bool { token is :one_digit(_) | :two_digits(_) | :ordinal(_) }
 
 fn as_month(token: Token) -> Written? {
   match token {
     :month_name(month) | :roman(month) => :number(month)
     :one_digit(month) | :two_digits(month) if 1 <= month <= 12 => :number(month)
-    :ditto => :ditto
+    :ditto | :month_ditto => :ditto
     :illegible => :doubtful(:illegible)
     else => none
   }

@@ -8,7 +8,10 @@ fn parts(text: Str, declarations: [Str] = []) -> Text {
     declared.declare(name, argument else "")
   }
 
-  date = read(normalized(text), declared) catch reason { return copy reason.name }
+  date = read(scan(normalized(text), declared), :other, declared) catch reason {
+    return copy reason.name
+  }
+
   [date.year, date.month, date.day]
     .map(part => match part {
       :absent => "_"
