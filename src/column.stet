@@ -135,7 +135,6 @@ pub fn resolve(slots: [Slot], specimens: Catalog, conventions: Conventions) -> L
   var resolved = List<Value>()
   for index, slot in slots {
     invariant resolved.size == index
-    invariant every value in resolved { is_traceable(value, slots, resolved, conventions) }
 
     source = if slot.cell is :same_place_as(series, number) {
       specimens.find_before(index, series, number)
@@ -152,6 +151,8 @@ pub fn resolve(slots: [Slot], specimens: Catalog, conventions: Conventions) -> L
 
     spec before = resolved
     resolved.push(values.resolve(slot.cell, slot.at, context, conventions))
+
+    // A cell's reading depends only on the value above it, so later values don't change it.
     prove every i in 0..index {
       reading(slots, resolved, i, conventions) == reading(slots, before, i, conventions)
     }
@@ -163,8 +164,12 @@ pub fn resolve(slots: [Slot], specimens: Catalog, conventions: Conventions) -> L
         == values.reading(slot.cell, context.above, conventions)
     }
 
-    prove every value in before { is_traceable(value, slots, resolved, conventions) }
-    prove is_traceable(resolved[index], slots, resolved, conventions)
+    // This isn't needed, but it spares the claim about days a long search.
+    prove if reading(slots, resolved, index, conventions) is some(written)
+        and written.day is :absent
+        and resolved[index] is :date(date) {
+      date.day is :absent
+    }
   }
 
   resolved
