@@ -143,3 +143,21 @@ test "a ditto or an illegible mark isn't taken for part of a number" {
   expect queries_of("text", [each("do. 5 | Skye", "12x | Skye")], ["@illegible x"])
     == ["line 1, No: not a number, a range or a rising list of them"]
 }
+
+test "Ditto. is a mark, and not a name" {
+  expect traced("words", ["Quercus robur", "Ditto. ilex", "DITTO.", "Salix alba", `"`]) == [
+    "Quercus robur <written, line 1>",
+    "Quercus ilex <partly ditto, Quercus line 1; ilex line 2>",
+    "Quercus ilex <ditto, Quercus line 1; ilex line 2>",
+    "Salix alba <written, line 4>",
+    "Salix alba <ditto, line 4>",
+  ]
+  expect traced("text", ["A. Ley", "Ditto.", `"`, "[?]", "ditto."]) == [
+    "A. Ley <written, line 1>",
+    "A. Ley <ditto, line 1>",
+    "A. Ley <ditto, line 1>",
+    "<unknown, line 4: illegible>",
+    "<unknown, line 4: illegible>",
+  ]
+  expect values_of("text", ["A. Ley", "Ditto."], ["@ditto id."]) == ["A. Ley", "Ditto."]
+}
