@@ -1,6 +1,6 @@
-// Has clerks write down dates that the test knows, and expects the program to give them back.
+// Writes cells in the many ways that clerks did, and expects the program to give what they meant.
 import time
-import ./helpers { traced, values_of }
+import ./helpers { expand_column, traced, values_of }
 
 table Order   | declaration: Str {
   day_first   | "@date-order day-first"
@@ -106,4 +106,14 @@ test "where no month is known above, no number after a leading mark becomes one"
   declarations: List<Str> = [each(Order.all).declaration, each("@years 1880-1899", "@note")]
   found = values_of("date", [above, cell], declarations).last() else panic("the cell has a record")
   expect found.split('-').get(1) is none | some("XX")
+}
+
+test "ditto means what a quote does, however it's shortened, stopped or capitalized" {
+  mark = each("do", "Do", "DO", "ditto", "Ditto", "DITTO", "dItTo") + each("", ".")
+  kind = each("text", "words", "place", "date")
+  above = each("May 3 1887", "[?]", "")
+  line = each("2 | _", "2 | _ _", "2 | _ 6", "2 | 6 _", "2 | _, 6", "@heading Cell: _")
+  expect traced(kind, [above, line.replace("_", mark), `"`])
+    == traced(kind, [above, line.replace("_", `"`), `"`])
+  expect expand_column(kind, ["{mark} 5 | {above}"]).entries[0].runs.is_empty()
 }
