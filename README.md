@@ -80,7 +80,7 @@ The declarations go before the first row. Only `@columns` is required.
 | Declaration | Meaning | Default |
 |-|-|-|
 | `@columns NAME: KIND \| ...` | The kinds are below. Exactly one column is the `number`. | `text` |
-| `@ditto id. \| -` | The ditto marks | `"` `""` `“` `”` `„` `〃` `''` `,,` `do` `do.` `ditto` |
+| `@ditto id. \| -` | The ditto marks, in any capitals. A list replaces the usual ones. | `"` `""` `“` `”` `„` `〃` `''` `,,` `do` `do.` `ditto` `ditto.` |
 | `@same-place ebenda` | The same-place notes | `same place`, `same locality`, `same loc.`, `ibid.`, `ib.` |
 | `@illegible [...]` | What makes a cell illegible | `[?]` `[illegible]` |
 | `@crossed-out skip` or `follow` | Whether the lines beneath a crossed-out one refer to it | `skip` |

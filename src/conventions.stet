@@ -34,6 +34,7 @@ pub data Conventions {
     "do",
     "do.",
     "ditto",
+    "ditto.",
   ],
   same_place_notes: List<Text> = [
     "same place", "same locality", "same loc.", "ibid", "ibid.", "ib.",
