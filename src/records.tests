@@ -161,3 +161,20 @@ test "Ditto. is a mark, and not a name" {
   ]
   expect values_of("text", ["A. Ley", "Ditto."], ["@ditto id."]) == ["A. Ley", "Ditto."]
 }
+
+const unclear = "it isn't clear how much the ditto mark repeats"
+
+test "a mark that's typed without its space isn't part of the name" {
+  expect traced("words", ["Quercus robur", `"petraea`, `"`, "Salix alba"]) == [
+    "Quercus robur <written, line 1>",
+    "<unknown, line 2: {unclear}>",
+    "<unknown, line 2: {unclear}>",
+    "Salix alba <written, line 4>",
+  ]
+  expect traced("place", ["Skye", `"The Firs"`, "“Challenger” Stn 6", `"N. slope`]) == [
+    "Skye <written, line 1>",
+    `"The Firs" <written, line 2>`,
+    "“Challenger” Stn 6 <written, line 3>",
+    "<unknown, line 4: {unclear}>",
+  ]
+}
