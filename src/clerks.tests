@@ -117,3 +117,40 @@ test "ditto means what a quote does, however it's shortened, stopped or capitali
     == traced(kind, [above, line.replace("_", `"`), `"`])
   expect expand_column(kind, ["{mark} 5 | {above}"]).entries[0].runs.is_empty()
 }
+
+// The usual marks that have no letters.
+const signs: [Str; 8] = [`"`, `""`, "“", "”", "„", "\u{3003}", "''", ",,"]
+const kinds_of_text: [Str; 3] = ["text", "words", "place"]
+const unclear = "<unknown, line 2: it isn't clear how much the ditto mark repeats>"
+
+test "a sign that runs into a word is queried, and nothing beneath repeats it" {
+  word = each("petraea", "N. slope", "Ørsted's", "山", "ilex do.", "same place")
+  kind = each(kinds_of_text)
+  expect traced(kind, ["Quercus robur", each(signs) + word, `"`]).last_items(2)
+    == [unclear, unclear]
+}
+
+test "a sign that runs into an illegible word is called illegible" {
+  expect traced(each(kinds_of_text), ["Skye", each(signs) + "pet[?]"])[1]
+    == "<unknown, line 2: illegible>"
+}
+
+test "a quotation, or a sign that doesn't lead straight into a word, stays as written" {
+  sign = each(signs)
+  cell = each(
+    "{sign}The Firs{each(signs)}",
+    "{sign}Challenger{sign} Stn 6",
+    "{sign}6 fathoms",
+    "shell 6{sign} long",
+    "Quercus {sign}petraea",
+    "Dover",
+    "do.ver",
+  )
+  expect values_of(each(kinds_of_text), ["Skye", cell])[1] == cell
+}
+
+test "only a register's own signs can run into a word" {
+  lines: List<Str> = ["Skye", "-ilex", "-ilex-", `"ilex`, "id.ilex"]
+  expect values_of(each(kinds_of_text), lines, ["@ditto - | id."])
+    == ["Skye", "", "-ilex-", `"ilex`, "id.ilex"]
+}

@@ -13,6 +13,9 @@ table Place  | text: Str {
   smudged    | "M[?]"
   ditto      | "\""
   also_ditto | "do."
+  long_ditto | "Ditto."
+  run_on     | "\"Skye"
+  quoted     | "\"Rum\""
   note       | "same place"
 }
 
@@ -108,9 +111,9 @@ fn Book.date_cell(self, index: Size) -> When? {
 // The item that supplies this one's place, or none if it has no known place.
 fn Book.place_source(self, index: Size) -> Size? {
   match try @place_cell(index) {
-    :skye | :mull => index
-    :blank | :smudged => none
-    :ditto | :also_ditto | :note => {
+    :skye | :mull | :quoted => index
+    :blank | :smudged | :run_on => none
+    :ditto | :also_ditto | :long_ditto | :note => {
       @place_source(try @visible(index).first_where(upper => @place_cell(upper) is not none))
     }
   }
