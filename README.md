@@ -98,6 +98,12 @@ The declarations go before the first row. Only `@columns` is required.
 - **date:** `3 May 1887`, `3.v.87`, `May 3rd`, `5/1887`, `1887`, `4` or `4 " "`, with English months.
   A span such as `3-5 May` is queried, and so is `May 12` unless `@years` rules out a year in '12.
 
+In a column of text, words or places, a cell such as `"petraea` may be a ditto typed without its
+space, or a quotation. So a cell is unknown if it begins with a ditto mark that has no letters, a
+letter follows that directly, and no other such mark is in the cell. Its query is "it isn't clear how
+much the ditto mark repeats", though an illegible cell is still called illegible. `"The Firs"`,
+`“Challenger” Stn 6` and `shell 6" long` stay as written.
+
 ### Marks in dates
 
 Where a mark stands for a month in letters (a name or a Roman numeral), `@date-order` doesn't matter.

@@ -30,6 +30,7 @@ pub fn read(written: Str, kind: ColumnKind, conventions: Conventions) -> Cell {
   }
 
   if conventions.has_illegible(written) { return :doubtful(:illegible) }
+  if starts_with_joined_mark(key, conventions) { return :doubtful(:partial_ditto) }
   if kind is :place and read_note(written, conventions) is some(note) { return note }
   read_text(written, kind, conventions)
 }
@@ -40,6 +41,19 @@ pub fn read_numbers(written: Str, conventions: Conventions) -> List<Run> {
   if starts_with_ditto or conventions.has_illegible(written) { return [] }
   numbers.read(written) else []
 }
+
+// Whether the cell is like `"petraea`, which may be a ditto without its space or an open quotation.
+fn starts_with_joined_mark(key: Str, conventions: Conventions) -> Bool {
+  if starts_with_letter(key) { return false }
+  signs = conventions.ditto_marks.filter(mark => not mark.chars.any(c => unicode.is_letter(c)))
+  signs.any(sign => {
+    key.strip_prefix(sign) is some(rest)
+      and starts_with_letter(rest)
+      and not signs.any(other => rest.contains(other))
+  })
+}
+
+fn starts_with_letter(text: Str) -> Bool { text.chars.first() is some(c) and unicode.is_letter(c) }
 
 // Reads `same place` or `same place as no. 102`, or returns none if the cell has no such note.
 fn read_note(written: Str, conventions: Conventions) -> Cell? {
@@ -58,7 +72,7 @@ fn read_note(written: Str, conventions: Conventions) -> Cell? {
 
 fn starts_with_words(text: Str, start: Str) -> Bool {
   rest = text.strip_prefix(start) else return false
-  not (rest.chars.first() is some(next) and unicode.is_letter(next))
+  not starts_with_letter(rest)
 }
 
 fn named_specimen(words: [Str]) -> Run? {
