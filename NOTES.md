@@ -1,16 +1,7 @@
 # Notes
 
 ## Open questions about the spec
-- **What does a transcript look like?** The spec gives no format. It's plain text with `|` between
-  cells, since the commonest ditto mark is CSV's quote. README.md describes it.
-- **Does a ditto beneath a crossed-out row repeat that row?** That depends on when the clerk crossed
-  it out, which the page doesn't show. It passes over the row, unless the register declares otherwise.
-- **Does a ditto just beneath a heading repeat the heading, or the last page's row?** It repeats the
-  heading if that names its column, and otherwise the row.
-- **What is a ditto beneath a blank cell?** It's unknown. To reach past the blank would be to treat
-  the blank as a ditto.
-- **Are two entries with the same number one specimen or two?** Both get a record, and the clash is
-  queried.
+None.
 
 ## Rules that must always hold
 1. A blank cell is never treated as a ditto.
@@ -23,6 +14,11 @@
 8. A mark that stands under a month in letters never turns the day after it into another month.
 
 ## Other rules
+- A transcript is plain text with `|` between cells, since the commonest ditto mark is CSV's quote.
+- A ditto passes over a crossed-out row, unless the register declares otherwise.
+- A ditto just beneath a heading repeats the heading if that names its column, and otherwise the row.
+- A ditto beneath a blank cell is unknown. To reach past the blank would be to treat it as a ditto.
+- Two entries with the same number both get a record, and the clash is queried.
 - A heading that's inserted or crossed out is treated as such a row would be.
 - An insertion beneath another insertion reads that one, since the page doesn't show which is older.
 - Leading zeros are kept in a record, but 012 and 12 are the same specimen number.
