@@ -122,42 +122,43 @@ fn Book.place_source(self, index: Size) -> Size? {
 // A part is -1 if it's unknown, and 0 if the date doesn't have it.
 data Parts { year: Int = -1, month: Int = -1, day: Int = -1, month_cell: When? = none }
 
-fn Book.date(self, index: Size) -> Parts {
-  when = @date_cell(index) else panic("this item has a date")
+// `earlier` has the date of each item above this one.
+fn Book.date(self, index: Size, earlier: [Parts]) -> Parts {
+  when = @date_cell(index) else return Parts {}
   if when is :blank | :smudged { return Parts {} }
-  if when is :ditto { return @date_above(index) }
-  if when is :mark_six | :mark_year | :day_mark { return @marked_date(index, when) }
+  if when is :ditto { return @date_above(index, earlier) }
+  if when is :mark_six | :mark_year | :day_mark { return @marked_date(index, when, earlier) }
 
   month_cell = if when.month == 0 { none } else { some(when) }
   own = Parts { year: when.year, month: when.month, day: when.day, month_cell }
   if own.year != 0 { return own }
 
-  lent = @lent_date(index, own)
+  lent = @lent_date(index, own, earlier)
   if own.month != 0 { return Parts { ..own, year: lent.year } }
   Parts { ..lent, month: if lent.month > 0 { lent.month } else { -1 }, day: own.day }
 }
 
-fn Book.date_above(self, index: Size) -> Parts {
+fn Book.date_above(self, index: Size, earlier: [Parts]) -> Parts {
   upper = @visible(index).first_where(upper => @date_cell(upper) is not none)
-  upper.map(found => @date(found)) else Parts {}
+  upper.map(found => earlier[found]) else Parts {}
 }
 
 // The date that fills in what `own` leaves out.
-fn Book.lent_date(self, index: Size, own: Parts) -> Parts {
+fn Book.lent_date(self, index: Size, own: Parts, earlier: [Parts]) -> Parts {
   dated = @visible(index).filter(upper => @date_cell(upper) is not none)
   lender = dated.first_where(upper => match @source {
     :above => @date_cell(upper) != :blank
     :heading => @items[upper] is :date_heading(_) and not @items[upper..index].has(:page)
   })
 
-  lent = lender.map(upper => @date(upper)) else Parts {}
+  lent = lender.map(upper => earlier[upper]) else Parts {}
   steps_back = if own.month == 0 { own.day < lent.day } else { 0 < own.month < lent.month }
   if @source is :above and steps_back { Parts {} } else { lent }
 }
 
 // A date that has a mark beside a number.
-fn Book.marked_date(self, index: Size, when: When) -> Parts {
-  above = @date_above(index)
+fn Book.marked_date(self, index: Size, when: When, earlier: [Parts]) -> Parts {
+  above = @date_above(index, earlier)
   has_month = above.month > 0
   if when is :mark_year {
     return Parts {
@@ -175,7 +176,7 @@ fn Book.marked_date(self, index: Size, when: When) -> Parts {
 
     if @order == :day_first and has_month {
       june = Parts { month: 6, month_cell: when }
-      return Parts { ..june, year: @lent_date(index, june).year }
+      return Parts { ..june, year: @lent_date(index, june, earlier).year }
     }
 
     if @order != :month_first { return Parts {} }
@@ -185,7 +186,7 @@ fn Book.marked_date(self, index: Size, when: When) -> Parts {
 
   // The mark is the month, unless there's no day above, when the number may be the month instead.
   if has_month and above.day != 0 { return Parts { ..above, day: when.day } }
-  Parts { year: @lent_date(index, Parts {}).year, day: when.day }
+  Parts { year: @lent_date(index, Parts {}, earlier).year, day: when.day }
 }
 
 fn Parts.text(self) -> Text {
@@ -201,8 +202,9 @@ fn Parts.text(self) -> Text {
 }
 
 fn Book.expected(self) -> List<Text> {
-  var rows = List<Text>()
+  var rows = List<Text>(), dates = List<Parts>()
   for index, item in @items {
+    dates.push(@date(index, dates))
     row = item.as_row() else continue
     if row.mark is :crossed { continue }
     place = @place_source(index).map(source => {
@@ -210,7 +212,7 @@ fn Book.expected(self) -> List<Text> {
     })
 
     for offset in 0..row.count {
-      rows.push("{index * 10 + offset} / {place else ""} / {@date(index).text()}")
+      rows.push("{index * 10 + offset} / {place else ""} / {dates[index].text()}")
     }
   }
 
