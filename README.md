@@ -121,7 +121,7 @@ up it is.
   never taken for the month. A date that would be read that way, such as `" 6` in a day-first
   register, is unknown, with the query that it can be read in two ways.
 
-Any other date with a mark follows `@date-order`, as one in figures does.
+In any other date, a mark for the month has to be where `@date-order` allows a month in figures.
 
 ## What's proved, and what's only tested
 
