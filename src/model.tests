@@ -19,6 +19,20 @@ table Place  | text: Str {
   note       | "same place"
 }
 
+table Name    | text: Str {
+  oak         | "Quercus robur"
+  willow      | "Salix"
+  variety     | "Ulmus glabra var. minor"
+  new_species | "\" ilex"
+  new_genus   | "Pinus do."
+  third_word  | "\" \" alba"
+  two_dittos  | "\" \""
+  ditto       | "\""
+  blank       | ""
+  smudged     | "Quercus [?]"
+  run_on      | "\"ilex"
+}
+
 // A part that's 0 is left out.
 table When   | text: Str    | year: Int = 0 | month: Int = 0 | day: Int = 0 {
   full       | "9 May 1887" | 1887          | 5              | 9
@@ -46,8 +60,12 @@ table Mark   | text: Str {
 }
 
 type Count = Int where 1 <= it <= 3
-data Row { mark: Mark, count: Count, place: Place, when: When }
-type Item = row(Row) | another_row(Row) | place_heading(Place) | date_heading(When) | page | gap
+data Row { mark: Mark, count: Count, place: Place, when: When, name: Name }
+
+data Heading { mark: Mark, place: Place?, when: When?, name: Name? }
+  where place is not none or when is not none or name is not none
+
+type Item = row(Row) | another_row(Row) | third_row(Row) | heading(Heading) | page | gap
 type Source = above | heading
 type Order = day_first | month_first
 data Book { follows_crossed: Bool, source: Source, order: Order?, items: List<Item> }
@@ -55,24 +73,33 @@ data Book { follows_crossed: Bool, source: Source, order: Order?, items: List<It
 const first_line = 6
 
 fn Item.as_row(self) -> Row? {
-  if self is :row(row) | :another_row(row) { row } else { none }
+  if self is :row(row) | :another_row(row) | :third_row(row) { row } else { none }
+}
+
+fn Item.mark(self) -> Mark {
+  if self is :heading(heading) { heading.mark } else { @as_row()?.mark else :plain }
 }
 
 fn Item.text(self, index: Int) -> Text {
   match self {
-    :row(row) | :another_row(row) => {
+    :row(row) | :another_row(row) | :third_row(row) => {
       numbers = "{index * 10}-{index * 10 + row.count - 1}"
-      "{row.mark.text}{numbers} | {row.place.text} | {row.when.text}"
+      "{row.mark.text}{numbers} | {row.place.text} | {row.when.text} | {row.name.text}"
     }
-    :place_heading(place) => "@heading Place: {place.text}"
-    :date_heading(when) => "@heading Date: {when.text}"
+    :heading(heading) => {
+      var parts = List<Text>()
+      if heading.place is some(place) { parts.push("Place: {place.text}") }
+      if heading.when is some(when) { parts.push("Date: {when.text}") }
+      if heading.name is some(name) { parts.push("Name: {name.text}") }
+      "{heading.mark.text}@heading {parts.join(" | ")}"
+    }
     :page => "@page p"
     :gap => "@gap"
   }
 }
 
 fn Book.text(self) -> Text {
-  var text = "@columns No: number | Place: place | Date: date\n"
+  var text = "@columns No: number | Place: place | Date: date | Name: words\n"
   text.add("@crossed-out {if @follows_crossed { "follow" } else { "skip" }}\n")
   text.add("@missing-year {@source.name}\n@missing-month {@source.name}\n")
   text.add(match @order {
@@ -87,11 +114,11 @@ fn Book.text(self) -> Text {
 
 // The items that the writer of this one could have meant, nearest first, as far as any gap.
 fn Book.visible(self, index: Size) -> List<Size> {
-  is_inserted = @items[index].as_row()?.mark == :inserted
+  is_inserted = @items[index].mark() is :inserted
   var found = List<Size>()
   for upper in reverse 0..index {
     if @items[upper] is :gap { break }
-    mark = @items[upper].as_row()?.mark else :plain
+    mark = @items[upper].mark()
     if mark is :crossed and not @follows_crossed { continue }
     if mark is :inserted and not is_inserted { continue }
     found.push(upper)
@@ -101,11 +128,15 @@ fn Book.visible(self, index: Size) -> List<Size> {
 }
 
 fn Book.place_cell(self, index: Size) -> Place? {
-  if @items[index] is :place_heading(place) { place } else { @items[index].as_row()?.place }
+  if @items[index] is :heading(heading) { heading.place } else { @items[index].as_row()?.place }
 }
 
 fn Book.date_cell(self, index: Size) -> When? {
-  if @items[index] is :date_heading(when) { when } else { @items[index].as_row()?.when }
+  if @items[index] is :heading(heading) { heading.when } else { @items[index].as_row()?.when }
+}
+
+fn Book.name_cell(self, index: Size) -> Name? {
+  if @items[index] is :heading(heading) { heading.name } else { @items[index].as_row()?.name }
 }
 
 // The item that supplies this one's place, or none if it has no known place.
@@ -117,6 +148,31 @@ fn Book.place_source(self, index: Size) -> Size? {
       @place_source(try @visible(index).first_where(upper => @place_cell(upper) is not none))
     }
   }
+}
+
+data Word { text: Text, line: Int }
+
+// The words of this item's name, or none if it has no known name.
+fn Book.name(self, index: Size) -> List<Word>? {
+  upper = @visible(index).first_where(upper => @name_cell(upper) is not none)
+  above = if upper is some(found) { @name(found) } else { none }
+  line = index + first_line
+  match try @name_cell(index) {
+    :oak | :willow | :variety => {
+      (try @name_cell(index)).text.words().map(word => Word { text: word, line })
+    }
+    :new_species => [try (try above).get(0), Word { text: "ilex", line }]
+    :new_genus => [Word { text: "Pinus", line }, try (try above).get(1)]
+    :third_word => [try (try above).get(0), try (try above).get(1), Word { text: "alba", line }]
+    :ditto | :two_dittos => above
+    :blank | :smudged | :run_on => none
+  }
+}
+
+fn cited_name(words: [Word]) -> Text {
+  name = words.map(word => word.text).join(" ")
+  if words.all(word => word.line == words[0].line) { return "{name} line {words[0].line}" }
+  "{name} {words.map(word => "{word.text} line {word.line}").join("; ")}"
 }
 
 // A part is -1 if it's unknown, and 0 if the date doesn't have it.
@@ -148,7 +204,7 @@ fn Book.lent_date(self, index: Size, own: Parts, earlier: [Parts]) -> Parts {
   dated = @visible(index).filter(upper => @date_cell(upper) is not none)
   lender = dated.first_where(upper => match @source {
     :above => @date_cell(upper) != :blank
-    :heading => @items[upper] is :date_heading(_) and not @items[upper..index].has(:page)
+    :heading => @items[upper] is :heading(_) and not @items[upper..index].has(:page)
   })
 
   lent = lender.map(upper => earlier[upper]) else Parts {}
@@ -211,8 +267,9 @@ fn Book.expected(self) -> List<Text> {
       "{@place_cell(source)?.text else ""} line {source + first_line}"
     })
 
+    name = @name(index).map(words => cited_name(words))
     for offset in 0..row.count {
-      rows.push("{index * 10 + offset} / {place else ""} / {dates[index].text()}")
+      rows.push("{index * 10 + offset} / {place else ""} / {dates[index].text()} / {name else ""}")
     }
   }
 
@@ -225,24 +282,36 @@ fn sheet_rows(text: Str) -> List<List<Text>> {
   csv.rows(out.utf8() else panic("the sheet is text"), ',').split_off(1)
 }
 
+const inserted_column = 6
+
+// The value in one of the sheet's first columns, with its source if it's known.
+fn cited(row: [Text], column: Size) -> Text {
+  if row[column].is_empty() { "" } else { "{row[column]} {row[7 + 3 * column]}" }
+}
+
 test "the sheet matches the model" (book: Book) {
-  found = sheet_rows(book.text()).map(row => {
-    place = if row[1].is_empty() { "" } else { "{row[1]} {row[9]}" }
-    "{row[0]} / {place} / {row[2]}"
-  })
+  found = sheet_rows(book.text())
+    .map(row => { "{row[0]} / {cited(row, 1)} / {row[2]} / {cited(row, 3)}" })
 
   expect found == book.expected()
 }
 
-test "an insertion or a skipped row changes no older record" (book: Book, at: u8, row: Row) {
+test "an insertion or a skipped line changes no older record" (
+  book: Book,
+  at: u8,
+  row: Row,
+  heading: Heading,
+) {
   var with_row = Book { ..book, follows_crossed: false }
   index = Int(at) % (book.items.size + 1)
-  with_row.items.insert(index, :row(Row { ..row, mark: each(Mark.inserted, Mark.crossed) }))
+  mark = each(Mark.inserted, Mark.crossed)
+  added = each(Item.row(Row { ..row, mark }), Item.heading(Heading { ..heading, mark }))
+  with_row.items.insert(index, added)
   var lines = with_row.text().lines().map(line => copy line)
   lines[index + first_line - 1] = "@note"
 
-  older = sheet_rows(with_row.text()).filter(cells => cells[5] == "no")
-  expect older == sheet_rows(lines.join("\n")).filter(cells => cells[5] == "no")
+  older = sheet_rows(with_row.text()).filter(cells => cells[inserted_column] == "no")
+  expect older == sheet_rows(lines.join("\n")).filter(cells => cells[inserted_column] == "no")
 }
 
 test "the affected records are those whose rows differ" (book: Book, at: u8, item: Item) {
