@@ -68,9 +68,17 @@ data Heading { mark: Mark, place: Place?, when: When?, name: Name? }
 type Item = row(Row) | another_row(Row) | third_row(Row) | heading(Heading) | page | gap
 type Source = above | heading
 type Order = day_first | month_first
-data Book { follows_crossed: Bool, source: Source, order: Order?, items: List<Item> }
 
-const first_line = 6
+data Book {
+  follows_crossed: Bool,
+  year_source: Source?,
+  month_source: Source?,
+  completes_backward: Bool,
+  order: Order?,
+  items: List<Item>,
+}
+
+const first_line = 7
 
 fn Item.as_row(self) -> Row? {
   if self is :row(row) | :another_row(row) | :third_row(row) { row } else { none }
@@ -101,7 +109,9 @@ fn Item.text(self, index: Int) -> Text {
 fn Book.text(self) -> Text {
   var text = "@columns No: number | Place: place | Date: date | Name: words\n"
   text.add("@crossed-out {if @follows_crossed { "follow" } else { "skip" }}\n")
-  text.add("@missing-year {@source.name}\n@missing-month {@source.name}\n")
+  text.add(@year_source.map(source => "@missing-year {source.name}\n") else "@note\n")
+  text.add(@month_source.map(source => "@missing-month {source.name}\n") else "@note\n")
+  text.add("@backward-dates {if @completes_backward { "complete" } else { "query" }}\n")
   text.add(match @order {
     some(:day_first) => "@date-order day-first\n"
     some(:month_first) => "@date-order month-first\n"
@@ -175,8 +185,34 @@ fn cited_name(words: [Word]) -> Text {
   "{name} {words.map(word => "{word.text} line {word.line}").join("; ")}"
 }
 
-// A part is -1 if it's unknown, and 0 if the date doesn't have it.
-data Parts { year: Int = -1, month: Int = -1, day: Int = -1, month_cell: When? = none }
+// A part is -1 if it's unknown, and 0 if the date doesn't have it. Only a known part has a line.
+data Parts {
+  year: Int = -1,
+  month: Int = -1,
+  day: Int = -1,
+  month_cell: When? = none,
+  year_line: Int = 0,
+  month_line: Int = 0,
+  day_line: Int = 0,
+}
+
+fn Parts.with_year_of(self, lender: Parts) -> Parts {
+  Parts { ..self, year: lender.year, year_line: lender.year_line }
+}
+
+// What the cell itself gives.
+fn When.parts(self, index: Size) -> Parts {
+  line = index + first_line
+  Parts {
+    year: @year,
+    month: @month,
+    day: @day,
+    month_cell: if @month == 0 { none } else { some(self) },
+    year_line: line,
+    month_line: line,
+    day_line: line,
+  }
+}
 
 // `earlier` has the date of each item above this one.
 fn Book.date(self, index: Size, earlier: [Parts]) -> Parts {
@@ -185,13 +221,17 @@ fn Book.date(self, index: Size, earlier: [Parts]) -> Parts {
   if when is :ditto { return @date_above(index, earlier) }
   if when is :mark_six | :mark_year | :day_mark { return @marked_date(index, when, earlier) }
 
-  month_cell = if when.month == 0 { none } else { some(when) }
-  own = Parts { year: when.year, month: when.month, day: when.day, month_cell }
+  own = when.parts(index)
   if own.year != 0 { return own }
 
-  lent = @lent_date(index, own, earlier)
-  if own.month != 0 { return Parts { ..own, year: lent.year } }
-  Parts { ..lent, month: if lent.month > 0 { lent.month } else { -1 }, day: own.day }
+  year_lender = @lent_date(index, own, @year_source, earlier)
+  if own.month != 0 { return own.with_year_of(year_lender) }
+  month_lender = @lent_date(index, own, @month_source, earlier)
+  if month_lender.month > 0 {
+    return Parts { ..month_lender, day: own.day, day_line: own.day_line }
+  }
+
+  Parts { ..own, month: -1 }.with_year_of(year_lender)
 }
 
 fn Book.date_above(self, index: Size, earlier: [Parts]) -> Parts {
@@ -200,39 +240,41 @@ fn Book.date_above(self, index: Size, earlier: [Parts]) -> Parts {
 }
 
 // The date that fills in what `own` leaves out.
-fn Book.lent_date(self, index: Size, own: Parts, earlier: [Parts]) -> Parts {
+fn Book.lent_date(self, index: Size, own: Parts, source: Source?, earlier: [Parts]) -> Parts {
   dated = @visible(index).filter(upper => @date_cell(upper) is not none)
-  lender = dated.first_where(upper => match @source {
-    :above => @date_cell(upper) != :blank
-    :heading => @items[upper] is :heading(_) and not @items[upper..index].has(:page)
+  lender = dated.first_where(upper => match source {
+    none => false
+    some(:above) => @date_cell(upper) != :blank
+    some(:heading) => @items[upper] is :heading(_) and not @items[upper..index].has(:page)
   })
 
   lent = lender.map(upper => earlier[upper]) else Parts {}
   steps_back = if own.month == 0 { own.day < lent.day } else { 0 < own.month < lent.month }
-  if @source is :above and steps_back { Parts {} } else { lent }
+  if source is some(:above) and steps_back and not @completes_backward { Parts {} } else { lent }
 }
 
 // A date that has a mark beside a number.
 fn Book.marked_date(self, index: Size, when: When, earlier: [Parts]) -> Parts {
   above = @date_above(index, earlier)
   has_month = above.month > 0
+  line = index + first_line
+  with_day = Parts { ..above, day: when.day, day_line: line }
   if when is :mark_year {
     return Parts {
       ..above,
       year: when.year,
+      year_line: line,
       month: if has_month { above.month } else { -1 },
       day: 0,
     }
   }
 
   if when is :mark_six {
-    if above.month_cell is some(:name_first | :month_year | :month_only) {
-      return Parts { ..above, day: when.day }
-    }
+    if above.month_cell is some(:name_first | :month_year | :month_only) { return with_day }
 
     if @order == :day_first and has_month {
-      june = Parts { month: 6, month_cell: when }
-      return Parts { ..june, year: @lent_date(index, june, earlier).year }
+      june = Parts { month: 6, month_cell: when, month_line: line }
+      return june.with_year_of(@lent_date(index, june, @year_source, earlier))
     }
 
     if @order != :month_first { return Parts {} }
@@ -241,8 +283,9 @@ fn Book.marked_date(self, index: Size, when: When, earlier: [Parts]) -> Parts {
   }
 
   // The mark is the month, unless there's no day above, when the number may be the month instead.
-  if has_month and above.day != 0 { return Parts { ..above, day: when.day } }
-  Parts { year: @lent_date(index, Parts {}, earlier).year, day: when.day }
+  if has_month and above.day != 0 { return with_day }
+  year_lender = @lent_date(index, Parts {}, @year_source, earlier)
+  Parts { day: when.day, day_line: line }.with_year_of(year_lender)
 }
 
 fn Parts.text(self) -> Text {
@@ -257,6 +300,16 @@ fn Parts.text(self) -> Text {
   text
 }
 
+// The lines that are cited for the known parts.
+fn Parts.lines(self) -> Text {
+  parts = [("year", @year, @year_line), ("month", @month, @month_line), ("day", @day, @day_line)]
+  if parts.all(((_, part, line)) => part == 0 or (part > 0 and line == @year_line)) {
+    return "line {@year_line}"
+  }
+
+  parts.filter(((_, part, _)) => part > 0).map(((name, _, line)) => "{name} line {line}").join("; ")
+}
+
 fn Book.expected(self) -> List<Text> {
   var rows = List<Text>(), dates = List<Parts>()
   for index, item in @items {
@@ -268,8 +321,9 @@ fn Book.expected(self) -> List<Text> {
     })
 
     name = @name(index).map(words => cited_name(words))
+    date = "{dates[index].text()} {dates[index].lines()}"
     for offset in 0..row.count {
-      rows.push("{index * 10 + offset} / {place else ""} / {dates[index].text()} / {name else ""}")
+      rows.push("{index * 10 + offset} / {place else ""} / {date.trim()} / {name else ""}")
     }
   }
 
@@ -284,14 +338,17 @@ fn sheet_rows(text: Str) -> List<List<Text>> {
 
 const inserted_column = 6
 
-// The value in one of the sheet's first columns, with its source if it's known.
+// The value in one of the sheet's first columns, with the sources of what's known of it.
 fn cited(row: [Text], column: Size) -> Text {
-  if row[column].is_empty() { "" } else { "{row[column]} {row[7 + 3 * column]}" }
+  if row[column].is_empty() { return "" }
+  known = row[7 + 3 * column].split_text("; ").filter(source => not source.contains(":"))
+  "{row[column]} {known.join("; ")}"
 }
 
 test "the sheet matches the model" (book: Book) {
-  found = sheet_rows(book.text())
-    .map(row => { "{row[0]} / {cited(row, 1)} / {row[2]} / {cited(row, 3)}" })
+  found = sheet_rows(book.text()).map(row => {
+    "{row[0]} / {cited(row, 1)} / {cited(row, 2)} / {cited(row, 3)}"
+  })
 
   expect found == book.expected()
 }
