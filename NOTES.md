@@ -1,7 +1,8 @@
 # Notes
 
 ## Open questions about the spec
-None.
+- Should an original line's `same place as 5a` find 5a if that's a later insertion? The clerk can't
+  have meant a line that wasn't there yet, so for now it's unknown and queried (rule 6).
 
 ## Rules that must always hold
 1. A blank cell is never treated as a ditto.
@@ -35,4 +36,5 @@ None.
 - A dash between two numbers always makes a range, so a register can't use 91-104 as one number.
 - A row whose cells are all blank is still an entry. It gets a record without a number, and a query.
 - A cell that's only partly legible is unknown, except that a date keeps its legible parts.
-- A same-place note can only name a specimen that's above it.
+- A same-place note can only name a specimen that's above it, though a gap may come between. It can't
+  name a crossed-out row, whatever @crossed-out says, and only an insertion can name an insertion.

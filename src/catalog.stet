@@ -47,13 +47,13 @@ pub fn Catalog.clashes(self) -> List<Clash> {
   clashes
 }
 
-// The position of the line before `end` that holds this number, if there's exactly one.
-pub fn Catalog.find_before(self, end: Size, series: Series, number: Int) -> Size? {
+// The position of the line that holds this number, if exactly one of those that are seen does.
+pub fn Catalog.find(self, series: Series, number: Int, is_seen: fn(Size) -> Bool) -> Size? {
   list = try @by_series.get(series)
   var found: Size? = none
   for listed in reverse list[..list.partition_point(each => each.holding.run.first <= number)] {
     if listed.reach < number { break }
-    if listed.holding.run.last < number or listed.holding.position >= end { continue }
+    if listed.holding.run.last < number or not is_seen(listed.holding.position) { continue }
     if found is not none { return none }
     found = listed.holding.position
   }

@@ -8,6 +8,16 @@ pub spec fn sees(viewer: Layer, seen: Layer) -> Bool {
   seen is :original or (seen is :insertion and viewer is :insertion)
 }
 
+pub fn can_see(viewer: Layer, seen: Layer) -> Bool {
+  claim result == sees(viewer, seen)
+
+  match seen {
+    :original => true
+    :insertion => viewer is :insertion
+    :hidden => false
+  }
+}
+
 pub spec fn is_nearest(
   layers: [Layer],
   wanted: [Bool],

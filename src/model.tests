@@ -6,7 +6,7 @@ import ./records
 import ./sheet
 import ./transcript
 
-table Place  | text: Str {
+table Place  | text: Str          | named: Int? = none {
   skye       | "Skye"
   mull       | "Mull"
   blank      | ""
@@ -17,6 +17,9 @@ table Place  | text: Str {
   run_on     | "\"Skye"
   quoted     | "\"Rum\""
   note       | "same place"
+  as_first   | "same place as 0"  | 0
+  as_second  | "ibid. as no. 10"  | 10
+  in_range   | "same place as 21" | 21
 }
 
 table Name    | text: Str {
@@ -60,7 +63,11 @@ table Mark   | text: Str {
 }
 
 type Count = Int where 1 <= it <= 3
-data Row { mark: Mark, count: Count, place: Place, when: When, name: Name }
+
+// Now and then a row reuses the numbers of the second item.
+type Numbering = own | also_own | third_own | reused
+
+data Row { mark: Mark, numbering: Numbering, count: Count, place: Place, when: When, name: Name }
 
 data Heading { mark: Mark, place: Place?, when: When?, name: Name? }
   where place is not none or when is not none or name is not none
@@ -80,6 +87,10 @@ data Book {
 
 const first_line = 7
 
+fn Row.first_number(self, index: Int) -> Int {
+  if @numbering is :reused { 10 } else { index * 10 }
+}
+
 fn Item.as_row(self) -> Row? {
   if self is :row(row) | :another_row(row) | :third_row(row) { row } else { none }
 }
@@ -91,7 +102,7 @@ fn Item.mark(self) -> Mark {
 fn Item.text(self, index: Int) -> Text {
   match self {
     :row(row) | :another_row(row) | :third_row(row) => {
-      numbers = "{index * 10}-{index * 10 + row.count - 1}"
+      numbers = "{row.first_number(index)}-{row.first_number(index) + row.count - 1}"
       "{row.mark.text}{numbers} | {row.place.text} | {row.when.text} | {row.name.text}"
     }
     :heading(heading) => {
@@ -151,13 +162,27 @@ fn Book.name_cell(self, index: Size) -> Name? {
 
 // The item that supplies this one's place, or none if it has no known place.
 fn Book.place_source(self, index: Size) -> Size? {
-  match try @place_cell(index) {
+  place = try @place_cell(index)
+  match place {
     :skye | :mull | :quoted => index
     :blank | :smudged | :run_on => none
     :ditto | :also_ditto | :long_ditto | :note => {
       @place_source(try @visible(index).first_where(upper => @place_cell(upper) is not none))
     }
+    :as_first | :as_second | :in_range => @place_source(try @holder(index, try place.named))
   }
+}
+
+// The only row above this item that has this number, and that its writer could have meant.
+fn Book.holder(self, index: Size, number: Int) -> Size? {
+  holders = List.filled_by(index, upper => upper).filter(upper => {
+    @items[upper].as_row() is some(row)
+      and row.first_number(upper) <= number < row.first_number(upper) + row.count
+      and row.mark is not :crossed
+      and (row.mark is not :inserted or @items[index].mark() is :inserted)
+  })
+
+  if holders is [only] { only } else { none }
 }
 
 data Word { text: Text, line: Int }
@@ -323,7 +348,8 @@ fn Book.expected(self) -> List<Text> {
     name = @name(index).map(words => cited_name(words))
     date = "{dates[index].text()} {dates[index].lines()}"
     for offset in 0..row.count {
-      rows.push("{index * 10 + offset} / {place else ""} / {date.trim()} / {name else ""}")
+      number = row.first_number(index) + offset
+      rows.push("{number} / {place else ""} / {date.trim()} / {name else ""}")
     }
   }
 
@@ -336,6 +362,7 @@ fn sheet_rows(text: Str) -> List<List<Text>> {
   csv.rows(out.utf8() else panic("the sheet is text"), ',').split_off(1)
 }
 
+const line_column = 5
 const inserted_column = 6
 
 // The value in one of the sheet's first columns, with the sources of what's known of it.
@@ -385,8 +412,9 @@ test "the affected records are those whose rows differ" (book: Book, at: u8, ite
   corrected = correction.apply(proposed, book.text(), register)
   var listed = List<Text>()
   correction.each_affected(records.expand(register), records.expand(corrected), line => {
-    listed.push(line.cut(' ').0)
+    listed.push(line.cut(':').0)
   })
 
-  expect listed.sorted() == Set.of(differing.map(row => row[0])).keys().sorted()
+  expect listed.sorted()
+    == Set.of(differing.map(row => "{row[0]} (line {row[line_column]})")).keys().sorted()
 }

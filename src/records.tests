@@ -128,6 +128,26 @@ test "a note is queried if its specimen is missing, crossed out, below or on two
     == "<unknown, line 4: the number in the note isn't on exactly one line above>"
 }
 
+test "an older note passes over insertions, and a later one can name them" {
+  lines: List<Str> = [
+    "5 | Skye",
+    "[+] 5 | Mull",
+    "[+] 5a | Rum",
+    "6 | same place as 5",
+    `7 | "`,
+    "8 | same place as 5a",
+    "[+] 8a | same place as 5a",
+    "[+] 8b | same place as 5",
+  ]
+  expect values_of("place", lines) == ["Skye", "Mull", "Rum", "Skye", "Skye", "", "Rum", ""]
+}
+
+test "a note can name a specimen beyond a gap, but never a crossed-out one" {
+  lines: List<Str> = ["Skye", "[x] 2 | Mull", "@gap", "same place as 1", "same place as 2"]
+  expect values_of("place", lines, [each("@crossed-out skip", "@crossed-out follow")])
+    == ["Skye", "Skye", ""]
+}
+
 test "a note with more words isn't guessed at" {
   expect traced("place", ["Skye", each("same place, higher up", "ibid. 1", "same place as")])[1]
     == "<unknown, line 2: the same-place note has more to it than a specimen's number>"
