@@ -73,8 +73,8 @@ fn compare<E>(before: Entry?, after: Entry?, header: [Text], list: fn(Str, Str) 
   if before is some(old_entry) and after is some(new_entry) {
     change = describe_change(old_entry, new_entry, header)
 
-    // The cell of numbers is among those compared, so the numbers are the same too.
-    if change is none { return }
+    // A new convention can make the same cell of numbers unreadable, so compare the runs too.
+    if change is none and old_entry.runs == new_entry.runs { return }
   }
 
   if before is some(entry) {
@@ -82,8 +82,11 @@ fn compare<E>(before: Entry?, after: Entry?, header: [Text], list: fn(Str, Str) 
       match label_in(after, specimen) {
         none => list(label, "removed")
         some(new_label) => {
-          renaming = if new_label == label { "" } else { "now {new_label}; " }
-          list(label, renaming + (change else panic("an entry that's kept has changed")))
+          if new_label != label {
+            list(label, "now {new_label}; {change else "same values"}")
+          } else if change is some(effect) {
+            list(label, effect)
+          }
         }
       }
     })

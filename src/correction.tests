@@ -51,6 +51,11 @@ test "a whole line can be crossed out, and a convention can be changed" {
     == ["2 (line 4): Date: 1887-06-04 -> XXXX-06-04", "3 (line 4): Date: 1887-06-04 -> XXXX-06-04"]
 }
 
+test "a convention that makes a number unreadable affects its record, though no cell changes" {
+  expect affected(2, none, "@illegible 4").last_items(2)
+    == ["4 (line 5): removed", "no number (line 5): added"]
+}
+
 test "a correction that changes nothing affects nothing" {
   expect affected(3, none, "1|Keswik|3 May 1887") == []
 }

@@ -398,23 +398,54 @@ test "an insertion or a skipped line changes no older record" (
   expect older == sheet_rows(lines.join("\n")).filter(cells => cells[inserted_column] == "no")
 }
 
-test "the affected records are those whose rows differ" (book: Book, at: u8, item: Item) {
-  if book.items.is_empty() { return }
-  index = Int(at) % book.items.size
-  var changed = copy book
-  changed.items[index] = item
-  before = sheet_rows(book.text())
-  after = sheet_rows(changed.text())
+// The records whose rows come, go or change if this line of the transcript is retyped.
+fn differing_records(text: Str, at: Size, retyped: Str) -> List<Text> {
+  var lines = text.lines()
+  lines[at - 1] = retyped
+  before = sheet_rows(text)
+  after = sheet_rows(lines.join("\n"))
   differing = (before + after).filter(row => not before.has(row) or not after.has(row))
+  names = differing.map(row => {
+    "{if row[0].is_empty() { "no number" } else { row[0][..] }} (line {row[line_column]})"
+  })
 
-  register = transcript.read(book.text())
-  proposed = Correction { at: index + first_line, column: none, text: item.text(index) }
-  corrected = correction.apply(proposed, book.text(), register)
+  Set.of(names).keys().sorted()
+}
+
+fn listed_records(text: Str, proposed: Correction) -> List<Text> {
+  register = transcript.read(text)
+  corrected = correction.apply(proposed, text, register)
   var listed = List<Text>()
   correction.each_affected(records.expand(register), records.expand(corrected), line => {
     listed.push(line.cut(':').0)
   })
 
-  expect listed.sorted()
-    == Set.of(differing.map(row => "{row[0]} (line {row[line_column]})")).keys().sorted()
+  listed.sorted()
+}
+
+test "the affected records are those whose rows differ" (book: Book, at: u8, item: Item) {
+  if book.items.is_empty() { return }
+  index = Int(at) % book.items.size
+  proposed = Correction { at: index + first_line, column: none, text: item.text(index) }
+  expect listed_records(book.text(), proposed)
+    == differing_records(book.text(), proposed.at, proposed.text)
+}
+
+// The first two of these make some numbers unreadable.
+table Declaration | text: Str {
+  illegible       | "@illegible 1"
+  ditto           | "@ditto 0-0 | 10-11 | skye"
+  same_place      | "@same-place mull"
+  years           | "@years 1900-1920"
+  withdrawn       | "@note"
+}
+
+test "so they are when a declaration is corrected" (
+  book: Book,
+  was: Declaration,
+  now: Declaration,
+) {
+  text = book.text().replace("@crossed-out skip", was.text)
+  expect listed_records(text, Correction { at: 2, column: none, text: now.text })
+    == differing_records(text, 2, now.text)
 }
