@@ -33,6 +33,7 @@
 - Dates are checked against the Gregorian calendar. A year in full may lie outside @years.
 - A record is affected by a correction if any cell of its row would change, even one that only traces
   a value. A specimen is followed by its line and number, so a new number is one removed and one added.
+- A correction to a row's first cell can't begin with `[x]`, `[+]` or `@`. That takes the whole line.
 - A dash between two numbers always makes a range, so a register can't use 91-104 as one number.
 - A row whose cells are all blank is still an entry. It gets a record without a number, and a query.
 - A cell that's only partly legible is unknown, except that a date keeps its legible parts.

@@ -45,7 +45,12 @@ fn with_cell(take register: Register, at: Int, name: Str, text: Str) -> Register
   if text.has('|') { fail unusable("a cell can't have a | in it") }
   position = register.lines.find_where(line => line.at == at and line.cells[index] is not none)
     else fail unusable("line {at} has no cell for {name}")
-  register.lines[position].cells[index] = unicode.trim(text)
+  cell = unicode.trim(text)
+  if index == 0 and register.lines[position].kind is :entry and not transcript.can_begin_row(cell) {
+    fail unusable("to begin a row with [x], [+] or @, correct the whole line")
+  }
+
+  register.lines[position].cells[index] = cell
   register
 }
 

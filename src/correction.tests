@@ -70,3 +70,9 @@ test "a correction that makes no sense is refused" {
   expect refusal(3, none, "1|") == "with the correction, line 3: expected 3 cells, but found 2"
   expect refusal(1, none, "@columns No: number | A | B").starts_with("a correction can't rename")
 }
+
+test "a row's first cell can't be given text that would change what kind of line it is" {
+  expect refusal(4, "No", each("[x] 2-3", " [+]2", "@note"))
+    == "to begin a row with [x], [+] or @, correct the whole line"
+  expect refusal(4, "Locality", each("[x] Skye", "@ Skye")) == "accepted"
+}

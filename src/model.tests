@@ -449,3 +449,22 @@ test "so they are when a declaration is corrected" (
   expect listed_records(text, Correction { at: 2, column: none, text: now.text })
     == differing_records(text, 2, now.text)
 }
+
+test "a corrected cell affects what retyping its row would" (book: Book, at: u8, row: Row) {
+  if book.items.is_empty() { return }
+  index = Int(at) % book.items.size
+  mark = book.items[index].as_row()?.mark else return
+  (position, column, text) = each(
+    (0, "No", "11-12, 21"),
+    (0, "No", "[?]"),
+    (1, "Place", row.place.text),
+    (2, "Date", row.when.text),
+    (3, "Name", row.name.text),
+  )
+
+  var cells = book.items[index].text(index).trim_prefix(mark.text).split('|').map(cell => copy cell)
+  cells[position] = text
+  proposed = Correction { at: index + first_line, column: copy column, text }
+  expect listed_records(book.text(), proposed)
+    == differing_records(book.text(), proposed.at, mark.text + cells.join("|"))
+}

@@ -114,6 +114,11 @@ fn read_flags(line: Str) -> (Flags, Str) {
   }
 }
 
+// Whether this would be read as a row's first cell, and not as a flag or a directive.
+pub fn can_begin_row(cell: Str) -> Bool {
+  read_flags(cell).0 == Flags {} and not cell.starts_with("@")
+}
+
 fn read_row(columns: [Column], row: Str) -> List<Text?> {
   cells = split_cells(row)
   if cells.size != columns.size {
