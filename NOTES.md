@@ -36,6 +36,7 @@
 - A correction to a row's first cell can't begin with `[x]`, `[+]` or `@`. That takes the whole line.
 - A dash between two numbers always makes a range, so a register can't use 91-104 as one number.
 - A row whose cells are all blank is still an entry. It gets a record without a number, and a query.
+- A cell that has an illegible mark is illegible, even if it could be read as ditto marks.
 - A cell that's only partly legible is unknown, except that a date keeps its legible parts.
 - A same-place note can only name a specimen that's above it, though a gap may come between. It can't
   name a crossed-out row, whatever @crossed-out says, and only an insertion can name an insertion.

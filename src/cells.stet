@@ -21,15 +21,22 @@ pub fn read(written: Str, kind: ColumnKind, conventions: Conventions) -> Cell {
   // An empty cell is blank whatever the register declares, and no other cell is.
   claim (result is :blank) == written.is_empty()
 
+  // A cell with an illegible mark is unknown, except that a date may keep its legible parts.
+  claim if not written.is_empty() and conventions.marks_illegible(normalized(written)) {
+    result is :doubtful(:illegible)
+      or (kind is :date and result is :date(date) and date.tokens.has(:illegible))
+  }
+
   if written.is_empty() { return :blank }
   key = normalized(written)
-  if key.words().all(word => conventions.is_ditto(word)) { return :ditto }
+  is_illegible = conventions.has_illegible(key)
+  if not is_illegible and key.words().all(word => conventions.is_ditto(word)) { return :ditto }
   if kind is :date {
     date = written_dates.scan(key, conventions) catch reason { return :doubtful(reason) }
     return :date(date)
   }
 
-  if conventions.has_illegible(written) { return :doubtful(:illegible) }
+  if is_illegible { return :doubtful(:illegible) }
   if starts_with_joined_mark(key, conventions) { return :doubtful(:partial_ditto) }
   if kind is :place and read_note(written, conventions) is some(note) { return note }
   read_text(written, kind, conventions)
@@ -37,8 +44,10 @@ pub fn read(written: Str, kind: ColumnKind, conventions: Conventions) -> Cell {
 
 // Reads a cell in the column of numbers, which has no runs unless it's plainly written out.
 pub fn read_numbers(written: Str, conventions: Conventions) -> List<Run> {
+  claim if conventions.marks_illegible(normalized(written)) { result.is_empty() }
+
   starts_with_ditto = unicode.words(written).first() is some(word) and conventions.is_ditto(word)
-  if starts_with_ditto or conventions.has_illegible(written) { return [] }
+  if starts_with_ditto or conventions.has_illegible(normalized(written)) { return [] }
   numbers.read(written) else []
 }
 

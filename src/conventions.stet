@@ -103,8 +103,12 @@ pub fn Conventions.is_ditto(self, word: Str) -> Bool {
   @ditto_marks.any(mark => mark == key)
 }
 
-pub fn Conventions.has_illegible(self, text: Str) -> Bool {
-  key = normalized(text)
+pub spec fn Conventions.marks_illegible(self, key: [u8]) -> Bool {
+  any mark in @illegible_marks { mark.size > 0 and key.contains(mark) }
+}
+
+// `key` is in the normalized form.
+pub fn Conventions.has_illegible(self, key: Str) -> Bool {
   @illegible_marks.any(mark => key.contains(mark))
 }
 

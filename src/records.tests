@@ -33,6 +33,22 @@ test "a register's own marks replace the usual ones" {
   ) == ["Skye", "Skye", "Skye", "do", "", "[?]"]
 }
 
+test "a cell that could be dittos or an illegible mark is illegible" {
+  lines: List<Str> = ["May 1887", "- - -", "-"]
+  declarations: List<Str> = ["@ditto -", "@illegible - - -"]
+  expect traced(each("text", "words", "place", "date"), lines, declarations).last_items(2)
+    == ["<unknown, line 2: illegible>", "<unknown, line 2: illegible>"]
+}
+
+test "a cell of any kind of space is blank, and never a ditto" {
+  kind = each("text", "words", "place", "date")
+  for code in 0..=0x3000 {
+    if Char.of(u32(code)) is some(c) and c.is_space() and c != '\n' {
+      expect traced(kind, ["May 1887", "{c}{c}"])[1] == "<blank, line 2>"
+    }
+  }
+}
+
 test "an entry whose number can't be read still passes its values on" {
   lines: List<Str> = ["9-3 | Skye", `| "`, `5 | "`]
   expect values_of("text", lines) == ["Skye", "Skye", "Skye"]

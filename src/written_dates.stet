@@ -37,10 +37,23 @@ pub spec fn DateCell.is_mark_then_day(self) -> Bool {
 
 // `text` is in the normalized form. Fails with the reason that the date is unknown.
 pub fn scan(text: Str, conventions: Conventions) -> DateCell {
+  claim if conventions.marks_illegible(text) {
+    fails :illegible or (succeeds and result.tokens.has(:illegible))
+  }
+
   var marked = copy text
   for mark in conventions.illegible_marks { marked = marked.replace(mark, illegible_sign) }
-  tokens_of(marked, conventions)
-    else fail if marked.contains(illegible_sign) { Reason.illegible } else { Reason.not_a_date }
+  is_illegible = conventions.has_illegible(text)
+  cell = tokens_of(marked, conventions)
+    else fail if is_illegible or marked.contains(illegible_sign) {
+      Reason.illegible
+    } else {
+      Reason.not_a_date
+    }
+
+  // Whatever the register declares as a ditto mark, it mustn't swallow an illegible one.
+  if is_illegible and not cell.tokens.has(:illegible) { fail Reason.illegible }
+  cell
 }
 
 // `above` is the style of the cell that supplied the month of the date above, or none if that

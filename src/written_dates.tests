@@ -80,6 +80,7 @@ test "the legible parts of a date are kept" {
   expect parts("3 May 18[?]") == "illegible 5 3"
   expect parts("[...] 1887", ["illegible [...]"]) == "1887 illegible _"
   expect parts(each("[?]", "4 [?]")) == "illegible"
+  expect parts("4 [?] 1887", ["ditto \u{fffd}"]) == "illegible"
 }
 
 test "spans, guesses and other words aren't dates" {
