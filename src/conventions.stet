@@ -17,7 +17,23 @@ pub data Years { first: Year, last: Year }
 
 // The years of the span whose last two digits are these.
 pub fn Years.ending_in(self, digits: Int) -> List<Int> {
-  List.filled_by(90, index => (index + 10) * 100 + digits).filter(year => @first <= year <= @last)
+  require 0 <= digits <= 99
+  claim every year in result { @first <= year <= @last and year % 100 == digits }
+  claim every year in @first..@last + 1 {
+    if year % 100 == digits { result.has(year) }
+  }
+
+  candidates = List.filled_by(90, index => (index + 10) * 100 + digits)
+  prove every year in @first..@last + 1 {
+    if year % 100 == digits { candidates[year / 100 - 10] == year and candidates.has(year) }
+  }
+
+  candidates.filter(year => @first <= year <= @last)
+}
+
+// Whether this is the one year of the span that ends in these digits.
+pub spec fn Years.has_only(self, year: Int, digits: Int) -> Bool {
+  @first <= year <= @last and year % 100 == digits and year - 100 < @first and @last < year + 100
 }
 
 // Marks are kept in lower case.

@@ -1,6 +1,6 @@
 // Reads the parts of a date that a cell gives. A date that can be read in two ways isn't read.
 import time
-import ./conventions { Conventions }
+import ./conventions { Conventions, Years }
 import ./doubts { Reason }
 
 pub type Written = absent | ditto | doubtful(Reason) | number(Int)
@@ -15,13 +15,15 @@ pub data WrittenDate {
   style: MonthStyle = :other,
 }
 
+pub type TwoDigits = Int where 0 <= it <= 99
+
 pub type Token =
-  | one_digit(Int)
-  | two_digits(Int)
-  | ordinal(Int)  // 3rd
-  | month_name(Int)
-  | roman(Int)
-  | short_year(Int)  // '87
+  | one_digit(TwoDigits)
+  | two_digits(TwoDigits)
+  | ordinal(TwoDigits)  // 3rd
+  | month_name(TwoDigits)
+  | roman(TwoDigits)
+  | short_year(TwoDigits)  // '87
   | full_year(Int)
   | ditto
   | month_ditto  // a mark that's known to stand for a month in letters
@@ -33,6 +35,68 @@ pub data DateCell { tokens: List<Token>, has_comma: Bool }
 // As in `" 6`, `" 13 1888` or `do. 6th`.
 pub spec fn DateCell.is_mark_then_day(self) -> Bool {
   @tokens is [:ditto, :one_digit(_) | :two_digits(_) | :ordinal(_), ..]
+}
+
+// As in `May 1887`, `5/87`, `1887-05` or `May '02`.
+pub spec fn DateCell.is_month_and_year(self) -> Bool {
+  @tokens is [_, :full_year(_) | :short_year(_)] | [:full_year(_), _]
+    or (@tokens is [_, :two_digits(digits)] and digits > 31)
+}
+
+// Each token gives one part of the date, and the date has no other parts.
+pub spec fn WrittenDate.is_read_from(self, tokens: [Token], years: Years?) -> Bool {
+  match tokens {
+    [a] => @has_parts(a, none, none, years)
+      or @has_parts(none, a, none, years)
+      or @has_parts(none, none, a, years)
+    [a, b] => @has_parts(a, b, none, years)
+      or @has_parts(b, a, none, years)
+      or @has_parts(none, a, b, years)
+      or @has_parts(none, b, a, years)
+    [a, b, c] =>
+      @has_parts(a, b, c, years) or @has_parts(c, b, a, years) or @has_parts(c, a, b, years)
+    else => false
+  }
+}
+
+spec fn WrittenDate.has_parts(
+  self,
+  year: Token?,
+  month: Token?,
+  day: Token?,
+  years: Years?,
+) -> Bool {
+  gives_year(year, @year, years) and gives_month(month, @month) and gives_day(day, @day)
+}
+
+spec fn gives_year(token: Token?, year: Written, years: Years?) -> Bool {
+  match token {
+    some(:full_year(number)) => year == :number(number)
+    some(:short_year(digits) | :two_digits(digits)) => year is :doubtful(:no_century)
+      or (year is :number(number) and years is some(span) and span.has_only(number, digits))
+    else => gives_no_number(token, year)
+  }
+}
+
+spec fn gives_month(token: Token?, month: Written) -> Bool {
+  match token {
+    some(:month_name(number) | :roman(number) | :one_digit(number) | :two_digits(number)) =>
+      month == :number(number)
+    else => gives_no_number(token, month)
+  }
+}
+
+spec fn gives_day(token: Token?, day: Written) -> Bool {
+  match token {
+    some(:one_digit(number) | :two_digits(number) | :ordinal(number)) => day == :number(number)
+    else => gives_no_number(token, day)
+  }
+}
+
+spec fn gives_no_number(token: Token?, part: Written) -> Bool {
+  (token, part) is (none, :absent)
+    | (some(:ditto | :month_ditto), :ditto)
+    | (some(:illegible), :doubtful(:illegible))
 }
 
 // `text` is in the normalized form. Fails with the reason that the date is unknown.
@@ -66,6 +130,17 @@ pub fn read(cell: DateCell, above: MonthStyle?, conventions: Conventions) -> Wri
   // Beneath `May 3`, a leading mark is the month, whatever order the register declares.
   claim if succeeds and above is some(:letters_first) and cell.is_mark_then_day() {
     result.month is :ditto and result.style is :letters_first
+  }
+
+  claim if succeeds { result.is_read_from(cell.tokens, conventions.years) }
+
+  // A date known only to the month gets no day, and nor does `May 12` if it may mean May 1912.
+  claim if succeeds and cell.is_month_and_year() { result.day is :absent }
+  claim if succeeds
+      and cell.tokens is [:month_name(_), :two_digits(digits)]
+      and result.day is not :absent {
+    conventions.years is some(span)
+      and every year in span.first..=span.last { year % 100 != digits }
   }
 
   tokens = with_month_ditto(cell.tokens, above)
@@ -161,7 +236,9 @@ fn token_of(piece: Str, conventions: Conventions) -> Token? {
   }
 
   for ending in ["st", "nd", "rd", "th"] {
-    if piece.strip_suffix(ending) is some(digits) { return :ordinal(try small_number(digits)) }
+    if piece.strip_suffix(ending) is some(digits) {
+      return :ordinal(try TwoDigits.of(try small_number(digits)))
+    }
   }
 
   number = try small_number(piece)
@@ -177,6 +254,8 @@ fn small_number(digits: Str) -> Int? { Int(try u16.of(try digits.parse_digits(10
 
 // Every way of reading the tokens that the conventions allow.
 fn readings(tokens: [Token], conventions: Conventions) -> List<WrittenDate> {
+  claim every date in result { date.is_read_from(tokens, conventions.years) }
+
   candidates: List<WrittenDate?> = match tokens {
     [:month_name(month)] => [WrittenDate { month: :number(month) }]
     [:full_year(year)] => [WrittenDate { year: :number(year) }]
@@ -256,8 +335,15 @@ fn with_year(date: WrittenDate?, token: Token, conventions: Conventions) -> Writ
   WrittenDate { ..try date, year }
 }
 
-fn in_full(digits: Int, conventions: Conventions) -> Written {
-  if conventions.years is some(span) and span.ending_in(digits) is [year] { return :number(year) }
+fn in_full(digits: TwoDigits, conventions: Conventions) -> Written {
+  claim gives_year(:two_digits(digits), result, conventions.years)
+
+  if conventions.years is some(span) and span.ending_in(digits) is [year] {
+    prove (year - 100) % 100 == digits and (year + 100) % 100 == digits
+    prove not span.ending_in(digits).has(year - 100) and not span.ending_in(digits).has(year + 100)
+    return :number(year)
+  }
+
   :doubtful(:no_century)
 }
 

@@ -92,3 +92,20 @@ test "spans, guesses and other words aren't dates" {
 }
 
 test "any text can be read without a panic" (text: Text) { _ = parts(text) }
+
+test "no month of any year gets a day, however it's written" {
+  order = each("date-order day-first", "date-order month-first", "missing-month above")
+  for index, name in time.month_names {
+    month = index + 1
+    for year in 1700..2030 {
+      for text in ["{name} {year}", "{name[..3]}. {year}", "{year} {name}", "{month}/{year}"] {
+        expect parts(text, [order]) == "{year} {month} _"
+      }
+    }
+  }
+}
+
+test "a year can stand alone after an apostrophe" {
+  expect parts("'12", ["years 1880-1920"]) == "1912 _ _"
+  expect parts("'12") == "no_century _ _"
+}
