@@ -27,6 +27,8 @@ pub fn read(written: Str, kind: ColumnKind, conventions: Conventions) -> Cell {
       or (kind is :date and result is :date(date) and date.tokens.has(:illegible))
   }
 
+  claim if result is :date(date) { date == written_dates.scan(normalized(written), conventions) }
+
   if written.is_empty() { return :blank }
   key = normalized(written)
   is_illegible = conventions.has_illegible(key)

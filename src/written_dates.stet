@@ -105,8 +105,18 @@ pub fn scan(text: Str, conventions: Conventions) -> DateCell {
     fails :illegible or (succeeds and result.tokens.has(:illegible))
   }
 
-  var marked = copy text
-  for mark in conventions.illegible_marks { marked = marked.replace(mark, illegible_sign) }
+  // Each number and month is a whole word of the cell, or a part of one between separators.
+  claim if succeeds and not conventions.marks_illegible(text) {
+    every token in result.tokens { is_written_in(text, token) }
+  }
+
+  claim if succeeds {
+    every token in result.tokens {
+      is_written_in(with_illegible_signs(text, conventions), token)
+    }
+  }
+
+  marked = with_illegible_signs(text, conventions)
   is_illegible = conventions.has_illegible(text)
   cell = tokens_of(marked, conventions)
     else fail if is_illegible or marked.contains(illegible_sign) {
@@ -118,6 +128,19 @@ pub fn scan(text: Str, conventions: Conventions) -> DateCell {
   // Whatever the register declares as a ditto mark, it mustn't swallow an illegible one.
   if is_illegible and not cell.tokens.has(:illegible) { fail Reason.illegible }
   cell
+}
+
+fn with_illegible_signs(text: Str, conventions: Conventions) -> Text {
+  claim if not conventions.marks_illegible(text) { result == text }
+
+  var marked = copy text
+  for mark in conventions.illegible_marks {
+    invariant if not conventions.marks_illegible(text) { marked == text }
+
+    marked = marked.replace(mark, illegible_sign)
+  }
+
+  marked
 }
 
 // `above` is the style of the cell that supplied the month of the date above, or none if that
@@ -196,7 +219,33 @@ fn allows_comma(tokens: [Token]) -> Bool {
 const illegible_sign = "\u{fffd}"
 const separators = ascii_set("./,-")
 
+spec fn is_written_in(text: Str, token: Token) -> Bool {
+  token is :ditto or any word in text.words() {
+    any piece in word.split_in(separators) { spells(piece, token) }
+  }
+}
+
+spec fn spells(piece: [u8], token: Token) -> Bool {
+  match token {
+    :one_digit(number) => piece.size == 1 and piece.parse_digits(10) == number
+    :two_digits(number) => piece.size == 2 and piece.parse_digits(10) == number
+    :full_year(number) => piece.size == 4 and piece.parse_digits(10) == number
+    :ordinal(number) => piece.size > 2 and piece[..piece.size - 2].parse_digits(10) == number
+    :short_year(number) => piece.size > 2 and piece[piece.size - 2..].parse_digits(10) == number
+    :month_name(month) => 1 <= month <= 12
+      and piece.size >= 3
+      and time.month_names[month - 1].lower_ascii().starts_with(piece)
+    :roman(month) => 1 <= month <= 12 and roman_months[month - 1] == piece
+    :ditto | :illegible => true
+    :month_ditto => false
+  }
+}
+
 fn tokens_of(text: Str, conventions: Conventions) -> DateCell? {
+  claim if result is some(cell) {
+    every token in cell.tokens { is_written_in(text, token) }
+  }
+
   var tokens = List<Token>(), has_comma = false
   for word in text.words() {
     if conventions.is_ditto(word) {
@@ -226,6 +275,8 @@ const roman_months: [Str; 12] = [
 ]
 
 fn token_of(piece: Str, conventions: Conventions) -> Token? {
+  claim if result is some(token) { spells(piece, token) }
+
   if piece.contains(illegible_sign) { return :illegible }
   if conventions.is_ditto(piece) { return :ditto }
   if roman_months.find(piece) is some(index) { return :roman(index + 1) }
