@@ -2,7 +2,7 @@
 import ./catalog { Catalog }
 import ./cells { Cell }
 import ./conventions { Conventions }
-import ./layers { Layer, can_see, nearest_above, sees }
+import ./layers { Layer, nearest_above, sees }
 import ./values { Context, Piece, Value }
 import ./written_dates { MonthStyle, WrittenDate }
 
@@ -137,7 +137,7 @@ pub fn resolve(slots: [Slot], specimens: Catalog, conventions: Conventions) -> L
     invariant resolved.size == index
 
     source = if slot.cell is :same_place_as(series, number) {
-      specimens.find(series, number, upper => upper < index and can_see(slot.layer, stack[upper]))
+      specimens.find_above(series, number, stack, index)
     } else {
       above[index]
     }

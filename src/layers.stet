@@ -8,6 +8,10 @@ pub spec fn sees(viewer: Layer, seen: Layer) -> Bool {
   seen is :original or (seen is :insertion and viewer is :insertion)
 }
 
+pub spec fn sees_line(layers: [Layer], lower: Int, upper: Int) -> Bool {
+  0 <= upper < lower < layers.size and sees(layers[lower], layers[upper])
+}
+
 pub fn can_see(viewer: Layer, seen: Layer) -> Bool {
   claim result == sees(viewer, seen)
 

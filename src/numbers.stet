@@ -7,6 +7,10 @@ pub data Series { prefix: Text = "", suffix: Text = "" }
 // Consecutive numbers, including both ends. Each is padded with zeros to `width` digits.
 pub data Run { series: Series, first: Size, last: Size, width: Size } where first <= last
 
+pub spec fn Run.has(self, series: Series, number: Int) -> Bool {
+  @series == series and @first <= number <= @last
+}
+
 pub fn Run.label(self, number: Int) -> Text {
   "{@series.prefix}{number.zero_pad(@width)}{@series.suffix}"
 }
