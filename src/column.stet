@@ -15,6 +15,15 @@ spec fn is_beneath(slots: [Slot], lower: Int, upper: Int) -> Bool {
     and every i in upper + 1..lower { not sees(slots[lower].layer, slots[i].layer) }
 }
 
+spec fn is_named(slots: [Slot], specimens: Catalog, lower: Int, upper: Int) -> Bool {
+  0 <= upper < lower < slots.size
+    and sees(slots[lower].layer, slots[upper].layer)
+    and slots[lower].cell is :same_place_as(series, number)
+    and specimens.holds(series, number, upper)
+}
+
+spec fn layers_of(slots: [Slot]) -> List<Layer> { slots.map(slot => slot.layer) }
+
 spec fn has_piece(slot: Slot, piece: Piece) -> Bool {
   slot.at == piece.at and slot.cell is :text(pieces) and pieces.has(some(piece.text))
 }
@@ -93,6 +102,35 @@ pub fn resolve(slots: [Slot], specimens: Catalog, conventions: Conventions) -> L
     every upper in 0..i {
       if slots[i].cell is :ditto | :same_place and is_beneath(slots, i, upper) {
         if result[upper] is :blank(_) {
+          result[i] is :unknown(_)
+        } else {
+          result[i] == result[upper]
+        }
+      }
+    }
+  }
+
+  // So is a cell that has a ditto for one of its words.
+  claim every i in 0..slots.size {
+    every upper in 0..i {
+      if slots[i].cell is :text(words) and words.has(none) and is_beneath(slots, i, upper) {
+        (if result[upper] is :unknown(_) { result[i] == result[upper] })
+          and (if result[upper] is :blank(_) { result[i] is :unknown(_) })
+      }
+    }
+  }
+
+  // A numbered note is unknown, or has the value of the one line in sight that has its number.
+  claim every i in 0..slots.size {
+    if slots[i].cell is :same_place_as(_, _) {
+      result[i] is :unknown(_) or any upper in 0..i { is_named(slots, specimens, i, upper) }
+    }
+  }
+
+  claim every i in 0..slots.size {
+    every upper in 0..i {
+      if slots[i].cell is :same_place_as(series, number) and is_named(slots, specimens, i, upper) {
+        if result[upper] is :blank(_) or specimens.is_shared(series, number, layers_of(slots), i) {
           result[i] is :unknown(_)
         } else {
           result[i] == result[upper]

@@ -109,6 +109,9 @@ fn fill_words(written: [Text?], at: Int, above: Value?) -> Value {
     }
   }
 
+  claim if written.has(none) and above is some(:unknown(_)) { above == result }
+  claim if written.has(none) and above is none | some(:blank(_)) { result is :unknown(_) }
+
   var pieces = List<Piece>()
   for position, word in written {
     if word is some(text) {
