@@ -9,15 +9,17 @@ import ./written_dates { MonthStyle, WrittenDate }
 // One line's part of the column.
 pub data Slot { at: Int, cell: Cell, layer: Layer, page_at: Int, is_heading: Bool }
 
+spec fn is_in_sight(slots: [Slot], lower: Int, upper: Int) -> Bool {
+  0 <= upper < lower < slots.size and sees(slots[lower].layer, slots[upper].layer)
+}
+
 spec fn is_beneath(slots: [Slot], lower: Int, upper: Int) -> Bool {
-  0 <= upper < lower < slots.size
-    and sees(slots[lower].layer, slots[upper].layer)
+  is_in_sight(slots, lower, upper)
     and every i in upper + 1..lower { not sees(slots[lower].layer, slots[i].layer) }
 }
 
 spec fn is_named(slots: [Slot], specimens: Catalog, lower: Int, upper: Int) -> Bool {
-  0 <= upper < lower < slots.size
-    and sees(slots[lower].layer, slots[upper].layer)
+  is_in_sight(slots, lower, upper)
     and slots[lower].cell is :same_place_as(series, number)
     and specimens.holds(series, number, upper)
 }
@@ -28,6 +30,36 @@ spec fn has_piece(slot: Slot, piece: Piece) -> Bool {
   slot.at == piece.at and slot.cell is :text(pieces) and pieces.has(some(piece.text))
 }
 
+spec fn line_above(slots: [Slot], index: Int) -> Int? {
+  slots[..index].find_last_where(upper => sees(slots[index].layer, upper.layer))
+}
+
+spec fn latest_line(slots: [Slot], index: Int) -> Int? {
+  slots[..index].find_last_where(
+    upper => sees(slots[index].layer, upper.layer) and upper.cell is not :blank
+  )
+}
+
+spec fn heading_line(slots: [Slot], index: Int) -> Int? {
+  nearest = try slots[..index].find_last_where(
+    upper => sees(slots[index].layer, upper.layer) and upper.is_heading
+  )
+  if slots[nearest].page_at == slots[index].page_at { nearest } else { none }
+}
+
+spec fn value_at(resolved: [Value], position: Int?) -> Value? {
+  if position is some(i) and 0 <= i < resolved.size { resolved[i] } else { none }
+}
+
+// The values that the date in a slot may draw on.
+spec fn context_of(slots: [Slot], resolved: [Value], index: Int) -> Context {
+  Context {
+    above: value_at(resolved, line_above(slots, index)),
+    latest: value_at(resolved, latest_line(slots, index)),
+    heading: value_at(resolved, heading_line(slots, index)),
+  }
+}
+
 // How the date in a slot reads, beneath the nearest value that the slot sees.
 spec fn reading(
   slots: [Slot],
@@ -35,34 +67,43 @@ spec fn reading(
   index: Int,
   conventions: Conventions,
 ) -> WrittenDate? {
-  upper = range_list(0, index).find_last_where(i => sees(slots[index].layer, slots[i].layer))
-  values.reading(slots[index].cell, upper.map(i => resolved[i]), conventions)
+  values.reading(slots[index].cell, context_of(slots, resolved, index).above, conventions)
+}
+
+spec fn may_cite(slots: [Slot], lower: Int, upper: Int) -> Bool {
+  upper == lower or is_in_sight(slots, lower, upper)
 }
 
 spec fn is_traceable(
-  value: Value,
   slots: [Slot],
   resolved: [Value],
+  index: Int,
   conventions: Conventions,
 ) -> Bool {
-  match value {
+  match resolved[index] {
     :blank(_) | :unknown(_) => true
     :text(pieces) => every piece in pieces {
-      any slot in slots { has_piece(slot, piece) }
+      any i in 0..slots.size { may_cite(slots, index, i) and has_piece(slots[i], piece) }
     }
     :date(date) => (if date.year is :known(n, at) {
-      any i in 0..resolved.size {
-        slots[i].at == at and has_year(reading(slots, resolved, i, conventions), n)
+      any i in 0..slots.size {
+        may_cite(slots, index, i)
+          and slots[i].at == at
+          and has_year(reading(slots, resolved, i, conventions), n)
       }
     })
       and (if date.month is :known(n, at) {
-        any i in 0..resolved.size {
-          slots[i].at == at and has_month(reading(slots, resolved, i, conventions), n, date.style)
+        any i in 0..slots.size {
+          may_cite(slots, index, i)
+            and slots[i].at == at
+            and has_month(reading(slots, resolved, i, conventions), n, date.style)
         }
       })
       and (if date.day is :known(n, at) {
-        any i in 0..resolved.size {
-          slots[i].at == at and has_day(reading(slots, resolved, i, conventions), n)
+        any i in 0..slots.size {
+          may_cite(slots, index, i)
+            and slots[i].at == at
+            and has_day(reading(slots, resolved, i, conventions), n)
         }
       })
   }
@@ -163,16 +204,78 @@ pub fn resolve(slots: [Slot], specimens: Catalog, conventions: Conventions) -> L
     }
   }
 
-  // Every word, year, month and day is written on the line that's cited for it.
-  claim every value in result { is_traceable(value, slots, result, conventions) }
+  // Every word, year, month and day is written on the line that's cited for it, which is the
+  // value's own line or one that it sees. So an original line never cites an insertion.
+  claim every i in 0..slots.size { is_traceable(slots, result, i, conventions) }
+
+  sources = find_sources(slots, specimens)
+  resolved = fill(slots, sources, conventions)
+  prove every i in 0..slots.size {
+    if slots[i].cell is :date(_) {
+      sources[i].values_in(resolved) == context_of(slots, resolved, i)
+    }
+  }
+
+  prove every i in 0..slots.size {
+    reading(slots, resolved, i, conventions)
+      == values.reading(slots[i].cell, sources[i].values_in(resolved).above, conventions)
+  }
+
+  prove every i in 0..slots.size { is_traceable(slots, resolved, i, conventions) } by {
+    citations_are_inherited(slots, sources, resolved, i, conventions)
+  }
+
+  resolved
+}
+
+// The positions of the lines whose values make up a cell's context.
+data Sources { above: Size?, latest: Size?, heading: Size? }
+
+spec fn Sources.values_in(self, resolved: [Value]) -> Context {
+  Context {
+    above: value_at(resolved, @above),
+    latest: value_at(resolved, @latest),
+    heading: value_at(resolved, @heading),
+  }
+}
+
+spec fn Sources.are_in_sight(self, slots: [Slot], index: Int) -> Bool {
+  (if @above is some(upper) { is_in_sight(slots, index, upper) })
+    and (if @latest is some(upper) { is_in_sight(slots, index, upper) })
+    and (if @heading is some(upper) { is_in_sight(slots, index, upper) })
+}
+
+fn find_sources(slots: [Slot], specimens: Catalog) -> List<Sources> {
+  claim result.size == slots.size
+  claim every i in 0..slots.size { result[i].are_in_sight(slots, i) }
+  claim every i in 0..slots.size { result[i].latest == latest_line(slots, i) }
+  claim every i in 0..slots.size { result[i].heading == heading_line(slots, i) }
+  claim every i in 0..slots.size {
+    if slots[i].cell is :same_place_as(series, number) {
+      if result[i].above is some(upper) {
+        is_named(slots, specimens, i, upper)
+          and not specimens.is_shared(series, number, layers_of(slots), i)
+      }
+    } else {
+      result[i].above == line_above(slots, i)
+    }
+  }
+
+  claim every i in 0..slots.size {
+    every upper in 0..i {
+      if slots[i].cell is :same_place_as(series, number) and is_named(slots, specimens, i, upper) {
+        result[i].above == upper or specimens.is_shared(series, number, layers_of(slots), i)
+      }
+    }
+  }
 
   stack = slots.map(slot => slot.layer)
   above = nearest_above(stack, slots.map(_ => true))
   latest = nearest_above(stack, slots.map(slot => slot.cell is not :blank))
   headings = nearest_above(stack, slots.map(slot => slot.is_heading))
-  var resolved = List<Value>()
+  var found = List<Sources>()
   for index, slot in slots {
-    invariant resolved.size == index
+    invariant found.size == index
 
     source = if slot.cell is :same_place_as(series, number) {
       specimens.find_above(series, number, stack, index)
@@ -181,34 +284,79 @@ pub fn resolve(slots: [Slot], specimens: Catalog, conventions: Conventions) -> L
     }
 
     is_on_page = headings[index] is some(position) and slots[position].page_at == slot.page_at
+    heading = if is_on_page { headings[index] } else { none }
+    prove every i in 0..index { slots[..index][i] == slots[i] and stack[i] == slots[i].layer }
+    prove above[index] == line_above(slots, index)
+    prove latest[index] == latest_line(slots, index)
+    prove heading == heading_line(slots, index)
+    found.push(Sources { above: source, latest: latest[index], heading })
+  }
+
+  found
+}
+
+fn fill(slots: [Slot], sources: [Sources], conventions: Conventions) -> List<Value> {
+  proved require sources.size == slots.size
+  proved require every i in 0..slots.size { sources[i].are_in_sight(slots, i) }
+  claim result.size == slots.size
+  claim every i in 0..slots.size {
+    result[i].fits(slots[i].cell, slots[i].at, sources[i].values_in(result), conventions)
+  }
+
+  var resolved = List<Value>()
+  for index, slot in slots {
+    invariant resolved.size == index
+
     context = Context {
-      above: source.map(position => resolved[position]),
-      latest: latest[index].map(position => resolved[position]),
-      heading: if is_on_page { headings[index].map(position => resolved[position]) } else { none },
+      above: sources[index].above.map(position => resolved[position]),
+      latest: sources[index].latest.map(position => resolved[position]),
+      heading: sources[index].heading.map(position => resolved[position]),
     }
 
+    prove context == sources[index].values_in(resolved)
     spec before = resolved
     resolved.push(values.resolve(slot.cell, slot.at, context, conventions))
 
-    // A cell's reading depends only on the value above it, so later values don't change it.
-    prove every i in 0..index {
-      reading(slots, resolved, i, conventions) == reading(slots, before, i, conventions)
-    }
-
-    prove range_list(0, index).find_last_where(i => sees(slots[index].layer, slots[i].layer))
-      == above[index]
-    prove if slot.cell is :date(_) {
-      reading(slots, resolved, index, conventions)
-        == values.reading(slot.cell, context.above, conventions)
-    }
-
-    // This isn't needed, but it spares the claim about days a long search.
-    prove if reading(slots, resolved, index, conventions) is some(written)
-        and written.day is :absent
-        and resolved[index] is :date(date) {
-      date.day is :absent
+    // A cell draws only on the values above it, so later values don't change its context.
+    prove every i in 0..index + 1 {
+      sources[i].values_in(resolved) == sources[i].values_in(before)
     }
   }
 
   resolved
+}
+
+// A value's parts are its own or those of its sources, so by induction each is traceable.
+proof fn citations_are_inherited(
+  slots: [Slot],
+  sources: [Sources],
+  resolved: [Value],
+  index: Int,
+  conventions: Conventions,
+) {
+  require sources.size == slots.size, resolved.size == slots.size, 0 <= index < slots.size
+  require every i in 0..slots.size { sources[i].are_in_sight(slots, i) }
+  require every i in 0..slots.size {
+    resolved[i].is_drawn_from(
+      slots[i].cell,
+      reading(slots, resolved, i, conventions),
+      slots[i].at,
+      sources[i].values_in(resolved),
+    )
+  }
+
+  decreases index
+  claim is_traceable(slots, resolved, index, conventions)
+
+  if sources[index].above is some(upper) {
+    citations_are_inherited(slots, sources, resolved, upper, conventions)
+  }
+
+  if sources[index].latest is some(upper) {
+    citations_are_inherited(slots, sources, resolved, upper, conventions)
+  }
+
+  if sources[index].heading is some(upper) {
+    citations_are_inherited(slots, sources, resolved, upper, conventions)
+  }
 }

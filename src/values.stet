@@ -31,7 +31,71 @@ spec fn Context.has_date(self, is_wanted: fn(Date) -> Bool) -> Bool {
     or (@heading is some(:date(heading)) and is_wanted(heading))
 }
 
+// Each known part is the cell's own, or is lent as it stands. `written` is the cell's reading.
+pub spec fn Value.is_drawn_from(
+  self,
+  cell: Cell,
+  written: WrittenDate?,
+  at: Int,
+  context: Context,
+) -> Bool {
+  context.above == self or match self {
+    :blank(_) | :unknown(_) => true
+    :text(pieces) => cell is :text(words) and every piece in pieces {
+      (piece.at == at and words.has(some(piece.text)))
+        or (context.above is some(:text(upper)) and upper.has(piece))
+    }
+    :date(date) => written is some(own)
+      and (if date.day is :known(day, line) { line == at and own.day == :number(day) })
+      and (if date.month is :known(month, line) {
+        (line == at and own.month == :number(month) and date.style == own.style)
+          or context.has_date(lent => lent.month == date.month and lent.style == date.style)
+      })
+      and (if date.year is :known(year, line) {
+        (line == at and own.year == :number(year))
+          or context.has_date(lent => lent.year == date.year)
+      })
+  }
+}
+
+// What a column may rely on of each of its values.
+pub spec fn Value.fits(
+  self,
+  cell: Cell,
+  at: Int,
+  context: Context,
+  conventions: Conventions,
+) -> Bool {
+  written = reading(cell, context.above, conventions)
+  has_nothing_above = context.above is none | some(:blank(_))
+  is_right = match cell {
+    :blank => self is :blank(_)
+    :doubtful(_) => self is :unknown(_)
+    :ditto | :same_place | :same_place_as(_, _) => if has_nothing_above {
+      self is :unknown(_)
+    } else {
+      context.above == self
+    }
+    :text(words) => self is not :blank(_)
+      and (if words.has(none) and has_nothing_above { self is :unknown(_) })
+      and (if words.has(none) and context.above is some(:unknown(_)) { context.above == self })
+    :date(date_cell) => self is :unknown(_)
+      or (self is :date(date)
+        and written is some(own)
+        and (if own.day is :absent { date.day is :absent })
+        and (if date_cell.is_mark_then_day()
+            and context.above is some(:date(over))
+            and over.known_month_style() is some(:letters_first) {
+              date.month == over.month
+            }))
+  }
+
+  is_right and @is_drawn_from(cell, written, at, context)
+}
+
 pub fn resolve(cell: Cell, at: Int, context: Context, conventions: Conventions) -> Value {
+  claim result.fits(cell, at, context, conventions)
+
   above = context.above
   match cell {
     :blank => :blank(at)
