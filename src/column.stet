@@ -2,8 +2,9 @@
 import ./catalog { Catalog }
 import ./cells { Cell }
 import ./conventions { Conventions }
+import ./doubts { Doubt }
 import ./layers { Layer, nearest_above, sees }
-import ./values { Context, Piece, Value }
+import ./values { Context, Piece, Value, day_of, month_of, year_of }
 import ./written_dates { MonthStyle, WrittenDate }
 
 // One line's part of the column.
@@ -180,7 +181,49 @@ pub fn resolve(slots: [Slot], specimens: Catalog, conventions: Conventions) -> L
     }
   }
 
+  // A mark in a date gives no year or month that the value above lacks, and never gives a day.
+  claim every i in 0..slots.size {
+    every upper in 0..i {
+      if reading(slots, result, i, conventions) is some(written) and is_beneath(slots, i, upper) {
+        (if written.year is :ditto and year_of(result[upper]) is none {
+          year_of(result[i]) is none
+        })
+          and (if written.month is :ditto and month_of(result[upper]) is none {
+            month_of(result[i]) is none
+          })
+          and (if written.day is :ditto { day_of(result[i]) is none })
+      }
+    }
+  }
+
+  // The illegible part of a date isn't filled in from elsewhere.
+  claim every i in 0..slots.size {
+    if slots[i].cell is :date(cell) and cell.tokens.has(:illegible) and result[i] is :date(date) {
+      date.is_partly_illegible(slots[i].at)
+    }
+  }
+
+  // Each part of a date comes from its cell, or from the line that its mark or the conventions
+  // point to, unless that makes a date that isn't in the calendar.
+  claim every i in 0..slots.size {
+    if reading(slots, result, i, conventions) is some(written) {
+      values.is_completed(
+        result[i],
+        written,
+        slots[i].at,
+        context_of(slots, result, i),
+        conventions,
+      ) or result[i] == :unknown(Doubt { reason: :no_such_date, at: slots[i].at })
+    }
+  }
+
   // A date known only to the month never acquires a day.
+  claim every i in 0..slots.size {
+    if slots[i].cell is :date(cell) and cell.is_month_and_year() and result[i] is :date(date) {
+      date.day is :absent
+    }
+  }
+
   claim every i in 0..slots.size {
     if reading(slots, result, i, conventions) is some(written)
         and written.day is :absent
@@ -201,6 +244,14 @@ pub fn resolve(slots: [Slot], specimens: Catalog, conventions: Conventions) -> L
           and result[i] is :date(date) {
         date.month == over.month
       }
+    }
+  }
+
+  // A date's reading has just the parts that its cell's tokens give.
+  claim every i in 0..slots.size {
+    if slots[i].cell is :date(cell) and result[i] is :date(_) {
+      reading(slots, result, i, conventions) is some(written)
+        and written.is_read_from(cell.tokens, conventions.years)
     }
   }
 

@@ -121,6 +121,10 @@ pub fn Date.is_wholly_unknown(self) -> Bool {
   @year is not :known(_, _) and @month is not :known(_, _) and @day is not :known(_, _)
 }
 
+pub spec fn Date.is_partly_illegible(self, at: Int) -> Bool {
+  [@year, @month, @day].has(:unknown(Doubt { reason: :illegible, at }))
+}
+
 pub fn Date.doubts(self) -> List<Doubt> {
   [@year, @month, @day].filter_map(part => if part is :unknown(doubt) { doubt } else { none })
 }

@@ -1,7 +1,7 @@
 // Works out a cell's value from the values that it refers to.
 import ./cells { Cell }
-import ./conventions { Conventions }
-import ./dates { Date }
+import ./conventions { Conventions, DateSource }
+import ./dates { Date, Part }
 import ./doubts { Doubt }
 import ./written_dates { DateCell, WrittenDate }
 
@@ -20,6 +20,7 @@ pub data Context {
 // How a cell's date reads beneath this value, or none if the cell has no date that can be read.
 pub spec fn reading(cell: Cell, above: Value?, conventions: Conventions) -> WrittenDate? {
   opaque
+
   :date(date_cell) = cell else return none
   style = if above is some(:date(date)) { date.known_month_style() } else { none }
   written_dates.read(date_cell, style, conventions) catch _ { return none }
@@ -58,6 +59,94 @@ pub spec fn Value.is_drawn_from(
   }
 }
 
+// The value from which the register lets this date take a part that it leaves out.
+spec fn Context.lender(
+  self,
+  source: DateSource?,
+  written: WrittenDate,
+  conventions: Conventions,
+) -> Value? {
+  match source {
+    none => none
+    some(:heading) => @heading
+    some(:above) => if conventions.backward_dates is :query and is_earlier(written, @latest) {
+      none
+    } else {
+      @latest
+    }
+  }
+}
+
+spec fn is_earlier(written: WrittenDate, latest: Value?) -> Bool {
+  match written.month {
+    :number(month) => month_of(latest) is some(:known(last, _)) and month < last
+    :absent =>
+      written.day is :number(day) and day_of(latest) is some(:known(last, _)) and day < last
+    else => false
+  }
+}
+
+// These are none unless the value is a date and that part of it is known.
+pub spec fn year_of(value: Value?) -> Part? {
+  if value is some(:date(date)) and date.year is :known(_, _) { date.year } else { none }
+}
+
+pub spec fn month_of(value: Value?) -> Part? {
+  if value is some(:date(date)) and date.month is :known(_, _) { date.month } else { none }
+}
+
+pub spec fn day_of(value: Value?) -> Part? {
+  if value is some(:date(date)) and date.day is :known(_, _) { date.day } else { none }
+}
+
+// Where each part of a date comes from.
+pub spec fn is_completed(
+  value: Value,
+  written: WrittenDate,
+  at: Int,
+  context: Context,
+  conventions: Conventions,
+) -> Bool {
+  month_lender = if written.month is :ditto {
+    context.above
+  } else {
+    context.lender(conventions.missing_month, written, conventions)
+  }
+
+  year_lender = if written.month is :ditto | :absent and month_of(value) is not none {
+    month_lender
+  } else {
+    context.lender(conventions.missing_year, written, conventions)
+  }
+
+  has_day = match written.day {
+    :number(day) => day_of(value) == some(:known(day, at))
+    else => day_of(value) is none
+  }
+
+  has_month = match written.month {
+    :number(month) => month_of(value) == some(:known(month, at))
+    :absent if written.day is not :absent => month_of(value) == month_of(month_lender)
+    :ditto => month_of(value) == month_of(month_lender)
+      or (month_of(value) is none and not has_day_part(context.above))
+    else => month_of(value) is none
+  }
+
+  has_year = match written.year {
+    :number(year) => year_of(value) == some(:known(year, at))
+    :absent => year_of(value) == year_of(year_lender)
+    :ditto => year_of(value) == year_of(context.above)
+    :doubtful(_) => year_of(value) is none
+  }
+
+  has_day and has_month and has_year
+}
+
+// Without a day above, the number before a mark may be a month, as in `5 "` beneath `4 1887`.
+spec fn has_day_part(value: Value?) -> Bool {
+  value is some(:date(date)) and date.day is not :absent
+}
+
 // What a column may rely on of each of its values.
 pub spec fn Value.fits(
   self,
@@ -66,7 +155,6 @@ pub spec fn Value.fits(
   context: Context,
   conventions: Conventions,
 ) -> Bool {
-  written = reading(cell, context.above, conventions)
   has_nothing_above = context.above is none | some(:blank(_))
   is_right = match cell {
     :blank => self is :blank(_)
@@ -79,18 +167,31 @@ pub spec fn Value.fits(
     :text(words) => self is not :blank(_)
       and (if words.has(none) and has_nothing_above { self is :unknown(_) })
       and (if words.has(none) and context.above is some(:unknown(_)) { context.above == self })
-    :date(date_cell) => self is :unknown(_)
-      or (self is :date(date)
-        and written is some(own)
-        and (if own.day is :absent { date.day is :absent })
-        and (if date_cell.is_mark_then_day()
-            and context.above is some(:date(over))
-            and over.known_month_style() is some(:letters_first) {
-              date.month == over.month
-            }))
+    :date(date_cell) => @fits_date(date_cell, at, context, conventions)
   }
 
-  is_right and @is_drawn_from(cell, written, at, context)
+  is_right and @is_drawn_from(cell, reading(cell, context.above, conventions), at, context)
+}
+
+spec fn Value.fits_date(
+  self,
+  cell: DateCell,
+  at: Int,
+  context: Context,
+  conventions: Conventions,
+) -> Bool {
+  written = reading(:date(cell), context.above, conventions) else return self is :unknown(_)
+  if self == :unknown(Doubt { reason: :no_such_date, at }) { return true }
+  if not is_completed(self, written, at, context, conventions) { return false }
+  :date(date) = self else return self is :unknown(_)
+  written.is_read_from(cell.tokens, conventions.years)
+    and (if written.day is :absent or cell.is_month_and_year() { date.day is :absent })
+    and (if cell.tokens.has(:illegible) { date.is_partly_illegible(at) })
+    and (if cell.is_mark_then_day()
+        and context.above is some(:date(over))
+        and over.known_month_style() is some(:letters_first) {
+          date.month == over.month
+        })
 }
 
 pub fn resolve(cell: Cell, at: Int, context: Context, conventions: Conventions) -> Value {
@@ -137,6 +238,8 @@ fn fill_date(cell: DateCell, at: Int, context: Context, conventions: Conventions
       and result is :date(date) {
     date.month == over.month
   }
+
+  claim result.fits_date(cell, at, context, conventions)
 
   lenders = dates.Context {
     above: as_date(repeat(context.above, at), at),
