@@ -162,6 +162,13 @@ pub fn resolve(slots: [Slot], specimens: Catalog, conventions: Conventions) -> L
     }
   }
 
+  // Otherwise each mark among words has the word in its position on the line above.
+  claim every i in 0..slots.size {
+    if slots[i].cell is :text(words) {
+      result[i].has_words(words, slots[i].at, value_at(result, line_above(slots, i)))
+    }
+  }
+
   // A numbered note is unknown, or has the value of the one line in sight that has its number.
   claim every i in 0..slots.size {
     if slots[i].cell is :same_place_as(_, _) {
@@ -261,6 +268,16 @@ pub fn resolve(slots: [Slot], specimens: Catalog, conventions: Conventions) -> L
 
   sources = find_sources(slots, specimens)
   resolved = fill(slots, sources, conventions)
+
+  // This spares the claims about the line above a long search.
+  prove every i in 0..slots.size {
+    every upper in 0..i {
+      if is_beneath(slots, i, upper) {
+        line_above(slots, i) == upper and context_of(slots, resolved, i).above == resolved[upper]
+      }
+    }
+  }
+
   prove every i in 0..slots.size {
     if slots[i].cell is :date(_) {
       sources[i].values_in(resolved) == context_of(slots, resolved, i)

@@ -147,6 +147,19 @@ spec fn has_day_part(value: Value?) -> Bool {
   value is some(:date(date)) and date.day is not :absent
 }
 
+// Each mark has the word in the same position above, and every other word is the cell's own. If a
+// mark has no word above it, the value is unknown.
+pub spec fn Value.has_words(self, words: [Text?], at: Int, above: Value?) -> Bool {
+  upper: [Piece] = if above is some(:text(pieces)) { pieces } else { [] }
+  if any i in upper.size..words.size { words[i] is none } {
+    return self is :unknown(_) or (above is some(:date(_)) and above == self)
+  }
+
+  self is :text(own) and own.size == words.size and every i in 0..words.size {
+    own[i] == if words[i] is some(text) { Piece { text, at } } else { upper[i] }
+  }
+}
+
 // What a column may rely on of each of its values.
 pub spec fn Value.fits(
   self,
@@ -164,7 +177,7 @@ pub spec fn Value.fits(
     } else {
       context.above == self
     }
-    :text(words) => self is not :blank(_)
+    :text(words) => @has_words(words, at, context.above)
       and (if words.has(none) and has_nothing_above { self is :unknown(_) })
       and (if words.has(none) and context.above is some(:unknown(_)) { context.above == self })
     :date(date_cell) => @fits_date(date_cell, at, context, conventions)
@@ -279,8 +292,19 @@ fn fill_words(written: [Text?], at: Int, above: Value?) -> Value {
   claim if written.has(none) and above is some(:unknown(_)) { above == result }
   claim if written.has(none) and above is none | some(:blank(_)) { result is :unknown(_) }
 
+  claim result.has_words(written, at, above)
+
   var pieces = List<Piece>()
   for position, word in written {
+    invariant pieces.size == position
+    invariant every i in 0..position {
+      if written[i] is some(text) {
+        pieces[i] == Piece { text, at }
+      } else {
+        above is some(:text(upper)) and i < upper.size and pieces[i] == upper[i]
+      }
+    }
+
     if word is some(text) {
       pieces.push(Piece { text, at })
       continue
