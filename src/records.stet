@@ -5,7 +5,7 @@ import ./column { Slot }
 import ./conventions { Conventions }
 import ./doubts { Doubt }
 import ./layers { Layer }
-import ./numbers { Run }
+import ./numbers { Run, Series }
 import ./transcript { Column, Line, Register }
 import ./values { Value }
 
@@ -50,7 +50,28 @@ pub data Expansion {
   queries: List<Query>,
 }
 
+spec fn gets_records(line: Line) -> Bool { line.kind is :entry and not line.flags.is_crossed_out }
+
+// Whether the entry is this line's, apart from its fields.
+spec fn Entry.is_of(self, register: Register, position: Int, number_index: Int) -> Bool {
+  line = register.lines.get(position) else return false
+  @position == position
+    and @at == line.at
+    and @page == line.page.name
+    and @is_inserted == line.flags.is_inserted
+    and line.cells.get(number_index) == some(some(@written_number))
+}
+
 pub fn expand(register: Register) -> Expansion {
+  // Each row that isn't crossed out has one entry, in order, with the numbers in its own cell.
+  claim result.entries.map(entry => Int(entry.position))
+    == range_list(0, register.lines.size).filter(i => gets_records(register.lines[i]))
+  claim every entry in result.entries {
+    register.columns.find_where(each => each.kind is :number) is some(index)
+      and entry.is_of(register, entry.position, index)
+      and entry.runs == cells.read_numbers(entry.written_number, register.conventions)
+  }
+
   number_index = register.columns.find_where(each_column => each_column.kind is :number)
     else panic("a register has a column of numbers")
   number_column = register.columns[number_index].name
@@ -58,7 +79,13 @@ pub fn expand(register: Register) -> Expansion {
     specimen_lines(register.lines).map(index => new_entry(register, index, number_index))
 
   specimens = catalog_of(entries)
+  spec bare = entries
   for index in 0..register.columns.size {
+    invariant entries.size == bare.size
+    invariant every i in 0..bare.size {
+      entries[i] == Entry { ..bare[i], fields: entries[i].fields }
+    }
+
     if index != number_index { add_fields(edit entries, register, index, specimens) }
   }
 
@@ -75,6 +102,8 @@ fn specimen_lines(lines: [Line]) -> List<Size> {
   claim every i in 0..lines.size {
     result.has(i) == (lines[i].kind is :entry and not lines[i].flags.is_crossed_out)
   }
+
+  claim result.map(i => Int(i)) == range_list(0, lines.size).filter(i => gets_records(lines[i]))
 
   var found = List<Size>()
   for index, line in lines {
@@ -101,10 +130,27 @@ fn new_entry(register: Register, position: Size, number_index: Size) -> Entry {
 }
 
 fn catalog_of(entries: [Entry]) -> Catalog {
+  claim every series: Series {
+    every number: Int {
+      every position: Size {
+        result.holds(series, number, position) == any entry in entries {
+          entry.position == position and any run in entry.runs { run.has(series, number) }
+        }
+      }
+    }
+  }
+
   Catalog(entries.flat_map(entry => entry.runs.map(run => Holding {
     run,
     position: entry.position,
   })))
+}
+
+spec fn Entry.extends(self, was: Entry, resolved: [Value]) -> Bool {
+  added = @fields.last() else return false
+  self == Entry { ..was, fields: @fields }
+    and @fields[..@fields.size - 1] == was.fields
+    and resolved.get(was.position) == added.value
 }
 
 fn add_fields(
@@ -113,9 +159,22 @@ fn add_fields(
   column_index: Size,
   specimens: Catalog,
 ) {
-  slots = register.lines.map(line => slot_of(line, column_index, register))
+  // Each entry gains the value of its own line, and keeps all else.
+  claim entries.size == (old entries).size
+  claim every i, was in old entries {
+    entries[i].extends(
+      was,
+      column.resolve(slots_of(register, column_index), specimens, register.conventions),
+    )
+  }
+
+  slots = slots_of(register, column_index)
   resolved = column.resolve(slots, specimens, register.conventions)
-  for edit entry in entries {
+  for done, edit entry in entries {
+    invariant entries.size == (old entries).size
+    invariant every i in 0..done { entries[i].extends((old entries)[i], resolved) }
+    invariant every i in done..entries.size { entries[i] == (old entries)[i] }
+
     index = entry.position
     written = register.lines[index].cells[column_index] else panic("an entry has every cell")
     value = resolved[index]
@@ -123,7 +182,33 @@ fn add_fields(
   }
 }
 
+fn slots_of(register: Register, column_index: Size) -> List<Slot> {
+  claim result.size == register.lines.size
+  claim every i, line in register.lines { result[i] == slot_of(line, column_index, register) }
+
+  register.lines.map(line => slot_of(line, column_index, register))
+}
+
 fn slot_of(line: Line, column_index: Size, register: Register) -> Slot {
+  claim result.at == line.at and result.page_at == line.page.at
+  claim result.is_heading == (line.kind is :heading | :gap)
+
+  // Every line sees a gap, and gets nothing from it.
+  claim if line.kind is :gap { result.layer is :original and result.cell is :doubtful(:gap) }
+
+  // The lines beneath pass over a heading for other columns, and over what's crossed out unless the
+  // register follows it. An inserted line that isn't passed over is seen only by other insertions.
+  claim if line.kind is not :gap {
+    (result.layer is :hidden)
+        == (line.cells[column_index] is none
+          or (line.flags.is_crossed_out and register.conventions.crossed_out is not :follow))
+      and (result.layer is :hidden or (result.layer is :insertion) == line.flags.is_inserted)
+  }
+
+  claim if line.kind is not :gap and line.cells[column_index] is some(written) {
+    result.cell == cells.read(written, register.columns[column_index].kind, register.conventions)
+  }
+
   // A gap counts as a heading, since the missing lines may have had one.
   is_heading = line.kind is not :entry
   slot = Slot { at: line.at, cell: :blank, layer: :hidden, page_at: line.page.at, is_heading }
