@@ -12,15 +12,30 @@ pub spec fn Run.has(self, series: Series, number: Int) -> Bool {
 }
 
 pub fn Run.label(self, number: Int) -> Text {
+  claim result == @series.prefix + zero_padded(number, @width) + @series.suffix
+
   "{@series.prefix}{number.zero_pad(@width)}{@series.suffix}"
 }
 
 // Reads a cell such as `101-5, 109 & 110a`, or returns none if its numbers aren't certain.
 pub fn read(cell: Str) -> List<Run>? {
-  // A comma with no space after it isn't a separator, since it may be the one in 1,204.
-  items = cell.replace(", ", "&").replace(";", "&").replace(" and ", "&")
+  // No number is in two runs.
+  claim if result is some(runs) { are_rising(runs) }
+
+  // There's a run for each item, and one without a prefix takes the prefix of the one before.
+  claim if result is some(runs) {
+    runs.size == items_of(cell).size and every i in 0..runs.size {
+      read_run(unicode.trim(items_of(cell)[i])) is some(own) and is_continued(runs, i, own)
+    }
+  }
+
+  items = items_of(cell)
   var runs = List<Run>(), highest = Map<Series, Int>()
-  for item in items.split('&') {
+  for index, item in items {
+    invariant runs.size == index
+    invariant are_rising(runs)
+    invariant every done in runs { highest.get(done.series) is some(top) and done.last <= top }
+
     var run = try read_run(unicode.trim(item))
     if run.series.prefix.is_empty() and runs.last() is some(previous) {
       run.series.prefix = previous.series.prefix
@@ -35,8 +50,64 @@ pub fn read(cell: Str) -> List<Run>? {
   runs
 }
 
+spec fn are_rising(runs: [Run]) -> Bool {
+  every later in 0..runs.size {
+    every earlier in 0..later {
+      runs[earlier].series != runs[later].series or runs[earlier].last < runs[later].first
+    }
+  }
+}
+
+spec fn is_continued(runs: [Run], index: Int, own: Run) -> Bool {
+  run = runs.get(index) else return false
+  prefix = if own.series.prefix.size == 0 and index > 0 {
+    runs[index - 1].series.prefix
+  } else {
+    own.series.prefix
+  }
+
+  run.first == own.first
+    and run.last == own.last
+    and run.width == own.width
+    and run.series.prefix == prefix
+    and run.series.suffix == own.series.suffix
+}
+
+// A comma with no space after it isn't a separator, since it may be the one in 1,204.
+fn items_of(cell: Str) -> List<Text> {
+  cell.replace(", ", "&").replace(";", "&").replace(" and ", "&").split('&').map(item => copy item)
+}
+
+fn with_plain_dashes(item: Str) -> Text {
+  item.replace("–", "-").replace("—", "-").replace(" to ", "-")
+}
+
+// The end of a range is its last number, or the last digits of it, where the first number has more.
+spec fn is_range(run: Run, start: Run, end: Run) -> Bool {
+  unit = 10.power(end.width)
+  run.series == start.series
+    and run.first == start.first
+    and run.width == start.width
+    and if end.series.prefix.size == 0 and end.width < start.width {
+      run.last == start.first / unit * unit + end.first
+    } else {
+      run.last == end.first
+    }
+}
+
 fn read_run(item: Str) -> Run? {
-  text = item.replace("–", "-").replace("—", "-").replace(" to ", "-")
+  // A run is a single number, or goes from the number before a dash to the one after it.
+  spec plain = with_plain_dashes(item)
+  claim if result is some(run) {
+    read_number(plain.trim()) == run or any dash in 0..plain.size {
+      plain[dash] == '-'
+        and read_number(plain[..dash].trim()) is some(start)
+        and read_number(plain[dash + 1..].trim()) is some(end)
+        and is_range(run, start, end)
+    }
+  }
+
+  text = with_plain_dashes(item)
 
   // A dash before the first digit is part of the prefix, as in ZM-101.
   first_digit = try text.find_in(digits)
@@ -54,13 +125,39 @@ fn read_run(item: Str) -> Run? {
 
 // The end of a range may leave off the leading digits that it shares with the start, as in 101-5.
 fn unabbreviated(start: Run, end: Run) -> Size? {
+  proved require zero_padded(start.first, start.width).size == start.width
+  proved require zero_padded(end.first, end.width).size == end.width
+  spec unit = 10.power(end.width)
+  claim if result is some(last) {
+    last == if end.width < start.width { start.first / unit * unit + end.first } else { end.first }
+  }
+
   written = start.first.zero_pad(start.width)
   shared = written[..max(start.width - end.width, 0)]
+  proof number_reads_back(start.first, start.width)
+  proof number_reads_back(end.first, end.width)
+  proof digits_join(shared, zero_padded(end.first, end.width))
+  proof digits_join(shared, written[shared.size..])
+  proof digits_are_bounded(written[shared.size..])
+  prove shared + written[shared.size..] == written
+  prove if end.width < start.width { start.first / unit == value_of_digits(shared, 10) } by {
+    index_splits(value_of_digits(shared, 10), value_of_digits(written[shared.size..], 10), unit)
+  }
+
   read_digits("{shared}{end.first.zero_pad(end.width)}")
 }
 
 // Reads a single number, such as `101`, `ZM-0042`, `1887.5.3` or `17a`, as a run of one.
 pub fn read_number(text: Str) -> Run? {
+  // The number's label is just what was written, and its digits are all those before the suffix.
+  claim if result is some(run) {
+    run.first == run.last
+      and zero_padded(run.first, run.width).size == run.width
+      and text == run.series.prefix + zero_padded(run.first, run.width) + run.series.suffix
+      and not (run.series.prefix.bytes.last() is some('0'..='9'))
+      and every byte in run.series.suffix.bytes { byte is not '0'..='9' }
+  }
+
   end = 1 + try text.bytes.find_last_where(byte => byte.is_digit())
   start = text.bytes[..end].find_last_where(byte => not byte.is_digit()).map(at => at + 1) else 0
   series = Series { prefix: text[..start], suffix: text[end..] }
@@ -69,6 +166,8 @@ pub fn read_number(text: Str) -> Run? {
   }
 
   number = try read_digits(text[start..end])
+  proof digits_print_back(text[start..end])
+  prove text == text[..start] + text[start..end] + text[end..]
   Run { series, first: number, last: number, width: end - start }
 }
 
@@ -84,4 +183,38 @@ fn is_prefix(prefix: Str) -> Bool {
   code.chars.all(c => unicode.is_letter(c) or c is '#' | ' ' | '.' | '-' | '/' | ':')
     and prefix[groups_start..].bytes.all(byte => byte is '0'..='9' | '.' | '/' | ':')
     and not prefix.contains("..")
+}
+
+proof fn digits_join(high: [u8], low: [u8]) {
+  decreases low.size
+  claim value_of_digits(high + low, 10)
+    == value_of_digits(high, 10) * 10.power(low.size) + value_of_digits(low, 10)
+
+  if low.size > 0 {
+    digits_join(high, low[..low.size - 1])
+    prove (high + low)[..high.size + low.size - 1] == high + low[..low.size - 1]
+  }
+}
+
+proof fn digits_are_bounded(text: [u8]) {
+  require every byte in text { '0' <= byte <= '9' }
+  decreases text.size
+  claim value_of_digits(text, 10) < 10.power(text.size)
+
+  if text.size > 0 { digits_are_bounded(text[..text.size - 1]) }
+}
+
+proof fn digits_print_back(text: [u8]) {
+  require text.size > 0, every byte in text { '0' <= byte <= '9' }
+  decreases text.size
+  claim zero_padded(value_of_digits(text, 10), text.size) == text
+
+  if text.size > 1 and text[0] == '0' {
+    digits_print_back(text[1..])
+    digits_join(text[..1], text[1..])
+    prove text == text[..1] + text[1..]
+    prove value_of_digits(text, 10) == value_of_digits(text[1..], 10)
+  } else {
+    one_decimal(text)
+  }
 }
