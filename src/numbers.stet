@@ -218,3 +218,16 @@ proof fn digits_print_back(text: [u8]) {
     one_decimal(text)
   }
 }
+
+// No two numbers of a run have the same label.
+pub proof fn labels_differ(run: Run, a: Size, b: Size) {
+  claim if run.label(a) == run.label(b) { a == b }
+
+  number_reads_back(a, run.width)
+  number_reads_back(b, run.width)
+  spec start = run.series.prefix.size
+  prove run.label(a).bytes[start..run.label(a).size - run.series.suffix.size]
+    == zero_padded(a, run.width)
+  prove run.label(b).bytes[start..run.label(b).size - run.series.suffix.size]
+    == zero_padded(b, run.width)
+}
