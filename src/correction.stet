@@ -56,15 +56,29 @@ fn with_cell(take register: Register, at: Int, name: Str, text: Str) -> Register
 
 // Gives `list` a line of text for each record whose row in the sheet would come, go or change.
 pub fn each_affected<E>(before: Expansion, after: Expansion, list: fn(Str) fails E) {
-  var pairs = Map<Int, (Size?, Size?)>()
-  for index, entry in before.entries { pairs[entry.at] = (index, none) }
-  for index, entry in after.entries { pairs.get_or_insert(entry.at, (none, none)).1 = index }
+  // It compares the entries of the same line, for every line that has one before or after.
+  claim before compare(was, now, _, _) {
+    any at: Int { was == entry_on(before, at) and now == entry_on(after, at) }
+  }
 
+  claim if succeeds {
+    every entry in before.entries + after.entries {
+      compare(before: entry_on(before, entry.at), after: entry_on(after, entry.at)) called
+    }
+  }
+
+  pairs = pair_by_line(before.entries, after.entries)
   header = sheet.header_after_number(before)
-  for at in pairs.keys().sorted() {
+  lines = pairs.keys().sorted()
+  for done, at in lines {
+    invariant every earlier in lines[..done] {
+      compare(before: entry_on(before, earlier), after: entry_on(after, earlier)) called
+    }
+
     (old_index, new_index) = pairs[at]
     old_entry = old_index.map(index => before.entries[index])
     new_entry = new_index.map(index => after.entries[index])
+    prove old_entry == entry_on(before, at) and new_entry == entry_on(after, at)
     compare(old_entry, new_entry, header, (label, effect) => {
       name = if label.is_empty() { "no number" } else { label }
       list(printf.replace_control_chars("{name} (line {at}): {effect}"))
@@ -72,8 +86,79 @@ pub fn each_affected<E>(before: Expansion, after: Expansion, list: fn(Str) fails
   }
 }
 
+spec fn entry_on(expansion: Expansion, at: Int) -> Entry? {
+  expansion.entries[try position_of(expansion.entries, at)]
+}
+
+spec fn position_of(entries: [Entry], at: Int) -> Int? {
+  entries.find_last_where(entry => entry.at == at)
+}
+
+// For each line that has an entry, where that is among those before and among those after.
+fn pair_by_line(before: [Entry], after: [Entry]) -> Map<Int, (Size?, Size?)> {
+  claim every entry in before + after { result.has(entry.at) }
+  claim every at, pair in result {
+    pair.0 == position_of(before, at) and pair.1 == position_of(after, at)
+  }
+
+  var pairs = Map<Int, (Size?, Size?)>()
+  for index, entry in before {
+    invariant every done in before[..index] { pairs.has(done.at) }
+    invariant every at, pair in pairs {
+      pair.0 == position_of(before[..index], at) and pair.1 is none
+    }
+
+    pairs[entry.at] = (index, none)
+  }
+
+  for index, entry in after {
+    invariant every done in before { pairs.has(done.at) }
+    invariant every done in after[..index] { pairs.has(done.at) }
+    invariant every at, pair in pairs {
+      pair.0 == position_of(before, at) and pair.1 == position_of(after[..index], at)
+    }
+
+    pairs.get_or_insert(entry.at, (none, none)).1 = index
+  }
+
+  pairs
+}
+
+type Specimen = unnumbered | numbered(series: Series, number: Int)
+
+// The first cell of the specimen's row in the sheet, or none if the entry gives it no row.
+spec fn label_of(entry: Entry?, specimen: Specimen) -> [u8]? {
+  runs = (try entry).runs
+  :numbered(series, number) = specimen else return if runs.size == 0 { "".bytes } else { none }
+  run = try runs.first_where(run => run.has(series, number))
+  series.prefix.bytes + zero_padded(number, run.width) + series.suffix.bytes
+}
+
+// Whether the specimen's row comes, goes or changes.
+spec fn is_affected(specimen: Specimen, before: Entry?, after: Entry?, cells_differ: Bool) -> Bool {
+  label_of(before, specimen) != label_of(after, specimen)
+    or (cells_differ and label_of(before, specimen) is not none)
+}
+
 // Compares what one line gives before and after, and passes `list` each number with its effect.
-fn compare<E>(before: Entry?, after: Entry?, header: [Text], list: fn(Str, Str) fails E) {
+fn compare<E>(take before: Entry?, take after: Entry?, header: [Text], list: fn(Str, Str) fails E) {
+  spec cells_differ = (old before) is some(was)
+    and (old after) is some(now)
+    and sheet.cells_after_number(was) != sheet.cells_after_number(now)
+
+  // It lists every specimen whose row would change, and no other.
+  claim before report(specimen, _, _, _) {
+    is_affected(specimen, old before, old after, cells_differ)
+  }
+
+  claim if succeeds {
+    every specimen: Specimen {
+      if is_affected(specimen, old before, old after, cells_differ) {
+        report(specimen, _, _, _) called
+      }
+    }
+  }
+
   var change: Text? = none
   if before is some(old_entry) and after is some(new_entry) {
     change = describe_change(old_entry, new_entry, header)
@@ -82,39 +167,105 @@ fn compare<E>(before: Entry?, after: Entry?, header: [Text], list: fn(Str, Str) 
     if change is none and old_entry.runs == new_entry.runs { return }
   }
 
-  if before is some(entry) {
-    each_specimen(entry, (specimen, label) => {
-      match label_in(after, specimen) {
-        none => list(label, "removed")
-        some(new_label) => {
-          if new_label != label {
-            list(label, "now {new_label}; {change else "same values"}")
-          } else if change is some(effect) {
-            list(label, effect)
-          }
-        }
-      }
-    })
+  prove cells_differ == (change is not none)
+  var pass = Pass { before, after, change, side: :before }
+  list_side(pass, list)
+  pass.side = :after
+  list_side(pass, list)
+}
+
+// What a line gives before and after, and which of the two is having its specimens listed.
+data Pass { before: Entry?, after: Entry?, change: Text?, side: Side }
+type Side = before | after
+
+// A specimen that's on both sides is listed with those before.
+spec fn is_due(specimen: Specimen, pass: Pass) -> Bool {
+  is_affected(specimen, pass.before, pass.after, pass.change is not none)
+    and (pass.side is :before) == (label_of(pass.before, specimen) is not none)
+}
+
+fn list_side<E>(pass: Pass, list: fn(Str, Str) fails E) {
+  claim before report(specimen, _, _, _) { is_due(specimen, pass) }
+  claim if succeeds {
+    every specimen: Specimen {
+      if is_due(specimen, pass) { report(specimen, _, _, _) called }
+    }
   }
 
-  if after is some(entry) {
-    each_specimen(entry, (specimen, label) => {
-      if label_in(before, specimen) is none { list(label, "added") }
-    })
+  entry = (if pass.side is :before { pass.before } else { pass.after }) else return
+  if entry.runs.is_empty() { list_specimen(:unnumbered, pass, list) }
+
+  for done, run in entry.runs {
+    invariant if entry.runs.size == 0 and is_due(:unnumbered, pass) {
+      report(:unnumbered, _, _, _) called
+    }
+
+    invariant every earlier in entry.runs[..done] {
+      every number in earlier.first..earlier.last + 1 {
+        if is_due(:numbered(earlier.series, number), pass) {
+          report(Specimen.numbered(earlier.series, number), _, _, _) called
+        }
+      }
+    }
+
+    list_run(run, pass, list)
   }
 }
 
-type Specimen = unnumbered | numbered(series: Series, number: Int)
-
-fn each_specimen<E>(entry: Entry, visit: fn(Specimen, Str) fails E) {
-  if entry.runs.is_empty() { visit(:unnumbered, "") }
-  for run in entry.runs {
-    for number in run.first..=run.last { visit(:numbered(run.series, number), run.label(number)) }
+fn list_run<E>(run: Run, pass: Pass, list: fn(Str, Str) fails E) {
+  claim if succeeds {
+    every number in run.first..run.last + 1 {
+      if is_due(:numbered(run.series, number), pass) {
+        report(Specimen.numbered(run.series, number), _, _, _) called
+      }
+    }
   }
+
+  for number in run.first..run.last + 1 {
+    invariant every done in run.first..number {
+      if is_due(:numbered(run.series, done), pass) {
+        report(Specimen.numbered(run.series, done), _, _, _) called
+      }
+    }
+
+    list_specimen(:numbered(run.series, number), pass, list)
+  }
+}
+
+fn list_specimen<E>(specimen: Specimen, pass: Pass, list: fn(Str, Str) fails E) {
+  claim before report(listed, _, _, _) { listed == specimen and is_due(specimen, pass) }
+
+  claim if succeeds and is_due(specimen, pass) { report(specimen, _, _, _) called }
+
+  label = label_in(pass.before, specimen) else {
+    if pass.side is :after and label_in(pass.after, specimen) is some(added) {
+      report(specimen, added, "added", list)
+    }
+
+    return
+  }
+
+  if pass.side is :after { return }
+  new_label = label_in(pass.after, specimen) else return report(specimen, label, "removed", list)
+  if new_label != label {
+    report(specimen, label, "now {new_label}; {pass.change else "same values"}", list)
+  } else if pass.change is some(effect) {
+    report(specimen, label, effect, list)
+  }
+}
+
+// Every record is listed through this, so that the claims can name it.
+fn report<E>(_specimen: Specimen, label: Str, effect: Str, list: fn(Str, Str) fails E) {
+  list(label, effect)
 }
 
 // How the entry labels this specimen, or none if it doesn't cover it.
 fn label_in(entry: Entry?, specimen: Specimen) -> Text? {
+  claim (result is none) == (label_of(entry, specimen) is none)
+  claim if result is some(label) and label_of(entry, specimen) is some(bytes) {
+    label.bytes == bytes
+  }
+
   runs = (try entry).runs
   :numbered(series, number) = specimen else return if runs.is_empty() { "" } else { none }
   run = try runs.first_where(run => run.first <= number <= run.last and run.series == series)
@@ -123,11 +274,13 @@ fn label_in(entry: Entry?, specimen: Specimen) -> Text? {
 
 // Names the values that change. If none does, it names what changes in how they're traced.
 fn describe_change(before: Entry, after: Entry, header: [Text]) -> Text? {
+  claim (result is none) == (sheet.cells_after_number(before) == sheet.cells_after_number(after))
+
   old_cells = sheet.cells_after_number(before)
   new_cells = sheet.cells_after_number(after)
-  changed = List.filled_by(header.size, i => i).filter(i => old_cells[i] != new_cells[i])
-  if changed.is_empty() { return none }
+  if old_cells == new_cells { return none }
 
+  changed = List.filled_by(header.size, i => i).filter(i => old_cells[i] != new_cells[i])
   changed_values = changed.filter(i => i < before.fields.size)
   shown = if changed_values.is_empty() { changed } else { changed_values }
   text =
