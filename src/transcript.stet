@@ -31,10 +31,22 @@ pub data Malformed { mistakes: List<Mistake> }
 
 type Reader { register: Register = Register {}, declared: Set<Text> = Set(), page: Page = Page {} }
 
+spec fn are_in_order(lines: [Line]) -> Bool {
+  every later in 0..lines.size {
+    every earlier in 0..later { lines[earlier].at < lines[later].at }
+  }
+}
+
 // Fails with every mistake, so that a typist can mend them all in one go.
 pub fn read(text: Str) -> Register {
+  // No two lines have the same number, so a citation names one line.
+  claim if succeeds { are_in_order(result.lines) }
+
   var reader = Reader {}, mistakes = List<Mistake>()
   for index, line in text.trim_prefix("\u{feff}").lines() {
+    invariant are_in_order(reader.register.lines)
+    invariant every done in reader.register.lines { done.at <= index }
+
     reader.add(index + 1, unicode.trim(line)) catch e {
       mistakes.push(Mistake { at: index + 1, message: e.message })
 
@@ -52,6 +64,15 @@ pub fn read(text: Str) -> Register {
 }
 
 fn Reader.add(edit self, at: Int, line: Str) {
+  // It adds at most one line, which has this number, the current page and its own flags.
+  spec had = old @register.lines
+  claim @register.lines == had
+    or (@register.lines.last() is some(added)
+      and @register.lines == had + [added]
+      and added.at == at
+      and added.page == old @page
+      and added.flags == read_flags(line).0)
+
   if line.is_empty() { return }
   (flags, body) = read_flags(line)
   directive =
