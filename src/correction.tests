@@ -44,6 +44,15 @@ test "a corrected range adds and removes records" {
   expect affected(5, "No", "[?]") == ["4 (line 5): removed", "no number (line 5): added"]
 }
 
+test "a record without a number is followed through a correction too" {
+  text = "@columns No: number | Locality\n[?] | Keswik"
+  original = transcript.read(text)
+  corrected = apply(Correction { at: 2, column: "Locality", text: "Keswick" }, text, original)
+  var found = List<Text>()
+  each_affected(records.expand(original), records.expand(corrected), line => found.push(line))
+  expect found == ["no number (line 2): Locality: Keswik -> Keswick"]
+}
+
 test "a whole line can be crossed out, and a convention can be changed" {
   expect affected(5, none, "[x] 4 | | 1 Jan 1888")
     == ["4 (line 5): removed", "5 (line 6): Date: 1888-01-01 -> 1887-06-04"]

@@ -40,4 +40,15 @@ test "a range reads back as its two ends" (first: u32, extra: u16) {
   expect runs.map(run => "{run.first} {run.last}") == ["{first} {last}"]
 }
 
+test "so does one that's abbreviated, padded or prefixed" (first: u32, extra: u8, kept: u8) {
+  last = Int(first) + extra
+  prefix = each("", "ZM-", "1887.5.")
+  start = Int(first).zero_pad(11)
+  end = last.zero_pad(11)
+  shared = min(start.common_prefix(end).size, Int(kept) % 11)
+  found = labels("{prefix}{start}{each("-", " to ", "–")}{end[shared..]}")
+  expect found
+    == List.filled_by(Int(extra) + 1, i => prefix + (Int(first) + i).zero_pad(11)).join(" ")
+}
+
 test "any cell can be read without a panic" (cell: Text) { _ = read(cell) }

@@ -76,4 +76,13 @@ test "a convention has to be one of its choices" {
     "3: @date-order is day-first or month-first",
     "4: @years is a span such as 1880-1905",
   ]
+  expect mistakes_in(
+    "@columns No: number\n@missing-year below\n@backward-dates no\n@ditto as above\n@"
+  )
+    == [
+      "2: @missing-year is above or heading",
+      "3: @backward-dates is query or complete",
+      "4: a ditto mark is one word",
+      "5: there's no directive called @",
+    ]
 }
