@@ -373,15 +373,12 @@ fn fill(slots: [Slot], sources: [Sources], conventions: Conventions) -> List<Val
 
   var resolved = List<Value>()
   for index, slot in slots {
-    invariant resolved.size == index
-
     context = Context {
       above: sources[index].above.map(position => resolved[position]),
       latest: sources[index].latest.map(position => resolved[position]),
       heading: sources[index].heading.map(position => resolved[position]),
     }
 
-    prove context == sources[index].values_in(resolved)
     spec before = resolved
     resolved.push(values.resolve(slot.cell, slot.at, context, conventions))
 

@@ -78,7 +78,6 @@ pub fn each_affected<E>(before: Expansion, after: Expansion, list: fn(Str) fails
     (old_index, new_index) = pairs[at]
     old_entry = old_index.map(index => before.entries[index])
     new_entry = new_index.map(index => after.entries[index])
-    prove old_entry == entry_on(before, at) and new_entry == entry_on(after, at)
     compare(old_entry, new_entry, header, (label, effect) => {
       name = if label.is_empty() { "no number" } else { label }
       list(printf.replace_control_chars("{name} (line {at}): {effect}"))
@@ -167,7 +166,6 @@ fn compare<E>(take before: Entry?, take after: Entry?, header: [Text], list: fn(
     if change is none and old_entry.runs == new_entry.runs { return }
   }
 
-  prove cells_differ == (change is not none)
   var pass = Pass { before, after, change, side: :before }
   list_side(pass, list)
   pass.side = :after
@@ -221,15 +219,7 @@ fn list_run<E>(run: Run, pass: Pass, list: fn(Str, Str) fails E) {
     }
   }
 
-  for number in run.first..run.last + 1 {
-    invariant every done in run.first..number {
-      if is_due(:numbered(run.series, done), pass) {
-        report(Specimen.numbered(run.series, done), _, _, _) called
-      }
-    }
-
-    list_specimen(:numbered(run.series, number), pass, list)
-  }
+  for number in run.first..run.last + 1 { list_specimen(:numbered(run.series, number), pass, list) }
 }
 
 fn list_specimen<E>(specimen: Specimen, pass: Pass, list: fn(Str, Str) fails E) {

@@ -33,7 +33,6 @@ pub fn read(cell: Str) -> List<Run>? {
   var runs = List<Run>(), highest = Map<Series, Int>()
   for index, item in items {
     invariant runs.size == index
-    invariant are_rising(runs)
     invariant every done in runs { highest.get(done.series) is some(top) and done.last <= top }
 
     var run = try read_run(unicode.trim(item))
@@ -136,13 +135,9 @@ fn unabbreviated(start: Run, end: Run) -> Size? {
   shared = written[..max(start.width - end.width, 0)]
   proof number_reads_back(start.first, start.width)
   proof number_reads_back(end.first, end.width)
-  proof digits_join(shared, zero_padded(end.first, end.width))
   proof digits_join(shared, written[shared.size..])
   proof digits_are_bounded(written[shared.size..])
-  prove shared + written[shared.size..] == written
-  prove if end.width < start.width { start.first / unit == value_of_digits(shared, 10) } by {
-    index_splits(value_of_digits(shared, 10), value_of_digits(written[shared.size..], 10), unit)
-  }
+  prove if end.width < start.width { start.first / unit == value_of_digits(shared, 10) }
 
   read_digits("{shared}{end.first.zero_pad(end.width)}")
 }
@@ -167,7 +162,6 @@ pub fn read_number(text: Str) -> Run? {
 
   number = try read_digits(text[start..end])
   proof digits_print_back(text[start..end])
-  prove text == text[..start] + text[start..end] + text[end..]
   Run { series, first: number, last: number, width: end - start }
 }
 
@@ -190,10 +184,7 @@ proof fn digits_join(high: [u8], low: [u8]) {
   claim value_of_digits(high + low, 10)
     == value_of_digits(high, 10) * 10.power(low.size) + value_of_digits(low, 10)
 
-  if low.size > 0 {
-    digits_join(high, low[..low.size - 1])
-    prove (high + low)[..high.size + low.size - 1] == high + low[..low.size - 1]
-  }
+  if low.size > 0 { digits_join(high, low[..low.size - 1]) }
 }
 
 proof fn digits_are_bounded(text: [u8]) {
@@ -212,22 +203,10 @@ proof fn digits_print_back(text: [u8]) {
   if text.size > 1 and text[0] == '0' {
     digits_print_back(text[1..])
     digits_join(text[..1], text[1..])
-    prove text == text[..1] + text[1..]
-    prove value_of_digits(text, 10) == value_of_digits(text[1..], 10)
-  } else {
-    one_decimal(text)
   }
 }
 
 // No two numbers of a run have the same label.
 pub proof fn labels_differ(run: Run, a: Size, b: Size) {
   claim if run.label(a) == run.label(b) { a == b }
-
-  number_reads_back(a, run.width)
-  number_reads_back(b, run.width)
-  spec start = run.series.prefix.size
-  prove run.label(a).bytes[start..run.label(a).size - run.series.suffix.size]
-    == zero_padded(a, run.width)
-  prove run.label(b).bytes[start..run.label(b).size - run.series.suffix.size]
-    == zero_padded(b, run.width)
 }

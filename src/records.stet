@@ -81,7 +81,6 @@ pub fn expand(register: Register) -> Expansion {
   specimens = catalog_of(entries)
   spec bare = entries
   for index in 0..register.columns.size {
-    invariant entries.size == bare.size
     invariant every i in 0..bare.size {
       entries[i] == Entry { ..bare[i], fields: entries[i].fields }
     }
@@ -171,9 +170,7 @@ fn add_fields(
   slots = slots_of(register, column_index)
   resolved = column.resolve(slots, specimens, register.conventions)
   for done, edit entry in entries {
-    invariant entries.size == (old entries).size
     invariant every i in 0..done { entries[i].extends((old entries)[i], resolved) }
-    invariant every i in done..entries.size { entries[i] == (old entries)[i] }
 
     index = entry.position
     written = register.lines[index].cells[column_index] else panic("an entry has every cell")

@@ -24,7 +24,6 @@ pub fn write<E>(expansion: Expansion, audience: Audience, add: fn([u8]) fails E)
   write_row(edit writer, expansion.number_column, header, add)
   for done, entry in expansion.entries {
     invariant write_entry.calls.size == done
-    invariant write_row.calls.size == 1 + expansion.entries[..done].sum(each => row_count(each))
 
     write_entry(edit writer, entry, add)
   }
@@ -67,12 +66,6 @@ fn write_entry<E>(edit writer: csv.Writer, entry: Entry, add: fn([u8]) fails E) 
   if entry.runs.is_empty() { write_row(edit writer, "", cells, add) }
   for done, run in entry.runs {
     invariant write_run.calls.size == done
-    invariant write_row.calls.size
-      == if entry.runs.size == 0 {
-        1
-      } else {
-        entry.runs[..done].sum(each => each.last - each.first + 1)
-      }
 
     write_run(edit writer, run, cells, add)
   }

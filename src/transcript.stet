@@ -44,9 +44,6 @@ pub fn read(text: Str) -> Register {
 
   var reader = Reader {}, mistakes = List<Mistake>()
   for index, line in text.trim_prefix("\u{feff}").lines() {
-    invariant are_in_order(reader.register.lines)
-    invariant every done in reader.register.lines { done.at <= index }
-
     reader.add(index + 1, unicode.trim(line)) catch e {
       mistakes.push(Mistake { at: index + 1, message: e.message })
 

@@ -296,15 +296,6 @@ fn fill_words(written: [Text?], at: Int, above: Value?) -> Value {
 
   var pieces = List<Piece>()
   for position, word in written {
-    invariant pieces.size == position
-    invariant every i in 0..position {
-      if written[i] is some(text) {
-        pieces[i] == Piece { text, at }
-      } else {
-        above is some(:text(upper)) and i < upper.size and pieces[i] == upper[i]
-      }
-    }
-
     if word is some(text) {
       pieces.push(Piece { text, at })
       continue

@@ -134,11 +134,7 @@ fn with_illegible_signs(text: Str, conventions: Conventions) -> Text {
   claim if not conventions.marks_illegible(text) { result == text }
 
   var marked = copy text
-  for mark in conventions.illegible_marks {
-    invariant if not conventions.marks_illegible(text) { marked == text }
-
-    marked = marked.replace(mark, illegible_sign)
-  }
+  for mark in conventions.illegible_marks { marked = marked.replace(mark, illegible_sign) }
 
   marked
 }
@@ -391,7 +387,6 @@ fn in_full(digits: TwoDigits, conventions: Conventions) -> Written {
 
   if conventions.years is some(span) and span.ending_in(digits) is [year] {
     prove (year - 100) % 100 == digits and (year + 100) % 100 == digits
-    prove not span.ending_in(digits).has(year - 100) and not span.ending_in(digits).has(year + 100)
     return :number(year)
   }
 
