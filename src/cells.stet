@@ -47,6 +47,7 @@ pub fn read(written: Str, kind: ColumnKind, conventions: Conventions) -> Cell {
 // Reads a cell in the column of numbers, which has no runs unless it's plainly written out.
 pub fn read_numbers(written: Str, conventions: Conventions) -> List<Run> {
   claim if conventions.marks_illegible(normalized(written)) { result.is_empty() }
+  claim result.is_empty() or numbers.read(written) == result
 
   starts_with_ditto = unicode.words(written).first() is some(word) and conventions.is_ditto(word)
   if starts_with_ditto or conventions.has_illegible(normalized(written)) { return [] }
