@@ -125,23 +125,70 @@ In any other date, a mark for the month has to be where `@date-order` allows a m
 
 ## What's proved, and what's only tested
 
-These are proved for every column, once its cells have been recognized:
+The proofs are about calls that return, and each stage is proved for whatever the one before gives it.
+
+**Cells.** It's proved that:
 
 - An empty cell stays blank, whatever is above it and whatever the register declares.
-- A ditto or a plain same-place note has exactly the value of the nearest line above that it can
-  see, and an original line can't see an insertion. So a ditto beneath an illegible value stays
-  unknown. One beneath a blank is unknown too.
-- A date that's read as having no day is never given one, by completion or by a ditto.
-- If the month above came from a cell that begins with it in letters, a leading mark followed by a
-  day gives that month or an unknown date, and never another month.
-- Every known word, year, month and day was read from the line that's cited for it.
+- A cell that has an illegible mark is unknown, or gives no number if it's in the column of numbers.
+  A date may keep its other parts, but its illegible part isn't filled in. That a date's mark hasn't
+  been lost in splitting it up is checked on every call.
 
-It's also proved that the lines chosen for records are just the rows that aren't crossed out, and
-that once a range's ends are read, the record writer is called once for each number, in order.
+Only tested: trimming a cell and comparing it with marks in any capitals; recognizing ditto marks and
+same-place notes; and splitting a cell into words.
 
-Only tested: reading the transcript; recognizing marks, ranges and dates; the rest of the rules for
-marks in dates, including that `" 6` beneath `May 3` is read at all; which lines count as insertions
-or are skipped; which line lends a missing month or year, a single word or a numbered same-place
-note; the queries; the text of the CSV; and the list of affected records. Generated registers are
-compared with a slow model and with the dates that their clerks meant, and a million records go
-through the built program.
+**Dittos and notes.** Once the cells have been recognized, it's proved that:
+
+- A line passes over a heading for other columns, and over a crossed-out line unless the register
+  follows those. Only an insertion sees an insertion, and every line sees a gap.
+- A ditto or a plain same-place note has exactly the value of the nearest line above that it sees.
+  A mark among words has the word in its position there. So either stays unknown beneath an illegible
+  value. Either is unknown beneath a blank too.
+- A numbered note has the value of the one line above that it sees and that has that number. It's
+  unknown if there's no such line, if there are several, or if that line is blank or unknown.
+- Every known word, year, month and day was read from the line that's cited for it. That's the
+  value's own line or one that it sees, so an original line never cites an insertion.
+
+Only tested: that an insertion changes nothing else in an older record, such as why it's unknown.
+
+**Dates.** Once a cell has been split into numbers, months and marks, it's proved that:
+
+- Each of those gives one part of the date, and the cell gives no other parts. Each number and month
+  is written in the cell. Two digits only become a year if just one in `@years` ends in them.
+- A month and a year, such as `May 1887`, `5/87` or `1887-05`, never get a day. `May 12` only gets one
+  if `@years` rules out a year in '12. No date takes its day from another line, except by a ditto for
+  the whole cell.
+- A mark for a year or a month gives that of the date above or nothing, so it stays unknown if that's
+  unknown. If the month above came from a cell that begins with it in letters, a leading mark followed
+  by a day never gives another month.
+- A month or a year that's left out comes from the line that the register declares: the nearest above
+  that isn't blank, or the nearest heading on the page. A borrowed month brings its year. Nothing is
+  lent without a declaration, or to a date that steps back unless the register allows that.
+
+Only tested: that the splitting drops and repeats nothing; that a well-formed date is read at all,
+including `" 6` beneath `May 3`; which of two figures is the day; and the check against the calendar.
+
+**Numbers and records.** It's proved that:
+
+- Each row that isn't crossed out has one entry, in order, with the runs that were read from its cell.
+- A single number keeps its spelling. A range goes from the number before its dash to the one after
+  it, which may leave off leading digits. A list has a run for each item, and no number is in two.
+- Each run of each entry is written once. The row writer is called once for each of its numbers, in
+  order, with that number and the entry's cells. An entry without a number gets one row, and the only
+  other row is the header.
+
+Only tested: that a well-formed range is accepted; splitting a list into items, and the spellings of a
+dash; putting each value under its column; `(how)`; the queries; and the text of the CSV.
+
+**Corrections.** Given the entries before and after a correction, it's proved that every record whose
+row would come, go or change is reported, and no other.
+
+Only tested: applying the correction, that no record is listed twice, and the text that's printed.
+
+**The transcript.** It's proved that no two of its lines get the same number. The rest of reading it
+is only tested.
+
+Generated registers are compared with a slow model, which has places, numbered notes, words, dates
+with their sources, and inserted and crossed-out rows and headings. Generated corrections are compared
+with the rows that really differ, and dates with what their clerks meant. A million records go through
+the built program.
