@@ -161,3 +161,22 @@ test "a month in letters guides the marks beneath it even if its day is illegibl
   expect values_of("date", ["May 1[?] 1887", `" 6`], [each(any_order)])[1] == "1887-05-06"
   expect values_of("date", ["1[?] May 1887", `20 "`], [each(any_order)])[1] == "1887-05-20"
 }
+
+test "an illegible month or year doesn't make the numbers beside it change places" {
+  day_first: List<Str> = from_above[..] + ["@date-order day-first", "@years 1900-1920"]
+  month_first: List<Str> = from_above[..] + ["@date-order month-first"]
+  expect values_of("date", ["May 3 1887", each("Ma[?] 6 1887", "[?] 6"), "[?] 7", "12"], day_first)
+    == ["1887-05-03", "", "", "XXXX-XX-12"]
+  expect values_of("date", ["3 May 1887", each("6 M[?] 1887", "6 [?]"), "7 [?]"], month_first)
+    == ["1887-05-03", "", ""]
+  expect values_of("date", ["4/1879", "188[?]/5"], month_first) == ["1879-04", ""]
+  expect traced("date", ["19[?]-05-12"], day_first) == ["<unknown, line 1: illegible>"]
+}
+
+test "a smudge that can only be the day leaves the month and the year known" {
+  day_first: List<Str> = from_above[..] + ["@date-order day-first"]
+  expect values_of("date", ["3/5/1887", "[?]/6/1887"], day_first)[1] == "1887-06-XX"
+  expect values_of("date", ["May 3 1887", "1[?]/6/1887"], day_first)[1] == "1887-06-XX"
+  expect values_of("date", ["3 May 1887", each("18[?] June", "[?]th June")], day_first)[1]
+    == "1887-06-XX"
+}
