@@ -154,3 +154,53 @@ test "only a register's own signs can run into a word" {
   expect values_of(each(kinds_of_text), lines, ["@ditto - | id."])
     == ["Skye", "", "-ilex-", `"ilex`, "id.ilex"]
 }
+
+// Hides all but the first or the last few characters of a word.
+fn smudged(word: Str, kept: Size, keeps_start: Bool) -> Text {
+  size = min(kept, word.size - 1)
+  if keeps_start { "{word.first_bytes(size)}[?]" } else { "[?]{word.last_bytes(size)}" }
+}
+
+// Whether each part that's known is the one that was meant.
+fn agrees_with(found: Str, meant: Str) -> Bool {
+  for index, part in found.split('-').list() {
+    if part is not "" | "XX" | "XXXX" and meant.split('-').get(index) != part { return false }
+  }
+
+  true
+}
+
+test "a smudge can lose parts of a date, but never changes one" {
+  order = each(Order.all)
+  in_figures = if order is :month_first { "5 _ 1905" } else { "_ 5 1905" }
+  form = each(
+    "May _ 1905",
+    "_ May 1905",
+    "v _ 05",
+    "_ v 05",
+    "1905 May _",
+    "1905 5 _",
+    "May 1905",
+    "1905 May",
+    "1905 5",
+    "5 1905",
+    in_figures,
+  )
+  declarations: List<Str> = [order.declaration, "@years 1900-1920", "@missing-year above"]
+
+  // The same clerk wrote the line above, a year earlier.
+  above = form.replace("_", "21").replace("05", "04")
+  for day in [3, 12, 19, 28] {
+    meant = if form.contains("_") { "1905-05-{day.zero_pad(2)}" } else { "1905-05" }
+    words = form.replace("_", "{day}").words().map(word => copy word)
+    for position, word in words {
+      for kept in 0..4 {
+        for keeps_start in [true, false] {
+          var cell = copy words
+          cell[position] = smudged(word, kept, keeps_start)
+          expect agrees_with(values_of("date", [above, cell.join(" ")], declarations)[1], meant)
+        }
+      }
+    }
+  }
+}
