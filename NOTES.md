@@ -38,5 +38,8 @@
 - A row whose cells are all blank is still an entry. It gets a record without a number, and a query.
 - A cell that has an illegible mark is illegible, even if it could be read as ditto marks.
 - A cell that's only partly legible is unknown, except that a date keeps its legible parts.
+- A date keeps none if its illegible word may be a month in letters or a leading year, and that would
+  change what its numbers mean. That goes by what's left of the word (`Ma[?] 6`, `188[?]/5`), and by
+  the date above: `[?] 6` is never June beneath `May 3`, `1887 May` or a date with no known month.
 - A same-place note can only name a specimen that's above it, though a gap may come between. It can't
   name a crossed-out row, whatever @crossed-out says, and only an insertion can name an insertion.

@@ -24,7 +24,7 @@ pub fn read(written: Str, kind: ColumnKind, conventions: Conventions) -> Cell {
   // A cell with an illegible mark is unknown, except that a date may keep its legible parts.
   claim if not written.is_empty() and conventions.marks_illegible(normalized(written)) {
     result is :doubtful(:illegible)
-      or (kind is :date and result is :date(date) and date.tokens.has(:illegible))
+      or (kind is :date and result is :date(date) and date.has_illegible())
   }
 
   claim if result is :date(date) { date == written_dates.scan(normalized(written), conventions) }

@@ -205,7 +205,7 @@ pub fn resolve(slots: [Slot], specimens: Catalog, conventions: Conventions) -> L
 
   // The illegible part of a date isn't filled in from elsewhere.
   claim every i in 0..slots.size {
-    if slots[i].cell is :date(cell) and cell.tokens.has(:illegible) and result[i] is :date(date) {
+    if slots[i].cell is :date(cell) and cell.has_illegible() and result[i] is :date(date) {
       date.is_partly_illegible(slots[i].at)
     }
   }

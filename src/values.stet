@@ -199,7 +199,7 @@ spec fn Value.fits_date(
   :date(date) = self else return self is :unknown(_)
   written.is_read_from(cell.tokens, conventions.years)
     and (if written.day is :absent or cell.is_month_and_year() { date.day is :absent })
-    and (if cell.tokens.has(:illegible) { date.is_partly_illegible(at) })
+    and (if cell.has_illegible() { date.is_partly_illegible(at) })
     and (if cell.is_mark_then_day()
         and context.above is some(:date(over))
         and over.known_month_style() is some(:letters_first) {

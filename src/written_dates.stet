@@ -5,8 +5,8 @@ import ./doubts { Reason }
 
 pub type Written = absent | ditto | doubtful(Reason) | number(Int)
 
-// Whether a cell begins as `May 3` does, or as `3 May` does, or in some other way.
-pub type MonthStyle = letters_first | letters_after_day | other
+// Whether a cell begins as `May 3`, `3 May` or `1887 May` does, or in some other way.
+pub type MonthStyle = letters_first | letters_after_day | after_year | other
 
 pub data WrittenDate {
   year: Written = :absent,
@@ -16,6 +16,14 @@ pub data WrittenDate {
 }
 
 pub type TwoDigits = Int where 0 <= it <= 99
+
+// What the legible rest of a word shows it to be.
+pub type Smudge =
+  | anything     // [?]
+  | letters      // Ma[?]
+  | figures      // 1[?]
+  | day_or_year  // 18[?]
+  | year         // 188[?]
 
 pub type Token =
   | one_digit(TwoDigits)
@@ -27,10 +35,12 @@ pub type Token =
   | full_year(Int)
   | ditto
   | month_ditto  // a mark that's known to stand for a month in letters
-  | illegible
+  | illegible(Smudge)
 
 // A date's words and numbers. Which of them is the month may depend on the date above.
 pub data DateCell { tokens: List<Token>, has_comma: Bool }
+
+pub fn DateCell.has_illegible(self) -> Bool { @tokens.any(token => token is :illegible(_)) }
 
 // As in `" 6`, `" 13 1888` or `do. 6th`.
 pub spec fn DateCell.is_mark_then_day(self) -> Bool {
@@ -96,13 +106,13 @@ spec fn gives_day(token: Token?, day: Written) -> Bool {
 spec fn gives_no_number(token: Token?, part: Written) -> Bool {
   (token, part) is (none, :absent)
     | (some(:ditto | :month_ditto), :ditto)
-    | (some(:illegible), :doubtful(:illegible))
+    | (some(:illegible(_)), :doubtful(:illegible))
 }
 
 // `text` is in the normalized form. Fails with the reason that the date is unknown.
 pub fn scan(text: Str, conventions: Conventions) -> DateCell {
   claim if conventions.marks_illegible(text) {
-    fails :illegible or (succeeds and result.tokens.has(:illegible))
+    fails :illegible or (succeeds and result.has_illegible())
   }
 
   // Each number and month is a whole word of the cell, or a part of one between separators.
@@ -126,7 +136,7 @@ pub fn scan(text: Str, conventions: Conventions) -> DateCell {
     }
 
   // Whatever the register declares as a ditto mark, it mustn't swallow an illegible one.
-  if is_illegible and not cell.tokens.has(:illegible) { fail Reason.illegible }
+  if is_illegible and not cell.has_illegible() { fail Reason.illegible }
   cell
 }
 
@@ -170,7 +180,7 @@ pub fn read(cell: DateCell, above: MonthStyle?, conventions: Conventions) -> Wri
   }
 
   if found.is_empty() or found.any(date => date != found[0]) {
-    if tokens.has(:illegible) { fail Reason.illegible }
+    if cell.has_illegible() { fail Reason.illegible }
     fail if found.is_empty() { Reason.not_a_date } else { Reason.ambiguous_date }
   }
 
@@ -179,7 +189,31 @@ pub fn read(cell: DateCell, above: MonthStyle?, conventions: Conventions) -> Wri
     fail Reason.ambiguous_date
   }
 
+  if may_hide_another_part(tokens, found[0], above) { fail Reason.illegible }
   WrittenDate { ..found[0], style: style_of(tokens) }
+}
+
+// Whether a word that was read by its position may be a month in letters or a leading year, which
+// would give the numbers beside it another meaning.
+fn may_hide_another_part(tokens: [Token], date: WrittenDate, above: MonthStyle?) -> Bool {
+  may_hide_month = match tokens {
+    [:illegible(:letters), ..] | [_, :illegible(:letters), ..] => true
+    [:illegible(:anything), day, ..] if is_small_number(day) => above is none | some(:letters_first)
+    [day, :illegible(:anything), ..] if is_small_number(day) =>
+      above is none | some(:letters_after_day)
+    else => false
+  }
+
+  may_hide_year = match tokens {
+    [:illegible(:year), ..] => true
+    [:illegible(_), _] if above is none and date.day is :number(1..=12) => true
+    [:illegible(smudge), _] | [:illegible(smudge), _, :two_digits(1..=31)] => above
+        is some(:after_year)
+      or (smudge is :day_or_year and above is not some(:letters_after_day))
+    else => false
+  }
+
+  may_hide_year or (may_hide_month and date.month is not :doubtful(_))
 }
 
 // Picks out the mark that's in the place of the month in letters above, if there is one.
@@ -203,6 +237,7 @@ fn style_of(tokens: [Token]) -> MonthStyle {
   match tokens {
     [month, ..] if is_in_letters(month) => :letters_first
     [day, month, ..] if as_day(day) is not none and is_in_letters(month) => :letters_after_day
+    [:full_year(_), _, ..] => :after_year
     else => :other
   }
 }
@@ -232,7 +267,7 @@ spec fn spells(piece: [u8], token: Token) -> Bool {
       and piece.size >= 3
       and time.month_names[month - 1].lower_ascii().starts_with(piece)
     :roman(month) => 1 <= month <= 12 and roman_months[month - 1] == piece
-    :ditto | :illegible => true
+    :ditto | :illegible(_) => true
     :month_ditto => false
   }
 }
@@ -270,10 +305,12 @@ const roman_months: [Str; 12] = [
   "i", "ii", "iii", "iv", "v", "vi", "vii", "viii", "ix", "x", "xi", "xii",
 ]
 
+const ordinal_endings: [Str; 4] = ["st", "nd", "rd", "th"]
+
 fn token_of(piece: Str, conventions: Conventions) -> Token? {
   claim if result is some(token) { spells(piece, token) }
 
-  if piece.contains(illegible_sign) { return :illegible }
+  if piece.contains(illegible_sign) { return :illegible(smudge_of(piece)) }
   if conventions.is_ditto(piece) { return :ditto }
   if roman_months.find(piece) is some(index) { return :roman(index + 1) }
   month = time.month_names.find_where(name => name.lower_ascii().starts_with(piece))
@@ -282,7 +319,7 @@ fn token_of(piece: Str, conventions: Conventions) -> Token? {
     return if digits.size == 2 { :short_year(try small_number(digits)) } else { none }
   }
 
-  for ending in ["st", "nd", "rd", "th"] {
+  for ending in ordinal_endings {
     if piece.strip_suffix(ending) is some(digits) {
       return :ordinal(try TwoDigits.of(try small_number(digits)))
     }
@@ -294,6 +331,20 @@ fn token_of(piece: Str, conventions: Conventions) -> Token? {
     2 => :two_digits(number)
     4 if number >= 1000 => :full_year(number)
     else => none
+  }
+}
+
+fn smudge_of(piece: Str) -> Smudge {
+  legible = piece.replace(illegible_sign, "")
+  has_letters = legible.bytes.any(byte => byte.is_letter())
+  match legible.bytes.count(byte => byte.is_digit()) {
+    0 if has_letters and not ordinal_endings.any(ending => ending.ends_with(legible)) => :letters
+    0 => :anything
+    1 => :figures
+    // No register is old enough for `12[?]` to be a year.
+    2 if small_number(piece.first_bytes(2)) is some(start) and start is not 16..=20 => :figures
+    2 => :day_or_year
+    else => :year
   }
 }
 
@@ -352,7 +403,7 @@ fn month_first(
 
   // In `May "` the mark is the year, and in `4 " "` the number is the day.
   if day is :ditto and not (has_year and is_in_letters(month)) { return none }
-  if day is :illegible and not has_year { return none }
+  if day is :illegible(_) and not has_year { return none }
   WrittenDate { day: try as_day(day), month: try as_month(month) }
 }
 
@@ -375,7 +426,7 @@ fn with_year(date: WrittenDate?, token: Token, conventions: Conventions) -> Writ
     :full_year(number) => :number(number)
     :short_year(digits) | :two_digits(digits) => in_full(digits, conventions)
     :ditto => :ditto
-    :illegible => :doubtful(:illegible)
+    :illegible(_) => :doubtful(:illegible)
     else => return none
   }
 
@@ -402,7 +453,7 @@ fn as_month(token: Token) -> Written? {
     :month_name(month) | :roman(month) => :number(month)
     :one_digit(month) | :two_digits(month) if 1 <= month <= 12 => :number(month)
     :ditto | :month_ditto => :ditto
-    :illegible => :doubtful(:illegible)
+    :illegible(_) => :doubtful(:illegible)
     else => none
   }
 }
@@ -411,7 +462,7 @@ fn as_day(token: Token) -> Written? {
   match token {
     :one_digit(day) | :two_digits(day) | :ordinal(day) if 1 <= day <= 31 => :number(day)
     :ditto => :ditto
-    :illegible => :doubtful(:illegible)
+    :illegible(_) => :doubtful(:illegible)
     else => none
   }
 }
