@@ -26,7 +26,7 @@ test "a date known only to the month never acquires a day" {
   expect values_of("date", lines, from_above)
     == ["1887-05-03", "1887-06", "1887-06", "1888", "1888"]
   expect values_of("date", ["3 May 1887", `" June 1887`])[1] == "1887-06-XX"
-  expect values_of("date", ["4 1887", `5 "`], from_above)[1] == "1887-XX-05"
+  expect values_of("date", ["4 1887", `5 "`, `6 "`], from_above) == ["1887-04", "", ""]
 }
 
 test "marks for the month and the year need no convention, and can't pass a blank" {
