@@ -204,3 +204,16 @@ test "a smudge can lose parts of a date, but never changes one" {
     }
   }
 }
+
+test "a clerk who writes only months in figures and years never gets a day" (
+  months: List<(Month, Mark)>,
+  order: Order,
+) {
+  first = each("4 1887", "04/87", "[?] 1887", "@heading Cell: 1887")
+  separator = each(" ", "/")
+  lines = [copy first] + months.map(((month, mark)) => "{month}{separator}{mark.text}")
+  declarations: List<Str> = [order.declaration, "@missing-year above", "@missing-month above"]
+  for date in values_of("date", lines.map(line => line[..]), declarations) {
+    expect date.split('-').get(2) is none
+  }
+}

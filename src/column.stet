@@ -239,6 +239,20 @@ pub fn resolve(slots: [Slot], specimens: Catalog, conventions: Conventions) -> L
     }
   }
 
+  // Nor does `5 "` beneath a date such as `4 1887`, where the mark stands under the year.
+  claim every i in 0..slots.size {
+    every upper in 0..i {
+      if slots[i].cell is :date(cell)
+          and cell.tokens is [:one_digit(1..=12) | :two_digits(1..=12), :ditto]
+          and is_beneath(slots, i, upper)
+          and result[upper] is :date(over)
+          and over.day is :absent
+          and over.style is not :letters_first {
+        day_of(result[i]) is none
+      }
+    }
+  }
+
   // A mark that stands under a month in letters never turns the day after it into another month.
   claim every i in 0..slots.size {
     every upper in 0..i {
