@@ -120,6 +120,8 @@ up it is.
 - If the date above has no known month, or there is none, a number straight after a leading mark is
   never taken for the month. A date that would be read that way, such as `" 6` in a day-first
   register, is unknown, with the query that it can be read in two ways.
+- If the date above has no day, and is in figures (`4 1887`) or begins with its year, then `5 "` may
+  be May of that year. So it's unknown and queried, as it is beneath a blank or an unknown date.
 
 In any other date, a mark for the month has to be where `@date-order` allows a month in figures.
 

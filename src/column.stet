@@ -211,7 +211,7 @@ pub fn resolve(slots: [Slot], specimens: Catalog, conventions: Conventions) -> L
   }
 
   // Each part of a date comes from its cell, or from the line that its mark or the conventions
-  // point to, unless that makes a date that isn't in the calendar.
+  // point to, unless that makes a date that isn't in the calendar, or its day may be a month.
   claim every i in 0..slots.size {
     if reading(slots, result, i, conventions) is some(written) {
       values.is_completed(
@@ -220,7 +220,11 @@ pub fn resolve(slots: [Slot], specimens: Catalog, conventions: Conventions) -> L
         slots[i].at,
         context_of(slots, result, i),
         conventions,
-      ) or result[i] == :unknown(Doubt { reason: :no_such_date, at: slots[i].at })
+      )
+        or result[i] == :unknown(Doubt { reason: :no_such_date, at: slots[i].at })
+        or (slots[i].cell is :date(cell)
+          and values.may_be_month_and_mark(cell, context_of(slots, result, i).above)
+          and result[i] is :unknown(_))
     }
   }
 

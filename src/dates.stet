@@ -67,8 +67,8 @@ fn lender_of_month(
     return lender(conventions.missing_month, written, at, context, conventions)
   }
 
-  // Beneath `4 1887`, the cell `5 "` may mean May, and not the fifth of April. But beneath
-  // `April 1887`, the mark in `" 5` can only be April.
+  // Beneath `April 1887`, the cell `5 "` may mean May, and not the fifth of April. But the mark
+  // in `" 5` can only be April.
   could_be_month = written.style is not :letters_first
     and written.year is :absent
     and written.day is :number(day)

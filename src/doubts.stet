@@ -11,6 +11,7 @@ pub table Reason    | message: Str {
   no_such_specimen  | "the number in the note isn't on exactly one line above"
   not_a_date        | "not a single date"
   ambiguous_date    | "the date can be read in two ways (see @date-order and @years)"
+  day_or_month      | "the number before the mark may be a day or a month"
   no_century        | "the century isn't certain (see @years)"
   no_such_date      | "there's no such date"
   ditto_day         | "a ditto mark alone doesn't give a day"

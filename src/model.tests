@@ -294,8 +294,9 @@ fn Book.marked_date(self, index: Size, when: When, earlier: [Parts]) -> Parts {
     }
   }
 
+  is_under_name = above.month_cell is some(:name_first | :month_year | :month_only)
   if when is :mark_six {
-    if above.month_cell is some(:name_first | :month_year | :month_only) { return with_day }
+    if is_under_name { return with_day }
 
     if @order == :day_first and has_month {
       june = Parts { month: 6, month_cell: when, month_line: line }
@@ -309,6 +310,8 @@ fn Book.marked_date(self, index: Size, when: When, earlier: [Parts]) -> Parts {
 
   // The mark is the month, unless there's no day above, when the number may be the month instead.
   if has_month and above.day != 0 { return with_day }
+  may_be_under_year = above.text().is_empty() or (above.day == 0 and not is_under_name)
+  if when is :day_mark and may_be_under_year { return Parts {} }
   year_lender = @lent_date(index, Parts {}, @year_source, earlier)
   Parts { day: when.day, day_line: line }.with_year_of(year_lender)
 }

@@ -194,6 +194,10 @@ spec fn Value.fits_date(
   conventions: Conventions,
 ) -> Bool {
   written = reading(:date(cell), context.above, conventions) else return self is :unknown(_)
+  if may_be_month_and_mark(cell, context.above) {
+    return self == :unknown(Doubt { reason: :day_or_month, at })
+  }
+
   if self == :unknown(Doubt { reason: :no_such_date, at }) { return true }
   if not is_completed(self, written, at, context, conventions) { return false }
   :date(date) = self else return self is :unknown(_)
@@ -264,10 +268,22 @@ fn fill_date(cell: DateCell, at: Int, context: Context, conventions: Conventions
     return :unknown(Doubt { reason, at })
   }
 
+  if may_be_month_and_mark(cell, context.above) {
+    return :unknown(Doubt { reason: :day_or_month, at })
+  }
+
   date = dates.complete(written, at, lenders, conventions)
   if not date.is_in_calendar() { return :unknown(Doubt { reason: :no_such_date, at }) }
   if date.is_wholly_unknown() { return :unknown(date.doubts()[0]) }
   :date(date)
+}
+
+// Beneath `4 1887`, the cell `5 "` may be May 1887. So it may where there's no date to go by.
+pub fn may_be_month_and_mark(cell: DateCell, above: Value?) -> Bool {
+  cell.tokens is [:one_digit(1..=12) | :two_digits(1..=12), :ditto] and match above {
+    some(:date(date)) => date.day is :absent and date.style is not :letters_first
+    else => true
+  }
 }
 
 fn as_date(value: Value?, at: Int) -> Date {
