@@ -180,3 +180,17 @@ test "a smudge that can only be the day leaves the month and the year known" {
   expect values_of("date", ["3 May 1887", each("18[?] June", "[?]th June")], day_first)[1]
     == "1887-06-XX"
 }
+
+test "a date steps back even if one with an unknown month or day comes between" {
+  expect values_of("date", ["30 Dec 1887", "31 D[?]", "2 Jan", "3"], from_above)
+    == ["1887-12-30", "1887-XX-31", "XXXX-01-02", "XXXX-01-03"]
+  expect values_of("date", ["30 Dec 1887", "31", "2 Jan"], ["@missing-year above"])[2]
+    == "XXXX-01-02"
+  expect values_of("date", ["30 May 1887", "3[?] May", "2"], from_above)[2] == "XXXX-XX-02"
+}
+
+test "a date doesn't step back from an earlier year or month" {
+  expect values_of("date", ["30 Dec 1887", "[?] 1888", "2 Feb"], from_above)[2] == "1888-02-02"
+  expect values_of("date", ["30 May 1887", "[?] June", "2"], from_above)[2] == "1887-06-02"
+  expect values_of("date", ["30 May 1887", "[?] May 1888", "2"], from_above)[2] == "1888-05-02"
+}
