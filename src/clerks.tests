@@ -217,3 +217,39 @@ test "a clerk who writes only months in figures and years never gets a day" (
     expect date.split('-').get(2) is none
   }
 }
+
+table Jotting | form: Str {
+  day_month   | "D M"
+  day_alone   | "D"
+  no_day      | "[?] M"
+  no_month    | "D [?]"
+  marked_day  | "\" M"
+  ditto       | "\""
+  blank       | ""
+}
+
+test "no date is completed so as to go back to an earlier month, or day of its month" (
+  later: List<(Jotting, Month, Day)>,
+) {
+  var lines: List<Text> = ["15 June 1887"]
+  for (jotting, month, day) in later {
+    lines.push(jotting.form.replace("D", "{day}th").replace("M", time.month_names[month - 1]))
+  }
+
+  declarations: List<Str> = ["@missing-year above", each("@missing-month above", "@note")]
+  var last_month = 0, last_day = 0
+  for index, date in values_of("date", lines.map(line => line[..]), declarations) {
+    ["1887", month_text, day_text] = date.split('-').list() else continue
+    month = month_text.to_int() else {
+      last_day = 0
+      continue
+    }
+
+    expect month >= last_month
+    if month > last_month { last_day = 0 }
+    last_month = month
+    day = day_text.to_int() else continue
+    if lines[index] == "{day}th" { expect day >= last_day }
+    last_day = day
+  }
+}
