@@ -29,6 +29,8 @@
 - An illegible number or a second mark isn't a number, so `[?] "` and `" " 1888` follow @date-order.
 - A date that's completed from the one above passes over blank cells. A ditto mark never does.
 - A borrowed month brings its own year with it, whatever @missing-year says.
+- If the month or the day above is unknown, a date steps back if it's before the last one that was
+  known in that year or month.
 - A date that's completed from a heading isn't checked for stepping back.
 - Dates are checked against the Gregorian calendar. A year in full may lie outside @years.
 - A record is affected by a correction if any cell of its row would change, even one that only traces

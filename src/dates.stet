@@ -7,8 +7,27 @@ import ./written_dates { MonthStyle, Written, WrittenDate }
 // An absent part is one that the date was never meant to have, such as the day of May 1887.
 pub type Part = absent | unknown(Doubt) | known(number: Int, at: Int)
 
-// `style` is that of the cell that supplied the month.
-pub data Date { year: Part, month: Part, day: Part, style: MonthStyle = :other }
+pub data Date {
+  year: Part,
+  month: Part,
+  day: Part,
+  style: MonthStyle = :other,     // that of the cell that supplied the month
+  earlier_month: Part = :absent,  // the last that was known above, in the same year
+  earlier_day: Part = :absent,    // the last that was known above, in the same month
+}
+
+// How far the register has got, even where this date's own month or day is unknown.
+pub fn Date.month_reached(self) -> Part {
+  claim if @month is :known(_, _) { result == @month }
+
+  if @month is :unknown(_) { @earlier_month } else { @month }
+}
+
+pub fn Date.day_reached(self) -> Part {
+  claim if @day is :known(_, _) { result == @day }
+
+  if @day is :unknown(_) { @earlier_day } else { @day }
+}
 
 pub fn unknown_date(doubt: Doubt) -> Date {
   Date { year: :unknown(doubt), month: :unknown(doubt), day: :unknown(doubt) }
@@ -41,7 +60,22 @@ pub fn complete(written: WrittenDate, at: Int, context: Context, conventions: Co
 
   if written.year is :ditto { year = borrowed(context.above.year, at) }
   if written.year is :absent { year = borrowed(year_lender.year, at) }
-  Date { year, month, day, style }
+
+  latest = context.latest
+  is_same_year = is_same(year, latest.year)
+  is_same_month = is_same(month, latest.month) and (is_same_year or year is :unknown(_))
+  Date {
+    year,
+    month,
+    day,
+    style,
+    earlier_month: if is_same_year { latest.month_reached() } else { :absent },
+    earlier_day: if is_same_month { latest.day_reached() } else { :absent },
+  }
+}
+
+fn is_same(a: Part, b: Part) -> Bool {
+  a is :known(one, _) and b is :known(other, _) and one == other
 }
 
 fn own_part(written: Written, at: Int) -> Part {
@@ -97,8 +131,8 @@ fn lender(
 
 // Whether a new month or year may have begun unannounced, as with `2 Jan` beneath 30 Dec 1887.
 fn steps_back(written: WrittenDate, latest: Date) -> Bool {
-  if written.month is :absent { return is_less(written.day, latest.day) }
-  is_less(written.month, latest.month)
+  if written.month is :absent { return is_less(written.day, latest.day_reached()) }
+  is_less(written.month, latest.month_reached())
 }
 
 fn is_less(written: Written, part: Part) -> Bool {

@@ -273,9 +273,36 @@ fn Book.lent_date(self, index: Size, own: Parts, source: Source?, earlier: [Part
     some(:heading) => @items[upper] is :heading(_) and not @items[upper..index].has(:page)
   })
 
-  lent = lender.map(upper => earlier[upper]) else Parts {}
-  steps_back = if own.month == 0 { own.day < lent.day } else { 0 < own.month < lent.month }
-  if source is some(:above) and steps_back and not @completes_backward { Parts {} } else { lent }
+  found = lender else return Parts {}
+  if source is some(:heading) or @completes_backward { return earlier[found] }
+  steps_back = if own.month == 0 {
+    own.day < @last_day(found, earlier)
+  } else {
+    0 < own.month < @last_month(found, earlier)
+  }
+
+  if steps_back { Parts {} } else { earlier[found] }
+}
+
+fn Book.last_dated(self, index: Size) -> Size? {
+  @visible(index).first_where(upper => @date_cell(upper) is not none | some(:blank))
+}
+
+// This item's month. If that's unknown, it looks back up the page for as long as the year lasts.
+fn Book.last_month(self, index: Size, earlier: [Parts]) -> Int {
+  date = earlier[index]
+  if date.month >= 0 { return date.month }
+  upper = @last_dated(index) else return 0
+  if date.year > 0 and earlier[upper].year == date.year { @last_month(upper, earlier) } else { 0 }
+}
+
+// The same for its day, for as long as the month lasts.
+fn Book.last_day(self, index: Size, earlier: [Parts]) -> Int {
+  date = earlier[index]
+  if date.day >= 0 { return date.day }
+  upper = @last_dated(index) else return 0
+  if date.year > 0 and earlier[upper].year != date.year { return 0 }
+  if date.month > 0 and earlier[upper].month == date.month { @last_day(upper, earlier) } else { 0 }
 }
 
 // A date that has a mark beside a number.

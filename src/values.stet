@@ -78,10 +78,10 @@ spec fn Context.lender(
 }
 
 spec fn is_earlier(written: WrittenDate, latest: Value?) -> Bool {
+  some(:date(date)) = latest else return false
   match written.month {
-    :number(month) => month_of(latest) is some(:known(last, _)) and month < last
-    :absent =>
-      written.day is :number(day) and day_of(latest) is some(:known(last, _)) and day < last
+    :number(month) => date.month_reached() is :known(last, _) and month < last
+    :absent => written.day is :number(day) and date.day_reached() is :known(last, _) and day < last
     else => false
   }
 }
