@@ -52,3 +52,14 @@ test "so does one that's abbreviated, padded or prefixed" (first: u32, extra: u8
 }
 
 test "any cell can be read without a panic" (cell: Text) { _ = read(cell) }
+
+test "a word in a list isn't part of a number" {
+  expect labels("1, 2, and 3") == "1 2 3"
+  expect labels(each("101-3, except 102", "5, or 6")) == "unreadable"
+  expect labels("bot. 5, bot. 7, ZM 2, a1") == "bot. 5 bot. 7 ZM 2 a1"
+}
+
+test "a suffix doesn't let a list fall" {
+  expect labels(each("101a & 2", "101, 2a")) == "unreadable"
+  expect labels("1-3, 2a") == "1 2 3 2a"
+}

@@ -176,8 +176,11 @@ test "a number that's used twice gets both records, and a query" {
 }
 
 test "a ditto or an illegible mark isn't taken for part of a number" {
-  expect queries_of("text", [each("do. 5 | Skye", "12x | Skye")], ["@illegible x"])
-    == ["line 1, No: not a number, a range or a rising list of them"]
+  expect queries_of(
+    "text",
+    [each("do. 5 | Skye", "do.5 | Skye", "1, Do. 5 | Skye", "12x | Skye")],
+    ["@illegible x"],
+  ) == ["line 1, No: not a number, a range or a rising list of them"]
 }
 
 test "Ditto. is a mark, and not a name" {
