@@ -253,3 +253,43 @@ test "no date is completed so as to go back to an earlier month, or day of its m
     last_day = day
   }
 }
+
+fn numbers_in(cell: Str) -> List<Text> {
+  expand_column("text", ["{cell} | Skye"]).entries[0].runs.flat_map(run => {
+    List.filled_by(run.last - run.first + 1, offset => run.label(run.first + offset))
+  })
+}
+
+table Joint | text: Str   | is_plain: Bool = true {
+  comma     | ", "
+  semicolon | "; "
+  ampersand | " & "
+  word      | " and "
+  comma_and | ", and "
+  pause_and | "; and "
+  but_not   | ", except " | false
+  either    | ", or "     | false
+  reference | "; cf. "    | false
+  ditto     | ", Do. "    | false
+}
+
+type Digit = Int where 1 <= it <= 9
+
+// The next number of a list, which may leave off its leading digits.
+data Listing { joint: Joint, step: Digit, has_suffix: Bool, is_shortened: Bool }
+
+test "a list gives the specimens that its clerk meant, or none if it isn't plain" (
+  later: List<Listing>,
+) {
+  prefix = each("", "ZM ", "herb. ", "1887.5.")
+  var number = 1001, cell = "{prefix}1001"
+  var meant: List<Text> = [copy cell], is_plain = true
+  for item in later {
+    number += item.step
+    suffix = if item.has_suffix { "a" } else { "" }
+    cell.add("{item.joint.text}{if item.is_shortened { number % 10 } else { number }}{suffix}")
+    meant.push("{prefix}{number}{suffix}")
+    if item.is_shortened or not item.joint.is_plain { is_plain = false }
+    if is_plain { expect numbers_in(cell) == meant } else { expect numbers_in(cell) == [] }
+  }
+}
