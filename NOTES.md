@@ -37,6 +37,8 @@
   a value. A specimen is followed by its line and number, so a new number is one removed and one added.
 - A correction to a row's first cell can't begin with `[x]`, `[+]` or `@`. That takes the whole line.
 - A dash between two numbers always makes a range, so a register can't use 91-104 as one number.
+- A list is queried if it falls (`101a, 2`), or changes to a prefix that's a word in small letters
+  (`101-5, except 103`). So is a number whose prefix is a ditto mark (`do. 5` or `do.5`, but not `DO5`).
 - A row whose cells are all blank is still an entry. It gets a record without a number, and a query.
 - A cell that has an illegible mark is illegible, even if it could be read as ditto marks.
 - A cell that's only partly legible is unknown, except that a date keeps its legible parts.

@@ -51,7 +51,16 @@ pub fn read_numbers(written: Str, conventions: Conventions) -> List<Run> {
 
   starts_with_ditto = unicode.words(written).first() is some(word) and conventions.is_ditto(word)
   if starts_with_ditto or conventions.has_illegible(normalized(written)) { return [] }
-  numbers.read(written) else []
+  runs = numbers.read(written) else return []
+  if runs.any(run => is_ditto_prefix(run.series.prefix, conventions)) { return [] }
+  runs
+}
+
+// A mark in letters would otherwise pass for a collection's code, as in `do.5` or `1, Do. 5`.
+fn is_ditto_prefix(prefix: Str, conventions: Conventions) -> Bool {
+  (letters, rest) = unicode.split_prefix_where(prefix, c => unicode.is_letter(c))
+  if rest.starts_with(".") { return conventions.is_ditto("{letters}.") }
+  rest.starts_with(" ") and conventions.is_ditto(letters)
 }
 
 // Whether the cell is like `"petraea`, which may be a ditto without its space or an open quotation.

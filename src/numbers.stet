@@ -36,17 +36,26 @@ pub fn read(cell: Str) -> List<Run>? {
     invariant every done in runs { highest.get(done.series) is some(top) and done.last <= top }
 
     var run = try read_run(unicode.trim(item))
-    if run.series.prefix.is_empty() and runs.last() is some(previous) {
-      run.series.prefix = previous.series.prefix
+    if runs.last() is some(previous) {
+      if run.series.prefix.is_empty() { run.series.prefix = previous.series.prefix }
+      if not can_follow(run, previous) { return none }
     }
 
-    // A list has to rise, so that it can't name a number twice, or pass off `101, 3` as 101 and 3.
+    // Each series has to rise, so that a list can't name a number twice.
     if highest.get(run.series) is some(top) and run.first <= top { return none }
     highest[run.series] = run.last
     runs.push(run)
   }
 
   runs
+}
+
+// `101a, 3` mustn't pass for 101a and 3, nor the word in `101-5, except 103` for a collection's
+// code.
+fn can_follow(run: Run, previous: Run) -> Bool {
+  if run.series.prefix == previous.series.prefix { return run.first >= previous.first }
+  (word, _) = unicode.split_prefix_where(run.series.prefix, c => unicode.is_lower(c))
+  word.char_count() < 2 or previous.series.prefix.starts_with(word)
 }
 
 spec fn are_rising(runs: [Run]) -> Bool {
@@ -74,7 +83,12 @@ spec fn is_continued(runs: [Run], index: Int, own: Run) -> Bool {
 
 // A comma with no space after it isn't a separator, since it may be the one in 1,204.
 fn items_of(cell: Str) -> List<Text> {
-  cell.replace(", ", "&").replace(";", "&").replace(" and ", "&").split('&').map(item => copy item)
+  var joined = copy cell
+  for separator in [", and ", "; and ", " and ", ", ", ";"] {
+    joined = joined.replace(separator, "&")
+  }
+
+  joined.split('&').map(item => copy item)
 }
 
 fn with_plain_dashes(item: Str) -> Text {
