@@ -194,3 +194,8 @@ test "a date doesn't step back from an earlier year or month" {
   expect values_of("date", ["30 May 1887", "[?] June", "2"], from_above)[2] == "1887-06-02"
   expect values_of("date", ["30 May 1887", "[?] May 1888", "2"], from_above)[2] == "1888-05-02"
 }
+
+test "a span of days that's typed with two hyphens isn't a day and a month" {
+  expect values_of("date", ["1 May 1887", "6--8", "12"], from_above[..] + ["@date-order day-first"])
+    == ["1887-05-01", "", "XXXX-XX-12"]
+}
