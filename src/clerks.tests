@@ -293,3 +293,12 @@ test "a list gives the specimens that its clerk meant, or none if it isn't plain
     if is_plain { expect numbers_in(cell) == meant } else { expect numbers_in(cell) == [] }
   }
 }
+
+test "a span is never a single date, however its dash is typed" {
+  dash = each("-", "--", "---", "–", "—", " - ", " -- ", " to ")
+  span =
+    each("6_8", "06_08", "6th_8th", "6_8 May", "May 6_8", "v_vi", "May_June", "1901_03", "1901_3")
+  declarations: List<Str> = [each(Order.all).declaration, "@years 1880-1899"]
+  expect traced("date", [span.replace("_", dash)], declarations)
+    == ["<unknown, line 1: not a single date>"]
+}
