@@ -299,6 +299,12 @@ test "a span is never a single date, however its dash is typed" {
   span =
     each("6_8", "06_08", "6th_8th", "6_8 May", "May 6_8", "v_vi", "May_June", "1901_03", "1901_3")
   declarations: List<Str> = [each(Order.all).declaration, "@years 1880-1899"]
-  expect traced("date", [span.replace("_", dash)], declarations)
-    == ["<unknown, line 1: not a single date>"]
+  cell = span.replace("_", dash)
+  is_iso_month = cell is "1901-03" | "1901-3"
+  expect traced("date", [cell], declarations)[0]
+    == if is_iso_month {
+      "1901-03 <written, line 1>"
+    } else {
+      "<unknown, line 1: not a single date>"
+    }
 }

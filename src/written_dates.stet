@@ -294,10 +294,11 @@ fn tokens_of(text: Str, conventions: Conventions) -> DateCell? {
   DateCell { tokens, has_comma }
 }
 
-// Tells 3-5-1887 and 1887-05 from a span of days, such as `May 10-12` or `10-12`.
+// Tells 3-5-1887 and 1887-05 from a span of days, such as `May 10-12`, `10-12` or `10--12`.
 fn is_hyphenated_date(text: Str) -> Bool {
   pieces = text.split('-').list()
   text.find_in(ascii_set(" ./,")) is none
+    and not text.trim_chars("-").contains("--")
     and (pieces.size == 3 or pieces.any(piece => piece.size == 4 and piece.to_int() is not none))
 }
 
