@@ -217,3 +217,16 @@ test "a mark that's typed without its space isn't part of the name" {
     "<unknown, line 4: {unclear}>",
   ]
 }
+
+test "marks that are typed without spaces between them aren't a name" {
+  expect traced("text", ["[?]", each(`"""`, "””"), `"`]).last_items(2)
+    == ["<unknown, line 2: {unclear}>", "<unknown, line 2: {unclear}>"]
+}
+
+test "a mark in letters repeats a word in the middle of a cell, unless it may be a word itself" {
+  above = "Ulmus glabra var. minor"
+  expect values_of("words", [above, each("Ulmus ditto var. major", "Ulmus do do major")])[1]
+    == "Ulmus glabra var. major"
+  expect traced("words", ["Brazil Rio de Janeiro", `" Serra do Mar`])[1]
+    == "<unknown, line 2: {unclear}>"
+}
