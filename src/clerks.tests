@@ -308,3 +308,29 @@ test "a span is never a single date, however its dash is typed" {
       "<unknown, line 1: not a single date>"
     }
 }
+
+test "signs that run together never reach a value" {
+  run = each(signs) + each(signs)
+  cell = each("_", "_ alba", "Salix _", "Salix _ alba").replace("_", run)
+  value = values_of(each(kinds_of_text), ["Ulmus glabra minor", cell])[1]
+  expect not signs.any(sign => value.contains(sign))
+}
+
+test "any words of a name can be marks, and a word that looks like one is never replaced" {
+  mark = each(`"`, ",,", "do.", "ditto", "Ditto.")
+  above: List<Str> = ["Brazil", "Rio", "de", "Janeiro", "coast"]
+  var cell: List<Str> = ["Bahia", "Serra", each("da", "do"), "Mar", "hills"]
+  var meant = copy cell
+  for position in 0..cell.size {
+    if each(false, true) {
+      cell[position] = mark
+      meant[position] = above[position]
+    }
+  }
+
+  lines = [above.join(" "), cell.join(" ")]
+  is_unclear = cell.has(mark) and cell.has("do")
+  expect values_of("words", [lines[0], lines[1]])[1]
+    == if is_unclear { "" } else { meant.join(" ") }
+  expect values_of("text", [lines[0], lines[1]])[1] == if cell.has(mark) { "" } else { lines[1] }
+}
