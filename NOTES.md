@@ -19,6 +19,9 @@
 - A ditto passes over a crossed-out row, unless the register declares otherwise.
 - A ditto just beneath a heading repeats the heading if that names its column, and otherwise the row.
 - A ditto beneath a blank cell is unknown. To reach past the blank would be to treat it as a ditto.
+- In the middle of a cell, a mark that's all letters is an ordinary word (`Serra do Mar`), unless it's
+  `ditto` or is doubled. If the cell has other marks, it's queried.
+- Signs that are typed without spaces between them (`"""`) are queried, unless that's a mark itself.
 - Two entries with the same number both get a record, and the clash is queried.
 - A heading that's inserted or crossed out is treated as such a row would be.
 - An insertion beneath another insertion reads that one, since the page doesn't show which is older.

@@ -66,7 +66,7 @@ fn is_ditto_prefix(prefix: Str, conventions: Conventions) -> Bool {
 // Whether the cell is like `"petraea`, which may be a ditto without its space or an open quotation.
 fn starts_with_joined_mark(key: Str, conventions: Conventions) -> Bool {
   if starts_with_letter(key) { return false }
-  signs = conventions.ditto_marks.filter(mark => not mark.chars.any(c => unicode.is_letter(c)))
+  signs = conventions.ditto_signs()
   signs.any(sign => {
     key.strip_prefix(sign) is some(rest)
       and starts_with_letter(rest)
@@ -104,25 +104,42 @@ fn named_specimen(words: [Str]) -> Run? {
 
 fn read_text(written: Str, kind: ColumnKind, conventions: Conventions) -> Cell {
   words = unicode.words(written)
-  if not has_ditto(words, conventions) {
+  senses = List.filled_by(words.size, index => sense_of(words, index, conventions))
+  if senses.all(sense => sense is :word | :word_or_mark) {
     return :text(if kind is :words { words.map(word => some(copy word)) } else { [written] })
   }
 
-  is_punctuated = words.any(word => conventions.is_ditto(word) != is_like_ditto(word, conventions))
-  if kind is not :words or is_punctuated { return :doubtful(:partial_ditto) }
+  is_clear = senses.all(sense => sense is :word | :mark)
+  if kind is not :words or not is_clear { return :doubtful(:partial_ditto) }
   :text(words.map(word => if conventions.is_ditto(word) { none } else { some(copy word) }))
 }
 
-// A mark that's all letters is an ordinary word in the middle of a cell, as in Serra do Mar.
-fn has_ditto(words: [Str], conventions: Conventions) -> Bool {
-  for index, word in words {
-    is_plain_word = 0 < index < words.size - 1 and word.chars.all(c => unicode.is_letter(c))
-    if not is_plain_word and is_like_ditto(word, conventions) { return true }
+type Sense =
+  | word
+  | mark
+  | word_or_mark  // the `do` of Serra do Mar, which is a word if the cell has no marks
+  | unclear_mark  // one with a comma after it, or several signs without spaces
+
+fn sense_of(words: [Str], index: Size, conventions: Conventions) -> Sense {
+  word = words[index]
+  if not conventions.is_ditto(word) {
+    bare = word.trim_suffix(",").trim_suffix(";")
+    is_unclear = conventions.is_ditto(bare) or is_run_of_signs(word, conventions)
+    return if is_unclear { :unclear_mark } else { :word }
   }
 
-  false
+  // No name has the word ditto in it, or `do do`.
+  may_be_word = 0 < index < words.size - 1
+    and word.chars.all(c => unicode.is_letter(c))
+    and not ["ditto", words[index - 1], words[index + 1]].any(
+      other => unicode.equals_no_case(word, other)
+    )
+  if may_be_word { :word_or_mark } else { :mark }
 }
 
-fn is_like_ditto(word: Str, conventions: Conventions) -> Bool {
-  conventions.is_ditto(word) or conventions.is_ditto(word.trim_suffix(",").trim_suffix(";"))
+fn is_run_of_signs(word: Str, conventions: Conventions) -> Bool {
+  if starts_with_letter(word) { return false }
+  var rest = copy word
+  for sign in conventions.ditto_signs() { rest = rest.replace(sign, "") }
+  rest.is_empty()
 }

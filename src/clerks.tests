@@ -329,8 +329,10 @@ test "any words of a name can be marks, and a word that looks like one is never 
   }
 
   lines = [above.join(" "), cell.join(" ")]
-  is_unclear = cell.has(mark) and cell.has("do")
+  is_mixed = cell.has(mark) and cell.any(word => word != mark and word != "do")
+  is_unclear = is_mixed and cell.has("do")
+  if cell.has(mark) and not is_mixed { meant = above }
   expect values_of("words", [lines[0], lines[1]])[1]
     == if is_unclear { "" } else { meant.join(" ") }
-  expect values_of("text", [lines[0], lines[1]])[1] == if cell.has(mark) { "" } else { lines[1] }
+  expect values_of("text", [lines[0], lines[1]])[1] == if is_mixed { "" } else { meant.join(" ") }
 }

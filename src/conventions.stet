@@ -119,6 +119,11 @@ pub fn Conventions.is_ditto(self, word: Str) -> Bool {
   @ditto_marks.any(mark => mark == key)
 }
 
+// The ditto marks that have no letters.
+pub fn Conventions.ditto_signs(self) -> List<Text> {
+  @ditto_marks.filter(mark => not mark.chars.any(c => unicode.is_letter(c)))
+}
+
 pub spec fn Conventions.marks_illegible(self, key: [u8]) -> Bool {
   any mark in @illegible_marks { mark.size > 0 and key.contains(mark) }
 }
