@@ -230,3 +230,7 @@ test "a mark in letters repeats a word in the middle of a cell, unless it may be
   expect traced("words", ["Brazil Rio de Janeiro", `" Serra do Mar`])[1]
     == "<unknown, line 2: {unclear}>"
 }
+
+test "a note that has lost its stop can still name a specimen" {
+  expect traced("place", ["Skye", "Mull", "same loc as 1"])[2] == "Skye <same place, line 1>"
+}
