@@ -336,3 +336,18 @@ test "any words of a name can be marks, and a word that looks like one is never 
     == if is_unclear { "" } else { meant.join(" ") }
   expect values_of("text", [lines[0], lines[1]])[1] == if is_mixed { "" } else { meant.join(" ") }
 }
+
+test "whatever is a same-place note by itself can also name a specimen" {
+  (stem, declaration) = each(
+    ("same place", "@note"),
+    ("Same Locality", "@note"),
+    ("same loc", "@note"),
+    ("Ibid", "@note"),
+    ("ib", "@note"),
+    ("ebd", "@same-place ebd."),
+  )
+  note = stem + each("", ".")
+  expect values_of("place", ["Skye", "Mull", note, "{note} as 1", "{note} as 9"], [declaration])
+    == ["Skye", "Mull", "Mull", "Skye", ""]
+  expect values_of("place", ["Ib Valley"], [declaration]) == ["Ib Valley"]
+}
