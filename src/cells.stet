@@ -85,7 +85,9 @@ fn read_note(written: Str, conventions: Conventions) -> Cell? {
   }
 
   note = try conventions.same_place_notes
-    .filter(note => starts_with_words(key, note))
+    .filter(
+      note => starts_with_words(key, note) or starts_with_words(key, "{note.trim_suffix(".")} as")
+    )
     .max_by(note => note.size)
   reference = named_specimen(words[note.words().count()..]) else return :doubtful(:unclear_note)
   :same_place_as(reference.series, reference.first)
