@@ -86,3 +86,8 @@ test "a convention has to be one of its choices" {
       "5: there's no directive called @",
     ]
 }
+
+test "a transcript whose lines end in CR alone isn't taken for one without rows" {
+  expect mistakes_in("@columns No: number | Name\r1 | Oak\r2 | Elm\r")
+    == ["1: lines have to end in LF or CR LF, and not in CR alone"]
+}
