@@ -76,6 +76,7 @@ test "a correction that makes no sense is refused" {
   expect refusal(2, "Date", "") == "line 2 has no cell for Date"
   expect refusal(3, "Date", "a|b") == "a cell can't have a | in it"
   expect refusal(3, none, "1||\n2||") == "a correction can't have a line break"
+  expect refusal(3, "Locality", "a\rb") == "a correction can't have a line break"
   expect refusal(3, none, "1|") == "with the correction, line 3: expected 3 cells, but found 2"
   expect refusal(1, none, "@columns No: number | A | B").starts_with("a correction can't rename")
 }

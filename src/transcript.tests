@@ -91,3 +91,21 @@ test "a transcript whose lines end in CR alone isn't taken for one without rows"
   expect mistakes_in("@columns No: number | Name\r1 | Oak\r2 | Elm\r")
     == ["1: lines have to end in LF or CR LF, and not in CR alone"]
 }
+
+test "no line ending makes a row vanish without a mistake" {
+  var text = ""
+  for line in [
+    "@columns No: number | Name",
+    "1 | Oak",
+    each("@page 2", "@note", "@gap"),
+    "2 | Elm",
+  ] {
+    text.add(line + each("\n", "\r\n", "\r"))
+  }
+
+  if mistakes_in(text).is_empty() {
+    expect read(text).lines.count(line => line.kind is :entry) == 2
+  } else {
+    expect text.replace("\r\n", "\n").has('\r')
+  }
+}
