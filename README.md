@@ -64,7 +64,7 @@ queries, 1 if the transcript is malformed (every mistake is listed, and no recor
 
 ## The transcript
 
-It's UTF-8 text, with one row to a line and `|` between the cells.
+It's UTF-8 text, with one row to a line and `|` between the cells. Lines end in LF or CR LF.
 
 | Line | Meaning |
 |-|-|

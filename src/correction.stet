@@ -18,7 +18,10 @@ fn unusable(message: Str) -> Unusable { Unusable { message } }
 pub fn apply(correction: Correction, original: Str, register: Register) -> Register {
   var lines = original.lines()
   if not (1 <= correction.at <= lines.size) { fail unusable("there's no line {correction.at}") }
-  if correction.text.has('\n') { fail unusable("a correction can't have a line break") }
+  if correction.text.has('\n') or correction.text.trim().has('\r') {
+    fail unusable("a correction can't have a line break")
+  }
+
   if correction.column is some(name) {
     return with_cell(register, correction.at, name, correction.text)
   }

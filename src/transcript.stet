@@ -71,6 +71,10 @@ fn Reader.add(edit self, at: Int, line: Str) {
       and added.flags == read_flags(line).0)
 
   if line.is_empty() { return }
+  if line.has('\r') {
+    fail refused("lines have to end in LF or CR LF, and not in CR alone")
+  }
+
   (flags, body) = read_flags(line)
   directive =
     body.strip_prefix("@") else return @push(at, :entry, flags, read_row(@columns(), body))
