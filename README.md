@@ -133,11 +133,11 @@ The proofs are about calls that return, and each stage is proved for whatever th
 
 - An empty cell stays blank, whatever is above it and whatever the register declares.
 - A cell that has an illegible mark is unknown, or gives no number if it's in the column of numbers.
-  A date may keep its other parts, but its illegible part isn't filled in. That a date's mark hasn't
-  been lost in splitting it up is checked on every call.
+  A date may keep some parts, but at least one stays illegible. That a date's mark hasn't been lost
+  in splitting it up is checked on every call.
 
 Only tested: trimming a cell and comparing it with marks in any capitals; recognizing ditto marks and
-same-place notes; and splitting a cell into words.
+same-place notes; splitting a cell into words; and which part of a date an illegible word stands for.
 
 **Dittos and notes.** Once the cells have been recognized, it's proved that:
 
@@ -159,16 +159,19 @@ Only tested: that an insertion changes nothing else in an older record, such as 
   is written in the cell. Two digits only become a year if just one in `@years` ends in them.
 - A month and a year, such as `May 1887`, `5/87` or `1887-05`, never get a day. `May 12` only gets one
   if `@years` rules out a year in '12. No date takes its day from another line, except by a ditto for
-  the whole cell.
+  the whole cell. `5 "` gets no day just beneath `4 1887`.
 - A mark for a year or a month gives that of the date above or nothing, so it stays unknown if that's
   unknown. If the month above came from a cell that begins with it in letters, a leading mark followed
   by a day never gives another month.
 - A month or a year that's left out comes from the line that the register declares: the nearest above
   that isn't blank, or the nearest heading on the page. A borrowed month brings its year. Nothing is
-  lent without a declaration, or to a date that steps back unless the register allows that.
+  lent without a declaration.
+- Unless the register allows it, the date above lends no year to an earlier month, and no month to an
+  earlier day that stands alone. A heading that's the declared source lends to any date.
 
 Only tested: that the splitting drops and repeats nothing; that a well-formed date is read at all,
-including `" 6` beneath `May 3`; which of two figures is the day; and the check against the calendar.
+including `" 6` beneath `May 3`; which of two figures is the day; seeing a step back past a date whose
+month or day is unknown; and the check against the calendar.
 
 **Numbers and records.** It's proved that:
 
@@ -180,7 +183,8 @@ including `" 6` beneath `May 3`; which of two figures is the day; and the check 
   other row is the header.
 
 Only tested: that a well-formed range is accepted; splitting a list into items, and the spellings of a
-dash; putting each value under its column; `(how)`; the queries; and the text of the CSV.
+dash; telling a prefix from a word; putting each value under its column; `(how)`; the queries; and the
+text of the CSV.
 
 **Corrections.** Given the entries before and after a correction, it's proved that every record whose
 row would come, go or change is reported, and no other.
