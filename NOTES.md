@@ -3,6 +3,20 @@
 ## Open questions about the spec
 - Should an original line's `same place as 5a` find 5a if that's a later insertion? The clerk can't
   have meant a line that wasn't there yet, so for now it's unknown and queried (rule 6).
+- Should marks beneath a date that begins with its year follow that order? They follow @date-order,
+  so `" June 14` beneath `1905 May 3` can give June 1914, and the dates beneath take that year.
+- Should a date that steps back be queried where a heading lends its year? With @missing-year heading,
+  `2 Jan` beneath `30 Dec` gets the heading's year with no query. `3 May` beneath `20 May` is never
+  queried either, and `20 Ja[?]` beneath `30 Dec 1887` is only called illegible, and stays in 1887.
+- Is the 5 of `5 "` a day beneath `May 1887`? It's kept as one, with the month queried. It could be
+  wholly unknown, as it is beneath `4 1887`.
+- Should `" "` repeat just two words, or just a month and a year? It repeats the whole cell, so it
+  brings the `var. minor` of a longer name, or the day of `3 May 1887`, with no query.
+- Should more things that resemble a mark or a note be queried? `"?`, `-do-`, `(do.)`, `″`, `’’`,
+  `Ulmus do var. major`, `the same place` and `same as 103` are all kept as values, with no query.
+- Should a register declare its prefixes? Without that, `ca. 105`, `101/2` and `101ff` each pass for
+  one number, and `No. 3` doesn't clash with `3`, nor `12A` with `12a`.
+- Should a very long range be refused? A slip such as `1-99999999999` prints until the disk is full.
 
 ## Rules that must always hold
 1. A blank cell is never treated as a ditto.
