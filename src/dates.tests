@@ -199,3 +199,42 @@ test "a span of days that's typed with two hyphens isn't a day and a month" {
   expect values_of("date", ["1 May 1887", "6--8", "12"], from_above[..] + ["@date-order day-first"])
     == ["1887-05-01", "", "XXXX-XX-12"]
 }
+
+const in_the_1900s: [Str; 3] = ["@years 1900-1920", "@missing-year above", "@missing-month above"]
+
+test "a leading mark beneath 1905 May 3 keeps the year, however far up that's written" {
+  lines: List<Str> = [
+    "1905 May 3",
+    `" 4`,
+    `" " 14`,
+    `" June 14`,
+    "20",
+    "July 2nd",
+    `" Aug 11`,
+    `" Sept`,
+    `" 10 12`,
+    `" 11`,
+  ]
+  expect traced("date", lines, in_the_1900s[..] + [each(any_order)]) == [
+    "1905-05-03 <written, line 1>",
+    "1905-05-04 <partly ditto, year line 1; month line 1; day line 2>",
+    "1905-05-14 <partly ditto, year line 1; month line 1; day line 3>",
+    "1905-06-14 <partly ditto, year line 1; month line 4; day line 4>",
+    "1905-06-20 <completed, year line 1; month line 4; day line 5>",
+    "1905-07-02 <completed, year line 1; month line 6; day line 6>",
+    "1905-08-11 <partly ditto, year line 1; month line 7; day line 7>",
+    "1905-09 <partly ditto, year line 1; month line 8>",
+    "1905-10-12 <partly ditto, year line 1; month line 9; day line 9>",
+    "<unknown, line 10: {two_ways}>",
+  ]
+}
+
+test "elsewhere, a number that may be the day doesn't begin a new year" {
+  lines: List<Str> = ["1905 May 3", "[?]", `" June 14`, "3 May 14", `" June 14`, `" July 15`]
+  expect traced("date", lines, ["@years 1900-1920", each(any_order)]).last_items(4) == [
+    "<unknown, line 3: {two_ways}>",
+    "1914-05-03 <written, line 4>",
+    "1914-06-XX <partly unknown, year line 5; month line 5; day line 5: a ditto mark alone doesn't give a day>",
+    "<unknown, line 6: {two_ways}>",
+  ]
+}
