@@ -87,6 +87,77 @@ test "dates with their months in letters come out as the clerks meant them" (
   expect values_of("date", lines.map(line => line[..]), declarations) == meant
 }
 
+// How a clerk who puts the year first writes a later date. A part that isn't written is unchanged.
+table Sequel  | form: Str {
+  in_full     | "Y M D"
+  no_day      | "Y M"
+  new_month   | "_ M D"
+  month_alone | "_ M"
+  two_marks   | "_ _ D"
+  one_mark    | "_ D"
+}
+
+// Most days are also the last two digits of one of these.
+type EarlyYear = Int where 1912 <= it <= 1920
+type Spelling = name | numeral | figures
+
+data Visit {
+  sequel: Sequel,
+  year: EarlyYear,
+  month: Month,
+  day: Day,
+  spelling: Spelling,
+  mark: Mark,
+}
+
+fn Visit.cell(self) -> Text {
+  words = @sequel.form.words().map(part => match (part, @spelling) {
+    ("Y", _) => "{@year}"
+    ("M", :name) => "{time.month_names[@month - 1]}"
+    ("M", :numeral) => "{numerals[@month - 1]}"
+    ("M", :figures) => "{@month}"
+    ("D", _) => "{@day}"
+    else => "{@mark.text}"
+  })
+
+  words.join(" ")
+}
+
+test "dates that begin with their year come out as the clerk meant them" (
+  visits: List<Visit>,
+  order: Order,
+) {
+  var lines: List<Text> = [each("1905 May 3", "@heading Cell: 1905 May")], meant = List<Text>()
+  var year = 1905, month = 5, is_in_figures = false
+  for visit in visits {
+    form = visit.sequel.form
+
+    // Where the month is in figures, a mark and one number don't show what the clerk meant.
+    if visit.sequel is :month_alone and visit.spelling is :figures { continue }
+    if visit.sequel is :one_mark and is_in_figures { continue }
+    if form.has('Y') { year = visit.year }
+    if form.has('M') {
+      month = visit.month
+      is_in_figures = visit.spelling is :figures
+    }
+
+    lines.push(visit.cell())
+    day = if form.has('D') { "-{visit.day.zero_pad(2)}" } else { "" }
+    meant.push("{year}-{month.zero_pad(2)}{day}")
+  }
+
+  declarations: List<Str> = [order.declaration, each("@years 1900-1920", "@note")]
+  expect values_of("date", lines.map(line => line[..]), declarations).last_items(meant.size)
+    == meant
+}
+
+test "whatever is above it, no cell loses its day to a new year" {
+  above = each("@gap", "", "[?]", "1905", "1905 May 3", "19[?] May 3", "3 May 1905", "May 3 1905")
+  cell = "\" {each("June", "vi", "Ju[?]", `"`)} {each("04", "14", "20")}"
+  found = values_of("date", [above, cell], [each(Order.all).declaration, "@years 1900-1920"])
+  expect found[found.size - 1].first_bytes(4) is "" | "1905"
+}
+
 test "a number and what follows it read the same after a mark as after the month's name" {
   above = each("May 3 1887", "v.1887")
   rest = each(" 6", " 06", " 12", " 31st", " 32", " 88", " '88", " 1888", "/6", ", 6")

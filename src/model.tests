@@ -47,6 +47,9 @@ table When   | text: Str    | year: Int = 0 | month: Int = 0 | day: Int = 0 {
   late_day   | "25"         | 0             | 0              | 25
   name_first | "May 3 1887" | 1887          | 5              | 3
   figures    | "1887-04-08" | 1887          | 4              | 8
+  year_first | "1888 Feb"   | 1888          | 2
+  mark_june  | "\" June"    | 0             | 6
+  mark_both  | "\" June 14" | 0             | 6              | 14
   mark_six   | "\" 6"       | 0             | 0              | 6
   mark_year  | "\" 1890"    | 1890
   day_mark   | "12 \""      | 0             | 0              | 12
@@ -215,6 +218,7 @@ data Parts {
   year: Int = -1,
   month: Int = -1,
   day: Int = -1,
+  year_cell: When? = none,
   month_cell: When? = none,
   year_line: Int = 0,
   month_line: Int = 0,
@@ -222,7 +226,7 @@ data Parts {
 }
 
 fn Parts.with_year_of(self, lender: Parts) -> Parts {
-  Parts { ..self, year: lender.year, year_line: lender.year_line }
+  Parts { ..self, year: lender.year, year_cell: lender.year_cell, year_line: lender.year_line }
 }
 
 // What the cell itself gives.
@@ -232,6 +236,7 @@ fn When.parts(self, index: Size) -> Parts {
     year: @year,
     month: @month,
     day: @day,
+    year_cell: if @year == 0 { none } else { some(self) },
     month_cell: if @month == 0 { none } else { some(self) },
     year_line: line,
     month_line: line,
@@ -245,6 +250,7 @@ fn Book.date(self, index: Size, earlier: [Parts]) -> Parts {
   if when is :blank | :smudged { return Parts {} }
   if when is :ditto { return @date_above(index, earlier) }
   if when is :mark_six | :mark_year | :day_mark { return @marked_date(index, when, earlier) }
+  if when is :mark_june | :mark_both { return @marked_june(index, when, earlier) }
 
   own = when.parts(index)
   if own.year != 0 { return own }
@@ -305,6 +311,22 @@ fn Book.last_day(self, index: Size, earlier: [Parts]) -> Int {
   if date.month > 0 and earlier[upper].month == date.month { @last_day(upper, earlier) } else { 0 }
 }
 
+fn Parts.has_leading_year(self) -> Bool { @year_cell is some(:figures | :year_first) }
+
+// The mark before June is the year beneath a leading year, and otherwise the day. Then a number
+// after June is a year, which has no century, since these registers don't declare their years.
+fn Book.marked_june(self, index: Size, when: When, earlier: [Parts]) -> Parts {
+  above = @date_above(index, earlier)
+  own = when.parts(index)
+  if above.has_leading_year() {
+    return Parts { ..own, month_cell: :year_first }.with_year_of(above)
+  }
+
+  june = Parts { ..own, year: -1, day: -1, month_cell: :day_month }
+  if when is :mark_both { return june }
+  june.with_year_of(@lent_date(index, june, @year_source, earlier))
+}
+
 // A date that has a mark beside a number.
 fn Book.marked_date(self, index: Size, when: When, earlier: [Parts]) -> Parts {
   above = @date_above(index, earlier)
@@ -315,6 +337,7 @@ fn Book.marked_date(self, index: Size, when: When, earlier: [Parts]) -> Parts {
     return Parts {
       ..above,
       year: when.year,
+      year_cell: when,
       year_line: line,
       month: if has_month { above.month } else { -1 },
       day: 0,
@@ -324,6 +347,10 @@ fn Book.marked_date(self, index: Size, when: When, earlier: [Parts]) -> Parts {
   is_under_name = above.month_cell is some(:name_first | :month_year | :month_only)
   if when is :mark_six {
     if is_under_name { return with_day }
+    if above.has_leading_year() {
+      is_in_letters = has_month and above.month_cell is some(:full | :day_month | :year_first)
+      return if is_in_letters { with_day } else { Parts {} }
+    }
 
     if @order == :day_first and has_month {
       june = Parts { month: 6, month_cell: when, month_line: line }
