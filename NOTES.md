@@ -3,8 +3,6 @@
 ## Open questions about the spec
 - Should an original line's `same place as 5a` find 5a if that's a later insertion? The clerk can't
   have meant a line that wasn't there yet, so for now it's unknown and queried (rule 6).
-- Should marks beneath a date that begins with its year follow that order? They follow @date-order,
-  so `" June 14` beneath `1905 May 3` can give June 1914, and the dates beneath take that year.
 - Should a date that steps back be queried where a heading lends its year? With @missing-year heading,
   `2 Jan` beneath `30 Dec` gets the heading's year with no query. `3 May` beneath `20 May` is never
   queried either, and `20 Ja[?]` beneath `30 Dec 1887` is only called illegible, and stays in 1887.
@@ -27,6 +25,7 @@
 6. A crossed-out row gets no record, and a later insertion never changes what an older ditto means.
 7. The list for a proposed correction has every record that would change, and no other.
 8. A mark that stands under a month in letters never turns the day after it into another month.
+9. A mark that stands under a leading year never turns the day after it into another year.
 
 ## Other rules
 - A transcript is plain text with `|` between cells, since the commonest ditto mark is CSV's quote.
@@ -41,8 +40,8 @@
 - An insertion beneath another insertion reads that one, since the page doesn't show which is older.
 - Leading zeros are kept in a record, but 012 and 12 are the same specimen number.
 - A ditto mark can't stand for the day alone (`" June 1887`), since it may only fill the space.
-- `1[?] May` and `" May` count as beginning with a day and then the month. `1887 May` begins with
-  neither, so the marks beneath it follow @date-order.
+- `1[?] May` counts as beginning with a day and then the month. So does `" May`, unless it's beneath a
+  leading year. `1905 [?] 3` and `1905 " 3` begin with the year and then a month, and `1905` doesn't.
 - An illegible number or a second mark isn't a number, so `[?] "` and `" " 1888` follow @date-order.
 - A date that's completed from the one above passes over blank cells. A ditto mark never does.
 - A borrowed month brings its own year with it, whatever @missing-year says.

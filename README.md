@@ -123,7 +123,19 @@ up it is.
 - If the date above has no day, and is in figures (`4 1887`) or begins with its year, then `5 "` may
   be May of that year. So it's unknown and queried, as it is beneath a blank or an unknown date.
 
-In any other date, a mark for the month has to be where `@date-order` allows a month in figures.
+Where none of those rules applies, what counts is the cell that supplied the year of the date above,
+however far up it is. If it begins with the full year and then a month (`1905 May 3`, `1905-05`), then
+whatever `@date-order` says:
+
+- Three parts that begin with a mark, and end with a number that can be a day, are year, month and
+  day: `" June 14`, `" " 14`, `" 6 14`.
+- `" June` is that month, with no day.
+- A mark and a possible day (`" 4`) is that day of the month above, if that month is known and in
+  letters. Otherwise it's unknown, with the query that it can be read in two ways.
+
+In any other date, a mark for the month has to be where `@date-order` allows a month in figures. There
+`" June 14` is June 1914, with its day queried, only if the date above is in 1914. If such a cell would
+get a queried day and a year that the date above doesn't have, it's unknown, with the "two ways" query.
 
 ## What's proved, and what's only tested
 

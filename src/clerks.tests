@@ -97,7 +97,6 @@ table Sequel  | form: Str {
   one_mark    | "_ D"
 }
 
-// Most days are also the last two digits of one of these.
 type EarlyYear = Int where 1912 <= it <= 1920
 type Spelling = name | numeral | figures
 
@@ -115,6 +114,8 @@ fn Visit.cell(self) -> Text {
     ("Y", _) => "{@year}"
     ("M", :name) => "{time.month_names[@month - 1]}"
     ("M", :numeral) => "{numerals[@month - 1]}"
+    // Without the zero, `1917 8` may be a season.
+    ("M", :figures) if @month == (@year + 1) % 10 => "0{@month}"
     ("M", :figures) => "{@month}"
     ("D", _) => "{@day}"
     else => "{@mark.text}"

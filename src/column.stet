@@ -90,7 +90,7 @@ spec fn is_traceable(
       any i in 0..slots.size {
         may_cite(slots, index, i)
           and slots[i].at == at
-          and has_year(reading(slots, resolved, i, conventions), n)
+          and has_year(reading(slots, resolved, i, conventions), n, date.is_year_first)
       }
     })
       and (if date.month is :known(n, at) {
@@ -110,8 +110,11 @@ spec fn is_traceable(
   }
 }
 
-spec fn has_year(date: WrittenDate?, year: Int) -> Bool {
-  date is some(written) and written.year is :number(n) and n == year
+spec fn has_year(date: WrittenDate?, year: Int, is_first: Bool) -> Bool {
+  date is some(written)
+    and written.year is :number(n)
+    and n == year
+    and written.is_year_first() == is_first
 }
 
 spec fn has_month(date: WrittenDate?, month: Int, style: MonthStyle) -> Bool {
@@ -268,6 +271,20 @@ pub fn resolve(slots: [Slot], specimens: Catalog, conventions: Conventions) -> L
           and over.style is :letters_first
           and result[i] is :date(date) {
         date.month == over.month
+      }
+    }
+  }
+
+  // A mark that stands under a leading year never turns the day after it into another year.
+  claim every i in 0..slots.size {
+    every upper in 0..i {
+      if slots[i].cell is :date(cell)
+          and cell.last_day_after_mark() is some(day)
+          and is_beneath(slots, i, upper)
+          and result[upper] is :date(over)
+          and values.is_under_year(cell, over)
+          and result[i] is :date(date) {
+        date.year == over.year and date.day == :known(day, slots[i].at)
       }
     }
   }

@@ -2,7 +2,7 @@
 import time
 import ./conventions { Conventions, DateSource }
 import ./doubts { Doubt, Reason }
-import ./written_dates { MonthStyle, Written, WrittenDate }
+import ./written_dates { Above, MonthStyle, Written, WrittenDate }
 
 // An absent part is one that the date was never meant to have, such as the day of May 1887.
 pub type Part = absent | unknown(Doubt) | known(number: Int, at: Int)
@@ -12,6 +12,7 @@ pub data Date {
   month: Part,
   day: Part,
   style: MonthStyle = :other,     // that of the cell that supplied the month
+  is_year_first: Bool = false,    // whether the cell that supplied the year begins with it
   earlier_month: Part = :absent,  // the last that was known above, in the same year
   earlier_day: Part = :absent,    // the last that was known above, in the same month
 }
@@ -47,7 +48,7 @@ pub fn complete(written: WrittenDate, at: Int, context: Context, conventions: Co
 
   day = own_part(written.day, at)
   var month = own_part(written.month, at), year = own_part(written.year, at)
-  var style = written.style
+  var style = written.style, is_year_first = written.is_year_first()
   var year_lender = lender(conventions.missing_year, written, at, context, conventions)
   if written.month is :ditto or (written.month is :absent and written.day is not :absent) {
     month_lender = lender_of_month(written, at, context, conventions)
@@ -58,8 +59,11 @@ pub fn complete(written: WrittenDate, at: Int, context: Context, conventions: Co
     if month is :known(_, _) { year_lender = month_lender }
   }
 
-  if written.year is :ditto { year = borrowed(context.above.year, at) }
-  if written.year is :absent { year = borrowed(year_lender.year, at) }
+  if written.year is :ditto { year_lender = context.above }
+  if written.year is :ditto | :absent {
+    year = borrowed(year_lender.year, at)
+    is_year_first = year_lender.is_year_first
+  }
 
   latest = context.latest
   is_same_year = is_same(year, latest.year)
@@ -69,6 +73,7 @@ pub fn complete(written: WrittenDate, at: Int, context: Context, conventions: Co
     month,
     day,
     style,
+    is_year_first,
     earlier_month: if is_same_year { latest.month_reached() } else { :absent },
     earlier_day: if is_same_month { latest.day_reached() } else { :absent },
   }
@@ -143,6 +148,12 @@ fn doubted(reason: Reason, at: Int) -> Date { unknown_date(Doubt { reason, at })
 
 pub fn Date.known_month_style(self) -> MonthStyle? {
   if @month is :known(_, _) { @style } else { none }
+}
+
+pub fn Date.as_above(self) -> Above {
+  style = @known_month_style()
+  :known(year, _) = @year else return Above { style }
+  Above { style, year, is_year_first: @is_year_first }
 }
 
 pub fn Date.is_in_calendar(self) -> Bool {

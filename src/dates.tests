@@ -147,7 +147,7 @@ test "a number after a leading mark isn't a month unless the month above is know
 test "a mark that isn't in the place of a month in letters still follows the declared order" {
   day_first: List<Str> = from_above[..] + ["@date-order day-first"]
   month_first: List<Str> = from_above[..] + ["@date-order month-first"]
-  not_letters_first = each("3 May 1887", "1887 May 3", "5/5/1887")
+  not_letters_first = each("3 May 1887", "5/5/1887")
   expect values_of("date", [not_letters_first, `" 6`], day_first)[1] == "1887-06-XX"
   expect values_of("date", [not_letters_first, `" 6`], month_first)[1] == "1887-05-06"
   expect values_of("date", ["May 3 1887", `12 "`], day_first)[1] == "1887-05-12"
@@ -237,4 +237,21 @@ test "elsewhere, a number that may be the day doesn't begin a new year" {
     "1914-06-XX <partly unknown, year line 5; month line 5; day line 5: a ditto mark alone doesn't give a day>",
     "<unknown, line 6: {two_ways}>",
   ]
+}
+
+test "beneath a leading year, a mark and a day need a known month in letters" {
+  declarations: List<Str> = in_the_1900s[..] + [each(any_order)]
+  in_letters = each("1905 May 3", "1905 v", "2 May", `" May`)
+  expect values_of("date", ["1905-04-01", in_letters, `" 6`], declarations)[2] == "1905-05-06"
+  expect traced("date", [each("1905-05-03", "1905 [?] 3"), each(`" 6`, `" 25`)], declarations)[1]
+    == "<unknown, line 2: {two_ways}>"
+}
+
+test "the rules for a mark under a month come before those for one under a year" {
+  declarations: List<Str> = in_the_1900s[..] + [each(any_order)]
+  expect values_of("date", ["1905 May 3", "July 2nd", `" 6 14`], declarations)[2] == "1914-07-06"
+  expect traced("date", ["1905 May 3", "July 2nd", `" 12`], declarations)[2]
+    == "<unknown, line 3: {two_ways}>"
+  expect traced("date", ["1905 [?] 3", `" 6 14`], declarations)[1]
+    == "<unknown, line 2: {two_ways}>"
 }

@@ -3,7 +3,7 @@ import ./cells { Cell }
 import ./conventions { Conventions, DateSource }
 import ./dates { Date, Part }
 import ./doubts { Doubt }
-import ./written_dates { DateCell, WrittenDate }
+import ./written_dates { Above, DateCell, WrittenDate }
 
 pub data Piece { text: Text, at: Int }
 
@@ -22,8 +22,8 @@ pub spec fn reading(cell: Cell, above: Value?, conventions: Conventions) -> Writ
   opaque
 
   :date(date_cell) = cell else return none
-  style = if above is some(:date(date)) { date.known_month_style() } else { none }
-  written_dates.read(date_cell, style, conventions) catch _ { return none }
+  over = if above is some(:date(date)) { date.as_above() } else { Above {} }
+  written_dates.read(date_cell, over, conventions) catch _ { return none }
 }
 
 spec fn Context.has_date(self, is_wanted: fn(Date) -> Bool) -> Bool {
@@ -53,8 +53,10 @@ pub spec fn Value.is_drawn_from(
           or context.has_date(lent => lent.month == date.month and lent.style == date.style)
       })
       and (if date.year is :known(year, line) {
-        (line == at and own.year == :number(year))
-          or context.has_date(lent => lent.year == date.year)
+        (line == at and own.year == :number(year) and date.is_year_first == own.is_year_first())
+          or context.has_date(
+            lent => lent.year == date.year and lent.is_year_first == date.is_year_first
+          )
       })
   }
 }
@@ -209,6 +211,17 @@ spec fn Value.fits_date(
         and over.known_month_style() is some(:letters_first) {
           date.month == over.month
         })
+    and (if context.above is some(:date(over))
+        and is_under_year(cell, over)
+        and cell.last_day_after_mark() is some(day) {
+          date.year == over.year and date.day == :known(day, at)
+        })
+}
+
+// Whether a mark that begins this cell stands under a leading year, and not under a leading month.
+pub spec fn is_under_year(cell: DateCell, over: Date) -> Bool {
+  is_under_month = over.known_month_style() is some(:letters_first) and cell.is_mark_then_day()
+  over.year is :known(_, _) and over.is_year_first and not is_under_month
 }
 
 pub fn resolve(cell: Cell, at: Int, context: Context, conventions: Conventions) -> Value {
@@ -244,8 +257,12 @@ fn fill_date(cell: DateCell, at: Int, context: Context, conventions: Conventions
           or context.has_date(lent => lent.month == date.month and lent.style == date.style)
       })
       and (if date.year is :known(year, line) {
-        (line == at and written.year == :number(year))
-          or context.has_date(lent => lent.year == date.year)
+        (line == at
+            and written.year == :number(year)
+            and date.is_year_first == written.is_year_first())
+          or context.has_date(
+            lent => lent.year == date.year and lent.is_year_first == date.is_year_first
+          )
       })
   }
 
@@ -264,7 +281,7 @@ fn fill_date(cell: DateCell, at: Int, context: Context, conventions: Conventions
     heading: as_date(context.heading, at),
   }
 
-  written = written_dates.read(cell, lenders.above.known_month_style(), conventions) catch reason {
+  written = written_dates.read(cell, lenders.above.as_above(), conventions) catch reason {
     return :unknown(Doubt { reason, at })
   }
 

@@ -5,14 +5,31 @@ import ./doubts { Reason }
 
 pub type Written = absent | ditto | doubtful(Reason) | number(Int)
 
-// Whether a cell begins as `May 3`, `3 May` or `1887 May` does, or in some other way.
-pub type MonthStyle = letters_first | letters_after_day | after_year | other
+// How a cell that gives a month begins.
+pub type MonthStyle =
+  | letters_first       // May 3
+  | letters_after_day   // 3 May
+  | letters_after_year  // 1887 May
+  | other_after_year    // 1887-05, or with a mark or a smudge for the month
+  | other
+
+// What the date above shows of how to read a cell. A part that isn't known there shows nothing.
+pub data Above {
+  style: MonthStyle? = none,  // that of the cell that supplied its month
+  year: Int? = none,
+  is_year_first: Bool = false,  // whether the cell that supplied its year begins with it
+}
 
 pub data WrittenDate {
   year: Written = :absent,
   month: Written = :absent,
   day: Written = :absent,
   style: MonthStyle = :other,
+}
+
+// Whether the cell begins with the full year and then a month.
+pub fn WrittenDate.is_year_first(self) -> Bool {
+  @year is :number(_) and @style is :letters_after_year | :other_after_year
 }
 
 pub type TwoDigits = Int where 0 <= it <= 99
@@ -45,6 +62,17 @@ pub fn DateCell.has_illegible(self) -> Bool { @tokens.any(token => token is :ill
 // As in `" 6`, `" 13 1888` or `do. 6th`.
 pub spec fn DateCell.is_mark_then_day(self) -> Bool {
   @tokens is [:ditto, :one_digit(_) | :two_digits(_) | :ordinal(_), ..]
+}
+
+// The last number of `" 14`, `" June 14` or `" " 14`, if it can be a day.
+pub spec fn DateCell.last_day_after_mark(self) -> Int? {
+  match @tokens {
+    [:ditto, last] | [:ditto, _, last] => match last {
+      :one_digit(day) | :two_digits(day) | :ordinal(day) if 1 <= day <= 31 => day
+      else => none
+    }
+    else => none
+  }
 }
 
 // As in `May 1887`, `5/87`, `1887-05` or `May '02`.
@@ -149,15 +177,14 @@ fn with_illegible_signs(text: Str, conventions: Conventions) -> Text {
   marked
 }
 
-// `above` is the style of the cell that supplied the month of the date above, or none if that
-// month isn't known. Fails with the reason that the date is unknown.
-pub fn read(cell: DateCell, above: MonthStyle?, conventions: Conventions) -> WrittenDate {
+// Fails with the reason that the date is unknown.
+pub fn read(cell: DateCell, above: Above, conventions: Conventions) -> WrittenDate {
   claim if succeeds and cell.tokens is [:month_name(_) | :roman(_), ..] {
     result.style is :letters_first
   }
 
   // Beneath `May 3`, a leading mark is the month, whatever order the register declares.
-  claim if succeeds and above is some(:letters_first) and cell.is_mark_then_day() {
+  claim if succeeds and above.style is some(:letters_first) and cell.is_mark_then_day() {
     result.month is :ditto and result.style is :letters_first
   }
 
@@ -172,25 +199,62 @@ pub fn read(cell: DateCell, above: MonthStyle?, conventions: Conventions) -> Wri
       and every year in span.first..=span.last { year % 100 != digits }
   }
 
-  tokens = with_month_ditto(cell.tokens, above)
-  found = if cell.has_comma and not allows_comma(tokens) {
-    []
-  } else {
-    readings(tokens, conventions)
+  tokens = with_month_ditto(cell.tokens, above.style)
+  is_list = cell.has_comma and not allows_comma(tokens)
+  if above.is_year_first and not is_list and read_under_year(tokens, above.style) is some(date) {
+    return date
   }
 
+  found = if is_list { [] } else { readings(tokens, conventions) }
   if found.is_empty() or found.any(date => date != found[0]) {
     if cell.has_illegible() { fail Reason.illegible }
     fail if found.is_empty() { Reason.not_a_date } else { Reason.ambiguous_date }
   }
 
   // The mark in `" 6` may stand under a month that can't be read, and then 6 is the day.
-  if above is none and is_mark_then_number(tokens) and found[0].month is :number(_) {
+  if above.style is none and is_mark_then_number(tokens) and found[0].month is :number(_) {
     fail Reason.ambiguous_date
   }
 
-  if may_hide_another_part(tokens, found[0], above) { fail Reason.illegible }
+  if may_hide_another_part(tokens, found[0], above.style) { fail Reason.illegible }
+  if may_take_day_for_year(tokens, found[0], above.year) { fail Reason.ambiguous_date }
   WrittenDate { ..found[0], style: style_of(tokens) }
+}
+
+// Reads `" June`, `" June 14` or `" 14` beneath a leading year, or returns none for any other cell.
+fn read_under_year(tokens: [Token], above: MonthStyle?) -> WrittenDate? {
+  match tokens {
+    [:ditto, :month_name(month) | :roman(month)] => WrittenDate {
+      year: :ditto,
+      month: :number(month),
+      style: :letters_after_year,
+    }
+    [:ditto, middle, last] if as_day(last) is some(:number(day)) => {
+      month = as_month(middle) else fail Reason.not_a_date
+      if above is none and is_small_number(middle) { fail Reason.ambiguous_date }
+      style: MonthStyle = if is_in_letters(middle) {
+        :letters_after_year
+      } else {
+        :other_after_year
+      }
+
+      WrittenDate { year: :ditto, month, day: :number(day), style }
+    }
+    [:ditto, last] if as_day(last) is some(:number(day)) => {
+      // A clerk who writes months in figures may have meant another month.
+      if above is not some(:letters_after_day | :letters_after_year) { fail Reason.ambiguous_date }
+      WrittenDate { month: :ditto, day: :number(day), style: :letters_first }
+    }
+    else => none
+  }
+}
+
+// Whether a cell such as `" June 14` has been read as having no known day, but a new year.
+fn may_take_day_for_year(tokens: [Token], date: WrittenDate, year_above: Int?) -> Bool {
+  tokens is [:ditto, _, :two_digits(1..=31)]
+    and date.day is not :number(_)
+    and date.year is :number(year)
+    and year_above != year
 }
 
 // Whether a word that was read by its position may be a month in letters or a leading year, which
@@ -208,7 +272,7 @@ fn may_hide_another_part(tokens: [Token], date: WrittenDate, above: MonthStyle?)
     [:illegible(:year), ..] => true
     [:illegible(_), _] if above is none and date.day is :number(1..=12) => true
     [:illegible(smudge), _] | [:illegible(smudge), _, :two_digits(1..=31)] => above
-        is some(:after_year)
+        is some(:letters_after_year | :other_after_year)
       or (smudge is :day_or_year and above is not some(:letters_after_day))
     else => false
   }
@@ -237,7 +301,8 @@ fn style_of(tokens: [Token]) -> MonthStyle {
   match tokens {
     [month, ..] if is_in_letters(month) => :letters_first
     [day, month, ..] if as_day(day) is not none and is_in_letters(month) => :letters_after_day
-    [:full_year(_), _, ..] => :after_year
+    [:full_year(_), month, ..] if is_in_letters(month) => :letters_after_year
+    [:full_year(_), _, ..] => :other_after_year
     else => :other
   }
 }

@@ -8,7 +8,7 @@ fn parts(text: Str, declarations: [Str] = []) -> Text {
     declared.declare(name, argument else "")
   }
 
-  date = read(scan(normalized(text), declared), :other, declared) catch reason {
+  date = read(scan(normalized(text), declared), Above { style: :other }, declared) catch reason {
     return copy reason.name
   }
 
