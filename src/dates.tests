@@ -255,3 +255,62 @@ test "the rules for a mark under a month come before those for one under a year"
   expect traced("date", ["1905 [?] 3", `" 6 14`], declarations)[1]
     == "<unknown, line 2: {two_ways}>"
 }
+
+const stepped_back = "the date steps back, so a new month or year may have begun"
+
+test "a heading lends no year once a month has stepped back" {
+  lines: List<Str> = [
+    "@heading Cell: 1887",
+    "3 Nov",
+    "[+] 2a | 9 May",
+    "[x] 4 | 1 Jan",
+    "30 Dec",
+    "2 Jan",
+    "3",
+    "6 Feb 1888",
+    "31 Dec",
+    "@heading Cell: 1889",
+    "4 Jan",
+  ]
+  declarations: List<Str> = ["@missing-year heading", "@missing-month above"]
+  expect traced("date", lines, declarations) == [
+    "1887-11-03 <completed, year line 1; month line 2; day line 2>",
+    "XXXX-05-09 <partly unknown, year line 3: {stepped_back}; month line 3; day line 3>",
+    "1887-12-30 <completed, year line 1; month line 5; day line 5>",
+    "XXXX-01-02 <partly unknown, year line 6: {stepped_back}; month line 6; day line 6>",
+    "XXXX-01-03 <partly unknown, year line 6: {stepped_back}; month line 6; day line 7>",
+    "1888-02-06 <written, line 8>",
+    "XXXX-12-31 <partly unknown, year line 6: {stepped_back}; month line 9; day line 9>",
+    "1889-01-04 <completed, year line 10; month line 11; day line 11>",
+  ]
+  expect queries_of("date", lines, declarations)
+    == ["line 3, Cell: {stepped_back}", "line 6, Cell: {stepped_back}"]
+}
+
+test "a heading lends no month once a day has stepped back" {
+  lines: List<Str> = [
+    "@heading Cell: May 1887",
+    "30",
+    "",
+    "2",
+    "31",
+    "@heading Cell: Dec 1887",
+    "2 Jan",
+  ]
+  expect traced("date", lines, from_heading) == [
+    "1887-05-30 <completed, year line 1; month line 1; day line 2>",
+    "<blank, line 3>",
+    "XXXX-XX-02 <partly unknown, year line 4: {stepped_back}; month line 4: {stepped_back}; day line 4>",
+    "XXXX-XX-31 <partly unknown, year line 4: {stepped_back}; month line 4: {stepped_back}; day line 5>",
+    "XXXX-01-02 <partly unknown, year line 7: {stepped_back}; month line 7; day line 7>",
+  ]
+}
+
+test "a heading lends to a date that steps back if the register allows it" {
+  lines: List<Str> = ["@heading Cell: May 1887", "30", "2", "5 Feb"]
+  expect traced("date", lines, from_heading[..] + ["@backward-dates complete"]) == [
+    "1887-05-30 <completed, year line 1; month line 1; day line 2>",
+    "1887-05-02 <completed, year line 1; month line 1; day line 3>",
+    "1887-02-05 <completed, year line 1; month line 4; day line 4>",
+  ]
+}
