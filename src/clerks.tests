@@ -300,14 +300,15 @@ table Jotting | form: Str {
   blank       | ""
 }
 
+fn Jotting.cell(self, month: Month, day: Day) -> Text {
+  @form.replace("D", "{day}th").replace("M", time.month_names[month - 1])
+}
+
 test "no date is completed so as to go back to an earlier month, or day of its month" (
   later: List<(Jotting, Month, Day)>,
 ) {
   var lines: List<Text> = ["15 June 1887"]
-  for (jotting, month, day) in later {
-    lines.push(jotting.form.replace("D", "{day}th").replace("M", time.month_names[month - 1]))
-  }
-
+  for (jotting, month, day) in later { lines.push(jotting.cell(month, day)) }
   declarations: List<Str> = ["@missing-year above", each("@missing-month above", "@note")]
   var last_month = 0, last_day = 0
   for index, date in values_of("date", lines.map(line => line[..]), declarations) {
@@ -323,6 +324,29 @@ test "no date is completed so as to go back to an earlier month, or day of its m
     day = day_text.to_int() else continue
     if lines[index] == "{day}th" { expect day >= last_day }
     last_day = day
+  }
+}
+
+test "a clerk who runs on past a heading's month or year gets no date that goes back" (
+  later: List<(Jotting, Month, Day)>,
+) {
+  var lines: List<Text> = ["@heading Cell: 15 June 1887"]
+  for (jotting, month, day) in later { lines.push(jotting.cell(month, day)) }
+  declarations: List<Str> = ["@missing-year heading", "@missing-month heading"]
+  found = values_of("date", lines.map(line => line[..]), declarations)
+
+  var last_month = 6, last_day_of_june = 15, has_gone_back = false
+  for index, (jotting, month, day) in later {
+    if jotting is :day_alone and day < last_day_of_june { has_gone_back = true }
+    if jotting.form.has('M') and month < last_month { has_gone_back = true }
+    if has_gone_back { expect not found[index].starts_with("1887") }
+    if jotting is :day_alone {
+      expect found[index] == "{if has_gone_back { "XXXX-XX" } else { "1887-06" }}-{day.zero_pad(2)}"
+    }
+
+    ["1887", month_text, day_text] = found[index].split('-').list() else continue
+    last_month = month_text.to_int() else continue
+    if last_month == 6 { last_day_of_june = day_text.to_int() else continue }
   }
 }
 

@@ -272,15 +272,10 @@ fn Book.date_above(self, index: Size, earlier: [Parts]) -> Parts {
 
 // The date that fills in what `own` leaves out.
 fn Book.lent_date(self, index: Size, own: Parts, source: Source?, earlier: [Parts]) -> Parts {
-  dated = @visible(index).filter(upper => @date_cell(upper) is not none)
-  lender = dated.first_where(upper => match source {
-    none => false
-    some(:above) => @date_cell(upper) != :blank
-    some(:heading) => @items[upper] is :heading(_) and not @items[upper..index].has(:page)
-  })
-
-  found = lender else return Parts {}
-  if source is some(:heading) or @completes_backward { return earlier[found] }
+  if source is none { return Parts {} }
+  if source is some(:heading) { return @lent_by_heading(index, own, earlier) }
+  found = @last_dated(index) else return Parts {}
+  if @completes_backward { return earlier[found] }
   steps_back = if own.month == 0 {
     own.day < @last_day(found, earlier)
   } else {
@@ -288,6 +283,53 @@ fn Book.lent_date(self, index: Size, own: Parts, source: Source?, earlier: [Part
   }
 
   if steps_back { Parts {} } else { earlier[found] }
+}
+
+fn Book.lent_by_heading(self, index: Size, own: Parts, earlier: [Parts]) -> Parts {
+  heading = @dated_heading(index) else return Parts {}
+  has_stepped_back = @is_behind(heading, index, own, earlier) or @visible(index).any(upper => {
+    @dated_heading(upper) == heading
+      and @is_behind(heading, upper, @yearless_parts(upper, earlier), earlier)
+  })
+
+  if has_stepped_back and not @completes_backward { Parts {} } else { earlier[heading] }
+}
+
+fn Book.dated_heading(self, index: Size) -> Size? {
+  @visible(index).first_where(upper => {
+    @items[upper] is :heading(heading)
+      and heading.when is not none
+      and not @items[upper..index].has(:page)
+  })
+}
+
+// What this item's cell gave, if it left out its year.
+fn Book.yearless_parts(self, index: Size, earlier: [Parts]) -> Parts {
+  when = @date_cell(index) else return Parts {}
+  match when {
+    :day_month | :month_only | :early_day | :late_day => when.parts(index)
+    :mark_six | :mark_june if earlier[index].day < 0 => earlier[index]
+    else => Parts {}
+  }
+}
+
+// Whether `own` would borrow from the heading, but comes before a date that's been given since.
+fn Book.is_behind(self, heading: Size, index: Size, own: Parts, earlier: [Parts]) -> Bool {
+  top = earlier[heading]
+  since = @visible(index).filter(upper => upper >= heading).map(upper => earlier[upper])
+  if own.month > 0 {
+    last = since.first_where(date => date.month > 0 and date.year > 0 and date.year == top.year)
+    return @year_source == :heading and own.month < (last?.month else 0)
+  }
+
+  of_month = since.filter(date => {
+    date.month > 0
+      and date.month == top.month
+      and (date.year == top.year or min(date.year, top.year) < 0)
+  })
+
+  last_day = of_month.first_where(date => date.day > 0)?.day else 0
+  @month_source == :heading and own.month == 0 and own.day < last_day
 }
 
 fn Book.last_dated(self, index: Size) -> Size? {
@@ -429,12 +471,19 @@ fn cited(row: [Text], column: Size) -> Text {
   "{row[column]} {known.join("; ")}"
 }
 
-test "the sheet matches the model" (book: Book) {
-  found = sheet_rows(book.text()).map(row => {
-    "{row[0]} / {cited(row, 1)} / {cited(row, 2)} / {cited(row, 3)}"
-  })
+fn Book.found(self) -> List<Text> {
+  sheet_rows(@text()).map(row => "{row[0]} / {cited(row, 1)} / {cited(row, 2)} / {cited(row, 3)}")
+}
 
-  expect found == book.expected()
+test "the sheet matches the model" (book: Book) { expect book.found() == book.expected() }
+
+test "so it does where most dates borrow from a heading" (book: Book, heading: Heading) {
+  when = each(When.full, When.year_first, When.year_only, When.month_only)
+  var headed = Book { ..book, completes_backward: false }
+  if each(true, false) { headed.year_source = :heading } else { headed.month_source = :heading }
+  headed.items.retain(item => item is not :page | :gap)
+  headed.items.insert(0, :heading(Heading { ..heading, mark: :plain, when }))
+  expect headed.found() == headed.expected()
 }
 
 test "an insertion or a skipped line changes no older record" (
