@@ -3,9 +3,6 @@
 ## Open questions about the spec
 - Should an original line's `same place as 5a` find 5a if that's a later insertion? The clerk can't
   have meant a line that wasn't there yet, so for now it's unknown and queried (rule 6).
-- Should a date that steps back be queried where a heading lends its year? With @missing-year heading,
-  `2 Jan` beneath `30 Dec` gets the heading's year with no query. `3 May` beneath `20 May` is never
-  queried either, and `20 Ja[?]` beneath `30 Dec 1887` is only called illegible, and stays in 1887.
 - Is the 5 of `5 "` a day beneath `May 1887`? It's kept as one, with the month queried. It could be
   wholly unknown, as it is beneath `4 1887`.
 - Should `" "` repeat just two words, or just a month and a year? It repeats the whole cell, so it
@@ -26,6 +23,8 @@
 7. The list for a proposed correction has every record that would change, and no other.
 8. A mark that stands under a month in letters never turns the day after it into another month.
 9. A mark that stands under a leading year never turns the day after it into another year.
+10. Unless the register allows it, a heading never completes a date that steps back, as README.md
+    describes that.
 
 ## Other rules
 - A transcript is plain text with `|` between cells, since the commonest ditto mark is CSV's quote.
@@ -47,7 +46,11 @@
 - A borrowed month brings its own year with it, whatever @missing-year says.
 - If the month or the day above is unknown, a date steps back if it's before the last one that was
   known in that year or month.
-- A date that's completed from a heading isn't checked for stepping back.
+- A date that gives its own month steps back only by that month. So `3 May` beneath `20 May` doesn't,
+  and `20 Ja[?]` beneath `30 Dec 1887` is only called illegible, and stays in 1887.
+- A day counts as one of its heading's month if the months agree and the years aren't known to differ.
+- A date that steps back stops its heading even if it isn't in the calendar (`30 Feb`).
+- An insertion that steps back stops its heading for all the insertions beneath it, and no other line.
 - Dates are checked against the Gregorian calendar. A year in full may lie outside @years.
 - A record is affected by a correction if any cell of its row would change, even one that only traces
   a value. A specimen is followed by its line and number, so a new number is one removed and one added.

@@ -137,6 +137,14 @@ In any other date, a mark for the month has to be where `@date-order` allows a m
 `" June 14` is June 1914, with its day queried, only if the date above is in 1914. If such a cell would
 get a queried day and a year that the date above doesn't have, it's unknown, with the "two ways" query.
 
+### Dates that step back from a heading
+
+Unless `@backward-dates` is `complete`, a heading lends no year to a month that's earlier than the last
+known month of that year, counting from the heading itself. Likewise it lends no month to a lone day
+that's earlier than the last known day of that month. That date, and each later one that would borrow
+from that heading, gets nothing from it, and cites that first line's query that the date steps back.
+Lines that a ditto would pass over don't count.
+
 ## What's proved, and what's only tested
 
 The proofs are about calls that return, and each stage is proved for whatever the one before gives it.

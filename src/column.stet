@@ -1,9 +1,11 @@
 // Resolves one column of a register from top to bottom. Columns never depend on one another.
+part headings
+
 import ./catalog { Catalog }
 import ./cells { Cell }
 import ./conventions { Conventions }
 import ./doubts { Doubt }
-import ./layers { Layer, nearest_above, sees }
+import ./layers { Layer, can_see, nearest_above, sees }
 import ./values { Context, Piece, Value, day_of, month_of, year_of }
 import ./written_dates { MonthStyle, WrittenDate }
 
@@ -53,11 +55,19 @@ spec fn value_at(resolved: [Value], position: Int?) -> Value? {
 }
 
 // The values that the date in a slot may draw on.
-spec fn context_of(slots: [Slot], resolved: [Value], index: Int) -> Context {
+spec fn context_of(
+  slots: [Slot],
+  resolved: [Value],
+  index: Int,
+  conventions: Conventions,
+) -> Context {
   Context {
     above: value_at(resolved, line_above(slots, index)),
     latest: value_at(resolved, latest_line(slots, index)),
-    heading: value_at(resolved, heading_line(slots, index)),
+    heading: unless_stopped(
+      value_at(resolved, heading_line(slots, index)),
+      stopped_at(slots, resolved, index, conventions),
+    ),
   }
 }
 
@@ -68,7 +78,7 @@ spec fn reading(
   index: Int,
   conventions: Conventions,
 ) -> WrittenDate? {
-  values.reading(slots[index].cell, context_of(slots, resolved, index).above, conventions)
+  values.reading(slots[index].cell, value_at(resolved, line_above(slots, index)), conventions)
 }
 
 spec fn may_cite(slots: [Slot], lower: Int, upper: Int) -> Bool {
@@ -221,12 +231,12 @@ pub fn resolve(slots: [Slot], specimens: Catalog, conventions: Conventions) -> L
         result[i],
         written,
         slots[i].at,
-        context_of(slots, result, i),
+        context_of(slots, result, i, conventions),
         conventions,
       )
         or result[i] == :unknown(Doubt { reason: :no_such_date, at: slots[i].at })
         or (slots[i].cell is :date(cell)
-          and values.may_be_month_and_mark(cell, context_of(slots, result, i).above)
+          and values.may_be_month_and_mark(cell, value_at(result, line_above(slots, i)))
           and result[i] is :unknown(_))
     }
   }
@@ -308,14 +318,15 @@ pub fn resolve(slots: [Slot], specimens: Catalog, conventions: Conventions) -> L
   prove every i in 0..slots.size {
     every upper in 0..i {
       if is_beneath(slots, i, upper) {
-        line_above(slots, i) == upper and context_of(slots, resolved, i).above == resolved[upper]
+        line_above(slots, i) == upper
+          and value_at(resolved, line_above(slots, i)) == resolved[upper]
       }
     }
   }
 
   prove every i in 0..slots.size {
     if slots[i].cell is :date(_) {
-      sources[i].values_in(resolved) == context_of(slots, resolved, i)
+      sources[i].values_in(resolved) == context_of(slots, resolved, i, conventions)
     }
   }
 
@@ -406,16 +417,23 @@ fn fill(slots: [Slot], sources: [Sources], conventions: Conventions) -> List<Val
     result[i].fits(slots[i].cell, slots[i].at, sources[i].values_in(result), conventions)
   }
 
-  var resolved = List<Value>()
+  var resolved = List<Value>(), views = Views {}
   for index, slot in slots {
+    source = sources[index]
+    above = source.above.map(position => resolved[position])
+    progress = views.of(slot.layer)
+    behind = if progress.is_past(slot.cell, above, conventions) { source.heading } else { none }
+    stop = progress.stopped_at else behind.map(_ => slot.at)
     context = Context {
-      above: sources[index].above.map(position => resolved[position]),
-      latest: sources[index].latest.map(position => resolved[position]),
-      heading: sources[index].heading.map(position => resolved[position]),
+      above,
+      latest: source.latest.map(position => resolved[position]),
+      heading: unless_stopped(source.heading.map(position => resolved[position]), stop),
     }
 
     spec before = resolved
     resolved.push(values.resolve(slot.cell, slot.at, context, conventions))
+    step = Step { position: index, at: slot.at, is_heading: slot.is_heading, behind }
+    views = views.after(slot.layer, step, resolved[index])
 
     // A cell draws only on the values above it, so later values don't change its context.
     prove every i in 0..index + 1 {

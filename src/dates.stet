@@ -7,6 +7,10 @@ import ./written_dates { Above, MonthStyle, Written, WrittenDate }
 // An absent part is one that the date was never meant to have, such as the day of May 1887.
 pub type Part = absent | unknown(Doubt) | known(number: Int, at: Int)
 
+pub fn Part.number(self) -> Int? {
+  if self is :known(number, _) { number } else { none }
+}
+
 pub data Date {
   year: Part,
   month: Part,

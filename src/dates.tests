@@ -314,3 +314,29 @@ test "a heading lends to a date that steps back if the register allows it" {
     "1887-02-05 <completed, year line 1; month line 4; day line 4>",
   ]
 }
+
+test "only the last date of a heading's own year or month can be stepped back from" {
+  expect values_of("date", ["@heading Cell: 1887", "3 Mar", "6 Dec 1886", "2 Mar"], from_heading)[2]
+    == "1887-03-02"
+  expect values_of(
+    "date",
+    ["@heading Cell: 1887", "3 Dec", "6 May 1887", "2 June"],
+    from_heading,
+  )[2] == "1887-06-02"
+  between = each("[?]", "31 D[?]", "1887", "6 Jan 1888")
+  expect values_of("date", ["@heading Cell: 1887", "30 Dec", between, "2 Feb"], from_heading)[2]
+    == "XXXX-02-02"
+  other_month = each("20 June", "20 May 1886")
+  expect values_of("date", ["@heading Cell: May 1887", "3", other_month, "3"], from_heading)[2]
+    == "1887-05-03"
+}
+
+test "a heading can step back from the heading above it" {
+  expect traced("date", ["@heading Cell: Dec 1887", "@heading Cell: Jan", "4"], from_heading)
+    == ["XXXX-01-04 <partly unknown, year line 2: {stepped_back}; month line 2; day line 3>"]
+}
+
+test "an insertion that steps back stops a heading only for other insertions" {
+  lines: List<Str> = ["@heading Cell: Nov 1887", "[+] 2 | 9 May", "2 Dec", "[+] 4 | 3 Dec"]
+  expect values_of("date", lines, from_heading) == ["XXXX-05-09", "1887-12-02", "XXXX-12-03"]
+}

@@ -14,7 +14,7 @@ pub type Value = blank(at: Int) | unknown(Doubt) | text(List<Piece>) | date(Date
 pub data Context {
   above: Value?,    // the line that a ditto mark or a same-place note means
   latest: Value?,   // the nearest above that isn't blank
-  heading: Value?,  // the nearest heading above on this page
+  heading: Value?,  // the nearest heading above on this page, which is unknown after a step back
 }
 
 // How a cell's date reads beneath this value, or none if the cell has no date that can be read.
@@ -281,7 +281,7 @@ fn fill_date(cell: DateCell, at: Int, context: Context, conventions: Conventions
     heading: as_date(context.heading, at),
   }
 
-  written = written_dates.read(cell, lenders.above.as_above(), conventions) catch reason {
+  written = read_date(cell, context.above, conventions) catch reason {
     return :unknown(Doubt { reason, at })
   }
 
@@ -293,6 +293,15 @@ fn fill_date(cell: DateCell, at: Int, context: Context, conventions: Conventions
   if not date.is_in_calendar() { return :unknown(Doubt { reason: :no_such_date, at }) }
   if date.is_wholly_unknown() { return :unknown(date.doubts()[0]) }
   :date(date)
+}
+
+// Fails with the reason that the date is unknown.
+pub fn read_date(cell: DateCell, above: Value?, conventions: Conventions) -> WrittenDate {
+  written_dates.read(
+    cell,
+    if above is some(:date(date)) { date.as_above() } else { Above {} },
+    conventions,
+  )
 }
 
 // Beneath `4 1887`, the cell `5 "` may be May 1887. So it may where there's no date to go by.

@@ -1,0 +1,158 @@
+// Follows the dates beneath a heading, which stops lending once one of them steps back.
+part of column
+
+// The last known month of the heading's year, on the lines that a viewer sees from it up to `end`.
+spec fn last_month(
+  slots: [Slot],
+  resolved: [Value],
+  viewer: Layer,
+  heading: Int,
+  end: Int,
+) -> Int? {
+  if not (0 <= heading < end <= min(slots.size, resolved.size)) { return none }
+  if sees(viewer, slots[end - 1].layer)
+      and year_of(resolved[heading]) is some(:known(year, _))
+      and year_of(resolved[end - 1]) is some(:known(own_year, _))
+      and own_year == year
+      and month_of(resolved[end - 1]) is some(:known(month, _)) {
+    return month
+  }
+
+  last_month(slots, resolved, viewer, heading, end - 1)
+}
+
+// The same for the last known day of its month. A date whose year is unknown may be of that month.
+spec fn last_day(slots: [Slot], resolved: [Value], viewer: Layer, heading: Int, end: Int) -> Int? {
+  if not (0 <= heading < end <= min(slots.size, resolved.size)) { return none }
+  is_other_year = year_of(resolved[heading]) is some(:known(year, _))
+    and year_of(resolved[end - 1]) is some(:known(own_year, _))
+    and own_year != year
+  if sees(viewer, slots[end - 1].layer)
+      and not is_other_year
+      and month_of(resolved[heading]) is some(:known(month, _))
+      and month_of(resolved[end - 1]) is some(:known(own_month, _))
+      and own_month == month
+      and day_of(resolved[end - 1]) is some(:known(day, _)) {
+    return day
+  }
+
+  last_day(slots, resolved, viewer, heading, end - 1)
+}
+
+// Whether this line would take its heading's year for an earlier month than the last, or its month
+// for an earlier day, in a register that doesn't allow that.
+spec fn steps_back(slots: [Slot], resolved: [Value], index: Int, conventions: Conventions) -> Bool {
+  heading = heading_line(slots, index) else return false
+  written = reading(slots, resolved, index, conventions) else return false
+  viewer = slots[index].layer
+  conventions.backward_dates is :query and match (written.year, written.month, written.day) {
+    (:absent, :number(month), _) => conventions.missing_year is some(:heading)
+      and last_month(slots, resolved, viewer, heading, index) is some(last)
+      and month < last
+    (:absent, :absent, :number(day)) => conventions.missing_month is some(:heading)
+      and last_day(slots, resolved, viewer, heading, index) is some(last)
+      and day < last
+    else => false
+  }
+}
+
+// The first line before `end` that a viewer sees step back from this heading.
+spec fn first_step_back(
+  slots: [Slot],
+  resolved: [Value],
+  viewer: Layer,
+  heading: Int,
+  end: Int,
+  conventions: Conventions,
+) -> Int? {
+  if not (0 <= heading < end <= slots.size) { return none }
+  if first_step_back(slots, resolved, viewer, heading, end - 1, conventions) is some(at) {
+    return at
+  }
+
+  is_first = sees(viewer, slots[end - 1].layer)
+    and heading_line(slots, end - 1) == heading
+    and steps_back(slots, resolved, end - 1, conventions)
+  if is_first { slots[end - 1].at } else { none }
+}
+
+// The line that stopped this one's heading from lending, which may be this line itself.
+spec fn stopped_at(slots: [Slot], resolved: [Value], index: Int, conventions: Conventions) -> Int? {
+  heading = try heading_line(slots, index)
+  first_step_back(slots, resolved, slots[index].layer, heading, index, conventions)
+    else if steps_back(slots, resolved, index, conventions) { slots[index].at } else { none }
+}
+
+// What a heading has left to lend.
+fn unless_stopped(take heading: Value?, stop: Int?) -> Value? {
+  if heading is not none and stop is some(at) {
+    return :unknown(Doubt { reason: :backward_date, at })
+  }
+
+  heading
+}
+
+// How far the dates have got since the nearest heading, counting its own, as one layer sees them.
+data Progress {
+  heading: Size? = none,
+  heading_year: Int? = none,
+  heading_month: Int? = none,
+  last_month: Int? = none,
+  last_day: Int? = none,
+  stopped_at: Int? = none,
+}
+
+fn Progress.is_past(self, cell: Cell, above: Value?, conventions: Conventions) -> Bool {
+  lends_year = conventions.missing_year is some(:heading)
+  lends_month = conventions.missing_month is some(:heading)
+  if conventions.backward_dates is :complete or not (lends_year or lends_month) { return false }
+  :date(date) = cell else return false
+  written = values.read_date(date, above, conventions) catch _ { return false }
+  match (written.year, written.month, written.day) {
+    (:absent, :number(month), _) => lends_year and @last_month is some(last) and month < last
+    (:absent, :absent, :number(day)) => lends_month and @last_day is some(last) and day < last
+    else => false
+  }
+}
+
+// A line that has just been resolved. `behind` is the heading that it steps back from, if it does.
+data Step { position: Size, at: Int, is_heading: Bool, behind: Size? }
+
+fn Progress.after(self, step: Step, value: Value) -> Progress {
+  (year, month, day) = known_parts(value)
+  var next = if step.is_heading {
+    Progress { heading: step.position, heading_year: year, heading_month: month }
+  } else {
+    self
+  }
+
+  if step.behind is some(heading) and next.heading == heading and next.stopped_at is none {
+    next.stopped_at = step.at
+  }
+
+  if month is none { return next }
+  has_both_years = year is not none and next.heading_year is not none
+  if has_both_years and year != next.heading_year { return next }
+  if has_both_years { next.last_month = month }
+  if month == next.heading_month and day is not none { next.last_day = day }
+  next
+}
+
+fn known_parts(value: Value) -> (Int?, Int?, Int?) {
+  :date(date) = value else return (none, none, none)
+  (date.year.number(), date.month.number(), date.day.number())
+}
+
+// Insertions count only for other insertions, so each of the two layers has its own progress.
+data Views { original: Progress = Progress {}, insertion: Progress = Progress {} }
+
+fn Views.of(self, viewer: Layer) -> Progress {
+  if viewer is :insertion { @insertion } else { @original }
+}
+
+fn Views.after(self, layer: Layer, step: Step, value: Value) -> Views {
+  Views {
+    original: if can_see(:original, layer) { @original.after(step, value) } else { @original },
+    insertion: if can_see(:insertion, layer) { @insertion.after(step, value) } else { @insertion },
+  }
+}
