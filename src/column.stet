@@ -66,7 +66,7 @@ spec fn context_of(
     latest: value_at(resolved, latest_line(slots, index)),
     heading: unless_stopped(
       value_at(resolved, heading_line(slots, index)),
-      stopped_at(slots, resolved, index, conventions),
+      heading_stop(slots, resolved, index, conventions),
     ),
   }
 }
@@ -133,6 +133,28 @@ spec fn has_month(date: WrittenDate?, month: Int, style: MonthStyle) -> Bool {
 
 spec fn has_day(date: WrittenDate?, day: Int) -> Bool {
   date is some(written) and written.day is :number(n) and n == day
+}
+
+// Whether what was filled in puts a date in an earlier month of the upper one's year, or on an
+// earlier day of its month, in a register that doesn't allow that.
+spec fn is_backdated(
+  slots: [Slot],
+  resolved: [Value],
+  lower: Int,
+  upper: Int,
+  conventions: Conventions,
+) -> Bool {
+  if conventions.backward_dates is :complete { return false }
+  written = reading(slots, resolved, lower, conventions) else return false
+  (:date(date), :date(over)) = (resolved[lower], resolved[upper]) else return false
+  (:known(year, _), :known(over_year, _)) = (date.year, over.year) else return false
+  (:known(month, _), :known(over_month, _)) = (date.month, over.month) else return false
+  is_earlier_day = date.day is :known(day, _) and over.day is :known(over_day, _) and day < over_day
+  written.year is :absent and year == over_year and match written.month {
+    :number(_) => month < over_month
+    :absent => month == over_month and is_earlier_day
+    else => false
+  }
 }
 
 pub fn resolve(slots: [Slot], specimens: Catalog, conventions: Conventions) -> List<Value> {
@@ -241,6 +263,14 @@ pub fn resolve(slots: [Slot], specimens: Catalog, conventions: Conventions) -> L
     }
   }
 
+  // Unless the register allows it, `2 Jan` beneath `30 Dec` never stays in the old year, nor `2`
+  // beneath `30` in the old month, wherever it borrows from.
+  claim every i in 0..slots.size {
+    every upper in 0..i {
+      if is_beneath(slots, i, upper) { not is_backdated(slots, result, i, upper, conventions) }
+    }
+  }
+
   // A date known only to the month never acquires a day.
   claim every i in 0..slots.size {
     if slots[i].cell is :date(cell) and cell.is_month_and_year() and result[i] is :date(date) {
@@ -326,13 +356,22 @@ pub fn resolve(slots: [Slot], specimens: Catalog, conventions: Conventions) -> L
 
   prove every i in 0..slots.size {
     if slots[i].cell is :date(_) {
-      sources[i].values_in(resolved) == context_of(slots, resolved, i, conventions)
+      sources[i].values_in(resolved, heading_stop(slots, resolved, i, conventions))
+        == context_of(slots, resolved, i, conventions)
     }
   }
 
   prove every i in 0..slots.size {
     reading(slots, resolved, i, conventions)
-      == values.reading(slots[i].cell, sources[i].values_in(resolved).above, conventions)
+      == values.reading(slots[i].cell, value_at(resolved, sources[i].above), conventions)
+  }
+
+  prove every i in 0..slots.size {
+    every upper in 0..i {
+      if is_beneath(slots, i, upper) { not is_backdated(slots, resolved, i, upper, conventions) }
+    }
+  } by {
+    completion_goes_forward(slots, resolved, i, upper, conventions)
   }
 
   prove every i in 0..slots.size { is_traceable(slots, resolved, i, conventions) } by {
@@ -345,11 +384,11 @@ pub fn resolve(slots: [Slot], specimens: Catalog, conventions: Conventions) -> L
 // The positions of the lines whose values make up a cell's context.
 data Sources { above: Size?, latest: Size?, heading: Size? }
 
-spec fn Sources.values_in(self, resolved: [Value]) -> Context {
+spec fn Sources.values_in(self, resolved: [Value], stop: Doubt?) -> Context {
   Context {
     above: value_at(resolved, @above),
     latest: value_at(resolved, @latest),
-    heading: value_at(resolved, @heading),
+    heading: unless_stopped(value_at(resolved, @heading), stop),
   }
 }
 
@@ -412,33 +451,65 @@ fn find_sources(slots: [Slot], specimens: Catalog) -> List<Sources> {
 fn fill(slots: [Slot], sources: [Sources], conventions: Conventions) -> List<Value> {
   proved require sources.size == slots.size
   proved require every i in 0..slots.size { sources[i].are_in_sight(slots, i) }
+  proved require every i in 0..slots.size {
+    sources[i].heading == heading_line(slots, i)
+      and (if slots[i].cell is :date(_) { sources[i].above == line_above(slots, i) })
+  }
+
   claim result.size == slots.size
   claim every i in 0..slots.size {
-    result[i].fits(slots[i].cell, slots[i].at, sources[i].values_in(result), conventions)
+    result[i].fits(
+      slots[i].cell,
+      slots[i].at,
+      sources[i].values_in(result, heading_stop(slots, result, i, conventions)),
+      conventions,
+    )
   }
 
   var resolved = List<Value>(), views = Views {}
   for index, slot in slots {
+    invariant resolved.size == index
+    invariant views.original.is_at(slots, resolved, :original, index, conventions)
+    invariant views.insertion.is_at(slots, resolved, :insertion, index, conventions)
+    invariant every i in 0..index {
+      resolved[i].fits(
+        slots[i].cell,
+        slots[i].at,
+        sources[i].values_in(resolved, heading_stop(slots, resolved, i, conventions)),
+        conventions,
+      )
+    }
+
     source = sources[index]
     above = source.above.map(position => resolved[position])
     progress = views.of(slot.layer)
     behind = if progress.is_past(slot.cell, above, conventions) { source.heading } else { none }
-    stop = progress.stopped_at else behind.map(_ => slot.at)
+    stop = progress.stop else behind.map(_ => step_back_at(slot.at))
     context = Context {
       above,
       latest: source.latest.map(position => resolved[position]),
       heading: unless_stopped(source.heading.map(position => resolved[position]), stop),
     }
 
+    prove behind
+      == if steps_back(slots, resolved, index, conventions) { source.heading } else { none }
+    prove context == source.values_in(resolved, heading_stop(slots, resolved, index, conventions))
     spec before = resolved
+    spec seen = views
     resolved.push(values.resolve(slot.cell, slot.at, context, conventions))
     step = Step { position: index, at: slot.at, is_heading: slot.is_heading, behind }
     views = views.after(slot.layer, step, resolved[index])
 
     // A cell draws only on the values above it, so later values don't change its context.
     prove every i in 0..index + 1 {
-      sources[i].values_in(resolved) == sources[i].values_in(before)
+      sources[i].values_in(resolved, heading_stop(slots, resolved, i, conventions))
+        == sources[i].values_in(before, heading_stop(slots, before, i, conventions))
+    } by {
+      stop_ignores_later(slots, before, resolved, i, conventions)
     }
+
+    proof progress_advances(slots, before, resolved, seen.original, :original, step, conventions)
+    proof progress_advances(slots, before, resolved, seen.insertion, :insertion, step, conventions)
   }
 
   resolved
@@ -459,7 +530,7 @@ proof fn citations_are_inherited(
       slots[i].cell,
       reading(slots, resolved, i, conventions),
       slots[i].at,
-      sources[i].values_in(resolved),
+      sources[i].values_in(resolved, heading_stop(slots, resolved, i, conventions)),
     )
   }
 
@@ -476,5 +547,49 @@ proof fn citations_are_inherited(
 
   if sources[index].heading is some(upper) {
     citations_are_inherited(slots, sources, resolved, upper, conventions)
+  }
+}
+
+// The date just above is the latest one, and the last that counts toward a heading's progress.
+proof fn completion_goes_forward(
+  slots: [Slot],
+  resolved: [Value],
+  lower: Int,
+  upper: Int,
+  conventions: Conventions,
+) {
+  require resolved.size == slots.size, is_beneath(slots, lower, upper)
+  require if reading(slots, resolved, lower, conventions) is some(written)
+      and resolved[lower] is :date(_) {
+    values.is_completed(
+      resolved[lower],
+      written,
+      slots[lower].at,
+      context_of(slots, resolved, lower, conventions),
+      conventions,
+    )
+  }
+
+  require (slots[upper].cell is :blank) == (resolved[upper] is :blank(_))
+  claim not is_backdated(slots, resolved, lower, upper, conventions)
+
+  prove if resolved[upper] is :date(_) { latest_line(slots, lower) == upper }
+
+  if heading_line(slots, lower) is some(heading) {
+    spec viewer = viewer_of(slots[lower])
+    prove heading <= upper
+    prove every end in upper + 1..lower + 1 {
+      last_month(slots, resolved, viewer, heading, end)
+        == last_month(slots, resolved, viewer, heading, upper + 1)
+    }
+
+    prove every end in upper + 1..lower + 1 {
+      last_day(slots, resolved, viewer, heading, end)
+        == last_day(slots, resolved, viewer, heading, upper + 1)
+    }
+
+    prove if steps_back(slots, resolved, lower, conventions) {
+      heading_stop(slots, resolved, lower, conventions) is not none
+    }
   }
 }

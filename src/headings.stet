@@ -1,6 +1,11 @@
 // Follows the dates beneath a heading, which stops lending once one of them steps back.
 part of column
 
+// A hidden line sees what an original one does.
+spec fn viewer_of(slot: Slot) -> Layer {
+  if slot.layer is :insertion { :insertion } else { :original }
+}
+
 // The last known month of the heading's year, on the lines that a viewer sees from it up to `end`.
 spec fn last_month(
   slots: [Slot],
@@ -44,7 +49,7 @@ spec fn last_day(slots: [Slot], resolved: [Value], viewer: Layer, heading: Int, 
 spec fn steps_back(slots: [Slot], resolved: [Value], index: Int, conventions: Conventions) -> Bool {
   heading = heading_line(slots, index) else return false
   written = reading(slots, resolved, index, conventions) else return false
-  viewer = slots[index].layer
+  viewer = viewer_of(slots[index])
   conventions.backward_dates is :query and match (written.year, written.month, written.day) {
     (:absent, :number(month), _) => conventions.missing_year is some(:heading)
       and last_month(slots, resolved, viewer, heading, index) is some(last)
@@ -56,7 +61,7 @@ spec fn steps_back(slots: [Slot], resolved: [Value], index: Int, conventions: Co
   }
 }
 
-// The first line before `end` that a viewer sees step back from this heading.
+// The query of the first line before `end` that a viewer sees step back from this heading.
 spec fn first_step_back(
   slots: [Slot],
   resolved: [Value],
@@ -64,32 +69,36 @@ spec fn first_step_back(
   heading: Int,
   end: Int,
   conventions: Conventions,
-) -> Int? {
+) -> Doubt? {
   if not (0 <= heading < end <= slots.size) { return none }
-  if first_step_back(slots, resolved, viewer, heading, end - 1, conventions) is some(at) {
-    return at
-  }
-
-  is_first = sees(viewer, slots[end - 1].layer)
+  earlier = first_step_back(slots, resolved, viewer, heading, end - 1, conventions)
+  is_first = earlier is none
+    and sees(viewer, slots[end - 1].layer)
     and heading_line(slots, end - 1) == heading
     and steps_back(slots, resolved, end - 1, conventions)
-  if is_first { slots[end - 1].at } else { none }
+  if is_first { step_back_at(slots[end - 1].at) } else { earlier }
 }
 
-// The line that stopped this one's heading from lending, which may be this line itself.
-spec fn stopped_at(slots: [Slot], resolved: [Value], index: Int, conventions: Conventions) -> Int? {
+// The query that stops this line's heading from lending to it, which may be the line's own.
+spec fn heading_stop(
+  slots: [Slot],
+  resolved: [Value],
+  index: Int,
+  conventions: Conventions,
+) -> Doubt? {
+  opaque
+
+  slot = try slots.get(index)
   heading = try heading_line(slots, index)
-  first_step_back(slots, resolved, slots[index].layer, heading, index, conventions)
-    else if steps_back(slots, resolved, index, conventions) { slots[index].at } else { none }
+  first_step_back(slots, resolved, viewer_of(slot), heading, index, conventions)
+    else if steps_back(slots, resolved, index, conventions) { step_back_at(slot.at) } else { none }
 }
+
+fn step_back_at(at: Int) -> Doubt { Doubt { reason: :backward_date, at } }
 
 // What a heading has left to lend.
-fn unless_stopped(take heading: Value?, stop: Int?) -> Value? {
-  if heading is not none and stop is some(at) {
-    return :unknown(Doubt { reason: :backward_date, at })
-  }
-
-  heading
+fn unless_stopped(take heading: Value?, stop: Doubt?) -> Value? {
+  if heading is not none and stop is some(doubt) { :unknown(doubt) } else { heading }
 }
 
 // How far the dates have got since the nearest heading, counting its own, as one layer sees them.
@@ -99,7 +108,7 @@ data Progress {
   heading_month: Int? = none,
   last_month: Int? = none,
   last_day: Int? = none,
-  stopped_at: Int? = none,
+  stop: Doubt? = none,
 }
 
 fn Progress.is_past(self, cell: Cell, above: Value?, conventions: Conventions) -> Bool {
@@ -126,8 +135,8 @@ fn Progress.after(self, step: Step, value: Value) -> Progress {
     self
   }
 
-  if step.behind is some(heading) and next.heading == heading and next.stopped_at is none {
-    next.stopped_at = step.at
+  if step.behind is some(heading) and next.heading == heading and next.stop is none {
+    next.stop = step_back_at(step.at)
   }
 
   if month is none { return next }
@@ -154,5 +163,127 @@ fn Views.after(self, layer: Layer, step: Step, value: Value) -> Views {
   Views {
     original: if can_see(:original, layer) { @original.after(step, value) } else { @original },
     insertion: if can_see(:insertion, layer) { @insertion.after(step, value) } else { @insertion },
+  }
+}
+
+// Whether this is the progress that a viewer sees on the lines before `end`.
+spec fn Progress.is_at(
+  self,
+  slots: [Slot],
+  resolved: [Value],
+  viewer: Layer,
+  end: Int,
+  conventions: Conventions,
+) -> Bool {
+  if not (0 <= end <= min(slots.size, resolved.size)) { return false }
+  heading = @heading
+    else return every i in 0..end { not (slots[i].is_heading and sees(viewer, slots[i].layer)) }
+
+  heading < end
+    and slots[heading].is_heading
+    and sees(viewer, slots[heading].layer)
+    and (every i in heading + 1..end { not (slots[i].is_heading and sees(viewer, slots[i].layer)) })
+    and @heading_year == known_parts(resolved[heading]).0
+    and @heading_month == known_parts(resolved[heading]).1
+    and @last_month == last_month(slots, resolved, viewer, heading, end)
+    and @last_day == last_day(slots, resolved, viewer, heading, end)
+    and @stop == first_step_back(slots, resolved, viewer, heading, end, conventions)
+}
+
+spec fn is_start_of(before: [Value], resolved: [Value]) -> Bool {
+  before.size <= resolved.size and every i in 0..before.size { resolved[i] == before[i] }
+}
+
+// Nothing that's seen from one line depends on the values beneath it.
+proof fn view_ignores_later(
+  slots: [Slot],
+  before: [Value],
+  resolved: [Value],
+  viewer: Layer,
+  heading: Int,
+  end: Int,
+  conventions: Conventions,
+) {
+  require is_start_of(before, resolved), 0 <= end <= before.size <= slots.size
+  decreases end
+  claim last_month(slots, resolved, viewer, heading, end)
+    == last_month(slots, before, viewer, heading, end)
+  claim last_day(slots, resolved, viewer, heading, end)
+    == last_day(slots, before, viewer, heading, end)
+  claim first_step_back(slots, resolved, viewer, heading, end, conventions)
+    == first_step_back(slots, before, viewer, heading, end, conventions)
+
+  if end > 0 {
+    view_ignores_later(slots, before, resolved, viewer, heading, end - 1, conventions)
+    view_ignores_later(
+      slots,
+      before,
+      resolved,
+      viewer_of(slots[end - 1]),
+      heading,
+      end - 1,
+      conventions,
+    )
+    prove reading(slots, resolved, end - 1, conventions)
+      == reading(slots, before, end - 1, conventions)
+  }
+}
+
+proof fn stop_ignores_later(
+  slots: [Slot],
+  before: [Value],
+  resolved: [Value],
+  index: Int,
+  conventions: Conventions,
+) {
+  require is_start_of(before, resolved), 0 <= index <= before.size < slots.size
+  claim steps_back(slots, resolved, index, conventions)
+    == steps_back(slots, before, index, conventions)
+  claim heading_stop(slots, resolved, index, conventions)
+    == heading_stop(slots, before, index, conventions)
+
+  prove reading(slots, resolved, index, conventions) == reading(slots, before, index, conventions)
+
+  if heading_line(slots, index) is some(heading) {
+    view_ignores_later(
+      slots,
+      before,
+      resolved,
+      viewer_of(slots[index]),
+      heading,
+      index,
+      conventions,
+    )
+  }
+}
+
+proof fn progress_advances(
+  slots: [Slot],
+  before: [Value],
+  resolved: [Value],
+  progress: Progress,
+  viewer: Layer,
+  step: Step,
+  conventions: Conventions,
+) {
+  spec index = step.position
+
+  require is_start_of(before, resolved), index == before.size, index < resolved.size <= slots.size
+  require step.at == slots[index].at, step.is_heading == slots[index].is_heading
+  require step.behind
+    == if steps_back(slots, before, index, conventions) { heading_line(slots, index) } else { none }
+  require progress.is_at(slots, before, viewer, index, conventions)
+
+  spec next = if sees(viewer, slots[index].layer) {
+    progress.after(step, resolved[index])
+  } else {
+    progress
+  }
+
+  claim next.is_at(slots, resolved, viewer, index + 1, conventions)
+
+  stop_ignores_later(slots, before, resolved, index, conventions)
+  if progress.heading is some(heading) {
+    view_ignores_later(slots, before, resolved, viewer, heading, index, conventions)
   }
 }
