@@ -234,3 +234,16 @@ test "a mark in letters repeats a word in the middle of a cell, unless it may be
 test "a note that has lost its stop can still name a specimen" {
   expect traced("place", ["Skye", "Mull", "same loc as 1"])[2] == "Skye <same place, line 1>"
 }
+
+test "two marks alone repeat two words of a name, and not its variety" {
+  expect traced("words", ["Ulmus glabra var. minor", `"`, `" "`, `" " "`]).last_items(3) == [
+    "Ulmus glabra var. minor <ditto, line 1>",
+    "Ulmus glabra <ditto, line 1>",
+    "Ulmus glabra <ditto, line 1>",
+  ]
+}
+
+test "in any other column, two marks repeat the whole cell" {
+  expect values_of(each("text", "place"), ["Rev. A. Ley", `" "`])[1] == "Rev. A. Ley"
+  expect values_of("date", ["3 May 1887", `" "`])[1] == "1887-05-03"
+}
