@@ -433,6 +433,21 @@ test "any words of a name can be marks, and a word that looks like one is never 
   expect values_of("text", [lines[0], lines[1]])[1] == if is_mixed { "" } else { meant.join(" ") }
 }
 
+test "several marks alone never bring more words than there are marks" (
+  first: Mark,
+  second: Mark,
+  others: List<Mark>,
+) {
+  marks = [first, second][..] + others
+  cell = marks.map(mark => mark.text).join(each(" ", "   "))
+  name: List<Str> = ["Ulmus", "glabra", "var.", "minor", "f.", "pendula"]
+  above = name.first_items(each(1..=6))
+  expect traced("words", [above.join(" "), cell])[1]
+    == "{above.first_items(marks.size).join(" ")} <ditto, line 1>"
+  no_name = each("", "[?]", "@gap", "@note the first row")
+  expect traced("words", [no_name, cell]) == traced("words", [no_name, `"`])
+}
+
 test "whatever is a same-place note by itself can also name a specimen" {
   (stem, declaration) = each(
     ("same place", "@note"),

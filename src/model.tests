@@ -202,7 +202,8 @@ fn Book.name(self, index: Size) -> List<Word>? {
     :new_species => [try (try above).get(0), Word { text: "ilex", line }]
     :new_genus => [Word { text: "Pinus", line }, try (try above).get(1)]
     :third_word => [try (try above).get(0), try (try above).get(1), Word { text: "alba", line }]
-    :ditto | :two_dittos => above
+    :two_dittos => copy (try above).first_items(2)
+    :ditto => above
     :blank | :smudged | :run_on => none
   }
 }
