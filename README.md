@@ -94,6 +94,8 @@ The declarations go before the first row. Only `@columns` is required.
   An entry whose number can't be read gets one record without a number, and a query.
 - **text:** a cell that holds only ditto marks repeats the cell above. Marks among words are queried.
 - **words:** like text, but a mark among words repeats the word in that position, as in `" petraea`.
+  Two or more marks alone repeat at most that many words, so `" "` beneath `Ulmus glabra var. minor`
+  is a ditto of `Ulmus glabra`. In other columns they repeat the whole cell, including a date's day.
 - **place:** like text, but it also understands `same place` and `same place as 103`.
 - **date:** `3 May 1887`, `3.v.87`, `May 3rd`, `5/1887`, `1887`, `4` or `4 " "`, with English months.
   A span such as `3-5 May` is queried, and so is `May 12` unless `@years` rules out a year in '12.

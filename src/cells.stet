@@ -12,6 +12,7 @@ pub type Cell =
   | blank
   | doubtful(Reason)
   | ditto
+  | ditto_words(count: Size)  // several marks alone, in a column of words
   | same_place
   | same_place_as(series: Series, number: Int)
   | text(pieces: List<Text?>)
@@ -32,7 +33,11 @@ pub fn read(written: Str, kind: ColumnKind, conventions: Conventions) -> Cell {
   if written.is_empty() { return :blank }
   key = normalized(written)
   is_illegible = conventions.has_illegible(key)
-  if not is_illegible and key.words().all(word => conventions.is_ditto(word)) { return :ditto }
+  if not is_illegible and key.words().all(word => conventions.is_ditto(word)) {
+    count = key.words().count()
+    return if kind is :words and count > 1 { :ditto_words(count) } else { :ditto }
+  }
+
   if kind is :date {
     date = written_dates.scan(key, conventions) catch reason { return :doubtful(reason) }
     return :date(date)

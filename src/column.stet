@@ -204,6 +204,13 @@ pub fn resolve(slots: [Slot], specimens: Catalog, conventions: Conventions) -> L
     }
   }
 
+  // Several marks alone in a column of words repeat at most that many words.
+  claim every i in 0..slots.size {
+    if slots[i].cell is :ditto_words(count) {
+      result[i].has_first_words(count, value_at(result, line_above(slots, i)))
+    }
+  }
+
   // A numbered note is unknown, or has the value of the one line in sight that has its number.
   claim every i in 0..slots.size {
     if slots[i].cell is :same_place_as(_, _) {

@@ -229,7 +229,7 @@ fn how(slot: Slot, value: Value) -> How {
   match slot.cell {
     :blank => :blank
     :doubtful(_) => :unknown
-    :ditto => :ditto
+    :ditto | :ditto_words(_) => :ditto
     :same_place | :same_place_as(_, _) => :same_place
     :text(pieces) => if pieces.has(none) { :partly_ditto } else { :written }
     :date(cell) if cell.tokens.has(:ditto) => :partly_ditto

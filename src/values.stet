@@ -42,8 +42,8 @@ pub spec fn Value.is_drawn_from(
 ) -> Bool {
   context.above == self or match self {
     :blank(_) | :unknown(_) => true
-    :text(pieces) => cell is :text(words) and every piece in pieces {
-      (piece.at == at and words.has(some(piece.text)))
+    :text(pieces) => every piece in pieces {
+      (piece.at == at and cell is :text(words) and words.has(some(piece.text)))
         or (context.above is some(:text(upper)) and upper.has(piece))
     }
     :date(date) => written is some(own)
@@ -162,6 +162,17 @@ pub spec fn Value.has_words(self, words: [Text?], at: Int, above: Value?) -> Boo
   }
 }
 
+// It has the words above, up to this many. Where there are none, it's as a ditto would be.
+pub spec fn Value.has_first_words(self, count: Int, above: Value?) -> Bool {
+  match above {
+    none | some(:blank(_)) => self is :unknown(_)
+    some(:text(upper)) => self is :text(own)
+      and own.size == min(count, upper.size)
+      and every i in 0..own.size { own[i] == upper[i] }
+    some(other) => self == other
+  }
+}
+
 // What a column may rely on of each of its values.
 pub spec fn Value.fits(
   self,
@@ -179,6 +190,7 @@ pub spec fn Value.fits(
     } else {
       context.above == self
     }
+    :ditto_words(count) => @has_first_words(count, context.above)
     :text(words) => @has_words(words, at, context.above)
       and (if words.has(none) and has_nothing_above { self is :unknown(_) })
       and (if words.has(none) and context.above is some(:unknown(_)) { context.above == self })
@@ -231,7 +243,8 @@ pub fn resolve(cell: Cell, at: Int, context: Context, conventions: Conventions) 
   match cell {
     :blank => :blank(at)
     :doubtful(reason) => :unknown(Doubt { reason, at })
-    :ditto | :same_place => repeat(above, at)
+    :ditto_words(count) if above is some(:text(pieces)) => :text(pieces.first_items(count))
+    :ditto | :ditto_words(_) | :same_place => repeat(above, at)
     :same_place_as(_, _) => {
       if above is none {
         :unknown(Doubt { reason: :no_such_specimen, at })
