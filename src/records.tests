@@ -247,3 +247,20 @@ test "in any other column, two marks repeat the whole cell" {
   expect values_of(each("text", "place"), ["Rev. A. Ley", `" "`])[1] == "Rev. A. Ley"
   expect values_of("date", ["3 May 1887", `" "`])[1] == "1887-05-03"
 }
+
+test "a double prime and two apostrophes are marks" {
+  expect traced("text", ["Rev. A. Ley", "\u{2033}", "’’"]).last_items(2)
+    == ["Rev. A. Ley <ditto, line 1>", "Rev. A. Ley <ditto, line 1>"]
+  expect traced("words", ["Salix alba", "\u{2033}"])[1] == "Salix alba <ditto, line 1>"
+}
+
+test "a mark with dashes, brackets or a question mark around it isn't a name" {
+  expect traced("text", ["A. Ley", "-do-", `"`, "(Do.)", "?"]).last_items(4) == [
+    "<unknown, line 2: {unclear}>",
+    "<unknown, line 2: {unclear}>",
+    "<unknown, line 4: {unclear}>",
+    "? <written, line 5>",
+  ]
+  expect traced("words", ["Ulmus glabra", `" ?`, `"?`]).last_items(2)
+    == ["Ulmus ? <partly ditto, Ulmus line 1; ? line 2>", "<unknown, line 3: {unclear}>"]
+}
