@@ -191,7 +191,7 @@ test "ditto means what a quote does, however it's shortened, stopped or capitali
 }
 
 // The usual marks that have no letters.
-const signs: [Str; 8] = [`"`, `""`, "“", "”", "„", "\u{3003}", "''", ",,"]
+const signs: [Str; 10] = [`"`, `""`, "“", "”", "„", "\u{3003}", "\u{2033}", "''", "’’", ",,"]
 const kinds_of_text: [Str; 3] = ["text", "words", "place"]
 const unclear = "<unknown, line 2: it isn't clear how much the ditto mark repeats>"
 
@@ -225,6 +225,27 @@ test "only a register's own signs can run into a word" {
   lines: List<Str> = ["Skye", "-ilex", "-ilex-", `"ilex`, "id.ilex"]
   expect values_of(each(kinds_of_text), lines, ["@ditto - | id."])
     == ["Skye", "", "-ilex-", `"ilex`, "id.ilex"]
+}
+
+const trimmings: [Str; 11] = ["-", "–", "—", "(", ")", "[", "]", ".", "?", " ", "\u{a0}"]
+type Trimming = Int where 0 <= it < 11
+
+test "no mark reaches a value, whatever punctuation is around it" (
+  before: List<Trimming>,
+  after: List<Trimming>,
+) {
+  form = "{before.map(index => trimmings[index]).join("")}_{after.map(index => trimmings[index]).join("")}"
+  kind = each(kinds_of_text)
+  for mark in signs[..] + ["do", "Do.", "DITTO"] {
+    expect not values_of(kind, ["Salix alba", form.replace("_", mark)])[1].contains(mark)
+  }
+
+  // Only the register's own marks count, and only where the cell has nothing else.
+  declarations: List<Str> = ["@ditto (id.)", "@illegible xxx"]
+  expect not values_of(kind, ["Skye", form.replace("_", "(Id.)")], declarations)[1].contains("Id")
+  for word in ["do", "Id", "Skye(id.)", "(id.)5"] {
+    expect values_of(kind, ["Skye", form.replace("_", word)], declarations)[1].contains(word)
+  }
 }
 
 // Hides all but the first or the last few characters of a word.
