@@ -5,8 +5,6 @@
   have meant a line that wasn't there yet, so for now it's unknown and queried (rule 6).
 - Is the 5 of `5 "` a day beneath `May 1887`? It's kept as one, with the month queried. It could be
   wholly unknown, as it is beneath `4 1887`.
-- Should more things that resemble a mark or a note be queried? `"?`, `-do-`, `(do.)`, `″`, `’’`,
-  `Ulmus do var. major`, `the same place` and `same as 103` are all kept as values, with no query.
 - Should a register declare its prefixes? Without that, `ca. 105`, `101/2` and `101ff` each pass for
   one number, and `No. 3` doesn't clash with `3`, nor `12A` with `12a`.
 - Should a very long range be refused? A slip such as `1-99999999999` prints until the disk is full.

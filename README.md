@@ -80,7 +80,7 @@ The declarations go before the first row. Only `@columns` is required.
 | Declaration | Meaning | Default |
 |-|-|-|
 | `@columns NAME: KIND \| ...` | The kinds are below. Exactly one column is the `number`. | `text` |
-| `@ditto id. \| -` | The ditto marks, in any capitals. A list replaces the usual ones. | `"` `""` `“` `”` `„` `〃` `''` `,,` `do` `do.` `ditto` `ditto.` |
+| `@ditto id. \| -` | The ditto marks, in any capitals. A list replaces the usual ones. | `"` `""` `“` `”` `„` `〃` `″` `''` `’’` `,,` `do` `do.` `ditto` `ditto.` |
 | `@same-place ebenda` | The same-place notes | `same place`, `same locality`, `same loc.`, `ibid.`, `ib.` |
 | `@illegible [...]` | What makes a cell illegible | `[?]` `[illegible]` |
 | `@crossed-out skip` or `follow` | Whether the lines beneath a crossed-out one refer to it | `skip` |
@@ -105,6 +105,10 @@ space, or a quotation. So a cell is unknown if it begins with a ditto mark that 
 letter follows that directly, and no other such mark is in the cell. Its query is "it isn't clear how
 much the ditto mark repeats", though an illegible cell is still called illegible. `"The Firs"`,
 `“Challenger” Stn 6` and `shell 6" long` stay as written.
+
+A cell that would otherwise stay as written gets the same query if it's just one mark with spaces or
+any of `-–—()[].?` around it, such as `-do-`, `(do.)` or `"?`. Other marks and notes have to be declared.
+Until they are, `id.`, `the same place` and `same as 103` are ordinary values, with no query.
 
 ### Marks in dates
 

@@ -113,12 +113,31 @@ fn read_text(written: Str, kind: ColumnKind, conventions: Conventions) -> Cell {
   words = unicode.words(written)
   senses = List.filled_by(words.size, index => sense_of(words, index, conventions))
   if senses.all(sense => sense is :word | :word_or_mark) {
+    if is_punctuated_mark(written, conventions) { return :doubtful(:partial_ditto) }
     return :text(if kind is :words { words.map(word => some(copy word)) } else { [written] })
   }
 
   is_clear = senses.all(sense => sense is :word | :mark)
   if kind is not :words or not is_clear { return :doubtful(:partial_ditto) }
   :text(words.map(word => if conventions.is_ditto(word) { none } else { some(copy word) }))
+}
+
+// Whether the cell is just one mark with punctuation around it, such as `-do-`, `(do.)` or `"?`.
+fn is_punctuated_mark(written: Str, conventions: Conventions) -> Bool {
+  if trim_punctuation(written).size == written.size { return false }
+
+  // A mark may have punctuation of its own, so trimming the cell wouldn't always leave it.
+  key = normalized(written)
+  conventions.ditto_marks.any(mark => {
+    key.cut_text(mark) is (before, some(after)) and trim_punctuation(before + after).is_empty()
+  })
+}
+
+fn trim_punctuation(text: Str) -> Str {
+  unicode.trim_where(
+    text,
+    c => c.is_space() or c is '-' | '–' | '—' | '(' | ')' | '[' | ']' | '.' | '?',
+  )
 }
 
 type Sense =

@@ -45,7 +45,9 @@ pub data Conventions {
     "“",
     "„",
     "\u{3003}",
+    "\u{2033}",
     "''",
+    "’’",
     ",,",
     "do",
     "do.",
