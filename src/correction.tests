@@ -86,3 +86,34 @@ test "a row's first cell can't be given text that would change what kind of line
     == "to begin a row with [x], [+] or @, correct the whole line"
   expect refusal(4, "Locality", each("[x] Skye", "@ Skye")) == "accepted"
 }
+
+test "no transcript or correction lets in a range that's too long, or refuses a shorter one" (
+  first: u32,
+  excess: u32,
+) {
+  count = each(1, 1_000_000, 1_000_001 + Int(excess))
+  range = "{first}{each("-", " to ", "–")}{first + count - 1}"
+  cell = each("_", "ZM-_", "1887.5._", "A1, B_ & C2").replace("_", range)
+  flags = each("", "[+]", "[x]")
+  is_too_long = count > 1_000_000 and flags != "[x]"
+
+  // Only the column of numbers has ranges.
+  top = "@columns Depth | No: number\n"
+  row = "{flags} 1-99999999 | "
+  if is_too_long {
+    expect transcript.read(top + row + cell) fails transcript.Malformed { .. }
+  } else {
+    expect transcript.read(top + row + cell).lines.size == 1
+  }
+
+  text = top + row + "1"
+  for proposed in [
+    Correction { at: 2, column: "No", text: cell },
+    Correction { at: 2, column: none, text: row + cell },
+  ] {
+    var message = "accepted"
+    _ = apply(proposed, text, transcript.read(text)) catch Unusable(e) { message = e.message }
+    expect message
+      == if is_too_long { "with the correction, line 2: the range is too long" } else { "accepted" }
+  }
+}
