@@ -5,9 +5,6 @@
   have meant a line that wasn't there yet, so for now it's unknown and queried (rule 6).
 - Is the 5 of `5 "` a day beneath `May 1887`? It's kept as one, with the month queried. It could be
   wholly unknown, as it is beneath `4 1887`.
-- Should a register declare its prefixes? Without that, `ca. 105`, `101/2` and `101ff` each pass for
-  one number, and `No. 3` doesn't clash with `3`, nor `12A` with `12a`.
-- Should a very long range be refused? A slip such as `1-99999999999` prints until the disk is full.
 
 ## Rules that must always hold
 1. A blank cell is never treated as a ditto.
@@ -51,6 +48,9 @@
 - A record is affected by a correction if any cell of its row would change, even one that only traces
   a value. A specimen is followed by its line and number, so a new number is one removed and one added.
 - A correction to a row's first cell can't begin with `[x]`, `[+]` or `@`. That takes the whole line.
+- A correction that would make a range too long is refused, with exit code 2.
+- The limit on a range is for each range of a list. A cell whose numbers can't be read at all, such as
+  one with a number above 2^56, is only queried.
 - A dash between two numbers always makes a range, so a register can't use 91-104 as one number.
 - A list is queried if it falls (`101a, 2`), or changes to a prefix that's a word in small letters
   (`101-5, except 103`). So is a number whose prefix is a ditto mark (`do. 5` or `do.5`, but not `DO5`).

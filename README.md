@@ -91,7 +91,10 @@ The declarations go before the first row. Only `@columns` is required.
 | `@backward-dates query` or `complete` | What to do with `2 Jan` beneath `30 Dec 1887` | `query` |
 
 - **number:** `101`, `101-105`, `101-5`, `ZM-0099 to ZM-0102`, `1887.5.3.1-20` or `7, 9-11 & 12a`.
-  An entry whose number can't be read gets one record without a number, and a query.
+  An entry whose number can't be read gets one record without a number, and a query. A range of more
+  than 1,000,000 numbers makes the transcript malformed, with "the range is too long", unless its row
+  is crossed out. Prefixes aren't checked, so `ca. 105` and `101/2` each pass for one number, and
+  `No. 3` doesn't clash with `3`.
 - **text:** a cell that holds only ditto marks repeats the cell above. Marks among words are queried.
 - **words:** like text, but a mark among words repeats the word in that position, as in `" petraea`.
   Two or more marks alone repeat at most that many words, so `" "` beneath `Ulmus glabra var. minor`

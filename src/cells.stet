@@ -61,6 +61,14 @@ pub fn read_numbers(written: Str, conventions: Conventions) -> List<Run> {
   runs
 }
 
+pub fn has_long_range(written: Str, conventions: Conventions) -> Bool {
+  // The end of such a range has at least seven digits, which spares most cells a second reading.
+  groups = written.bytes.split_where(byte => not byte.is_digit()).filter(group => group.size > 0)
+  groups.size > 1
+    and groups[1..].any(group => group.size >= 7)
+    and read_numbers(written, conventions).any(run => run.last - run.first + 1 > 1_000_000)
+}
+
 // A mark in letters would otherwise pass for a collection's code, as in `do.5` or `1, Do. 5`.
 fn is_ditto_prefix(prefix: Str, conventions: Conventions) -> Bool {
   (letters, rest) = unicode.split_prefix_where(prefix, c => unicode.is_letter(c))

@@ -54,6 +54,11 @@ fn with_cell(take register: Register, at: Int, name: Str, text: Str) -> Register
   }
 
   register.lines[position].cells[index] = cell
+  line = register.lines[position]
+  register.check_ranges(line.flags, line.cells) catch e {
+    fail unusable("with the correction, line {at}: {e.message}")
+  }
+
   register
 }
 

@@ -1,5 +1,6 @@
 // Reads a transcript into its columns and lines. What a cell means is decided elsewhere.
 import unicode
+import ./cells { has_long_range }
 import ./conventions { Conventions, refused }
 
 // In a column of words, a ditto mark can stand for a single word of the cell above. Same-place
@@ -76,8 +77,11 @@ fn Reader.add(edit self, at: Int, line: Str) {
   }
 
   (flags, body) = read_flags(line)
-  directive =
-    body.strip_prefix("@") else return @push(at, :entry, flags, read_row(@columns(), body))
+  directive = body.strip_prefix("@") else {
+    row = read_row(@columns(), body)
+    @register.check_ranges(flags, row)
+    return @push(at, :entry, flags, row)
+  }
 
   name = unicode.words(directive).first() else ""
   rest = directive.strip_prefix(name) else fail refused("there's a space after the @")
@@ -148,6 +152,16 @@ fn read_row(columns: [Column], row: Str) -> List<Text?> {
   }
 
   cells.map(cell => some(cell))
+}
+
+// Fails if this row would get records for a range that's too long to be anything but a slip.
+pub fn Register.check_ranges(self, flags: Flags, row: [Text?]) {
+  if flags.is_crossed_out { return }
+  for index, column in @columns {
+    if column.kind is :number and row[index] is some(cell) and has_long_range(cell, @conventions) {
+      fail refused("the range is too long")
+    }
+  }
 }
 
 // Reads `Locality: Skye | Collector: J. Smith`.

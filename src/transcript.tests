@@ -112,6 +112,8 @@ test "no line ending makes a row vanish without a mistake" {
 
 test "a range of more than a million numbers is a mistake, unless it's crossed out" {
   expect mistakes_in("@columns No: number\n1-1000001\n") == ["2: the range is too long"]
+  expect mistakes_in("@columns No: number\n50000000-999999\n50000000-1000000")
+    == ["3: the range is too long"]
   expect mistakes_in("@columns No: number\n1-1000000, 1000001-2000000\n[x] 6-99999999999") == []
   expect mistakes_in("@columns No: number\n1-99999999999\n2 | Oak")
     == ["2: the range is too long", "3: expected 1 cell, but found 2"]
