@@ -18,3 +18,15 @@ expect_quick() {
 
 # A mistyped range overlaps every other row.
 expect_quick 1-300000 row 'row - 1' 300001
+
+# The range is on an insertion, which the notes can't see.
+expect_quick 1 'row == 2 ? "[+] 1-300000" : row' 'row > 3 ? row - 1 : 1' 599999
+
+# Every row has the number, so most of those that do are below the note.
+expect_quick 1 1 1 2
+
+# Every other row is an insertion that has the number.
+expect_quick 1 'row % 2 ? row : "[+] 1"' 1 150001
+
+# Each range overlaps the next, and they come in falling order.
+expect_quick 300000 '300001 - row "-" 300002 - row' '300002 - row' 599999
