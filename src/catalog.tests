@@ -23,8 +23,9 @@ test "a number is found only if one earlier line holds it" (
   holdings = holdings_of(runs)
   holders = holdings.first_items(end).filter(holding => labels_of(holding.run).has("{number}"))
   expected: Size? = if holders is [only] { only.position } else { none }
-  stack = List.filled(end + 1, Layer.original)
-  expect Catalog(holdings).find_above(Series {}, number, stack, end) == expected
+  stack = List.filled(max(end + 1, runs.size), Layer.original)
+  named = stack.map(_ => some(Specimen { series: Series {}, number }))
+  expect Catalog(holdings).find_above(named, stack)[end] == expected
 }
 
 test "the clashes are real, and take in every line that shares a number" (

@@ -1,7 +1,7 @@
 // Resolves one column of a register from top to bottom. Columns never depend on one another.
 part headings
 
-import ./catalog { Catalog }
+import ./catalog { Catalog, Specimen }
 import ./cells { Cell }
 import ./conventions { Conventions }
 import ./doubts { Doubt }
@@ -433,16 +433,12 @@ fn find_sources(slots: [Slot], specimens: Catalog) -> List<Sources> {
   above = nearest_above(stack, slots.map(_ => true))
   latest = nearest_above(stack, slots.map(slot => slot.cell is not :blank))
   headings = nearest_above(stack, slots.map(slot => slot.is_heading))
+  holders = specimens.find_above(slots.map(slot => named_specimen(slot.cell)), stack)
   var found = List<Sources>()
   for index, slot in slots {
     invariant found.size == index
 
-    source = if slot.cell is :same_place_as(series, number) {
-      specimens.find_above(series, number, stack, index)
-    } else {
-      above[index]
-    }
-
+    source = if slot.cell is :same_place_as(_, _) { holders[index] } else { above[index] }
     is_on_page = headings[index] is some(position) and slots[position].page_at == slot.page_at
     heading = if is_on_page { headings[index] } else { none }
     prove every i in 0..index { slots[..index][i] == slots[i] and stack[i] == slots[i].layer }
@@ -453,6 +449,10 @@ fn find_sources(slots: [Slot], specimens: Catalog) -> List<Sources> {
   }
 
   found
+}
+
+fn named_specimen(cell: Cell) -> Specimen? {
+  if cell is :same_place_as(series, number) { Specimen { series, number } } else { none }
 }
 
 fn fill(slots: [Slot], sources: [Sources], conventions: Conventions) -> List<Value> {
