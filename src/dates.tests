@@ -340,3 +340,10 @@ test "an insertion that steps back stops a heading only for other insertions" {
   lines: List<Str> = ["@heading Cell: Nov 1887", "[+] 2 | 9 May", "2 Dec", "[+] 4 | 3 Dec"]
   expect values_of("date", lines, from_heading) == ["XXXX-05-09", "1887-12-02", "XXXX-12-03"]
 }
+
+test "a small number before a mark is a day beneath May 1916" {
+  expect traced("date", ["May 1916", `5 "`], ["@date-order day-first", "@years 1900-1920"]) == [
+    "1916-05 <written, line 1>",
+    "1916-05-05 <partly ditto, year line 1; month line 1; day line 2>",
+  ]
+}
