@@ -172,6 +172,17 @@ test "a number and what follows it read the same after a mark as after the month
     == values_of("date", [above, "May{rest}"], declarations)
 }
 
+test "beneath a month in letters that has no day, every day before a mark reads as the 14th does" {
+  above = each("May 1887", "May", "v.1887", `May "`, "May 18[?]", "@heading Cell: May 1887")
+  form = each(`_ "`, `_th "`, "_ do.", `_ " "`)
+  declarations: List<Str> = [each(Order.all).declaration, each("@missing-year above", "@note")]
+  fourteenth = traced("date", ["1886", above, form.replace("_", "14")], declarations)
+  for day in 1..=12 {
+    expect traced("date", ["1886", above, form.replace("_", "{day}")], declarations)
+      == fourteenth.map(date => date.replace("-14", "-{day.zero_pad(2)}"))
+  }
+}
+
 test "where no month is known above, no number after a leading mark becomes one" {
   above = each("@note the first row", "@gap", "", "[?]", "May 3-5", "1887", "4", "[?] 1887")
   cell = "\" {each("6", "06", "12", "25")}{each("", ` "`, " 1888", " [?]")}"

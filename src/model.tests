@@ -405,8 +405,8 @@ fn Book.marked_date(self, index: Size, when: When, earlier: [Parts]) -> Parts {
     return Parts {}
   }
 
-  // The mark is the month, unless there's no day above, when the number may be the month instead.
-  if has_month and above.day != 0 { return with_day }
+  // With no day above, the number may be the month instead, unless that's written as a name.
+  if has_month and (above.day != 0 or is_under_name) { return with_day }
   may_be_under_year = above.text().is_empty() or (above.day == 0 and not is_under_name)
   if when is :day_mark and may_be_under_year { return Parts {} }
   year_lender = @lent_date(index, Parts {}, @year_source, earlier)

@@ -130,7 +130,7 @@ pub spec fn is_completed(
     :number(month) => month_of(value) == some(:known(month, at))
     :absent if written.day is not :absent => month_of(value) == month_of(month_lender)
     :ditto => month_of(value) == month_of(month_lender)
-      or (month_of(value) is none and not has_day_part(context.above))
+      or (month_of(value) is none and not rules_out_month(context.above))
     else => month_of(value) is none
   }
 
@@ -144,9 +144,10 @@ pub spec fn is_completed(
   has_day and has_month and has_year
 }
 
-// Without a day above, the number before a mark may be a month, as in `5 "` beneath `4 1887`.
-spec fn has_day_part(value: Value?) -> Bool {
-  value is some(:date(date)) and date.day is not :absent
+// Whether a number beside a mark beneath this value can't be a month, as `5 "` can beneath
+// `4 1887`.
+spec fn rules_out_month(value: Value?) -> Bool {
+  value is some(:date(date)) and (date.day is not :absent or date.style is :letters_first)
 }
 
 // Each mark has the word in the same position above, and every other word is the cell's own. If a
