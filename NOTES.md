@@ -3,8 +3,6 @@
 ## Open questions about the spec
 - Should an original line's `same place as 5a` find 5a if that's a later insertion? The clerk can't
   have meant a line that wasn't there yet, so for now it's unknown and queried (rule 6).
-- Is the 5 of `5 "` a day beneath `May 1887`? It's kept as one, with the month queried. It could be
-  wholly unknown, as it is beneath `4 1887`.
 
 ## Rules that must always hold
 1. A blank cell is never treated as a ditto.

@@ -131,6 +131,7 @@ up it is.
   register, is unknown, with the query that it can be read in two ways.
 - If the date above has no day, and is in figures (`4 1887`) or begins with its year, then `5 "` may
   be May of that year. So it's unknown and queried, as it is beneath a blank or an unknown date.
+  Beneath `May 1887`, it's read as `14 "` is, with no doubt about its month.
 
 Where none of those rules applies, what counts is the cell that supplied the year of the date above,
 however far up it is. If it begins with the full year and then a month (`1905 May 3`, `1905-05`), then

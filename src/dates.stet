@@ -110,9 +110,10 @@ fn lender_of_month(
     return lender(conventions.missing_month, written, at, context, conventions)
   }
 
-  // Beneath `April 1887`, the cell `5 "` may mean May, and not the fifth of April. But the mark
-  // in `" 5` can only be April.
-  could_be_month = written.style is not :letters_first
+  // Beneath `4 1887`, a 5 beside a mark may mean May, and not the fifth of April. It can't beneath
+  // `April 1887`, or where the mark is known to stand for a month in letters.
+  could_be_month = context.above.style is not :letters_first
+    and written.style is not :letters_first
     and written.year is :absent
     and written.day is :number(day)
     and day <= 12

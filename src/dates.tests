@@ -153,7 +153,7 @@ test "a mark that isn't in the place of a month in letters still follows the dec
   expect values_of("date", ["May 3 1887", `12 "`], day_first)[1] == "1887-05-12"
   expect queries_of("date", ["May 3 1887", `12 "`], month_first)
     == ["line 2, Cell: not a single date"]
-  expect values_of("date", ["May 1887", `5 "`], day_first)[1] == "1887-XX-05"
+  expect values_of("date", ["May 1887", `5 "`], day_first)[1] == "1887-05-05"
   expect values_of("date", [each("May 3 1887", "[?]"), `" vi 1888`], day_first)[1] == "1888-06-XX"
 }
 
