@@ -264,3 +264,19 @@ test "a mark with dashes, brackets or a question mark around it isn't a name" {
   expect traced("words", ["Ulmus glabra", `" ?`, `"?`]).last_items(2)
     == ["Ulmus ? <partly ditto, Ulmus line 1; ? line 2>", "<unknown, line 3: {unclear}>"]
 }
+
+test "an older note says so if its number is only on an insertion" {
+  lines: List<Str> = [
+    "5 | Skye",
+    "[+] 5a | Mull",
+    "[x] 6-99999999999 | Rum",
+    "6 | same place as 5a",
+    "[+] 6a | same place as 5a",
+    "7 | same place as 5b",
+  ]
+  expect traced("place", lines).last_items(3) == [
+    "<unknown, line 4: the number in the note is only on a later insertion>",
+    "Mull <same place, line 2>",
+    "<unknown, line 6: the number in the note isn't on exactly one line above>",
+  ]
+}
