@@ -176,13 +176,19 @@ fn Book.place_source(self, index: Size) -> Size? {
   }
 }
 
-// The only row above this item that has this number, and that its writer could have meant.
-fn Book.holder(self, index: Size, number: Int) -> Size? {
-  holders = List.filled_by(index, upper => upper).filter(upper => {
+// The rows above this item that have a record with this number.
+fn Book.rows_with(self, index: Size, number: Int) -> List<Size> {
+  List.filled_by(index, upper => Size(upper)).filter(upper => {
     @items[upper].as_row() is some(row)
       and row.first_number(upper) <= number < row.first_number(upper) + row.count
       and row.mark is not :crossed
-      and (row.mark is not :inserted or @items[index].mark() is :inserted)
+  })
+}
+
+// The only one of those that this item's writer could have meant.
+fn Book.holder(self, index: Size, number: Int) -> Size? {
+  holders = @rows_with(index, number).filter(upper => {
+    @items[upper].mark() is not :inserted or @items[index].mark() is :inserted
   })
 
   if holders is [only] { only } else { none }
@@ -485,6 +491,27 @@ test "so it does where most dates borrow from a heading" (book: Book, heading: H
   headed.items.retain(item => item is not :page | :gap)
   headed.items.insert(0, :heading(Heading { ..heading, mark: :plain, when }))
   expect headed.found() == headed.expected()
+}
+
+test "a note that finds no line says why" (book: Book) {
+  rows = sheet_rows(book.text())
+  for index, item in book.items {
+    number = item.as_row()?.place.named else continue
+    if item.mark() is :crossed or book.holder(index, number) is not none { continue }
+    above = book.rows_with(index, number)
+    is_only_inserted = item.mark() is not :inserted
+      and not above.is_empty()
+      and above.all(upper => book.items[upper].mark() is :inserted)
+    why = if is_only_inserted {
+      "is only on a later insertion"
+    } else {
+      "isn't on exactly one line above"
+    }
+
+    line = "{index + first_line}"
+    row = rows.first_where(cells => cells[line_column] == line) else panic("the row has a record")
+    expect row.has("line {line}: the number in the note {why}")
+  }
 }
 
 test "an insertion or a skipped line changes no older record" (
