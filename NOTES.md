@@ -1,8 +1,7 @@
 # Notes
 
 ## Open questions about the spec
-- Should an original line's `same place as 5a` find 5a if that's a later insertion? The clerk can't
-  have meant a line that wasn't there yet, so for now it's unknown and queried (rule 6).
+None.
 
 ## Rules that must always hold
 1. A blank cell is never treated as a ditto.
@@ -10,7 +9,7 @@
 3. A range produces exactly one record per number.
 4. A date known only to the month never acquires a day.
 5. Every value is written on the line that its record cites for it.
-6. A crossed-out row gets no record, and a later insertion never changes what an older ditto means.
+6. A crossed-out row gets no record, and a later insertion never changes an older record's values.
 7. The list for a proposed correction has every record that would change, and no other.
 8. A mark that stands under a month in letters never turns the day after it into another month.
 9. A mark that stands under a leading year never turns the day after it into another year.

@@ -99,7 +99,9 @@ The declarations go before the first row. Only `@columns` is required.
 - **words:** like text, but a mark among words repeats the word in that position, as in `" petraea`.
   Two or more marks alone repeat at most that many words, so `" "` beneath `Ulmus glabra var. minor`
   is a ditto of `Ulmus glabra`. In other columns they repeat the whole cell, including a date's day.
-- **place:** like text, but it also understands `same place` and `same place as 103`.
+- **place:** like text, but it also understands `same place` and `same place as 103`. An original
+  line can't name an insertion. If only insertions above have the number, the place is unknown, and the
+  query is "the number in the note is only on a later insertion".
 - **date:** `3 May 1887`, `3.v.87`, `May 3rd`, `5/1887`, `1887`, `4` or `4 " "`, with English months.
   A span such as `3-5 May` is queried, and so is `May 12` unless `@years` rules out a year in '12.
 

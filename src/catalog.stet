@@ -65,28 +65,35 @@ pub fn Catalog.clashes(self) -> List<Clash> {
   clashes
 }
 
-// For each line that names a specimen, the position of the line that holds it, if exactly one that
-// it sees does.
-pub fn Catalog.find_above(self, named: [Specimen?], stack: [Layer]) -> List<Size?> {
+// What a line finds above it for the specimen that it names.
+pub data Lookup {
+  position: Size? = none,          // of the line that holds it, if exactly one that it sees does
+  is_only_inserted: Bool = false,  // whether it's only on insertions, which the line can't see
+}
+
+// `named` has the specimen that each line names, if it names one.
+pub fn Catalog.find_above(self, named: [Specimen?], stack: [Layer]) -> List<Lookup> {
   require named.size == stack.size
   claim result.size == stack.size
   claim every lower in 0..stack.size {
-    if named[lower] is some(specimen) { @is_sole_holder(specimen, stack, lower, result[lower]) }
+    if named[lower] is some(specimen) {
+      @is_sole_holder(specimen, stack, lower, result[lower].position)
+    }
   }
 
   holders = find_holders(@holdings, named, stack)
-  var found = List<Size?>()
+  var found = List<Lookup>()
   for lower, layer in stack {
     invariant found.size == lower
     invariant every i in 0..lower {
-      if named[i] is some(specimen) { @is_sole_holder(specimen, stack, i, found[i]) }
+      if named[i] is some(specimen) { @is_sole_holder(specimen, stack, i, found[i].position) }
     }
 
     found.push(
       if named[lower] is some(specimen) {
-        holders[specimen].seen_by(layer).only_above(lower)
+        holders[specimen].look_up(lower, layer)
       } else {
-        none
+        Lookup {}
       }
     )
   }
@@ -121,11 +128,6 @@ fn Topmost.with_line(self, position: Size) -> Topmost {
   first = @first else return Topmost { first: position }
   lower = max(first, position)
   Topmost { first: min(first, position), second: min(lower, @second else lower) }
-}
-
-fn Topmost.only_above(self, lower: Size) -> Size? {
-  first = try @first
-  if first >= lower or (@second is some(second) and second < lower) { none } else { first }
 }
 
 spec fn is_holder(holding: Holding, specimen: Specimen, stack: [Layer], viewer: Layer) -> Bool {
@@ -168,9 +170,16 @@ spec fn Topmost.is_of(
 // A number's holders, as original lines see them and as insertions do.
 data Holders { original: Topmost = Topmost {}, insertion: Topmost = Topmost {} }
 
-fn Holders.seen_by(self, viewer: Layer) -> Topmost {
-  if viewer is :insertion { @insertion } else { @original }
+fn Holders.look_up(self, lower: Size, viewer: Layer) -> Lookup {
+  seen = if viewer is :insertion { @insertion } else { @original }
+  if not is_above(seen.first, lower) {
+    return Lookup { is_only_inserted: is_above(@insertion.first, lower) }
+  }
+
+  Lookup { position: if is_above(seen.second, lower) { none } else { seen.first } }
 }
+
+fn is_above(position: Size?, lower: Size) -> Bool { position is some(upper) and upper < lower }
 
 fn Holders.with_line(self, position: Size, layer: Layer) -> Holders {
   Holders {

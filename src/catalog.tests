@@ -25,7 +25,7 @@ test "a number is found only if one earlier line holds it" (
   expected: Size? = if holders is [only] { only.position } else { none }
   stack = List.filled(max(end + 1, runs.size), Layer.original)
   named = stack.map(_ => some(Specimen { series: Series {}, number }))
-  expect Catalog(holdings).find_above(named, stack)[end] == expected
+  expect Catalog(holdings).find_above(named, stack)[end].position == expected
 }
 
 test "the clashes are real, and take in every line that shares a number" (

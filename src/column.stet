@@ -389,13 +389,14 @@ pub fn resolve(slots: [Slot], specimens: Catalog, conventions: Conventions) -> L
 }
 
 // The positions of the lines whose values make up a cell's context.
-data Sources { above: Size?, latest: Size?, heading: Size? }
+data Sources { above: Size?, latest: Size?, heading: Size?, names_insertion: Bool }
 
 spec fn Sources.values_in(self, resolved: [Value], stop: Doubt?) -> Context {
   Context {
     above: value_at(resolved, @above),
     latest: value_at(resolved, @latest),
     heading: unless_stopped(value_at(resolved, @heading), stop),
+    names_insertion: @names_insertion,
   }
 }
 
@@ -417,7 +418,7 @@ fn find_sources(slots: [Slot], specimens: Catalog) -> List<Sources> {
           and not specimens.is_shared(series, number, layers_of(slots), i)
       }
     } else {
-      result[i].above == line_above(slots, i)
+      result[i].above == line_above(slots, i) and not result[i].names_insertion
     }
   }
 
@@ -430,22 +431,25 @@ fn find_sources(slots: [Slot], specimens: Catalog) -> List<Sources> {
   }
 
   stack = slots.map(slot => slot.layer)
+  prove stack == layers_of(slots)
   above = nearest_above(stack, slots.map(_ => true))
   latest = nearest_above(stack, slots.map(slot => slot.cell is not :blank))
   headings = nearest_above(stack, slots.map(slot => slot.is_heading))
-  holders = specimens.find_above(slots.map(slot => named_specimen(slot.cell)), stack)
+  lookups = specimens.find_above(slots.map(slot => named_specimen(slot.cell)), stack)
   var found = List<Sources>()
   for index, slot in slots {
     invariant found.size == index
 
-    source = if slot.cell is :same_place_as(_, _) { holders[index] } else { above[index] }
+    is_note = slot.cell is :same_place_as(_, _)
+    names_insertion = is_note and lookups[index].is_only_inserted
+    source = if is_note { lookups[index].position } else { above[index] }
     is_on_page = headings[index] is some(position) and slots[position].page_at == slot.page_at
     heading = if is_on_page { headings[index] } else { none }
     prove every i in 0..index { slots[..index][i] == slots[i] and stack[i] == slots[i].layer }
     prove above[index] == line_above(slots, index)
     prove latest[index] == latest_line(slots, index)
     prove heading == heading_line(slots, index)
-    found.push(Sources { above: source, latest: latest[index], heading })
+    found.push(Sources { above: source, latest: latest[index], heading, names_insertion })
   }
 
   found
@@ -496,6 +500,7 @@ fn fill(slots: [Slot], sources: [Sources], conventions: Conventions) -> List<Val
       above,
       latest: source.latest.map(position => resolved[position]),
       heading: unless_stopped(source.heading.map(position => resolved[position]), stop),
+      names_insertion: source.names_insertion,
     }
 
     prove behind

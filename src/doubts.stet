@@ -9,6 +9,7 @@ pub table Reason    | message: Str {
   partial_ditto     | "it isn't clear how much the ditto mark repeats"
   unclear_note      | "the same-place note has more to it than a specimen's number"
   no_such_specimen  | "the number in the note isn't on exactly one line above"
+  only_inserted     | "the number in the note is only on a later insertion"
   not_a_date        | "not a single date"
   ambiguous_date    | "the date can be read in two ways (see @date-order and @years)"
   day_or_month      | "the number before the mark may be a day or a month"

@@ -514,6 +514,16 @@ test "a note that finds no line says why" (book: Book) {
   }
 }
 
+// The rows that aren't insertions. An insertion may change the wording of just one of their
+// queries.
+fn older_rows(text: Str) -> List<List<Text>> {
+  sheet_rows(text).filter(cells => cells[inserted_column] == "no").map(cells => {
+    cells.map(
+      cell => cell.replace("is only on a later insertion", "isn't on exactly one line above")
+    )
+  })
+}
+
 test "an insertion or a skipped line changes no older record" (
   book: Book,
   at: u8,
@@ -528,8 +538,7 @@ test "an insertion or a skipped line changes no older record" (
   var lines = with_row.text().lines().map(line => copy line)
   lines[index + first_line - 1] = "@note"
 
-  older = sheet_rows(with_row.text()).filter(cells => cells[inserted_column] == "no")
-  expect older == sheet_rows(lines.join("\n")).filter(cells => cells[inserted_column] == "no")
+  expect older_rows(with_row.text()) == older_rows(lines.join("\n"))
 }
 
 // The records whose rows come, go or change if this line of the transcript is retyped.

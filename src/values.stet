@@ -2,7 +2,7 @@
 import ./cells { Cell }
 import ./conventions { Conventions, DateSource }
 import ./dates { Date, Part }
-import ./doubts { Doubt }
+import ./doubts { Doubt, Reason }
 import ./written_dates { Above, DateCell, WrittenDate }
 
 pub data Piece { text: Text, at: Int }
@@ -12,9 +12,10 @@ pub type Value = blank(at: Int) | unknown(Doubt) | text(List<Piece>) | date(Date
 
 // The values that a cell may refer to.
 pub data Context {
-  above: Value?,    // the line that a ditto mark or a same-place note means
-  latest: Value?,   // the nearest above that isn't blank
-  heading: Value?,  // the nearest heading above on this page, which is unknown after a step back
+  above: Value?,  // the line that a ditto mark or a same-place note means
+  latest: Value?,  // the nearest above that isn't blank
+  heading: Value?,  // the nearest heading above on this page, unknown after a step back
+  names_insertion: Bool = false,  // whether a note's number is only on insertions that it can't see
 }
 
 // How a cell's date reads beneath this value, or none if the cell has no date that can be read.
@@ -248,7 +249,8 @@ pub fn resolve(cell: Cell, at: Int, context: Context, conventions: Conventions) 
     :ditto | :ditto_words(_) | :same_place => repeat(above, at)
     :same_place_as(_, _) => {
       if above is none {
-        :unknown(Doubt { reason: :no_such_specimen, at })
+        reason: Reason = if context.names_insertion { :only_inserted } else { :no_such_specimen }
+        :unknown(Doubt { reason, at })
       } else {
         repeat(above, at)
       }
