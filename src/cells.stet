@@ -46,7 +46,7 @@ pub fn read(written: Str, kind: ColumnKind, conventions: Conventions) -> Cell {
   if is_illegible { return :doubtful(:illegible) }
   if starts_with_joined_mark(key, conventions) { return :doubtful(:partial_ditto) }
   if kind is :place and read_note(written, conventions) is some(note) { return note }
-  read_text(written, kind, conventions)
+  read_text(written, key, kind, conventions)
 }
 
 // Reads a cell in the column of numbers, which has no runs unless it's plainly written out.
@@ -62,10 +62,11 @@ pub fn read_numbers(written: Str, conventions: Conventions) -> List<Run> {
 }
 
 pub fn has_long_range(written: Str, conventions: Conventions) -> Bool {
-  // The end of such a range has at least seven digits, which spares most cells a second reading.
-  groups = written.bytes.split_where(byte => not byte.is_digit()).filter(group => group.size > 0)
-  groups.size > 1
-    and groups[1..].any(group => group.size >= 7)
+  // Such a range has at least seven digits after its start, which spares most cells a second
+  // reading.
+  start = written.find_in(numbers.digits) else return false
+  rest = written.bytes[written.skip(start, numbers.digits)..]
+  rest.count(byte => byte.is_digit()) >= 7
     and read_numbers(written, conventions).any(run => run.last - run.first + 1 > 1_000_000)
 }
 
@@ -117,11 +118,12 @@ fn named_specimen(words: [Str]) -> Run? {
   numbers.read_number(words[if has_label { 2 } else { 1 }..].join(" "))
 }
 
-fn read_text(written: Str, kind: ColumnKind, conventions: Conventions) -> Cell {
+// `key` is the cell in the normalized form.
+fn read_text(written: Str, key: Str, kind: ColumnKind, conventions: Conventions) -> Cell {
   words = unicode.words(written)
   senses = List.filled_by(words.size, index => sense_of(words, index, conventions))
   if senses.all(sense => sense is :word | :word_or_mark) {
-    if is_punctuated_mark(written, conventions) { return :doubtful(:partial_ditto) }
+    if is_punctuated_mark(key, conventions) { return :doubtful(:partial_ditto) }
     return :text(if kind is :words { words.map(word => some(copy word)) } else { [written] })
   }
 
@@ -131,13 +133,13 @@ fn read_text(written: Str, kind: ColumnKind, conventions: Conventions) -> Cell {
 }
 
 // Whether the cell is just one mark with punctuation around it, such as `-do-`, `(do.)` or `"?`.
-fn is_punctuated_mark(written: Str, conventions: Conventions) -> Bool {
-  if trim_punctuation(written).size == written.size { return false }
-
-  // A mark may have punctuation of its own, so trimming the cell wouldn't always leave it.
-  key = normalized(written)
-  conventions.ditto_marks.any(mark => {
-    key.cut_text(mark) is (before, some(after)) and trim_punctuation(before + after).is_empty()
+fn is_punctuated_mark(key: Str, conventions: Conventions) -> Bool {
+  // A mark may have punctuation of its own, so this can be just a part of one.
+  core = trim_punctuation(key)
+  core.size < key.size and conventions.ditto_marks.any(mark => {
+    mark.size >= core.size
+      and key.cut_text(mark) is (before, some(after))
+      and trim_punctuation(before + after).is_empty()
   })
 }
 

@@ -179,7 +179,7 @@ pub fn read_number(text: Str) -> Run? {
   Run { series, first: number, last: number, width: end - start }
 }
 
-const digits = ascii_set("0123456789")
+pub const digits = ascii_set("0123456789")
 
 fn read_digits(text: Str) -> Size? { Size.of(try text.parse_digits(10)) }
 
