@@ -1,7 +1,10 @@
 # Notes
 
 ## Open questions about the spec
-None.
+- Should `" 6 14` be queried beneath `July 2nd`, where the year came from `1905 May 3`? The older rule
+  for a mark under a month comes first, so it's 6 July 1914, with no query, and not 14 June 1905.
+- Should a lone day step back once a later month has been written? Under the heading `May 1887`, a `4`
+  beneath `3 June` is only compared with the days of May, so it's 4 May, with no query.
 
 ## Rules that must always hold
 1. A blank cell is never treated as a ditto.
@@ -52,7 +55,8 @@ None.
 - A list is queried if it falls (`101a, 2`), or changes to a prefix that's a word in small letters
   (`101-5, except 103`). So is a number whose prefix is a ditto mark (`do. 5` or `do.5`, but not `DO5`).
 - A row whose cells are all blank is still an entry. It gets a record without a number, and a query.
-- A cell that has an illegible mark is illegible, even if it could be read as ditto marks.
+- A cell that has an illegible mark is illegible, even if it could be read as ditto marks. But
+  `" Ju[?] 14` gets the "two ways" query where it would otherwise lose its day to a new year.
 - A cell that's only partly legible is unknown, except that a date keeps its legible parts.
 - A date keeps none if its illegible word may be a month in letters or a leading year, and that would
   change what its numbers mean. That goes by what's left of the word (`Ma[?] 6`, `188[?]/5`), and by

@@ -169,7 +169,8 @@ The proofs are about calls that return, and each stage is proved for whatever th
   in splitting it up is checked on every call.
 
 Only tested: trimming a cell and comparing it with marks in any capitals; recognizing ditto marks and
-same-place notes; splitting a cell into words; and which part of a date an illegible word stands for.
+same-place notes, and querying a mark with punctuation around it; splitting a cell into words;
+and which part of a date an illegible word stands for.
 
 **Dittos and notes.** Once the cells have been recognized, it's proved that:
 
@@ -178,12 +179,15 @@ same-place notes; splitting a cell into words; and which part of a date an illeg
 - A ditto or a plain same-place note has exactly the value of the nearest line above that it sees.
   A mark among words has the word in its position there. So either stays unknown beneath an illegible
   value. Either is unknown beneath a blank too.
+- Several marks alone in a column of words are like a ditto, but keep only the first words of that
+  line: one for each mark, or all if it has fewer.
 - A numbered note has the value of the one line above that it sees and that has that number. It's
   unknown if there's no such line, if there are several, or if that line is blank or unknown.
 - Every known word, year, month and day was read from the line that's cited for it. That's the
   value's own line or one that it sees, so an original line never cites an insertion.
 
-Only tested: that an insertion changes nothing else in an older record, such as why it's unknown.
+Only tested: counting the marks; which query a numbered note gets; and that an insertion changes no
+value of an older record, nor anything else in it but the wording of that query.
 
 **Dates.** Once a cell has been split into numbers, months and marks, it's proved that:
 
@@ -195,15 +199,19 @@ Only tested: that an insertion changes nothing else in an older record, such as 
 - A mark for a year or a month gives that of the date above or nothing, so it stays unknown if that's
   unknown. If the month above came from a cell that begins with it in letters, a leading mark followed
   by a day never gives another month.
+- Otherwise, if the year above came from a cell that begins with it and then a month, a cell that
+  begins with a mark and ends with a possible day has that year and that day, or is wholly unknown.
 - A month or a year that's left out comes from the line that the register declares: the nearest above
   that isn't blank, or the nearest heading on the page. A borrowed month brings its year. Nothing is
   lent without a declaration.
 - Unless the register allows it, the date above lends no year to an earlier month, and no month to an
-  earlier day that stands alone. A heading that's the declared source lends to any date.
+  earlier day that stands alone. A heading that's the declared source lends until a date steps back as
+  described above, and gives nothing to that date or to any later one that sees it.
 
 Only tested: that the splitting drops and repeats nothing; that a well-formed date is read at all,
-including `" 6` beneath `May 3`; which of two figures is the day; seeing a step back past a date whose
-month or day is unknown; and the check against the calendar.
+including `" 6` beneath `May 3` and `" June 14` beneath `1905 May 3`; querying `" June 14` elsewhere;
+which of two figures is the day; with `above`, seeing a step back past a date whose month or day is
+unknown; which line a query cites; and the check against the calendar.
 
 **Numbers and records.** It's proved that:
 
@@ -214,9 +222,9 @@ month or day is unknown; and the check against the calendar.
   order, with that number and the entry's cells. An entry without a number gets one row, and the only
   other row is the header.
 
-Only tested: that a well-formed range is accepted; splitting a list into items, and the spellings of a
-dash; telling a prefix from a word; putting each value under its column; `(how)`; the queries; and the
-text of the CSV.
+Only tested: that a well-formed range is accepted, and one that's too long is refused; splitting a list
+into items, and the spellings of a dash; telling a prefix from a word; putting each value under its
+column; `(how)`; the queries; and the text of the CSV.
 
 **Corrections.** Given the entries before and after a correction, it's proved that every record whose
 row would come, go or change is reported, and no other.
@@ -229,4 +237,4 @@ is only tested.
 Generated registers are compared with a slow model, which has places, numbered notes, words, dates
 with their sources, and inserted and crossed-out rows and headings. Generated corrections are compared
 with the rows that really differ, and dates with what their clerks meant. A million records go through
-the built program.
+the built program, and so do 300,000 numbered notes among rows whose numbers overlap.
