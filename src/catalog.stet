@@ -224,6 +224,7 @@ fn find_holders(holdings: [Holding], named: [Specimen?], stack: [Layer]) -> Map<
       if each is some(specimen) { found.has(specimen) }
     }
 
+    // Each specimen has its highest holders among the runs so far.
     invariant every specimen, holders in found {
       numbers.has(specimen.number) and holders.are_of(holdings[..at], specimen, stack)
     }
@@ -297,6 +298,4 @@ proof fn topmost_grows(
   }
 
   claim grown.is_of(holdings, specimen, stack, viewer)
-
-  prove every i in 0..holdings.size - 1 { holdings[..holdings.size - 1][i] == holdings[i] }
 }

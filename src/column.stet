@@ -585,8 +585,6 @@ proof fn completion_goes_forward(
   require (slots[upper].cell is :blank) == (resolved[upper] is :blank(_))
   claim not is_backdated(slots, resolved, lower, upper, conventions)
 
-  prove if resolved[upper] is :date(_) { latest_line(slots, lower) == upper }
-
   if heading_line(slots, lower) is some(heading) {
     spec viewer = viewer_of(slots[lower])
     prove heading <= upper
@@ -598,10 +596,6 @@ proof fn completion_goes_forward(
     prove every end in upper + 1..lower + 1 {
       last_day(slots, resolved, viewer, heading, end)
         == last_day(slots, resolved, viewer, heading, upper + 1)
-    }
-
-    prove if steps_back(slots, resolved, lower, conventions) {
-      heading_stop(slots, resolved, lower, conventions) is not none
     }
   }
 }

@@ -224,8 +224,6 @@ proof fn view_ignores_later(
       end - 1,
       conventions,
     )
-    prove reading(slots, resolved, end - 1, conventions)
-      == reading(slots, before, end - 1, conventions)
   }
 }
 
@@ -241,8 +239,6 @@ proof fn stop_ignores_later(
     == steps_back(slots, before, index, conventions)
   claim heading_stop(slots, resolved, index, conventions)
     == heading_stop(slots, before, index, conventions)
-
-  prove reading(slots, resolved, index, conventions) == reading(slots, before, index, conventions)
 
   if heading_line(slots, index) is some(heading) {
     view_ignores_later(
