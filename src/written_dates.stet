@@ -183,6 +183,10 @@ pub fn read(cell: DateCell, above: Above, conventions: Conventions) -> WrittenDa
     result.style is :letters_first
   }
 
+  claim if succeeds {
+    result.is_year_first() == (cell.tokens is [:full_year(_), _, ..])
+  }
+
   // Beneath `May 3`, a leading mark is the month, whatever order the register declares.
   claim if succeeds and above.style is some(:letters_first) and cell.is_mark_then_day() {
     result.month is :ditto and result.style is :letters_first
