@@ -1,23 +1,27 @@
 # Notes
 
 ## Open questions about the spec
-- Should `" 6 14` be queried beneath `July 2nd`, where the year came from `1905 May 3`? The older rule
-  for a mark under a month comes first, so it's 6 July 1914, with no query, and not 14 June 1905.
-- Should a lone day step back once a later month has been written? Under the heading `May 1887`, a `4`
-  beneath `3 June` is only compared with the days of May, so it's 4 May, with no query.
+- Should a lone day step back beneath an earlier month whose year is unknown? Under the heading
+  `Dec 1887`, with `@missing-month heading` and `@missing-year above`, `2 Jan` is queried and has no
+  year. So January isn't a later month, and a `4` beneath it is 4 December 1887, with no query.
 
 ## Rules that must always hold
 1. A blank cell is never treated as a ditto.
-2. A ditto beneath an illegible value stays unknown.
+2. A ditto beneath an illegible value stays unknown, until one of the two is answered.
 3. A range produces exactly one record per number.
 4. A date known only to the month never acquires a day.
-5. Every value is written on the line that its record cites for it.
+5. Every value is written on the line, or in the answer, that its record cites for it.
 6. A crossed-out row gets no record, and a later insertion never changes an older record's values.
 7. The list for a proposed correction has every record that would change, and no other.
 8. A mark that stands under a month in letters never turns the day after it into another month.
 9. A mark that stands under a leading year never turns the day after it into another year.
 10. Unless the register allows it, a heading never completes a date that steps back, as README.md
-    describes that.
+    describes that. That includes a lone day beneath a later month than the heading's.
+11. Every word or part of a date that's typed in an answer is cited as that answer, however far it's
+    carried, and nothing else is.
+12. With answers, the numbers and values are exactly those that typing the readings into the transcript
+    would give.
+13. An answer that doesn't fit its cell is never applied.
 
 ## Other rules
 - A transcript is plain text with `|` between cells, since the commonest ditto mark is CSV's quote.
@@ -63,3 +67,10 @@
   the date above: `[?] 6` is never June beneath `May 3`, `1887 May` or a date with no known month.
 - A same-place note can only name a specimen that's above it, though a gap may come between. It can't
   name a crossed-out row, whatever @crossed-out says, and only an insertion can name an insertion.
+- A worksheet has a note for each column in which a gap is queried. A count of 1,000 or more has commas.
+- An answer's number and cell are compared letter for letter, once they're trimmed, so `012` isn't `12`.
+- A line of answers needs five cells even if its last is empty, so a stray `|` can't lose a reading.
+- Where two answers fit one cell, the later is the mistake, even if their readings are the same.
+- Answers that aren't UTF-8 exit with 1, as such a transcript does.
+- A file that can't be read is reported first, then a malformed transcript, then mistakes in the
+  answers, and then a correction that's refused.
