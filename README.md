@@ -145,6 +145,10 @@ whatever `@date-order` says:
 - A mark and a possible day (`" 4`) is that day of the month above, if that month is known and in
   letters. Otherwise it's unknown, with the query that it can be read in two ways.
 
+The rule for a mark under a month comes first, and that's a limit. Beneath `July 2nd`, whose year came
+from `1905 May 3`, `" 6 14` is read as 6 July '14, and not as 14 June 1905. If `@years` allows 1914,
+there's no query.
+
 In any other date, a mark for the month has to be where `@date-order` allows a month in figures. There
 `" June 14` is June 1914, with its day queried, only if the date above is in 1914. If such a cell would
 get a queried day and a year that the date above doesn't have, it's unknown, with the "two ways" query.
@@ -153,9 +157,12 @@ get a queried day and a year that the date above doesn't have, it's unknown, wit
 
 Unless `@backward-dates` is `complete`, a heading lends no year to a month that's earlier than the last
 known month of that year, counting from the heading itself. Likewise it lends no month to a lone day
-that's earlier than the last known day of that month. That date, and each later one that would borrow
-from that heading, gets nothing from it, and cites that first line's query that the date steps back.
-Lines that a ditto would pass over don't count.
+that's earlier than the last known day of that month. Nor does it if, since the heading, the last date
+with a known month is in a later month than the heading's. Years count where both are known. So under
+`May 1887`, `10` beneath `2 June` is queried.
+
+That date, and each later one that would borrow from that heading, gets nothing from it, and cites that
+first line's query that the date steps back. Lines that a ditto would pass over don't count.
 
 ## What's proved, and what's only tested
 

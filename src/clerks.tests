@@ -369,7 +369,7 @@ test "a clerk who runs on past a heading's month or year gets no date that goes 
 
   var last_month = 6, last_day_of_june = 15, has_gone_back = false
   for index, (jotting, month, day) in later {
-    if jotting is :day_alone and day < last_day_of_june { has_gone_back = true }
+    if jotting is :day_alone and (day < last_day_of_june or last_month > 6) { has_gone_back = true }
     if jotting.form.has('M') and month < last_month { has_gone_back = true }
     if has_gone_back { expect not found[index].starts_with("1887") }
     if jotting is :day_alone {

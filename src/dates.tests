@@ -326,9 +326,53 @@ test "only the last date of a heading's own year or month can be stepped back fr
   between = each("[?]", "31 D[?]", "1887", "6 Jan 1888")
   expect values_of("date", ["@heading Cell: 1887", "30 Dec", between, "2 Feb"], from_heading)[2]
     == "XXXX-02-02"
-  other_month = each("20 June", "20 May 1886")
+  other_month = each("20 April 1887", "20 June 1886", "20 May 1886")
   expect values_of("date", ["@heading Cell: May 1887", "3", other_month, "3"], from_heading)[2]
     == "1887-05-03"
+}
+
+test "a lone day steps back from its heading once a later month has been written" {
+  lines: List<Str> = [
+    "@heading Cell: May 1887",
+    "3",
+    "2 June",
+    "10",
+    "@heading Cell: Dec 1887",
+    "2 Jan 1888",
+    "4",
+  ]
+  expect traced("date", lines, from_heading) == [
+    "1887-05-03 <completed, year line 1; month line 1; day line 2>",
+    "1887-06-02 <completed, year line 1; month line 3; day line 3>",
+    "XXXX-XX-10 <partly unknown, year line 4: {stepped_back}; month line 4: {stepped_back}; day line 4>",
+    "1888-01-02 <written, line 6>",
+    "XXXX-XX-04 <partly unknown, year line 7: {stepped_back}; month line 7: {stepped_back}; day line 7>",
+  ]
+  expect values_of("date", lines, from_heading[..] + ["@backward-dates complete"])[2]
+    == "1887-05-10"
+  expect queries_of("date", lines, ["@missing-year heading", "@missing-month above"]) == []
+
+  // It stops the heading, as any step back does.
+  expect values_of("date", ["@heading Cell: May 1887", "3", "20 June", "3", "1 July"], from_heading)
+    == ["1887-05-03", "1887-06-20", "XXXX-XX-03", "XXXX-07-01"]
+}
+
+fn tenth_beneath(heading: Str, between: [Str]) -> Text? {
+  first = "@heading Cell: {heading}"
+  values_of("date", [first[..]][..] + between + ["10"], ["@missing-month heading"]).last()
+}
+
+test "years count toward a later month only where both are known" {
+  expect tenth_beneath("May 1887", [each("June", "2 May 1888", "2 June 18[?]")]) == "XXXX-XX-10"
+  expect tenth_beneath("May 1887", [each("2 June 1886", "2 April", "1888")]) == "1887-05-10"
+  expect tenth_beneath("May", ["2 June 1886"]) == "XXXX-XX-10"
+  expect tenth_beneath("May", ["2 April 1888"]) == "XXXX-05-10"
+}
+
+test "only the last known month that a lone day sees can be a later one" {
+  expect tenth_beneath("May 1887", ["2 June", each("", "[?]", "1887", `"`)]) == "XXXX-XX-10"
+  expect tenth_beneath("May 1887", ["2 June", each("5 May", "5 Dec 1886")]) == "1887-05-10"
+  expect tenth_beneath("May 1887", [each("[x] 2 | 2 June", "[+] 2 | 2 June")]) == "1887-05-10"
 }
 
 test "a heading can step back from the heading above it" {

@@ -44,8 +44,30 @@ spec fn last_day(slots: [Slot], resolved: [Value], viewer: Layer, heading: Int, 
   last_day(slots, resolved, viewer, heading, end - 1)
 }
 
+// Whether the last date there with a known month is in a later month than the heading's.
+spec fn is_in_later_month(
+  slots: [Slot],
+  resolved: [Value],
+  viewer: Layer,
+  heading: Int,
+  end: Int,
+) -> Bool {
+  if not (0 <= heading < end <= min(slots.size, resolved.size)) { return false }
+  if sees(viewer, slots[end - 1].layer)
+      and month_of(resolved[heading]) is some(:known(month, _))
+      and month_of(resolved[end - 1]) is some(:known(own_month, _)) {
+    return match (year_of(resolved[heading]), year_of(resolved[end - 1])) {
+      (some(:known(year, _)), some(:known(own_year, _))) =>
+        own_year > year or (own_year == year and own_month > month)
+      else => own_month > month
+    }
+  }
+
+  is_in_later_month(slots, resolved, viewer, heading, end - 1)
+}
+
 // Whether this line would take its heading's year for an earlier month than the last, or its month
-// for an earlier day, in a register that doesn't allow that.
+// for an earlier day or after a later month, in a register that doesn't allow that.
 spec fn steps_back(slots: [Slot], resolved: [Value], index: Int, conventions: Conventions) -> Bool {
   heading = heading_line(slots, index) else return false
   written = reading(slots, resolved, index, conventions) else return false
@@ -55,8 +77,8 @@ spec fn steps_back(slots: [Slot], resolved: [Value], index: Int, conventions: Co
       and last_month(slots, resolved, viewer, heading, index) is some(last)
       and month < last
     (:absent, :absent, :number(day)) => conventions.missing_month is some(:heading)
-      and last_day(slots, resolved, viewer, heading, index) is some(last)
-      and day < last
+      and (is_in_later_month(slots, resolved, viewer, heading, index)
+        or (last_day(slots, resolved, viewer, heading, index) is some(last) and day < last))
     else => false
   }
 }
@@ -108,6 +130,7 @@ data Progress {
   heading_month: Int? = none,
   last_month: Int? = none,
   last_day: Int? = none,
+  is_in_later_month: Bool = false,
   stop: Doubt? = none,
 }
 
@@ -119,7 +142,8 @@ fn Progress.is_past(self, cell: Cell, above: Value?, conventions: Conventions) -
   written = values.read_date(date, above, conventions) catch _ { return false }
   match (written.year, written.month, written.day) {
     (:absent, :number(month), _) => lends_year and @last_month is some(last) and month < last
-    (:absent, :absent, :number(day)) => lends_month and @last_day is some(last) and day < last
+    (:absent, :absent, :number(day)) =>
+      lends_month and (@is_in_later_month or (@last_day is some(last) and day < last))
     else => false
   }
 }
@@ -139,12 +163,20 @@ fn Progress.after(self, step: Step, value: Value) -> Progress {
     next.stop = step_back_at(step.at)
   }
 
-  if month is none { return next }
+  own_month = month else return next
+  next.is_in_later_month = next.is_after_heading(year, own_month)
   has_both_years = year is not none and next.heading_year is not none
   if has_both_years and year != next.heading_year { return next }
   if has_both_years { next.last_month = month }
   if month == next.heading_month and day is not none { next.last_day = day }
   next
+}
+
+// Years count only where both are known.
+fn Progress.is_after_heading(self, year: Int?, month: Int) -> Bool {
+  heading_month = @heading_month else return false
+  if year is some(own) and @heading_year is some(other) and own != other { return own > other }
+  month > heading_month
 }
 
 fn known_parts(value: Value) -> (Int?, Int?, Int?) {
@@ -187,6 +219,7 @@ spec fn Progress.is_at(
     and @heading_month == known_parts(resolved[heading]).1
     and @last_month == last_month(slots, resolved, viewer, heading, end)
     and @last_day == last_day(slots, resolved, viewer, heading, end)
+    and @is_in_later_month == is_in_later_month(slots, resolved, viewer, heading, end)
     and @stop == first_step_back(slots, resolved, viewer, heading, end, conventions)
 }
 
@@ -210,6 +243,8 @@ proof fn view_ignores_later(
     == last_month(slots, before, viewer, heading, end)
   claim last_day(slots, resolved, viewer, heading, end)
     == last_day(slots, before, viewer, heading, end)
+  claim is_in_later_month(slots, resolved, viewer, heading, end)
+    == is_in_later_month(slots, before, viewer, heading, end)
   claim first_step_back(slots, resolved, viewer, heading, end, conventions)
     == first_step_back(slots, before, viewer, heading, end, conventions)
 

@@ -336,7 +336,14 @@ fn Book.is_behind(self, heading: Size, index: Size, own: Parts, earlier: [Parts]
   })
 
   last_day = of_month.first_where(date => date.day > 0)?.day else 0
-  @month_source == :heading and own.month == 0 and own.day < last_day
+  has_moved_on =
+    since.first_where(date => date.month > 0) is some(last) and last.is_after_month_of(top)
+  @month_source == :heading and own.month == 0 and (own.day < last_day or has_moved_on)
+}
+
+fn Parts.is_after_month_of(self, other: Parts) -> Bool {
+  years_on = if min(@year, other.year) > 0 { @year - other.year } else { 0 }
+  other.month > 0 and 12 * years_on + @month > other.month
 }
 
 fn Book.last_dated(self, index: Size) -> Size? {
