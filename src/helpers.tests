@@ -1,5 +1,6 @@
 import ./records { Expansion }
 import ./transcript
+import ./worksheet
 
 // Expands a register with one column besides its numbers. The declarations come first, and take no
 // line numbers from the lines, which count from 1. A row gets its position as its number, unless it
@@ -32,4 +33,11 @@ pub fn values_of(kind: Str, lines: [Str], declarations: [Str] = []) -> List<Text
 
 pub fn queries_of(kind: Str, lines: [Str], declarations: [Str] = []) -> List<Text> {
   expand_column(kind, lines, declarations).queries.map(query => "{query}")
+}
+
+pub fn worksheet_of(lines: [Str]) -> List<Text> {
+  register = transcript.read(lines.join("\n"))
+  var out = List<u8>()
+  worksheet.write(register, records.expand(register), bytes => out.extend(bytes))
+  out.utf8_lossy().lines().map(line => copy line)
 }

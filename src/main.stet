@@ -6,10 +6,12 @@ import ./correction { Correction }
 import ./records
 import ./sheet
 import ./transcript
+import ./worksheet
 
 // Expands the shortcuts in a transcribed museum register into complete specimen records.
 type Command =
   | expand(register: cli.FileOrDash, Output)      // print one CSV record for each specimen
+  | queries(register: cli.FileOrDash)             // print a worksheet of the cells that are queried
   | affected(register: cli.FileOrDash, Proposal)  // list the records that a correction would change
 
 data Output {
@@ -41,6 +43,11 @@ fn expand(file: cli.FileOrDash, output: Output) {
   for query in expansion.queries { tell("{query}") }
 }
 
+fn list_queries(file: cli.FileOrDash) {
+  register = transcript.read(read_transcript(file))
+  io.with_stdout(add => worksheet.write(register, records.expand(register), add))
+}
+
 fn list_affected(file: cli.FileOrDash, proposal: Proposal) {
   text = read_transcript(file)
   register = transcript.read(text)
@@ -67,6 +74,7 @@ fn tell(message: Str) { Log.line("unditto: {system.unquoted_line(message)}") }
 fn run(command: Command) {
   match command {
     :expand(file, output) => expand(file, output)
+    :queries(file) => list_queries(file)
     :affected(file, proposal) => list_affected(file, proposal)
   }
 }

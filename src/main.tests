@@ -125,3 +125,33 @@ test "correcting a month affects every date whose mark stands for it" with scena
     ]
   })
 }
+
+const queried = """
+  @columns No: number | Locality: place | Date: date
+  @missing-year above
+  @missing-month above
+  @page 40
+  201 | Kes[?] | 28 Dec 1887
+  202-4 | " | 2 Jan
+  205a-b | same place, 300 ft | 4
+  @page 41
+  206 | same place as 201 | Feb
+  207 |  | 9 Feb
+  """
+
+test "queries lists the cells that hold up most records first" with scenarios {
+  listed = """
+    @note page 40, line 6, Date, 6 records: the date steps back, so a new month or year may have begun
+    6 | 202-4 | Date | 2 Jan |
+    @note page 40, line 5, Locality, 5 records: illegible
+    5 | 201 | Locality | Kes[?] |
+    @note page 40, line 7, No, 1 record: not a number, a range or a rising list of them
+    7 | 205a-b | No | 205a-b |
+    @note page 40, line 7, Locality, 1 record: the same-place note has more to it than a specimen's number
+    7 | 205a-b | Locality | same place, 300 ft |
+
+    """
+  with_tool(() => {
+    expect run_command("queries -", input: queried) == CommandResult { stdout: listed }
+  })
+}

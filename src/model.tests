@@ -2,6 +2,7 @@
 // parses anything. It answers each cell by looking back up the page, as a curator would.
 import csv
 import ./correction { Correction }
+import ./helpers { worksheet_of }
 import ./records
 import ./sheet
 import ./transcript
@@ -617,4 +618,24 @@ test "a corrected cell affects what retyping its row would" (book: Book, at: u8,
   proposed = Correction { at: index + first_line, column: copy column, text }
   expect listed_records(book.text(), proposed)
     == differing_records(book.text(), proposed.at, mark.text + cells.join("|"))
+}
+
+const column_names: [Str; 4] = ["No", "Place", "Date", "Name"]
+
+test "the worksheet counts the rows of the sheet that cite a query on each cell" (book: Book) {
+  rows = sheet_rows(book.text())
+  var expected = List<(Int, Text)>()
+  for index in 0..book.items.size {
+    line = "line {index + first_line}"
+    page = if book.items[..index].has(:page) { "page p, " } else { "" }
+    for column in 1..4 {
+      count = rows.count(row => row[7 + 3 * column].contains("{line}:"))
+      note = "@note {page}{line}, {column_names[column]}, {count.with_noun("record", "records")}"
+      if count > 0 { expected.push((count, note)) }
+    }
+  }
+
+  notes = worksheet_of([book.text()]).filter(line => line.has('@') and not line.contains(", No,"))
+  expect notes.map(note => copy note.cut(':').0)
+    == expected.sorted_by(((count, _)) => -count).map(((_, note)) => note)
 }

@@ -72,8 +72,7 @@ pub fn expand(register: Register) -> Expansion {
       and entry.runs == cells.read_numbers(entry.written_number, register.conventions)
   }
 
-  number_index = register.columns.find_where(each_column => each_column.kind is :number)
-    else panic("a register has a column of numbers")
+  number_index = register.number_index()
   number_column = register.columns[number_index].name
   var entries =
     specimen_lines(register.lines).map(index => new_entry(register, index, number_index))

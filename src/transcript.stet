@@ -26,6 +26,20 @@ pub data Register {
   lines: List<Line> = [],
 }
 
+// The row, heading or gap that's on this line of the transcript.
+pub fn Register.line_at(self, at: Int) -> read Line? {
+  line = try @lines.get(@lines.partition_point(earlier => earlier.at < at))
+  if line.at == at { line } else { none }
+}
+
+// A row's number as it's typed. Any other line's is empty.
+pub fn Register.written_number(self, line: Line) -> Text { line.cells[@number_index()] else "" }
+
+pub fn Register.number_index(self) -> Size {
+  @columns.find_where(column => column.kind is :number)
+    else panic("a register has a column of numbers")
+}
+
 // A fault in the typing of the transcript, as opposed to a doubt about what the register says.
 pub data Mistake { at: Int, message: Text }
 pub data Malformed { mistakes: List<Mistake> }

@@ -1,0 +1,45 @@
+import ./helpers { worksheet_of }
+
+test "a heading has no number, a gap has only a note, and a cell's reasons are sorted" {
+  expect worksheet_of([
+    "@columns Date: date | No: number",
+    "@heading Date: [?] May 87",
+    `" | 1-2`,
+    "@gap",
+    `" | 3`,
+    "1890 | 3",
+  ])
+    == [
+      "@note line 2, Date, 2 records: illegible; the century isn't certain (see @years)",
+      "2 |  | Date | [?] May 87 |",
+      "@note line 4, Date, 1 record: part of the register is missing here",
+      "@note line 6, No, 1 record: 3 is also on line 5",
+      "6 | 3 | No | 3 |",
+    ]
+}
+
+test "the cells of one line come in declared order, and a number counts its whole row" {
+  expect worksheet_of(["@columns Z | No: number | A", "z | 2, 7 | a", "[?] | 1-3, 7 | [?]"]) == [
+    "@note line 3, Z, 4 records: illegible",
+    "3 | 1-3, 7 | Z | [?] |",
+    "@note line 3, No, 4 records: 2 is also on line 2; 7 is also on line 2",
+    "3 | 1-3, 7 | No | 1-3, 7 |",
+    "@note line 3, A, 4 records: illegible",
+    "3 | 1-3, 7 | A | [?] |",
+  ]
+}
+
+test "a crossed-out cell is listed on its own page, for the records that follow it" {
+  expect worksheet_of([
+    "@columns No: number | Name",
+    "@crossed-out follow",
+    "@page 4v",
+    "[x] 1-9 | [?]",
+    "@page 5",
+    "1 | do.",
+  ]) == ["@note page 4v, line 4, Name, 1 record: illegible", "4 | 1-9 | Name | [?] |"]
+}
+
+test "a register without queries has an empty worksheet" {
+  expect worksheet_of(["@columns No: number | Name", "[x] 1 | [?]", "@gap", "2 | Oak"]) == []
+}
