@@ -49,14 +49,11 @@ fn with_cell(take register: Register, at: Int, name: Str, text: Str) -> Register
   position = register.lines.find_where(line => line.at == at and line.cells[index] is not none)
     else fail unusable("line {at} has no cell for {name}")
   cell = unicode.trim(text)
-  if index == 0 and register.lines[position].kind is :entry and not transcript.can_begin_row(cell) {
-    fail unusable("to begin a row with [x], [+] or @, correct the whole line")
-  }
-
-  register.lines[position].cells[index] = cell
-  line = register.lines[position]
-  register.check_ranges(line.flags, line.cells) catch e {
-    fail unusable("with the correction, line {at}: {e.message}")
+  match register.refusal(register.lines[position], index, cell) {
+    some(:changes_line) =>
+      fail unusable("to begin a row with [x], [+] or @, correct the whole line")
+    some(refusal) => fail unusable("with the correction, line {at}: {refusal.message}")
+    none => register.lines[position].cells[index] = cell
   }
 
   register

@@ -93,7 +93,10 @@ fn Reader.add(edit self, at: Int, line: Str) {
   (flags, body) = read_flags(line)
   directive = body.strip_prefix("@") else {
     row = read_row(@columns(), body)
-    @register.check_ranges(flags, row)
+    if row[@register.number_index()] is some(number) and @register.is_too_long(flags, number) {
+      fail refused(Refusal.long_range.message)
+    }
+
     return @push(at, :entry, flags, row)
   }
 
@@ -155,9 +158,7 @@ fn read_flags(line: Str) -> (Flags, Str) {
 }
 
 // Whether this would be read as a row's first cell, and not as a flag or a directive.
-pub fn can_begin_row(cell: Str) -> Bool {
-  read_flags(cell).0 == Flags {} and not cell.starts_with("@")
-}
+fn can_begin_row(cell: Str) -> Bool { read_flags(cell).0 == Flags {} and not cell.starts_with("@") }
 
 fn read_row(columns: [Column], row: Str) -> List<Text?> {
   cells = split_cells(row)
@@ -168,14 +169,21 @@ fn read_row(columns: [Column], row: Str) -> List<Text?> {
   cells.map(cell => some(cell))
 }
 
-// Fails if this row would get records for a range that's too long to be anything but a slip.
-pub fn Register.check_ranges(self, flags: Flags, row: [Text?]) {
-  if flags.is_crossed_out { return }
-  for index, column in @columns {
-    if column.kind is :number and row[index] is some(cell) and has_long_range(cell, @conventions) {
-      fail refused("the range is too long")
-    }
-  }
+// Whether a row would get records for a range that's too long to be anything but a slip.
+fn Register.is_too_long(self, flags: Flags, number: Str) -> Bool {
+  not flags.is_crossed_out and has_long_range(number, @conventions)
+}
+
+pub table Refusal | message: Str {
+  changes_line    | "a row's first cell can't begin with [x], [+] or @"
+  long_range      | "the range is too long"
+}
+
+// Why this text can't be put in a cell of the line, if it can't.
+pub fn Register.refusal(self, line: Line, column: Size, cell: Str) -> Refusal? {
+  if column == 0 and line.kind is :entry and not can_begin_row(cell) { return :changes_line }
+  if @columns[column].kind is :number and @is_too_long(line.flags, cell) { return :long_range }
+  none
 }
 
 // Reads `Locality: Skye | Collector: J. Smith`.
