@@ -20,10 +20,14 @@ pub data Page { name: Text = "", at: Int = 0 }
 // column, which is none if the line isn't an entry, and doesn't name that column.
 pub data Line { at: Int, page: Page, kind: LineKind, flags: Flags, cells: List<Text?> }
 
+// A cell, by its line number in the transcript and its column's position.
+pub data Address { at: Int, column: Size }
+
 pub data Register {
   columns: List<Column> = [],
   conventions: Conventions = Conventions {},
   lines: List<Line> = [],
+  readings: Map<Address, Text>? = none,  // a curator's, or none if there's no file of answers
 }
 
 // The row, heading or gap that's on this line of the transcript.
@@ -58,8 +62,8 @@ pub fn read(text: Str) -> Register {
   claim if succeeds { are_in_order(result.lines) }
 
   var reader = Reader {}, mistakes = List<Mistake>()
-  for index, line in text.trim_prefix("\u{feff}").lines() {
-    reader.add(index + 1, unicode.trim(line)) catch e {
+  for index, line in lines_of(text) {
+    reader.add(index + 1, line) catch e {
       mistakes.push(Mistake { at: index + 1, message: e.message })
 
       // Without its columns, every later row would look like a mistake too.
@@ -75,6 +79,16 @@ pub fn read(text: Str) -> Register {
   reader.register
 }
 
+pub fn lines_of(text: Str) -> List<Str> {
+  text.trim_prefix("\u{feff}").lines().map(line => unicode.trim(line))
+}
+
+pub fn check_ending(line: Str) {
+  if line.has('\r') {
+    fail refused("lines have to end in LF or CR LF, and not in CR alone")
+  }
+}
+
 fn Reader.add(edit self, at: Int, line: Str) {
   // It adds at most one line, which has this number, the current page and its own flags.
   spec had = old @register.lines
@@ -86,9 +100,7 @@ fn Reader.add(edit self, at: Int, line: Str) {
       and added.flags == read_flags(line).0)
 
   if line.is_empty() { return }
-  if line.has('\r') {
-    fail refused("lines have to end in LF or CR LF, and not in CR alone")
-  }
+  check_ending(line)
 
   (flags, body) = read_flags(line)
   directive = body.strip_prefix("@") else {
@@ -203,7 +215,7 @@ fn read_heading(columns: [Column], heading: Str) -> List<Text?> {
   cells
 }
 
-fn split_cells(row: Str) -> List<Text> { row.split('|').map(cell => copy unicode.trim(cell)) }
+pub fn split_cells(row: Str) -> List<Text> { row.split('|').map(cell => copy unicode.trim(cell)) }
 
 fn read_columns(declaration: Str) -> List<Column> {
   var columns = List<Column>()
