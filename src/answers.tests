@@ -1,3 +1,6 @@
+import ./records
+import ./sheet
+
 const typed = """
   @columns Name | No: number | Place
   @heading Name: O[?] | Place:
@@ -85,5 +88,58 @@ test "every mistake is listed" {
       "7: a blank cell can't be answered, except in the column of numbers",
       "8: a row's first cell can't begin with [x], [+] or @",
       "9: the range is too long",
+    ]
+}
+
+// Each entry's value, and the columns that trace it, in a register whose first row is on line 2.
+fn traced(kind: Str, lines: [Str], given: [Str]) -> List<Text> {
+  var register = transcript.read("@columns Cell: {kind} | No: number\n{lines.join("\n")}")
+  expect apply(given.join("\n"), edit register) == []
+  records.expand(register).entries.map(entry => {
+    cells = sheet.cells_after_number(entry)
+    copy "{cells[0]} <{cells.last_items(4).join(", ")}>".trim()
+  })
+}
+
+test "a ditto beneath an illegible value stays unknown until one of the two is answered" {
+  lines: List<Str> = ["[?] | 1", "do | 2", "do | 3"]
+  expect traced("text", lines, ["2 | 1 | Cell | [?] | Rum"]).first_items(2)
+    == ["Rum <[?], answered, answer to line 2, Cell>", "Rum <do, ditto, answer to line 2, Cell>"]
+  expect traced("text", lines, ["3 | 2 | Cell | do | Rum"]) == [
+    "<[?], unknown, line 2: illegible, >",
+    "Rum <do, answered, answer to line 3, Cell>",
+    "Rum <do, ditto, answer to line 3, Cell>",
+  ]
+}
+
+test "a reading may itself be queried, in the old words" {
+  expect traced("text", ["Rum | 1", "do | 2"], ["2 | 1 | Cell | Rum | R[?]", "2 | 1 | No | 1 | ?"])
+    == ["<Rum, unknown, line 2: illegible, Cell; No>", "<do, unknown, line 2: illegible, >"]
+  source = "year line 2: illegible; month answer to line 2"
+  expect traced("date", ["[?] | 1", "do | 2"], ["2 | 1 | Cell | [?] | May 188[?]"]) == [
+    "XXXX-05 <[?], partly unknown, {source}, Cell>",
+    "XXXX-05 <do, partly unknown, {source}, Cell>",
+  ]
+}
+
+test "what a mark in a reading repeats isn't cited as that answer" {
+  expect traced(
+    "words",
+    ["Ben line 3 | 1", "[?] | 2", "do do | 3"],
+    ["3 | 2 | Cell | [?] | do. do. do. N"],
+  )
+    == [
+      "Ben line 3 <Ben line 3, written, line 2, >",
+      "Ben line 3 N <[?], answered, Ben line 2; line line 2; 3 line 2; N answer to line 3, Cell>",
+      "Ben line <do do, ditto, line 2, >",
+    ]
+}
+
+test "a note finds a row by its answered number, and cites that row's place as it's typed" {
+  expect traced("place", ["Rum | 1", "ibid as 7 | 2", "ibid as 1 | 3"], ["2 | 1 | No | 1 | 6-8"])
+    == [
+      "Rum <Rum, written, line 2, No>",
+      "Rum <ibid as 7, same place, line 2, >",
+      "<ibid as 1, unknown, line 4: the number in the note isn't on exactly one line above, >",
     ]
 }

@@ -179,6 +179,10 @@ pub fn Date.doubts(self) -> List<Doubt> {
   [@year, @month, @day].filter_map(part => if part is :unknown(doubt) { doubt } else { none })
 }
 
+pub fn Date.known_lines(self) -> List<Int> {
+  [@year, @month, @day].filter_map(part => if part is :known(_, at) { at } else { none })
+}
+
 // ISO 8601, with an X for each unknown digit, as in 1887-05, 1887-05-03 or XXXX-05-03.
 pub fn Date.iso_text(self) -> Text {
   var text = digits(@year, 4)
@@ -191,13 +195,14 @@ fn digits(part: Part, width: Size) -> Text {
   if part is :known(number, _) { number.zero_pad(width) } else { "X".repeat(width) }
 }
 
-pub fn Date.source(self) -> Text {
+// `cite` names the source of a part that's known from this line.
+pub fn Date.source(self, cite: fn(Int) -> Text) -> Text {
   var names = List<Text>(), sources = List<Text>()
   for (name, part) in [("year", @year), ("month", @month), ("day", @day)] {
     match part {
       :absent => continue
       :unknown(doubt) => sources.push("{doubt}")
-      :known(_, at) => sources.push("line {at}")
+      :known(_, at) => sources.push(cite(at))
     }
 
     names.push(name)

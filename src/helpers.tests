@@ -22,7 +22,7 @@ pub fn expand_column(kind: Str, lines: [Str], declarations: [Str] = []) -> Expan
 pub fn traced(kind: Str, lines: [Str], declarations: [Str] = []) -> List<Text> {
   expand_column(kind, lines, declarations).entries.map(entry => {
     field = entry.fields[0]
-    copy "{field.value.known_text()} <{field.how.label}, {field.value.source()}>".trim()
+    copy "{field.value.known_text()} <{field.how.label}, {field.source()}>".trim()
   })
 }
 

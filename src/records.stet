@@ -16,12 +16,22 @@ pub table How    | label: Str {
   partly_ditto   | "partly ditto"
   same_place     | "same place"
   completed      | "completed"
+  answered       | "answered"
   blank          | "blank"
   unknown        | "unknown"
   partly_unknown | "partly unknown"
 }
 
-pub data Field { written: Text, value: Value, how: How }
+pub data Field {
+  written: Text,
+  value: Value,
+  how: How,
+  cited_answers: List<Int>,  // the lines whose answers supplied any of the value
+}
+
+pub fn Field.source(self) -> Text {
+  @value.source(at => if @cited_answers.has(at) { "answer to line {at}" } else { "line {at}" })
+}
 
 // A range isn't spelled out here, so that memory doesn't grow with its length. An entry whose
 // number can't be read has no runs, and stands for one record without a number.
@@ -33,6 +43,7 @@ pub data Entry {
   written_number: Text,
   runs: List<Run>,
   fields: List<Field>,
+  answered: List<Text>? = none,  // the columns that rest on answers, if there's a file of them
 }
 
 // Something that a curator should check against the book.
@@ -48,6 +59,7 @@ pub data Expansion {
   columns: List<Column>,
   entries: List<Entry>,
   queries: List<Query>,
+  has_answers: Bool,  // whether there's a file of them, even an empty one
 }
 
 spec fn gets_records(line: Line) -> Bool { line.kind is :entry and not line.flags.is_crossed_out }
@@ -69,7 +81,10 @@ pub fn expand(register: Register) -> Expansion {
   claim every entry in result.entries {
     register.columns.find_where(each => each.kind is :number) is some(index)
       and entry.is_of(register, entry.position, index)
-      and entry.runs == cells.read_numbers(entry.written_number, register.conventions)
+      and entry.runs == cells.read_numbers(
+        register.reading(entry.at, index) else entry.written_number,
+        register.conventions,
+      )
   }
 
   number_index = register.number_index()
@@ -87,12 +102,17 @@ pub fn expand(register: Register) -> Expansion {
     if index != number_index { add_fields(edit entries, register, index, specimens) }
   }
 
+  has_answers = register.readings is not none
+  if has_answers {
+    for edit entry in entries { entry.answered = answered_columns(entry, register) }
+  }
+
   columns = register.columns.filter(each_column => each_column.kind is not :number)
   var queries = number_queries(entries, number_column)
     + clash_queries(specimens, register.lines, number_column)
     + value_queries(entries, columns)
   queries.sort_by_int(query => query.at)
-  Expansion { number_column, columns, entries, queries }
+  Expansion { number_column, columns, entries, queries, has_answers }
 }
 
 // The positions of the lines that get records.
@@ -114,7 +134,8 @@ fn specimen_lines(lines: [Line]) -> List<Size> {
 fn new_entry(register: Register, position: Size, number_index: Size) -> Entry {
   line = register.lines[position]
   written_number = line.cells[number_index] else panic("an entry has every cell")
-  runs = cells.read_numbers(written_number, register.conventions)
+  number = register.reading(line.at, number_index) else written_number
+  runs = cells.read_numbers(number, register.conventions)
   is_inserted = line.flags.is_inserted
   Entry {
     position,
@@ -174,8 +195,31 @@ fn add_fields(
     index = entry.position
     written = register.lines[index].cells[column_index] else panic("an entry has every cell")
     value = resolved[index]
-    entry.fields.push(Field { written, how: how(slots[index], value), value })
+    entry.fields.push(Field {
+      written,
+      how: how(slots[index], value, register.is_answered(entry.at, column_index)),
+      cited_answers: cited_answers(value, register, column_index),
+      value,
+    })
   }
+}
+
+fn cited_answers(value: Value, register: Register, column_index: Size) -> List<Int> {
+  if register.readings is none { return [] }
+  value.known_lines().filter(at => register.is_answered(at, column_index))
+}
+
+// The columns whose cell is answered, or whose source cites an answer.
+fn answered_columns(entry: Entry, register: Register) -> List<Text> {
+  var cites_answer = entry.fields.map(field => not field.cited_answers.is_empty())
+  cites_answer.insert(register.number_index(), false)
+
+  var names = List<Text>()
+  for index, each_column in register.columns {
+    if cites_answer[index] or register.is_answered(entry.at, index) { names.push(each_column.name) }
+  }
+
+  names
 }
 
 fn slots_of(register: Register, column_index: Size) -> List<Slot> {
@@ -202,7 +246,11 @@ fn slot_of(line: Line, column_index: Size, register: Register) -> Slot {
   }
 
   claim if line.kind is not :gap and line.cells[column_index] is some(written) {
-    result.cell == cells.read(written, register.columns[column_index].kind, register.conventions)
+    result.cell == cells.read(
+      register.reading(line.at, column_index) else written,
+      register.columns[column_index].kind,
+      register.conventions,
+    )
   }
 
   // A gap counts as a heading, since the missing lines may have had one.
@@ -213,7 +261,8 @@ fn slot_of(line: Line, column_index: Size, register: Register) -> Slot {
   }
 
   written = line.cells[column_index] else return slot
-  cell = cells.read(written, register.columns[column_index].kind, register.conventions)
+  text = register.reading(line.at, column_index) else written
+  cell = cells.read(text, register.columns[column_index].kind, register.conventions)
   Slot { ..slot, cell, layer: layer_of(line, register.conventions) }
 }
 
@@ -222,9 +271,10 @@ fn layer_of(line: Line, conventions: Conventions) -> Layer {
   if line.flags.is_inserted { :insertion } else { :original }
 }
 
-fn how(slot: Slot, value: Value) -> How {
+fn how(slot: Slot, value: Value, is_answered: Bool) -> How {
   if value is :unknown(_) { return :unknown }
   if not value.doubts().is_empty() { return :partly_unknown }
+  if is_answered { return :answered }
   match slot.cell {
     :blank => :blank
     :doubtful(_) => :unknown

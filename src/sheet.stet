@@ -37,6 +37,7 @@ pub fn header_after_number(expansion: Expansion) -> List<Text> {
     header.append(["{name} (written)", "{name} (how)", "{name} (source)"])
   }
 
+  if expansion.has_answers { header.push("(answered)") }
   header
 }
 
@@ -45,9 +46,10 @@ pub fn cells_after_number(entry: Entry) -> List<Text> {
   inserted = if entry.is_inserted { "yes" } else { "no" }
   cells.append([entry.page, "{entry.at}", inserted, entry.written_number])
   for field in entry.fields {
-    cells.append([field.written, field.how.label, field.value.source()])
+    cells.append([field.written, field.how.label, field.source()])
   }
 
+  if entry.answered is some(names) { cells.push(names.join("; ")) }
   cells
 }
 

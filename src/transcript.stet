@@ -36,6 +36,15 @@ pub fn Register.line_at(self, at: Int) -> read Line? {
   if line.at == at { line } else { none }
 }
 
+pub fn Register.reading(self, at: Int, column: Size) -> Str? {
+  readings = try @readings
+  (try readings.get(Address { at, column }))[..]
+}
+
+pub fn Register.is_answered(self, at: Int, column: Size) -> Bool {
+  @reading(at, column) is not none
+}
+
 // A row's number as it's typed. Any other line's is empty.
 pub fn Register.written_number(self, line: Line) -> Text { line.cells[@number_index()] else "" }
 

@@ -383,15 +383,25 @@ pub fn Value.known_text(self) -> Text {
   }
 }
 
-pub fn Value.source(self) -> Text {
+// `cite` names the source of what's known from this line.
+pub fn Value.source(self, cite: fn(Int) -> Text) -> Text {
   match self {
     :blank(at) => "line {at}"
     :text(pieces) => {
-      if pieces.all(piece => piece.at == pieces[0].at) { return "line {pieces[0].at}" }
-      pieces.map(piece => "{piece.text} line {piece.at}").join("; ")
+      if pieces.all(piece => piece.at == pieces[0].at) { return cite(pieces[0].at) }
+      pieces.map(piece => "{piece.text} {cite(piece.at)}").join("; ")
     }
     :unknown(doubt) => "{doubt}"
-    :date(date) => date.source()
+    :date(date) => date.source(cite)
+  }
+}
+
+// The line that supplied each known word or part.
+pub fn Value.known_lines(self) -> List<Int> {
+  match self {
+    :blank(_) | :unknown(_) => []
+    :text(pieces) => pieces.map(piece => piece.at)
+    :date(date) => date.known_lines()
   }
 }
 
