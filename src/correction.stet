@@ -14,7 +14,8 @@ pub data Unusable { message: Text }
 
 fn unusable(message: Str) -> Unusable { Unusable { message } }
 
-// `register` is what was read from `original`.
+// `register` is what was read from `original`. The result has no answers, since they may not fit
+// it.
 pub fn apply(correction: Correction, original: Str, register: Register) -> Register {
   var lines = original.lines()
   if not (1 <= correction.at <= lines.size) { fail unusable("there's no line {correction.at}") }
@@ -56,6 +57,7 @@ fn with_cell(take register: Register, at: Int, name: Str, text: Str) -> Register
     none => register.lines[position].cells[index] = cell
   }
 
+  register.readings = none
   register
 }
 

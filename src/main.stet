@@ -2,58 +2,83 @@
 import cli
 import io
 import system
+import ./answers
 import ./correction { Correction }
 import ./records
 import ./sheet
-import ./transcript
+import ./transcript { Mistake, Register }
 import ./worksheet
 
 // Expands the shortcuts in a transcribed museum register into complete specimen records.
 type Command =
   | expand(register: cli.FileOrDash, Output)      // print one CSV record for each specimen
-  | queries(register: cli.FileOrDash)             // print a worksheet of the cells that are queried
+  | queries(register: cli.FileOrDash, Answered)   // print a worksheet of the cells that are queried
   | affected(register: cli.FileOrDash, Proposal)  // list the records that a correction would change
 
 data Output {
   spreadsheet: Bool,  // stop a spreadsheet from changing dates and numbers, or running formulas
+  answers: cli.FileOrDash?,  // a worksheet with a curator's readings
+}
+
+data Answered {
+  answers: cli.FileOrDash?,  // a worksheet with a curator's readings
 }
 
 data Proposal {
-  line: Int,        // the line of the transcript to correct
-  column: Text?,    // correct only this cell, and not the whole line
-  to: cli.AnyText,  // what it should say
+  line: Int,                 // the line of the transcript to correct
+  column: Text?,             // correct only this cell, and not the whole line
+  to: cli.AnyText,           // what it should say
+  answers: cli.FileOrDash?,  // a worksheet with a curator's readings
 }
 
 Command is cli.Cli
+Output is cli.Cli { answers as "--answers FILE" }
+Answered is cli.Cli { answers as "--answers FILE" }
 
 Proposal is cli.Cli {
-  line as "--line N", column as "--column NAME", to as "--to TEXT"
+  line as "--line N", column as "--column NAME", to as "--to TEXT", answers as "--answers FILE"
 }
 
-fn read_transcript(file: cli.FileOrDash) -> Text {
-  io.reader_or_stdin(file.path()).read_all().into_text() else fail NotUtf8 {}
+// `register` is what was read from `text`, with the answers applied.
+data Input { text: Text, answers: Text?, register: Register }
+
+type InputError = both_on_stdin | transcript_not_utf8 | answers_not_utf8 | mistaken(List<Mistake>)
+
+fn read_input(file: cli.FileOrDash, answers_file: cli.FileOrDash?) -> Input {
+  var answer_bytes: List<u8>? = none
+  if answers_file is some(given) {
+    if file.path() is none and given.path() is none { fail InputError.both_on_stdin }
+    answer_bytes = read_all(given)
+  }
+
+  text = read_all(file).into_text() else fail InputError.transcript_not_utf8
+  var register = transcript.read(text)
+  bytes = answer_bytes else return Input { text, answers: none, register }
+  answer_text = bytes.into_text() else fail InputError.answers_not_utf8
+  mistakes = answers.apply(answer_text, edit register)
+  if not mistakes.is_empty() { fail InputError.mistaken(mistakes) }
+  Input { text, answers: answer_text, register }
 }
 
-type NotUtf8 {}
+fn read_all(file: cli.FileOrDash) -> List<u8> { io.reader_or_stdin(file.path()).read_all() }
 
 fn expand(file: cli.FileOrDash, output: Output) {
-  expansion = records.expand(transcript.read(read_transcript(file)))
+  expansion = records.expand(read_input(file, output.answers).register)
   audience: sheet.Audience = if output.spreadsheet { :spreadsheet } else { :program }
   io.with_stdout(add => sheet.write(expansion, audience, add))
   for query in expansion.queries { tell("{query}") }
 }
 
-fn list_queries(file: cli.FileOrDash) {
-  register = transcript.read(read_transcript(file))
+fn list_queries(file: cli.FileOrDash, answered: Answered) {
+  register = read_input(file, answered.answers).register
   io.with_stdout(add => worksheet.write(register, records.expand(register), add))
 }
 
 fn list_affected(file: cli.FileOrDash, proposal: Proposal) {
-  text = read_transcript(file)
-  register = transcript.read(text)
+  input = read_input(file, proposal.answers)
   proposed = Correction { at: proposal.line, column: proposal.column, text: proposal.to.text() }
-  after = records.expand(correction.apply(proposed, text, register))
-  before = records.expand(register)
+  after = records.expand(corrected(input, proposed))
+  before = records.expand(input.register)
 
   var count = 0
   io.with_stdout(add => correction.each_affected(before, after, line => {
@@ -69,13 +94,36 @@ fn list_affected(file: cli.FileOrDash, proposal: Proposal) {
   tell("{count.with_noun("record", "records")} would be affected")
 }
 
+// The register with the correction, and with the answers that still fit it.
+fn corrected(input: Input, proposed: Correction) -> Register {
+  var register = correction.apply(proposed, input.text, input.register)
+  answer_text = input.answers else return register
+  for mistake in answers.apply(answer_text, edit register) {
+    tell("answers line {mistake.at}: no longer fits after the correction, so it's left out")
+  }
+
+  register
+}
+
 fn tell(message: Str) { Log.line("unditto: {system.unquoted_line(message)}") }
 
 fn run(command: Command) {
   match command {
     :expand(file, output) => expand(file, output)
-    :queries(file) => list_queries(file)
+    :queries(file, answered) => list_queries(file, answered)
     :affected(file, proposal) => list_affected(file, proposal)
+  }
+}
+
+fn report(error: InputError) -> u8 {
+  match error {
+    :both_on_stdin => io.report(2, "unditto: only one of the two files can be standard input")
+    :transcript_not_utf8 => io.report(1, "unditto: the transcript has to be saved as UTF-8")
+    :answers_not_utf8 => io.report(1, "unditto: the answers have to be saved as UTF-8")
+    :mistaken(mistakes) => {
+      for mistake in mistakes { tell("answers line {mistake.at}: {mistake.message}") }
+      1
+    }
   }
 }
 
@@ -91,7 +139,7 @@ fn main() -> u8 {
         tell(unusable.message)
         return 2
       }
-      NotUtf8(_) => return io.report(1, "unditto: the transcript has to be saved as UTF-8")
+      InputError(error) => return report(error)
       io.Error(reason) => return io.report(2, "unditto: {reason}")
     }
   }

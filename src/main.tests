@@ -155,3 +155,151 @@ test "queries lists the cells that hold up most records first" with scenarios {
     expect run_command("queries -", input: queried) == CommandResult { stdout: listed }
   })
 }
+
+const readings = """
+  @note checked against the book
+  5 | 201 | Locality | Kes[?] | Keswick
+  6 | 202-4 | date | 2 Jan | 2 Jan 1888
+
+  7 | 205a-b | No | 205a-b | 205a, 205b
+  7 | 205a-b | Locality | same place, 300 ft |
+  """
+
+// The two texts are in the files r and a.
+fn with_answers(typed: Str, given: [u8], scene: fn()) {
+  with_tool(() => {
+    scenarios.write_file("r", typed)
+    scenarios.write_file("a", given)
+    scene()
+  })
+}
+
+test "the lines beneath an answer follow from it, and cite it" with scenarios {
+  expected: List<Text> = [
+    `No,Locality,Date,(page),(line),(inserted),No (written),Locality (written),Locality (how),Locality (source),Date (written),Date (how),Date (source),(answered)`,
+    `201,Keswick,1887-12-28,40,5,no,201,Kes[?],answered,answer to line 5,28 Dec 1887,written,line 5,Locality`,
+    `202,Keswick,1888-01-02,40,6,no,202-4,"""",ditto,answer to line 5,2 Jan,answered,answer to line 6,Locality; Date`,
+    `203,Keswick,1888-01-02,40,6,no,202-4,"""",ditto,answer to line 5,2 Jan,answered,answer to line 6,Locality; Date`,
+    `204,Keswick,1888-01-02,40,6,no,202-4,"""",ditto,answer to line 5,2 Jan,answered,answer to line 6,Locality; Date`,
+    `205a,,1888-01-04,40,7,no,205a-b,"same place, 300 ft",unknown,line 7: the same-place note has more to it than a specimen's number,4,completed,year answer to line 6; month answer to line 6; day line 7,No; Date`,
+    `205b,,1888-01-04,40,7,no,205a-b,"same place, 300 ft",unknown,line 7: the same-place note has more to it than a specimen's number,4,completed,year answer to line 6; month answer to line 6; day line 7,No; Date`,
+    `206,Keswick,1888-02,41,9,no,206,same place as 201,same place,answer to line 5,Feb,completed,year answer to line 6; month line 9,Locality; Date`,
+    `207,,1888-02-09,41,10,no,207,,blank,line 10,9 Feb,completed,year answer to line 6; month line 10; day line 10,Date`,
+  ]
+  with_answers(queried, readings, () => {
+    result = run_command("expand r --answers a")
+    expect result.stdout.lines().map(line => copy line) == expected
+    expect result.exit_code == 0
+    expect result.stderr
+      == "unditto: line 7, Locality: the same-place note has more to it than a specimen's number\n"
+  })
+}
+
+test "a heading or an insertion can be answered, and a reading can be a ditto" with scenarios {
+  typed: List<Str> = [
+    `@columns No: number | Species: words | Collector`,
+    `@heading Collector: A. L[?]`,
+    `1 | Quercus robur | "`,
+    `2 | "petraea | -do-`,
+    `[+] 2a | Sal[?] | E. Todd`,
+    `3 | " " | "`,
+    `4 | [?] | `,
+    `5 | " | "`,
+  ]
+  given: List<Str> = [
+    `2 |  | Collector | A. L[?] | A. Ley`,
+    `4 | 2 | Species | "petraea | " petraea`,
+    `4 | 2 | Collector | -do- | "`,
+    `5 | 2a | Species | Sal[?] | Salix alba`,
+  ]
+  expected: List<Text> = [
+    `No,Species,Collector,(page),(line),(inserted),No (written),Species (written),Species (how),Species (source),Collector (written),Collector (how),Collector (source),(answered)`,
+    `1,Quercus robur,A. Ley,,3,no,1,Quercus robur,written,line 3,"""",ditto,answer to line 2,Collector`,
+    `2,Quercus petraea,A. Ley,,4,no,2,"""petraea",answered,Quercus line 3; petraea answer to line 4,-do-,answered,answer to line 2,Species; Collector`,
+    `2a,Salix alba,E. Todd,,5,yes,2a,Sal[?],answered,answer to line 5,E. Todd,written,line 5,Species`,
+    `3,Quercus petraea,A. Ley,,6,no,3,""" """,ditto,Quercus line 3; petraea answer to line 4,"""",ditto,answer to line 2,Species; Collector`,
+    `4,,,,7,no,4,[?],unknown,line 7: illegible,,blank,line 7,`,
+    `5,,,,8,no,5,"""",unknown,line 7: illegible,"""",unknown,line 8: the cell that it repeats is blank,`,
+  ]
+  with_answers(typed.join("\n"), given.join("\n"), () => {
+    expect run_command("expand r --answers a").stdout.lines().map(line => copy line) == expected
+  })
+}
+
+test "queries lists what the answers leave open" with scenarios {
+  listed = """
+    @note page 40, line 7, Locality, 2 records: the same-place note has more to it than a specimen's number
+    7 | 205a-b | Locality | same place, 300 ft |
+
+    """
+  with_answers(queried, "", () => {
+    expect run_command("queries r --answers -", input: readings) == CommandResult { stdout: listed }
+  })
+}
+
+test "even an empty file of answers adds the last column" with scenarios {
+  with_answers("@columns No: number\n1", "", () => {
+    expect run_command("expand r --answers a") == CommandResult {
+      stdout: "No,(page),(line),(inserted),No (written),(answered)\n1,,2,no,1,\n",
+    }
+  })
+}
+
+test "every command refuses answers that are mistaken or can't be read" with scenarios {
+  command = each("expand", "queries", "affected --line 2 --to 1|Rum")
+  typed = "@columns No: number | Locality\n1 | Skye\n2 | [?]\n3 | [?]\n"
+  given = "@note written before row 2 was typed in\n3 | 3 | Locality | [?] | Mull\nMull"
+  with_answers(typed, given, () => {
+    listed = """
+      unditto: answers line 2: no longer fits: the number on line 3 is now `2`
+      unditto: answers line 3: expected 5 cells, but found 1
+
+      """
+    expect run_command("{command} r --answers a") == CommandResult { exit_code: 1, stderr: listed }
+    expect run_command("{command} - --answers a", input: typed + "4")
+      == CommandResult { exit_code: 1, stderr: "unditto: line 5: expected 2 cells, but found 1\n" }
+    expect run_command("{command} r --answers -", input: [0xff])
+      == CommandResult { exit_code: 1, stderr: "unditto: the answers have to be saved as UTF-8\n" }
+    expect run_command("{command} r --answers x")
+      == CommandResult { exit_code: 2, stderr: "unditto: \"x\": no such file or folder\n" }
+    expect run_command("{command} - --answers -", input: typed) == CommandResult {
+      exit_code: 2,
+      stderr: "unditto: only one of the two files can be standard input\n",
+    }
+  })
+}
+
+const left_out = "no longer fits after the correction, so it's left out"
+
+test "affected leaves out the answer to a cell that's corrected, and keeps the others"
+    with scenarios {
+  with_answers(queried, readings, () => {
+    result = run_command("affected r --answers a --line 5 --column Locality --to Kendal")
+    expect result.stdout.lines() == [
+      "201 (line 5): Locality: Keswick -> Kendal",
+      "202 (line 6): Locality: Keswick -> Kendal",
+      "203 (line 6): Locality: Keswick -> Kendal",
+      "204 (line 6): Locality: Keswick -> Kendal",
+      "206 (line 9): Locality: Keswick -> Kendal",
+    ]
+    expect result.stderr
+      == "unditto: answers line 2: {left_out}\nunditto: 5 records would be affected\n"
+    expect result.exit_code == 0
+  })
+}
+
+test "so it does an answer whose reading the correction would have refused" with scenarios {
+  with_answers("@columns No: number\n[x] 1", "2 | 1 | No | 1 | 1-9999999", () => {
+    expect run_command("affected r --answers a --line 2 --to 1") == CommandResult {
+      stdout: "1 (line 2): added\n",
+      stderr: "unditto: answers line 1: {left_out}\nunditto: 1 record would be affected\n",
+    }
+  })
+}
+
+test "a record that would only stop resting on an answer is affected" with scenarios {
+  with_answers("@columns No: number | A\n1 | [?]\n2 | do", "2 | 1 | A | [?] | Rum", () => {
+    expect run_command("affected r --answers a --line 2 --column A --to Rum").stdout.lines()[1]
+      == "2 (line 3): same values; A (source): answer to line 2 -> line 2; (answered): A -> (empty)"
+  })
+}
