@@ -1,11 +1,12 @@
 // Compares the program with a slow reading of README.md, on generated registers. The model never
 // parses anything. It answers each cell by looking back up the page, as a curator would.
 import csv
+import ./answers
 import ./correction { Correction }
 import ./helpers { worksheet_of }
 import ./records
 import ./sheet
-import ./transcript
+import ./transcript { Register }
 
 table Place  | text: Str          | named: Int? = none {
   skye       | "Skye"
@@ -95,6 +96,10 @@ fn Row.first_number(self, index: Int) -> Int {
   if @numbering is :reused { 10 } else { index * 10 }
 }
 
+fn Row.numbers(self, index: Int) -> Text {
+  "{@first_number(index)}-{@first_number(index) + @count - 1}"
+}
+
 fn Item.as_row(self) -> Row? {
   if self is :row(row) | :another_row(row) | :third_row(row) { row } else { none }
 }
@@ -106,7 +111,7 @@ fn Item.mark(self) -> Mark {
 fn Item.text(self, index: Int) -> Text {
   match self {
     :row(row) | :another_row(row) | :third_row(row) => {
-      numbers = "{row.first_number(index)}-{row.first_number(index) + row.count - 1}"
+      numbers = row.numbers(index)
       "{row.mark.text}{numbers} | {row.place.text} | {row.when.text} | {row.name.text}"
     }
     :heading(heading) => {
@@ -470,9 +475,11 @@ fn Book.expected(self) -> List<Text> {
   rows
 }
 
-fn sheet_rows(text: Str) -> List<List<Text>> {
+fn sheet_rows(text: Str) -> List<List<Text>> { rows_of(transcript.read(text)) }
+
+fn rows_of(register: Register) -> List<List<Text>> {
   var out = List<u8>()
-  sheet.write(records.expand(transcript.read(text)), :program, bytes => out.extend(bytes))
+  sheet.write(records.expand(register), :program, bytes => out.extend(bytes))
   csv.rows(out.utf8() else panic("the sheet is text"), ',').split_off(1)
 }
 
@@ -553,8 +560,10 @@ test "an insertion or a skipped line changes no older record" (
 fn differing_records(text: Str, at: Size, retyped: Str) -> List<Text> {
   var lines = text.lines()
   lines[at - 1] = retyped
-  before = sheet_rows(text)
-  after = sheet_rows(lines.join("\n"))
+  records_between(sheet_rows(text), sheet_rows(lines.join("\n")))
+}
+
+fn records_between(before: [List<Text>], after: [List<Text>]) -> List<Text> {
   differing = (before + after).filter(row => not before.has(row) or not after.has(row))
   names = differing.map(row => {
     "{if row[0].is_empty() { "no number" } else { row[0][..] }} (line {row[line_column]})"
@@ -565,7 +574,10 @@ fn differing_records(text: Str, at: Size, retyped: Str) -> List<Text> {
 
 fn listed_records(text: Str, proposed: Correction) -> List<Text> {
   register = transcript.read(text)
-  corrected = correction.apply(proposed, text, register)
+  listed_between(register, correction.apply(proposed, text, register))
+}
+
+fn listed_between(register: Register, corrected: Register) -> List<Text> {
   var listed = List<Text>()
   correction.each_affected(records.expand(register), records.expand(corrected), line => {
     listed.push(line.cut(':').0)
@@ -638,4 +650,141 @@ test "the worksheet counts the rows of the sheet that cite a query on each cell"
   notes = worksheet_of([book.text()]).filter(line => line.has('@') and not line.contains(", No,"))
   expect notes.map(note => copy note.cut(':').0)
     == expected.sorted_by(((count, _)) => -count).map(((_, note)) => note)
+}
+
+type ColumnIndex = Int where 0 <= it <= 3
+
+fn Book.cell(self, index: Size, column: ColumnIndex) -> Text? {
+  match column {
+    0 => @items[index].as_row().map(row => row.numbers(index))
+    1 => @place_cell(index)?.text
+    2 => @date_cell(index)?.text
+    else => @name_cell(index)?.text
+  }
+}
+
+// A curator finds that a cell says what `row` has in that column.
+data Finding { at: u8, column: ColumnIndex, row: Row }
+
+fn Item.retyped(self, finding: Finding) -> Item {
+  found = finding.row
+  match (self, @as_row(), finding.column) {
+    (_, some(row), 0) => :row(Row { ..row, numbering: found.numbering, count: found.count })
+    (_, some(row), 1) => :row(Row { ..row, place: found.place })
+    (_, some(row), 2) => :row(Row { ..row, when: found.when })
+    (_, some(row), 3) => :row(Row { ..row, name: found.name })
+    (:heading(heading), _, 1) => :heading(Heading { ..heading, place: found.place })
+    (:heading(heading), _, 2) => :heading(Heading { ..heading, when: found.when })
+    (:heading(heading), _, 3) => :heading(Heading { ..heading, name: found.name })
+    else => panic("the item has the cell")
+  }
+}
+
+// The same findings in two forms: typed into the book, and as answers, by their line and column.
+data Review { retyped: Book, answers: Map<(Int, Int), Text> = Map() }
+
+fn Book.review(self, findings: [Finding]) -> Review {
+  var review = Review { retyped: self }
+  if @items.is_empty() { return review }
+  for finding in findings {
+    index = Int(finding.at) % @items.size
+    line = index + first_line
+    written = @cell(index, finding.column) else continue
+    var retyped = copy review.retyped
+    retyped.items[index] = retyped.items[index].retyped(finding)
+    reading = retyped.cell(index, finding.column) else panic("it still has the cell")
+    if written.is_empty() or reading.is_empty() { continue }
+
+    review.retyped = retyped
+    review.answers[(line, finding.column)] =
+      "{line}|{@cell(index, 0) else ""}|{column_names[finding.column]}|{written}|{reading}"
+  }
+
+  review
+}
+
+// A source from the retyped book's sheet, as it should be with answers. A query ends in its reason.
+fn Review.recited(self, source: Str, column: Int) -> Text {
+  parts = source.split_text("; ").map(part => {
+    is_answered = part.cut_last(' ').1?.to_int() is some(line) and @answers.has((line, column))
+    if is_answered { part.replace("line", "answer to line") } else { copy part }
+  })
+
+  parts.join("; ")
+}
+
+// The same for a whole row.
+fn Review.expected_row(self, book: Book, take row: List<Text>) -> List<Text> {
+  line = row[line_column].to_int() else panic("a record has a line")
+  var names = List<Str>()
+  for column in 0..4 {
+    is_answered = @answers.has((line, column))
+    written = book.cell(line - first_line, column) else panic("a row has every cell")
+    last = 7 + 3 * column
+    if column == 0 {
+      row[last] = written
+    } else {
+      row[last - 2] = written
+      if is_answered and not row[last - 1].contains("unknown") { row[last - 1] = "answered" }
+      row[last] = @recited(row[last], column)
+    }
+
+    if is_answered or row[last].contains("answer") { names.push(column_names[column]) }
+  }
+
+  row + [names.join("; ")]
+}
+
+// The register, and how many of the answers were left out.
+fn with_answers(text: Str, given: [Text]) -> (Register, Int) {
+  var register = transcript.read(text)
+  mistakes = answers.apply(given.join("\n"), edit register)
+  (register, mistakes.size)
+}
+
+test "answers give the sheet that retyping would, but for how it's traced" (
+  book: Book,
+  findings: List<Finding>,
+) {
+  review = book.review(findings)
+  (register, left_out) = with_answers(book.text(), review.answers.values())
+  expect left_out == 0
+  expect rows_of(register)
+    == sheet_rows(review.retyped.text()).map(row => review.expected_row(book, row))
+  expect records.expand(register).queries
+    == records.expand(transcript.read(review.retyped.text())).queries
+}
+
+test "every cell on a worksheet can be answered where it stands" (book: Book) {
+  filled = worksheet_of([book.text()]).map(line => "{line} 7")
+  (register, left_out) = with_answers(book.text(), filled)
+  expect left_out == 0
+  expect register.readings?.size == filled.count(line => line.has('|'))
+}
+
+test "a correction loses just the answers whose cell or number it changes" (
+  book: Book,
+  findings: List<Finding>,
+  change: Finding,
+  item: Item,
+) {
+  if book.items.is_empty() { return }
+  index = Int(findings.first()?.at else change.at) % book.items.size
+  var edited = copy book
+  is_one_cell = each(true, false) and book.cell(index, change.column) is not none
+  edited.items[index] = if is_one_cell { book.items[index].retyped(change) } else { item }
+
+  given = book.review(findings).answers
+  var kept = copy given
+  kept.retain(((line, column), _) => {
+    [0, column].all(
+      part => edited.cell(line - first_line, part) == book.cell(line - first_line, part)
+    )
+  })
+
+  before = with_answers(book.text(), given.values()).0
+  (after, left_out) = with_answers(edited.text(), given.values())
+  expect left_out == given.size - kept.size
+  expect listed_between(before, after)
+    == records_between(rows_of(before), rows_of(with_answers(edited.text(), kept.values()).0))
 }
