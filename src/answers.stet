@@ -1,13 +1,44 @@
 // Reads a curator's answers, and gives a register the readings of those that fit its cells.
 import unicode
 import ./conventions { Refused, refused }
-import ./transcript { Address, Mistake, Register }
+import ./transcript { Address, Column, Line, Mistake, Register }
 
 // One line of a worksheet. `number` and `written` are the transcript's text when it was printed.
 data Answer { line: Text, number: Text, column: Text, written: Text, reading: Text }
 
+spec fn answer_on(line: Str) -> Answer? {
+  read(line) catch _ { return none }
+}
+
+// Whether the answer names this cell, and has both it and its row's number as they're typed.
+spec fn Answer.fits(self, address: Address, columns: [Column], lines: [Line]) -> Bool {
+  column = columns.get(address.column) else return false
+  number_index = columns.find_where(each => each.kind is :number) else return false
+  @line.to_int() == address.at
+    and unicode.name_key(column.name) == unicode.name_key(@column)
+    and (column.kind is :number or @written.size > 0)
+    and any line in lines {
+      line.at == address.at
+        and line.cells.get(address.column) == some(some(@written))
+        and line.cells.get(number_index) is some(number)
+        and @number == (number else "")
+    }
+}
+
 // Leaves out each answer that's a mistake, and returns them all, by their lines in `text`.
 pub fn apply(text: Str, edit register: Register) -> List<Mistake> {
+  // The transcript's text is left as it's typed.
+  claim register == Register { ..old register, readings: register.readings }
+
+  // An answer that doesn't fit its cell is never applied, nor kept from an earlier call.
+  claim register.readings is some(applied) and every address, reading in applied {
+    any line in transcript.lines_of(text) {
+      answer_on(line) is some(answer)
+        and answer.reading == reading
+        and answer.fits(address, register.columns, register.lines)
+    }
+  }
+
   var readings = Map<Address, Text>(), answered = Set<Address>(), mistakes = List<Mistake>()
   for index, line in transcript.lines_of(text) {
     {

@@ -6,7 +6,7 @@ import ./conventions { Conventions }
 import ./doubts { Doubt }
 import ./layers { Layer }
 import ./numbers { Run, Series }
-import ./transcript { Column, Line, Register }
+import ./transcript { Address, Column, Line, Register }
 import ./values { Value }
 
 // How a value was arrived at.
@@ -137,15 +137,11 @@ fn new_entry(register: Register, position: Size, number_index: Size) -> Entry {
   number = register.reading(line.at, number_index) else written_number
   runs = cells.read_numbers(number, register.conventions)
   is_inserted = line.flags.is_inserted
-  Entry {
-    position,
-    at: line.at,
-    page: line.page.name,
-    is_inserted,
-    written_number,
-    runs,
-    fields: [],
-  }
+
+  // The fields take most of the program's memory, so they get no spare room.
+  var fields = List<Field>()
+  fields.reserve(register.columns.size - 1)
+  Entry { position, at: line.at, page: line.page.name, is_inserted, written_number, runs, fields }
 }
 
 fn catalog_of(entries: [Entry]) -> Catalog {
@@ -187,6 +183,11 @@ fn add_fields(
     )
   }
 
+  claim every entry in entries {
+    entry.fields.last() is some(field)
+      and field.cited_answers == cited_answers(field.value, register, column_index)
+  }
+
   slots = slots_of(register, column_index)
   resolved = column.resolve(slots, specimens, register.conventions)
   for done, edit entry in entries {
@@ -205,6 +206,14 @@ fn add_fields(
 }
 
 fn cited_answers(value: Value, register: Register, column_index: Size) -> List<Int> {
+  // Every answer that supplied a word or a part of the date is cited, and no other line is.
+  claim every at: Int {
+    result.has(at)
+      == (value.draws_on(at)
+        and register.readings is some(readings)
+        and readings.has(Address { at, column: column_index }))
+  }
+
   if register.readings is none { return [] }
   value.known_lines().filter(at => register.is_answered(at, column_index))
 }
@@ -264,6 +273,41 @@ fn slot_of(line: Line, column_index: Size, register: Register) -> Slot {
   text = register.reading(line.at, column_index) else written
   cell = cells.read(text, register.columns[column_index].kind, register.conventions)
   Slot { ..slot, cell, layer: layer_of(line, register.conventions) }
+}
+
+// Whether `retyped` has no answers, but has each of the register's readings typed into its cell.
+spec fn is_retyped(retyped: Register, register: Register) -> Bool {
+  readings = register.readings else return false
+  retyped == Register { ..register, lines: retyped.lines, readings: none }
+    and retyped.lines.size == register.lines.size
+    and every i, line in register.lines {
+      retyped.lines[i] == Line { ..line, cells: retyped.lines[i].cells }
+        and retyped.lines[i].cells.size == line.cells.size
+        and every index, cell in line.cells {
+          retyped.lines[i].cells[index] == cell.map(
+            written => readings.get(Address { at: line.at, column: index }) else written
+          )
+        }
+    }
+}
+
+// Values are worked out from just the slots and the runs, and retyping would give the same of each.
+pub proof fn answers_read_as_typed(
+  register: Register,
+  retyped: Register,
+  position: Size,
+  index: Size,
+) {
+  require is_retyped(retyped, register), position < register.lines.size
+  claim if slot_of(register.lines[position], index, register) returns answered
+      and slot_of(retyped.lines[position], index, retyped) returns typed {
+    answered == typed
+  }
+
+  claim if new_entry(register, position, index) returns answered
+      and new_entry(retyped, position, index) returns typed {
+    answered.runs == typed.runs
+  }
 }
 
 fn layer_of(line: Line, conventions: Conventions) -> Layer {

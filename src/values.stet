@@ -396,8 +396,20 @@ pub fn Value.source(self, cite: fn(Int) -> Text) -> Text {
   }
 }
 
-// The line that supplied each known word or part.
+// Whether a known word, year, month or day was read from this line.
+pub spec fn Value.draws_on(self, at: Int) -> Bool {
+  match self {
+    :blank(_) | :unknown(_) => false
+    :text(pieces) => any piece in pieces { piece.at == at }
+    :date(date) => any part in [date.year, date.month, date.day] {
+      part is :known(_, line) and line == at
+    }
+  }
+}
+
 pub fn Value.known_lines(self) -> List<Int> {
+  claim every at: Int { result.has(at) == @draws_on(at) }
+
   match self {
     :blank(_) | :unknown(_) => []
     :text(pieces) => pieces.map(piece => piece.at)
