@@ -135,8 +135,8 @@ spec fn has_day(date: WrittenDate?, day: Int) -> Bool {
   date is some(written) and written.day is :number(n) and n == day
 }
 
-// Whether what was filled in puts a date in an earlier month of the upper one's year, or on an
-// earlier day of its month, in a register that doesn't allow that.
+// Whether what was filled in puts a date in an earlier month of the upper one's year, or a lone
+// day anywhere before it, in a register that doesn't allow that.
 spec fn is_backdated(
   slots: [Slot],
   resolved: [Value],
@@ -150,9 +150,12 @@ spec fn is_backdated(
   (:known(year, _), :known(over_year, _)) = (date.year, over.year) else return false
   (:known(month, _), :known(over_month, _)) = (date.month, over.month) else return false
   is_earlier_day = date.day is :known(day, _) and over.day is :known(over_day, _) and day < over_day
-  written.year is :absent and year == over_year and match written.month {
-    :number(_) => month < over_month
-    :absent => month == over_month and is_earlier_day
+  is_earlier_month = year == over_year and month < over_month
+  written.year is :absent and match written.month {
+    :number(_) => is_earlier_month
+    :absent if date.day is :known(_, _) => year < over_year
+      or is_earlier_month
+      or (year == over_year and month == over_month and is_earlier_day)
     else => false
   }
 }
@@ -271,7 +274,8 @@ pub fn resolve(slots: [Slot], specimens: Catalog, conventions: Conventions) -> L
   }
 
   // Unless the register allows it, `2 Jan` beneath `30 Dec` never stays in the old year, nor `2`
-  // beneath `30` in the old month, wherever it borrows from.
+  // beneath `30` in the old month, wherever it borrows from. Nor is `10` beneath `2 June` put in
+  // May.
   claim every i in 0..slots.size {
     every upper in 0..i {
       if is_beneath(slots, i, upper) { not is_backdated(slots, result, i, upper, conventions) }
@@ -596,6 +600,26 @@ proof fn completion_goes_forward(
     prove every end in upper + 1..lower + 1 {
       last_day(slots, resolved, viewer, heading, end)
         == last_day(slots, resolved, viewer, heading, upper + 1)
+    }
+
+    prove every end in upper + 1..lower + 1 {
+      is_in_later_month(slots, resolved, viewer, heading, end)
+        == is_in_later_month(slots, resolved, viewer, heading, upper + 1)
+    }
+
+    prove is_in_later_month(slots, resolved, viewer, heading, lower)
+      == is_in_later_month(slots, resolved, viewer, heading, upper + 1)
+    prove if resolved[upper] is :date(_) { latest_line(slots, lower) == upper }
+    prove if steps_back(slots, resolved, lower, conventions) {
+      heading_stop(slots, resolved, lower, conventions) is not none
+    }
+
+    prove if year_of(resolved[heading]) is some(:known(year, _))
+        and month_of(resolved[heading]) is some(:known(month, _))
+        and year_of(resolved[upper]) is some(:known(over_year, _))
+        and month_of(resolved[upper]) is some(:known(over_month, _))
+        and (year < over_year or (year == over_year and month < over_month)) {
+      is_in_later_month(slots, resolved, viewer, heading, lower)
     }
   }
 }
