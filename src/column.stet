@@ -606,20 +606,5 @@ proof fn completion_goes_forward(
       is_in_later_month(slots, resolved, viewer, heading, end)
         == is_in_later_month(slots, resolved, viewer, heading, upper + 1)
     }
-
-    prove is_in_later_month(slots, resolved, viewer, heading, lower)
-      == is_in_later_month(slots, resolved, viewer, heading, upper + 1)
-    prove if resolved[upper] is :date(_) { latest_line(slots, lower) == upper }
-    prove if steps_back(slots, resolved, lower, conventions) {
-      heading_stop(slots, resolved, lower, conventions) is not none
-    }
-
-    prove if year_of(resolved[heading]) is some(:known(year, _))
-        and month_of(resolved[heading]) is some(:known(month, _))
-        and year_of(resolved[upper]) is some(:known(over_year, _))
-        and month_of(resolved[upper]) is some(:known(over_month, _))
-        and (year < over_year or (year == over_year and month < over_month)) {
-      is_in_later_month(slots, resolved, viewer, heading, lower)
-    }
   }
 }
