@@ -3,7 +3,7 @@
 Expands the ditto marks, same-place notes, number ranges and partial dates in a transcribed museum
 register. It prints one record per specimen, with the line that supplied each value, and lists the
 records that a proposed correction would affect. What it can't be sure of, it leaves unknown and
-queries.
+queries, and a curator can answer the queries without touching the transcript.
 
 ## Running it
 
@@ -39,7 +39,8 @@ After the values come the entry's `(page)`, `(line)`, `(inserted)` and its numbe
 value then has three more columns:
 
 - `(written)` is the cell as it was typed.
-- `(how)` is written, ditto, partly ditto, same place, completed, blank, unknown or partly unknown.
+- `(how)` is written, ditto, partly ditto, same place, completed, answered, blank, unknown or partly
+  unknown.
 - `(source)` is the line of the transcript where the value is actually written, as in `line 10` or
   `year line 9; month line 10; day line 11`. For an unknown value, it says where and why.
 
@@ -58,9 +59,48 @@ whole line, so it can also cross out a row, or change a heading or a convention.
     108 (line 19): Locality: Keswik -> Keswick
     unditto: 6 records would be affected
 
-Either command reads standard input if the file is `-`. The exit code is 0 even if there are
-queries, 1 if the transcript is malformed (every mistake is listed, and no records are printed), and
-2 for a wrong argument or a failure to read or write.
+Each command reads standard input if a file is `-`, which only one can be. The exit code is 0 even if
+there are queries, 1 if the transcript or the answers have mistakes (every one is listed, and nothing
+else is printed), and 2 for a wrong argument or a failure to read or write.
+
+## Answering the queries
+
+`queries` prints a worksheet, with two lines for each cell that `expand` queries:
+
+    $ tmp/main queries examples/herbarium.txt | tee answers.txt
+    @note page 13, line 17, Locality, 2 records: illegible
+    17 | 106 | Locality | [illegible] |
+
+The note counts the records whose source cites a query on that cell, or for a number, its row's
+records. The cells with most come first, then by line and by column. The second line has the line, the
+row's number as typed (empty for a heading), the column and the cell as typed. A gap gets only a note.
+
+Check the book, type what it says after the last `|`, and give the file to any of the three commands:
+
+    17 | 106 | Locality | [illegible] | Borrowdale
+
+    $ tmp/main expand examples/herbarium.txt --answers answers.txt | grep Borrowdale | cut -d, -f1,3,14,15,22
+    106,Borrowdale,answered,answer to line 17,Locality
+    107,Borrowdale,ditto,answer to line 17,Locality
+
+The cell is read as though the reading were typed there, and the lines beneath follow from it. So a
+reading may be a range, a partial date or a ditto, and may itself be queried. Any cell of a row or a
+heading can be answered, queried or not, except a blank outside the column of numbers. Empty lines,
+notes and lines without a reading are ignored, so worksheets can be joined.
+
+- `(written)` keeps the transcript's text.
+- An answered cell's `(how)` is `answered`, unless it's unknown or partly unknown.
+- `(source)` says `answer to line 17` for whatever is known from that answer. Queries keep their wording.
+- A last column, `(answered)`, names each column whose cell is answered or whose source cites an answer.
+
+An answer "no longer fits" if its line has no such cell, or if the number or the cell as typed differs,
+as it may once the transcript is edited. That's a mistake, which is listed as `answers line N: ...`. So
+is a line without five cells, a second answer to a cell, an answer to a forbidden blank, and a reading
+that `affected --column` would refuse. A malformed transcript is reported in place of these.
+
+`affected` applies the answers before and after its correction. It leaves out afterwards any that the
+correction would turn into a mistake, and says so on standard error. So correcting a row's number
+leaves out all of that row's answers.
 
 ## The transcript
 
@@ -213,7 +253,8 @@ value of an older record, nor anything else in it but the wording of that query.
   lent without a declaration.
 - Unless the register allows it, the date above lends no year to an earlier month, and no month to an
   earlier day that stands alone. A heading that's the declared source lends until a date steps back as
-  described above, and gives nothing to that date or to any later one that sees it.
+  described above, and gives nothing to that date or to any later one that sees it. Either way, a lone
+  day never comes out earlier than the date just above it, where both have a known year and month.
 
 Only tested: that the splitting drops and repeats nothing; that a well-formed date is read at all,
 including `" 6` beneath `May 3` and `" June 14` beneath `1905 May 3`; querying `" June 14` elsewhere;
@@ -233,6 +274,20 @@ Only tested: that a well-formed range is accepted, and one that's too long is re
 into items, and the spellings of a dash; telling a prefix from a word; putting each value under its
 column; `(how)`; the queries; and the text of the CSV.
 
+**Answers.** In all of the above, an answered cell stands for its reading. It's also proved that:
+
+- Every reading that's applied is from an answer that names that line and column, and has the row's
+  number and the cell as they're typed. None is applied to a blank outside the column of numbers, and
+  applying them leaves the transcript's text alone.
+- Each row gets the numbers, and each cell is recognized, just as if the readings had been put in the
+  transcript's cells.
+- The answers that are recorded for a value are exactly those to the cells that supplied a known word
+  or part of it.
+
+Only tested: splitting the answers into cells; that one which fits is applied, and each mistake is
+listed; that the whole sheet agrees with a retyped transcript's; the wording of `(source)`;
+`(answered)`; leaving answers out after a correction; and the worksheet.
+
 **Corrections.** Given the entries before and after a correction, it's proved that every record whose
 row would come, go or change is reported, and no other.
 
@@ -243,5 +298,7 @@ is only tested.
 
 Generated registers are compared with a slow model, which has places, numbered notes, words, dates
 with their sources, and inserted and crossed-out rows and headings. Generated corrections are compared
-with the rows that really differ, and dates with what their clerks meant. A million records go through
-the built program, and so do 300,000 numbered notes among rows whose numbers overlap.
+with the rows that really differ, and dates with what their clerks meant. Generated answers are compared
+with retyping the register, and worksheets with the rows that cite each query. A million records go
+through the built program, and so do 300,000 numbered notes among rows whose numbers overlap, and a
+worksheet of 200,000 answers.
