@@ -1,16 +1,19 @@
 # Notes
 
 ## Open questions about the spec
-- Should a lone day step back beneath an earlier month whose year is unknown? Under the heading
-  `Dec 1887`, with `@missing-month heading` and `@missing-year above`, `2 Jan` is queried and has no
-  year. So January isn't a later month, and a `4` beneath it is 4 December 1887, with no query.
+- May a ditto look past an illegible cell? With `@ditto-under-blank repeat`, the ticket has it pass "the
+  cells that have no value", and doesn't list an illegible one among those that stop it. That would give
+  `Skye` to the ditto in `Skye`, `[?]`, a blank, `"`, against rule 2. So the search stops there too: the
+  ditto is unknown and cites the illegible cell, and one answer to that cell settles both.
 
 ## Rules that must always hold
 1. A blank cell is never treated as a ditto.
-2. A ditto beneath an illegible value stays unknown, until one of the two is answered.
+2. A ditto beneath an illegible value stays unknown, until one of the two is answered. Blanks between
+   them make no difference.
 3. A range produces exactly one record per number.
 4. A date known only to the month never acquires a day.
-5. Every value is written on the line, or in the answer, that its record cites for it.
+5. Every value is written on the line, or in the answer, that its record cites for it. That includes
+   one that's repeated across blanks.
 6. A crossed-out row gets no record, and a later insertion never changes an older record's values.
 7. The list for a proposed correction has every record that would change, and no other.
 8. A mark that stands under a month in letters never turns the day after it into another month.
@@ -22,12 +25,15 @@
 12. With answers, the numbers and values are exactly those that typing the readings into the transcript
     would give.
 13. An answer that doesn't fit its cell is never applied.
+14. Unless a register declares `@ditto-under-blank repeat`, no mark or note reaches past a blank.
 
 ## Other rules
 - A transcript is plain text with `|` between cells, since the commonest ditto mark is CSV's quote.
 - A ditto passes over a crossed-out row, unless the register declares otherwise.
 - A ditto just beneath a heading repeats the heading if that names its column, and otherwise the row.
-- A ditto beneath a blank cell is unknown. To reach past the blank would be to treat it as a ditto.
+- With `@ditto-under-blank repeat`, only blanks are passed. A mark or a note that's unknown because of a
+  query on another line stops the search, just as one that's queried itself does.
+- `repeat` doesn't change how a date with no mark is read, so `[?] 6` beneath a blank keeps no parts.
 - In the middle of a cell, a mark that's all letters is an ordinary word (`Serra do Mar`), unless it's
   `ditto` or is doubled. If the cell has other marks, it's queried.
 - Signs that are typed without spaces between them (`"""`) are queried, unless that's a mark itself.
@@ -39,7 +45,7 @@
 - `1[?] May` counts as beginning with a day and then the month. So does `" May`, unless it's beneath a
   leading year. `1905 [?] 3` and `1905 " 3` begin with the year and then a month, and `1905` doesn't.
 - An illegible number or a second mark isn't a number, so `[?] "` and `" " 1888` follow @date-order.
-- A date that's completed from the one above passes over blank cells. A ditto mark never does.
+- A date that's completed from the one above passes over blank cells, whatever @ditto-under-blank says.
 - A borrowed month brings its own year with it, whatever @missing-year says.
 - If the month or the day above is unknown, a date steps back if it's before the last one that was
   known in that year or month.
