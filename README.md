@@ -204,6 +204,10 @@ with a known month is in a later month than the heading's. Years count where bot
 That date, and each later one that would borrow from that heading, gets nothing from it, and cites that
 first line's query that the date steps back. Lines that a ditto would pass over don't count.
 
+A month without a year can't show that a new year has begun, and that's a limit. Under `Dec 1887`, with
+`@missing-month heading` and `@missing-year above`, `2 Jan` is queried and has no year. A `4` beneath it
+is then 4 December 1887, with no query. Answering `2 Jan` with `2 Jan 1888` gets the `4` queried too.
+
 ## What's proved, and what's only tested
 
 The proofs are about calls that return, and each stage is proved for whatever the one before gives it.

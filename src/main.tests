@@ -303,3 +303,24 @@ test "a record that would only stop resting on an answer is affected" with scena
       == "2 (line 3): same values; A (source): answer to line 2 -> line 2; (answered): A -> (empty)"
   })
 }
+
+test "a lone day beneath a yearless January is queried only once that has its year" with scenarios {
+  typed = """
+    @columns No: number | Date: date
+    @missing-month heading
+    @missing-year above
+    @heading Date: Dec 1887
+    1 | 2 Jan
+    2 | 4
+    """
+  stepped_back = "Date: the date steps back, so a new month or year may have begun\n"
+  with_answers(typed, "5 | 1 | Date | 2 Jan | 2 Jan 1888", () => {
+    before = run_command("expand r")
+    expect csv.rows(before.stdout, ',').map(row => row[1]) == ["Date", "XXXX-01-02", "1887-12-04"]
+    expect before.stderr == "unditto: line 5, {stepped_back}"
+
+    after = run_command("expand r --answers a")
+    expect csv.rows(after.stdout, ',').map(row => row[1]) == ["Date", "1888-01-02", "1888-XX-04"]
+    expect after.stderr == "unditto: line 6, {stepped_back}"
+  })
+}
