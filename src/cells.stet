@@ -18,6 +18,16 @@ pub type Cell =
   | text(pieces: List<Text?>)
   | date(DateCell)
 
+// Whether it has a ditto mark or is a plain same-place note, either of which means the cell above.
+pub fn Cell.points_up(self) -> Bool {
+  match self {
+    :ditto | :ditto_words(_) | :same_place => true
+    :text(pieces) => pieces.has(none)
+    :date(date) => date.tokens.has(:ditto)
+    :blank | :doubtful(_) | :same_place_as(_, _) => false
+  }
+}
+
 pub fn read(written: Str, kind: ColumnKind, conventions: Conventions) -> Cell {
   // An empty cell is blank whatever the register declares, and no other cell is.
   claim (result is :blank) == written.is_empty()

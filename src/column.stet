@@ -352,7 +352,7 @@ pub fn resolve(slots: [Slot], specimens: Catalog, conventions: Conventions) -> L
   // value's own line or one that it sees. So an original line never cites an insertion.
   claim every i in 0..slots.size { is_traceable(slots, result, i, conventions) }
 
-  sources = find_sources(slots, specimens)
+  sources = find_sources(slots, specimens, conventions)
   resolved = fill(slots, sources, conventions)
 
   // This spares the claims about the line above a long search.
@@ -410,7 +410,7 @@ spec fn Sources.are_in_sight(self, slots: [Slot], index: Int) -> Bool {
     and (if @heading is some(upper) { is_in_sight(slots, index, upper) })
 }
 
-fn find_sources(slots: [Slot], specimens: Catalog) -> List<Sources> {
+fn find_sources(slots: [Slot], specimens: Catalog, conventions: Conventions) -> List<Sources> {
   claim result.size == slots.size
   claim every i in 0..slots.size { result[i].are_in_sight(slots, i) }
   claim every i in 0..slots.size { result[i].latest == latest_line(slots, i) }
@@ -446,7 +446,11 @@ fn find_sources(slots: [Slot], specimens: Catalog) -> List<Sources> {
 
     is_note = slot.cell is :same_place_as(_, _)
     names_insertion = is_note and lookups[index].is_only_inserted
-    source = if is_note { lookups[index].position } else { above[index] }
+
+    // Only blanks are passed, so a ditto never reaches beyond an illegible or a queried cell.
+    passes_blanks = conventions.ditto_under_blank is :repeat and slot.cell.points_up()
+    meant = if passes_blanks { latest[index] } else { above[index] }
+    source = if is_note { lookups[index].position } else { meant }
     is_on_page = headings[index] is some(position) and slots[position].page_at == slot.page_at
     heading = if is_on_page { headings[index] } else { none }
     prove every i in 0..index { slots[..index][i] == slots[i] and stack[i] == slots[i].layer }

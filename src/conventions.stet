@@ -4,6 +4,9 @@ import unicode
 // Whether the lines beneath a crossed-out one pass over it, or were written while it still stood.
 pub type CrossedOut = skip | follow
 
+// Whether a ditto beneath a blank cell is queried, or repeats the nearest cell that isn't blank.
+pub type DittoUnderBlank = query | repeat
+
 pub type DateOrder = day_first | month_first
 
 // Where to find a part of a date that a clerk left out.
@@ -59,6 +62,7 @@ pub data Conventions {
   ],
   illegible_marks: List<Text> = ["[?]", "[illegible]"],
   crossed_out: CrossedOut = :skip,
+  ditto_under_blank: DittoUnderBlank = :query,
   date_order: DateOrder? = none,
   years: Years? = none,
   missing_month: DateSource? = none,
@@ -80,6 +84,10 @@ pub fn Conventions.declare(edit self, name: Str, argument: Str) {
     "illegible" => @illegible_marks = read_marks(name, argument)
     "crossed-out" => {
       @crossed_out = CrossedOut.from_name(argument) else fail refused("@{name} is skip or follow")
+    }
+    "ditto-under-blank" => {
+      @ditto_under_blank =
+        DittoUnderBlank.from_name(argument) else fail refused("@{name} is query or repeat")
     }
     "date-order" => {
       @date_order = DateOrder.from_name(argument.replace("-", "_"))

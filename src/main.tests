@@ -324,3 +324,40 @@ test "a lone day beneath a yearless January is queried only once that has its ye
     expect after.stderr == "unditto: line 6, {stepped_back}"
   })
 }
+
+const beneath_blanks = """
+  @columns No: number | Locality: place
+  @ditto-under-blank repeat
+  1 | Keswik
+  2 |
+  3 | "
+  4 | Skye
+  5 |
+  6 | ibid.
+  """
+
+test "an answer that's repeated across a blank is cited" with scenarios {
+  expected = """
+    No,Locality,(page),(line),(inserted),No (written),Locality (written),Locality (how),Locality (source),(answered)
+    1,Keswick,,3,no,1,Keswik,answered,answer to line 3,Locality
+    2,,,4,no,2,,blank,line 4,
+    3,Keswick,,5,no,3,"\"\"",ditto,answer to line 3,Locality
+    4,Skye,,6,no,4,Skye,written,line 6,
+    5,,,7,no,5,,blank,line 7,
+    6,Skye,,8,no,6,ibid.,same place,line 6,
+
+    """
+  with_answers(beneath_blanks, "3 | 1 | Locality | Keswik | Keswick", () => {
+    expect run_command("expand r --answers a") == CommandResult { stdout: expected }
+  })
+}
+
+test "a correction reaches the dittos beyond a blank, but not the blank" with scenarios {
+  with_tool(() => {
+    expect run_command("affected - --line 3 --column Locality --to Keswick", input: beneath_blanks)
+      == CommandResult {
+        stdout: "1 (line 3): Locality: Keswik -> Keswick\n3 (line 5): Locality: Keswik -> Keswick\n",
+        stderr: "unditto: 2 records would be affected\n",
+      }
+  })
+}

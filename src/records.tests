@@ -280,3 +280,83 @@ test "an older note says so if its number is only on an insertion" {
     "<unknown, line 6: the number in the note isn't on exactly one line above>",
   ]
 }
+
+const repeating: [Str; 1] = ["@ditto-under-blank repeat"]
+
+test "a register can let a ditto carry on beneath blanks, which stay blank" {
+  lines: List<Str> = ["A. Ley", "", "", "@page 2", `"`, "", "do."]
+  expect traced("text", lines, repeating) == [
+    "A. Ley <written, line 1>",
+    "<blank, line 2>",
+    "<blank, line 3>",
+    "A. Ley <ditto, line 1>",
+    "<blank, line 6>",
+    "A. Ley <ditto, line 1>",
+  ]
+  expect queries_of("text", lines, repeating) == []
+  expect traced("text", lines, ["@ditto-under-blank query"]) == traced("text", lines)
+}
+
+test "so can marks among words and a plain note, but not a note that names a blank" {
+  expect traced("words", ["Ulmus glabra var. minor", "", `" "`, "", `" procera`], repeating) == [
+    "Ulmus glabra var. minor <written, line 1>",
+    "<blank, line 2>",
+    "Ulmus glabra <ditto, line 1>",
+    "<blank, line 4>",
+    "Ulmus procera <partly ditto, Ulmus line 1; procera line 5>",
+  ]
+  expect traced("place", ["Keswick", "", "same place", "", "same place as 2"], repeating) == [
+    "Keswick <written, line 1>",
+    "<blank, line 2>",
+    "Keswick <same place, line 1>",
+    "<blank, line 4>",
+    "<unknown, line 5: the cell that it repeats is blank>",
+  ]
+}
+
+test "beyond a blank, headings, crossed-out rows and insertions count as they do for any ditto" {
+  lines: List<Str> = [
+    "@heading Cell: A. Ley",
+    "",
+    "[x] 2 | J. Dunn",
+    "[+] 2a | E. Todd",
+    "[+] 2b |",
+    `[+] 2c | "`,
+    `"`,
+  ]
+  expect traced("text", lines, repeating).last_items(3)
+    == ["<blank, line 5>", "E. Todd <ditto, line 4>", "A. Ley <ditto, line 1>"]
+  expect values_of(
+    "text",
+    ["Skye", "[x] 2 | Mull", "", `"`],
+    repeating[..] + ["@crossed-out follow"],
+  ) == ["Skye", "", "Mull"]
+  expect values_of("text", ["Skye", "@heading Cell:", `"`], repeating) == ["Skye", "Skye"]
+}
+
+test "a ditto never looks past an illegible cell, even beneath a blank" {
+  kind = each("text", "words", "place", "date")
+  lines: List<Str> = ["May 1887", "[?]", each("", `"`), "", `"`]
+  expect traced(kind, lines, repeating)[4] == "<unknown, line 2: illegible>"
+  expect queries_of(kind, lines, repeating) == ["line 2, Cell: illegible"]
+}
+
+test "nor past a gap, or a mark or a note that's queried" {
+  (stop, why) = each(
+    ("@gap", "part of the register is missing here"),
+    (`" & Todd`, unclear),
+    ("same place, higher up", "the same-place note has more to it than a specimen's number"),
+    ("same place as 9", "the number in the note isn't on exactly one line above"),
+  )
+  expect traced("place", ["Skye", stop, "", `"`], repeating).last() == "<unknown, line 2: {why}>"
+}
+
+test "nor past a note that names an unknown place" {
+  expect traced("place", [each("[?]", `"`), "Skye", "same place as 1", "", `"`], repeating)[4]
+    .starts_with("<unknown, line 1: ")
+}
+
+test "with only blanks above it, a ditto has nothing to repeat" {
+  expect queries_of(each("text", "words", "place", "date"), ["", "", `"`], repeating)
+    == ["line 3, Cell: there's nothing above to repeat"]
+}

@@ -85,6 +85,8 @@ test "a convention has to be one of its choices" {
       "4: a ditto mark is one word",
       "5: there's no directive called @",
     ]
+  expect mistakes_in("@columns No: number\n@ditto-under-blank {each("skip", "Repeat", "")}")
+    == ["2: @ditto-under-blank is query or repeat"]
 }
 
 test "a transcript whose lines end in CR alone isn't taken for one without rows" {

@@ -43,3 +43,42 @@ test "a crossed-out cell is listed on its own page, for the records that follow 
 test "a register without queries has an empty worksheet" {
   expect worksheet_of(["@columns No: number | Name", "[x] 1 | [?]", "@gap", "2 | Oak"]) == []
 }
+
+test "a ditto that looks past blanks counts toward the cell where it stops" {
+  expect worksheet_of([
+    "@columns No: number | Collector",
+    "@ditto-under-blank repeat",
+    "1 |",
+    `2 | "`,
+    "3 | A. Ley",
+    `4 | " & Todd`,
+    "5 |",
+    `6-7 | "`,
+    "8 | J. Dunn",
+    "@gap",
+    "9 |",
+    `10 | "`,
+  ])
+    == [
+      "@note line 6, Collector, 3 records: it isn't clear how much the ditto mark repeats",
+      `6 | 4 | Collector | " & Todd |`,
+      "@note line 4, Collector, 1 record: there's nothing above to repeat",
+      `4 | 2 | Collector | " |`,
+      "@note line 10, Collector, 1 record: part of the register is missing here",
+    ]
+}
+
+test "one that may not look past them is listed itself" {
+  expect worksheet_of([
+    "@columns No: number | Collector",
+    "@ditto-under-blank query",
+    "1 | A. Ley",
+    "2 |",
+    `3 | "`,
+    `4 | "`,
+  ])
+    == [
+      "@note line 5, Collector, 2 records: the cell that it repeats is blank",
+      `5 | 3 | Collector | " |`,
+    ]
+}
