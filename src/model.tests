@@ -3,7 +3,7 @@
 import csv
 import ./answers
 import ./correction { Correction }
-import ./helpers { worksheet_of }
+import ./helpers { traced, worksheet_of }
 import ./records
 import ./sheet
 import ./transcript { Register }
@@ -80,6 +80,7 @@ data Heading { mark: Mark, place: Place?, when: When?, name: Name? }
 type Item = row(Row) | another_row(Row) | third_row(Row) | heading(Heading) | page | gap
 type Source = above | heading
 type Order = day_first | month_first
+type UnderBlank = query | repeat
 
 data Book {
   follows_crossed: Bool,
@@ -87,10 +88,11 @@ data Book {
   month_source: Source?,
   completes_backward: Bool,
   order: Order?,
+  under_blank: UnderBlank?,
   items: List<Item>,
 }
 
-const first_line = 7
+const first_line = 8
 
 fn Row.first_number(self, index: Int) -> Int {
   if @numbering is :reused { 10 } else { index * 10 }
@@ -138,6 +140,7 @@ fn Book.text(self) -> Text {
     none => "@note no order\n"
   })
 
+  text.add(@under_blank.map(choice => "@ditto-under-blank {choice.name}\n") else "@note\n")
   for index, item in @items { text.add("{item.text(index)}\n") }
   text
 }
@@ -169,6 +172,16 @@ fn Book.name_cell(self, index: Size) -> Name? {
   if @items[index] is :heading(heading) { heading.name } else { @items[index].as_row()?.name }
 }
 
+// The item that a ditto is read beneath. `cell` gives an item's text in the ditto's column.
+fn Book.read_beneath(self, index: Size, cell: fn(Size) -> Str?) -> Size? {
+  for upper in @visible(index) {
+    text = cell(upper) else continue
+    if text != "" or @under_blank != :repeat { return upper }
+  }
+
+  none
+}
+
 // The item that supplies this one's place, or none if it has no known place.
 fn Book.place_source(self, index: Size) -> Size? {
   place = try @place_cell(index)
@@ -176,7 +189,7 @@ fn Book.place_source(self, index: Size) -> Size? {
     :skye | :mull | :quoted => index
     :blank | :smudged | :run_on => none
     :ditto | :also_ditto | :long_ditto | :note => {
-      @place_source(try @visible(index).first_where(upper => @place_cell(upper) is not none))
+      @place_source(try @read_beneath(index, upper => @place_cell(upper)?.text))
     }
     :as_first | :as_second | :in_range => @place_source(try @holder(index, try place.named))
   }
@@ -204,7 +217,7 @@ data Word { text: Text, line: Int }
 
 // The words of this item's name, or none if it has no known name.
 fn Book.name(self, index: Size) -> List<Word>? {
-  upper = @visible(index).first_where(upper => @name_cell(upper) is not none)
+  upper = @read_beneath(index, upper => @name_cell(upper)?.text)
   above = if upper is some(found) { @name(found) } else { none }
   line = index + first_line
   match try @name_cell(index) {
@@ -279,7 +292,7 @@ fn Book.date(self, index: Size, earlier: [Parts]) -> Parts {
 }
 
 fn Book.date_above(self, index: Size, earlier: [Parts]) -> Parts {
-  upper = @visible(index).first_where(upper => @date_cell(upper) is not none)
+  upper = @read_beneath(index, upper => @date_cell(upper)?.text)
   upper.map(found => earlier[found]) else Parts {}
 }
 
@@ -506,6 +519,42 @@ test "so it does where most dates borrow from a heading" (book: Book, heading: H
   headed.items.retain(item => item is not :page | :gap)
   headed.items.insert(0, :heading(Heading { ..heading, mark: :plain, when }))
   expect headed.found() == headed.expected()
+}
+
+// The book with a row of blanks above each item.
+fn Book.spaced(self, mark: Mark) -> Book {
+  blanks = Row { mark, numbering: :own, count: 1, place: :blank, when: :blank, name: :blank }
+  Book { ..self, items: @items.flat_map(item => [Item.row(blanks), item]) }
+}
+
+test "so it does where every ditto is beneath a blank" (book: Book, mark: Mark) {
+  spaced = Book { ..book.spaced(mark), under_blank: :repeat }
+  expect spaced.found() == spaced.expected()
+}
+
+data Cells { mark: Mark, place: Place, when: When, name: Name }
+
+// Unlike the model, this also compares `(how)` and the reason that a value is unknown.
+test "a ditto beneath blanks is read just as if they weren't there" (rows: List<Cells>) {
+  kind = each("place", "date", "words")
+  source = each("above", "heading")
+  var spaced: List<Text> = ["@heading Cell: May 1887"], closed_up = copy spaced
+  for index, row in rows {
+    cell = match kind {
+      "place" => row.place.text
+      "date" => row.when.text
+      else => row.name.text
+    }
+
+    line = if cell.is_empty() { "@note" } else { "{row.mark.text}{index} | {cell}" }
+    spaced.append(["B{index} |", line])
+    closed_up.append(["@note", line])
+  }
+
+  declared: List<Str> = ["@missing-year {source}", "@missing-month {source}"]
+  repeated = traced(kind, spaced.map(line => line[..]), declared + ["@ditto-under-blank repeat"])
+  expect repeated.filter(value => not value.starts_with("<blank"))
+    == traced(kind, closed_up.map(line => line[..]), declared)
 }
 
 test "a note that finds no line says why" (book: Book) {
