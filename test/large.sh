@@ -28,3 +28,18 @@ expect_equal "$(cat summary)" "unditto: 1,000,000 records would be affected"
 
 printf '@columns No: number\n1-1000000\n' | "$PROGRAM" expand - > records
 expect_equal "$(awk -F, 'NR > 1 && $1 == NR - 1 { n++ } END { print n, NR }' records)" "1000000 1000001"
+
+# 100,000 dittos each look past 100,000 blanks. They're crossed out, or each would stop the next.
+awk 'BEGIN {
+  print "@columns No: number | Collector"
+  print "@ditto-under-blank repeat"
+  print "1 | A. Ley"
+  for (row = 2; row <= 100000; row++) print row " |"
+  for (; row < 200000; row++) print "[x] " row " | do."
+  print row " | do."
+}' > register
+
+timeout 20 "$PROGRAM" expand register > records 2> queries
+[ ! -s queries ] || { head queries; exit 1; }
+expect_equal "$(grep -c ',blank,line ' records)" 99999
+expect_equal "$(tail -n 1 records)" "200000,A. Ley,,200002,no,200000,do.,ditto,line 3"
