@@ -16,9 +16,35 @@ spec fn is_in_sight(slots: [Slot], lower: Int, upper: Int) -> Bool {
   0 <= upper < lower < slots.size and sees(slots[lower].layer, slots[upper].layer)
 }
 
-spec fn is_beneath(slots: [Slot], lower: Int, upper: Int) -> Bool {
+spec fn is_just_beneath(slots: [Slot], lower: Int, upper: Int) -> Bool {
   is_in_sight(slots, lower, upper)
     and every i in upper + 1..lower { not sees(slots[lower].layer, slots[i].layer) }
+}
+
+spec fn has_only_blanks_between(slots: [Slot], lower: Int, upper: Int) -> Bool {
+  is_in_sight(slots, lower, upper) and every i in upper + 1..lower {
+    if sees(slots[lower].layer, slots[i].layer) { slots[i].cell is :blank }
+  }
+}
+
+// A mark alone or among words, or a plain same-place note.
+spec fn repeats_text(cell: Cell) -> Bool {
+  cell is :ditto | :ditto_words(_) | :same_place or (cell is :text(words) and words.has(none))
+}
+
+spec fn looks_past_blanks(cell: Cell, conventions: Conventions) -> Bool {
+  conventions.ditto_under_blank is :repeat
+    and (repeats_text(cell) or (cell is :date(date) and date.tokens.has(:ditto)))
+}
+
+// Whether the lower cell is read as though it stood directly beneath the upper one.
+spec fn is_beneath(slots: [Slot], lower: Int, upper: Int, conventions: Conventions) -> Bool {
+  is_in_sight(slots, lower, upper)
+    and if looks_past_blanks(slots[lower].cell, conventions) {
+      slots[upper].cell is not :blank and has_only_blanks_between(slots, lower, upper)
+    } else {
+      is_just_beneath(slots, lower, upper)
+    }
 }
 
 spec fn is_named(slots: [Slot], specimens: Catalog, lower: Int, upper: Int) -> Bool {
@@ -33,7 +59,8 @@ spec fn has_piece(slot: Slot, piece: Piece) -> Bool {
   slot.at == piece.at and slot.cell is :text(pieces) and pieces.has(some(piece.text))
 }
 
-spec fn line_above(slots: [Slot], index: Int) -> Int? {
+spec fn line_above(slots: [Slot], index: Int, conventions: Conventions) -> Int? {
+  if looks_past_blanks(slots[index].cell, conventions) { return latest_line(slots, index) }
   slots[..index].find_last_where(upper => sees(slots[index].layer, upper.layer))
 }
 
@@ -62,7 +89,7 @@ spec fn context_of(
   conventions: Conventions,
 ) -> Context {
   Context {
-    above: value_at(resolved, line_above(slots, index)),
+    above: value_at(resolved, line_above(slots, index, conventions)),
     latest: value_at(resolved, latest_line(slots, index)),
     heading: unless_stopped(
       value_at(resolved, heading_line(slots, index)),
@@ -78,7 +105,11 @@ spec fn reading(
   index: Int,
   conventions: Conventions,
 ) -> WrittenDate? {
-  values.reading(slots[index].cell, value_at(resolved, line_above(slots, index)), conventions)
+  values.reading(
+    slots[index].cell,
+    value_at(resolved, line_above(slots, index, conventions)),
+    conventions,
+  )
 }
 
 spec fn may_cite(slots: [Slot], lower: Int, upper: Int) -> Bool {
@@ -167,7 +198,8 @@ pub fn resolve(slots: [Slot], specimens: Catalog, conventions: Conventions) -> L
   claim every i in 0..slots.size { (slots[i].cell is :blank) == (result[i] is :blank(_)) }
 
   // A ditto has exactly the value above it, so one beneath an illegible value stays unknown,
-  // however many dittos come between. One beneath a blank is unknown too.
+  // however many dittos come between. One beneath a blank is unknown too, unless it may look past
+  // it.
   claim every i in 0..slots.size {
     if slots[i].cell is :doubtful(_) { result[i] is :unknown(_) }
   }
@@ -180,7 +212,7 @@ pub fn resolve(slots: [Slot], specimens: Catalog, conventions: Conventions) -> L
 
   claim every i in 0..slots.size {
     every upper in 0..i {
-      if slots[i].cell is :ditto | :same_place and is_beneath(slots, i, upper) {
+      if slots[i].cell is :ditto | :same_place and is_beneath(slots, i, upper, conventions) {
         if result[upper] is :blank(_) {
           result[i] is :unknown(_)
         } else {
@@ -193,24 +225,55 @@ pub fn resolve(slots: [Slot], specimens: Catalog, conventions: Conventions) -> L
   // So is a cell that has a ditto for one of its words.
   claim every i in 0..slots.size {
     every upper in 0..i {
-      if slots[i].cell is :text(words) and words.has(none) and is_beneath(slots, i, upper) {
+      if slots[i].cell is :text(words)
+          and words.has(none)
+          and is_beneath(slots, i, upper, conventions) {
         (if result[upper] is :unknown(_) { result[i] == result[upper] })
           and (if result[upper] is :blank(_) { result[i] is :unknown(_) })
       }
     }
   }
 
-  // Otherwise each mark among words has the word in its position on the line above.
+  // Whatever the register declares, blanks never take a ditto past an unknown value, such as an
+  // illegible one or a gap.
+  claim every i in 0..slots.size {
+    every upper in 0..i {
+      if repeats_text(slots[i].cell)
+          and has_only_blanks_between(slots, i, upper)
+          and result[upper] is :unknown(_) {
+        result[i] is :unknown(_)
+      }
+    }
+  }
+
+  // Nor does a ditto get a value where there's nothing but blanks above it.
+  claim every i in 0..slots.size {
+    if repeats_text(slots[i].cell) and latest_line(slots, i) is none { result[i] is :unknown(_) }
+  }
+
+  // Unless the register asks for it, no ditto reaches past a blank.
+  claim every i in 0..slots.size {
+    every upper in 0..i {
+      if conventions.ditto_under_blank is not :repeat
+          and repeats_text(slots[i].cell)
+          and is_just_beneath(slots, i, upper)
+          and slots[upper].cell is :blank {
+        result[i] is :unknown(_)
+      }
+    }
+  }
+
+  // Each mark among words has the word in its position on the line above.
   claim every i in 0..slots.size {
     if slots[i].cell is :text(words) {
-      result[i].has_words(words, slots[i].at, value_at(result, line_above(slots, i)))
+      result[i].has_words(words, slots[i].at, value_at(result, line_above(slots, i, conventions)))
     }
   }
 
   // Several marks alone in a column of words repeat at most that many words.
   claim every i in 0..slots.size {
     if slots[i].cell is :ditto_words(count) {
-      result[i].has_first_words(count, value_at(result, line_above(slots, i)))
+      result[i].has_first_words(count, value_at(result, line_above(slots, i, conventions)))
     }
   }
 
@@ -236,7 +299,8 @@ pub fn resolve(slots: [Slot], specimens: Catalog, conventions: Conventions) -> L
   // A mark in a date gives no year or month that the value above lacks, and never gives a day.
   claim every i in 0..slots.size {
     every upper in 0..i {
-      if reading(slots, result, i, conventions) is some(written) and is_beneath(slots, i, upper) {
+      if reading(slots, result, i, conventions) is some(written)
+          and is_beneath(slots, i, upper, conventions) {
         (if written.year is :ditto and year_of(result[upper]) is none {
           year_of(result[i]) is none
         })
@@ -268,7 +332,10 @@ pub fn resolve(slots: [Slot], specimens: Catalog, conventions: Conventions) -> L
       )
         or result[i] == :unknown(Doubt { reason: :no_such_date, at: slots[i].at })
         or (slots[i].cell is :date(cell)
-          and values.may_be_month_and_mark(cell, value_at(result, line_above(slots, i)))
+          and values.may_be_month_and_mark(
+            cell,
+            value_at(result, line_above(slots, i, conventions)),
+          )
           and result[i] is :unknown(_))
     }
   }
@@ -278,7 +345,9 @@ pub fn resolve(slots: [Slot], specimens: Catalog, conventions: Conventions) -> L
   // May.
   claim every i in 0..slots.size {
     every upper in 0..i {
-      if is_beneath(slots, i, upper) { not is_backdated(slots, result, i, upper, conventions) }
+      if is_beneath(slots, i, upper, conventions) {
+        not is_backdated(slots, result, i, upper, conventions)
+      }
     }
   }
 
@@ -302,7 +371,7 @@ pub fn resolve(slots: [Slot], specimens: Catalog, conventions: Conventions) -> L
     every upper in 0..i {
       if slots[i].cell is :date(cell)
           and cell.tokens is [:one_digit(1..=12) | :two_digits(1..=12), :ditto]
-          and is_beneath(slots, i, upper)
+          and is_beneath(slots, i, upper, conventions)
           and result[upper] is :date(over)
           and over.day is :absent
           and over.style is not :letters_first {
@@ -316,7 +385,7 @@ pub fn resolve(slots: [Slot], specimens: Catalog, conventions: Conventions) -> L
     every upper in 0..i {
       if slots[i].cell is :date(cell)
           and cell.is_mark_then_day()
-          and is_beneath(slots, i, upper)
+          and is_beneath(slots, i, upper, conventions)
           and result[upper] is :date(over)
           and over.month is :known(_, _)
           and over.style is :letters_first
@@ -331,7 +400,7 @@ pub fn resolve(slots: [Slot], specimens: Catalog, conventions: Conventions) -> L
     every upper in 0..i {
       if slots[i].cell is :date(cell)
           and cell.last_day_after_mark() is some(day)
-          and is_beneath(slots, i, upper)
+          and is_beneath(slots, i, upper, conventions)
           and result[upper] is :date(over)
           and values.is_under_year(cell, over)
           and result[i] is :date(date) {
@@ -358,9 +427,9 @@ pub fn resolve(slots: [Slot], specimens: Catalog, conventions: Conventions) -> L
   // This spares the claims about the line above a long search.
   prove every i in 0..slots.size {
     every upper in 0..i {
-      if is_beneath(slots, i, upper) {
-        line_above(slots, i) == upper
-          and value_at(resolved, line_above(slots, i)) == resolved[upper]
+      if is_beneath(slots, i, upper, conventions) {
+        line_above(slots, i, conventions) == upper
+          and value_at(resolved, line_above(slots, i, conventions)) == resolved[upper]
       }
     }
   }
@@ -379,7 +448,9 @@ pub fn resolve(slots: [Slot], specimens: Catalog, conventions: Conventions) -> L
 
   prove every i in 0..slots.size {
     every upper in 0..i {
-      if is_beneath(slots, i, upper) { not is_backdated(slots, resolved, i, upper, conventions) }
+      if is_beneath(slots, i, upper, conventions) {
+        not is_backdated(slots, resolved, i, upper, conventions)
+      }
     }
   } by {
     completion_goes_forward(slots, resolved, i, upper, conventions)
@@ -422,7 +493,7 @@ fn find_sources(slots: [Slot], specimens: Catalog, conventions: Conventions) -> 
           and not specimens.is_shared(series, number, layers_of(slots), i)
       }
     } else {
-      result[i].above == line_above(slots, i) and not result[i].names_insertion
+      result[i].above == line_above(slots, i, conventions) and not result[i].names_insertion
     }
   }
 
@@ -454,8 +525,8 @@ fn find_sources(slots: [Slot], specimens: Catalog, conventions: Conventions) -> 
     is_on_page = headings[index] is some(position) and slots[position].page_at == slot.page_at
     heading = if is_on_page { headings[index] } else { none }
     prove every i in 0..index { slots[..index][i] == slots[i] and stack[i] == slots[i].layer }
-    prove above[index] == line_above(slots, index)
     prove latest[index] == latest_line(slots, index)
+    prove meant == line_above(slots, index, conventions)
     prove heading == heading_line(slots, index)
     found.push(Sources { above: source, latest: latest[index], heading, names_insertion })
   }
@@ -472,7 +543,7 @@ fn fill(slots: [Slot], sources: [Sources], conventions: Conventions) -> List<Val
   proved require every i in 0..slots.size { sources[i].are_in_sight(slots, i) }
   proved require every i in 0..slots.size {
     sources[i].heading == heading_line(slots, i)
-      and (if slots[i].cell is :date(_) { sources[i].above == line_above(slots, i) })
+      and (if slots[i].cell is :date(_) { sources[i].above == line_above(slots, i, conventions) })
   }
 
   claim result.size == slots.size
@@ -570,7 +641,8 @@ proof fn citations_are_inherited(
   }
 }
 
-// The date just above is the latest one, and the last that counts toward a heading's progress.
+// The date that it's read beneath is the latest one, and the last that counts toward a heading's
+// progress.
 proof fn completion_goes_forward(
   slots: [Slot],
   resolved: [Value],
@@ -578,7 +650,7 @@ proof fn completion_goes_forward(
   upper: Int,
   conventions: Conventions,
 ) {
-  require resolved.size == slots.size, is_beneath(slots, lower, upper)
+  require resolved.size == slots.size, is_beneath(slots, lower, upper, conventions)
   require if reading(slots, resolved, lower, conventions) is some(written)
       and resolved[lower] is :date(_) {
     values.is_completed(
@@ -590,12 +662,12 @@ proof fn completion_goes_forward(
     )
   }
 
-  require (slots[upper].cell is :blank) == (resolved[upper] is :blank(_))
+  require every i in 0..slots.size { (slots[i].cell is :blank) == (resolved[i] is :blank(_)) }
   claim not is_backdated(slots, resolved, lower, upper, conventions)
 
-  if heading_line(slots, lower) is some(heading) {
+  // A heading between the two is blank, and lends nothing.
+  if heading_line(slots, lower) is some(heading) and heading <= upper {
     spec viewer = viewer_of(slots[lower])
-    prove heading <= upper
     prove every end in upper + 1..lower + 1 {
       last_month(slots, resolved, viewer, heading, end)
         == last_month(slots, resolved, viewer, heading, upper + 1)
