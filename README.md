@@ -124,6 +124,7 @@ The declarations go before the first row. Only `@columns` is required.
 | `@same-place ebenda` | The same-place notes | `same place`, `same locality`, `same loc.`, `ibid.`, `ib.` |
 | `@illegible [...]` | What makes a cell illegible | `[?]` `[illegible]` |
 | `@crossed-out skip` or `follow` | Whether the lines beneath a crossed-out one refer to it | `skip` |
+| `@ditto-under-blank query` or `repeat` | Whether a ditto beneath a blank cell looks past it | `query` |
 | `@date-order day-first` or `month-first` | How to read 3/5/1887 | query it |
 | `@years 1880-1905` | The years that two digits can mean | query them |
 | `@missing-year above` or `heading` | Take it from the last date above, or from this page's heading | query it |
@@ -155,6 +156,19 @@ A cell that would otherwise stay as written gets the same query if it's just one
 any of `-–—()[].?` around it, such as `-do-`, `(do.)` or `"?`. Other marks and notes have to be declared.
 Until they are, `id.`, `the same place` and `same as 103` are ordinary values, with no query.
 
+### Dittos beneath a blank
+
+A blank cell always stays blank, and by default a ditto beneath it is queried. With
+`@ditto-under-blank repeat`, the ditto is read as though it stood directly beneath the nearest cell above
+that isn't blank, with the usual `(how)` and `(source)`.
+
+- That goes for a mark alone, among words or in a date, and for a plain same-place note. A numbered note
+  that names a blank cell stays unknown.
+- Pages, headings, crossed-out rows and insertions count as they do for any ditto.
+- Only blanks are passed. So the search stops at a gap, at an illegible cell, and at a mark, note or
+  date that's queried, such as `" & Todd`. Whatever is unknown there stays unknown, under the same query.
+- With only blanks above it, the query is "there's nothing above to repeat".
+
 ### Marks in dates
 
 Where a mark stands for a month in letters (a name or a Roman numeral), `@date-order` doesn't matter.
@@ -172,8 +186,8 @@ up it is.
   never taken for the month. A date that would be read that way, such as `" 6` in a day-first
   register, is unknown, with the query that it can be read in two ways.
 - If the date above has no day, and is in figures (`4 1887`) or begins with its year, then `5 "` may
-  be May of that year. So it's unknown and queried, as it is beneath a blank or an unknown date.
-  Beneath `May 1887`, it's read as `14 "` is, with no doubt about its month.
+  be May of that year. So it's unknown and queried, as it is beneath an unknown date, or a blank that
+  it may not look past. Beneath `May 1887`, it's read as `14 "` is, with no doubt about its month.
 
 Where none of those rules applies, what counts is the cell that supplied the year of the date above,
 however far up it is. If it begins with the full year and then a month (`1905 May 3`, `1905-05`), then
@@ -229,16 +243,20 @@ and which part of a date an illegible word stands for.
   follows those. Only an insertion sees an insertion, and every line sees a gap.
 - A ditto or a plain same-place note has exactly the value of the nearest line above that it sees.
   A mark among words has the word in its position there. So either stays unknown beneath an illegible
-  value. Either is unknown beneath a blank too.
+  value.
 - Several marks alone in a column of words are like a ditto, but keep only the first words of that
   line: one for each mark, or all if it has fewer.
+- With `@ditto-under-blank repeat`, all of those pass over blanks too. They never get past a gap or an
+  unknown value that way, and are unknown with only blanks above. Without it, they're unknown beneath
+  a blank.
 - A numbered note has the value of the one line above that it sees and that has that number. It's
   unknown if there's no such line, if there are several, or if that line is blank or unknown.
 - Every known word, year, month and day was read from the line that's cited for it. That's the
   value's own line or one that it sees, so an original line never cites an insertion.
 
-Only tested: counting the marks; which query a numbered note gets; and that an insertion changes no
-value of an older record, nor anything else in it but the wording of that query.
+Only tested: counting the marks; which query a ditto gets beneath a blank or beneath nothing; which one a
+numbered note gets; and that an insertion changes no value of an older record, nor anything else in it
+but the wording of a numbered note's query.
 
 **Dates.** Once a cell has been split into numbers, months and marks, it's proved that:
 
@@ -249,7 +267,8 @@ value of an older record, nor anything else in it but the wording of that query.
   the whole cell. `5 "` gets no day just beneath `4 1887`.
 - A mark for a year or a month gives that of the date above or nothing, so it stays unknown if that's
   unknown. If the month above came from a cell that begins with it in letters, a leading mark followed
-  by a day never gives another month.
+  by a day never gives another month. For a cell with a mark, the date above is beyond any blanks just
+  if the register declares `repeat`.
 - Otherwise, if the year above came from a cell that begins with it and then a month, a cell that
   begins with a mark and ends with a possible day has that year and that day, or is wholly unknown.
 - A month or a year that's left out comes from the line that the register declares: the nearest above
@@ -300,9 +319,10 @@ Only tested: applying the correction, that no record is listed twice, and the te
 **The transcript.** It's proved that no two of its lines get the same number. The rest of reading it
 is only tested.
 
-Generated registers are compared with a slow model, which has places, numbered notes, words, dates
-with their sources, and inserted and crossed-out rows and headings. Generated corrections are compared
-with the rows that really differ, and dates with what their clerks meant. Generated answers are compared
-with retyping the register, and worksheets with the rows that cite each query. A million records go
-through the built program, and so do 300,000 numbered notes among rows whose numbers overlap, and a
-worksheet of 200,000 answers.
+Generated registers are compared with a slow model, which has places, numbered notes, words, dates with
+their sources, and inserted and crossed-out rows and headings. Generated dittos beneath blanks are
+compared with the same lines closed up. Generated corrections are compared with the rows that really
+differ, and dates with what their clerks meant. Generated answers are compared with retyping the
+register, and worksheets with the rows that cite each query. A million records go through the built
+program, and so do 300,000 numbered notes among rows whose numbers overlap, 100,000 dittos beneath
+100,000 blanks, and a worksheet of 200,000 answers.
