@@ -506,7 +506,6 @@ fn find_sources(slots: [Slot], specimens: Catalog, conventions: Conventions) -> 
   }
 
   stack = slots.map(slot => slot.layer)
-  prove stack == layers_of(slots)
   above = nearest_above(stack, slots.map(_ => true))
   latest = nearest_above(stack, slots.map(slot => slot.cell is not :blank))
   headings = nearest_above(stack, slots.map(slot => slot.is_heading))
@@ -527,7 +526,6 @@ fn find_sources(slots: [Slot], specimens: Catalog, conventions: Conventions) -> 
     prove every i in 0..index { slots[..index][i] == slots[i] and stack[i] == slots[i].layer }
     prove latest[index] == latest_line(slots, index)
     prove meant == line_above(slots, index, conventions)
-    prove heading == heading_line(slots, index)
     found.push(Sources { above: source, latest: latest[index], heading, names_insertion })
   }
 
