@@ -25,7 +25,8 @@
 12. With answers, the numbers and values are exactly those that typing the readings into the transcript
     would give.
 13. An answer that doesn't fit its cell is never applied.
-14. Unless a register declares `@ditto-under-blank repeat`, no mark or note reaches past a blank.
+14. A register that doesn't declare `@ditto-under-blank repeat` is unaffected by it: no ditto mark or
+    plain same-place note repeats anything from beyond a blank.
 
 ## Other rules
 - A transcript is plain text with `|` between cells, since the commonest ditto mark is CSV's quote.

@@ -267,8 +267,8 @@ but the wording of a numbered note's query.
   the whole cell. `5 "` gets no day just beneath `4 1887`.
 - A mark for a year or a month gives that of the date above or nothing, so it stays unknown if that's
   unknown. If the month above came from a cell that begins with it in letters, a leading mark followed
-  by a day never gives another month. For a cell with a mark, the date above is beyond any blanks just
-  if the register declares `repeat`.
+  by a day never gives another month. A mark looks past blanks for the date above if the register
+  declares `repeat`, and not otherwise.
 - Otherwise, if the year above came from a cell that begins with it and then a month, a cell that
   begins with a mark and ends with a possible day has that year and that day, or is wholly unknown.
 - A month or a year that's left out comes from the line that the register declares: the nearest above
