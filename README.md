@@ -224,7 +224,8 @@ is then 4 December 1887, with no query. Answering `2 Jan` with `2 Jan 1888` gets
 
 ## What's proved, and what's only tested
 
-The proofs are about calls that return, and each stage is proved for whatever the one before gives it.
+Each stage below is proved for whatever the stage before gives it, provided that it finishes. The proofs
+are about the values and sources that the program works out. How they're printed is only tested.
 
 **Cells.** It's proved that:
 
@@ -234,89 +235,97 @@ The proofs are about calls that return, and each stage is proved for whatever th
   in splitting it up is checked on every call.
 
 Only tested: trimming a cell and comparing it with marks in any capitals; recognizing ditto marks and
-same-place notes, and querying a mark with punctuation around it; splitting a cell into words;
+same-place notes, and querying a mark with punctuation around it; that a cell's words are kept as typed;
 and which part of a date an illegible word stands for.
 
 **Dittos and notes.** Once the cells have been recognized, it's proved that:
 
-- A line passes over a heading for other columns, and over a crossed-out line unless the register
-  follows those. Only an insertion sees an insertion, and every line sees a gap.
-- A ditto or a plain same-place note has exactly the value of the nearest line above that it sees.
-  A mark among words has the word in its position there. So either stays unknown beneath an illegible
-  value.
+- In looking up its column, a line passes over headings for other columns, and over crossed-out lines
+  unless the register follows those. An original line passes over insertions too. It *sees* every other
+  line above it, including a gap.
+- A ditto or a plain same-place note has exactly the value of the nearest line that it sees. A mark
+  among words has the word in its position there. So either stays unknown beneath an illegible value.
 - Several marks alone in a column of words are like a ditto, but keep only the first words of that
   line: one for each mark, or all if it has fewer.
 - With `@ditto-under-blank repeat`, all of those pass over blanks too. They never get past a gap or an
   unknown value that way, and are unknown with only blanks above. Without it, they're unknown beneath
   a blank.
-- A numbered note has the value of the one line above that it sees and that has that number. It's
-  unknown if there's no such line, if there are several, or if that line is blank or unknown.
+- A numbered note has the value of the one row that it sees with that number. It's unknown if there's
+  no such row, if there are several, or if that row's cell is blank or unknown. A crossed-out row never
+  counts here, even if the register follows those.
 - Every known word, year, month and day was read from the line that's cited for it. That's the
   value's own line or one that it sees, so an original line never cites an insertion.
 
-Only tested: counting the marks; which query a ditto gets beneath a blank or beneath nothing; which one a
-numbered note gets; and that an insertion changes no value of an older record, nor anything else in it
-but the wording of a numbered note's query.
+Only tested: counting the marks; which query an unknown ditto or note gets; and that an insertion changes
+nothing in an older record, except the wording of a numbered note's query.
 
 **Dates.** Once a cell has been split into numbers, months and marks, it's proved that:
 
 - Each of those gives one part of the date, and the cell gives no other parts. Each number and month
   is written in the cell. Two digits only become a year if just one in `@years` ends in them.
-- A month and a year, such as `May 1887`, `5/87` or `1887-05`, never get a day. `May 12` only gets one
-  if `@years` rules out a year in '12. No date takes its day from another line, except by a ditto for
-  the whole cell. `5 "` gets no day just beneath `4 1887`.
+- A month with a year that can't be a day, such as `May 1887`, `5/87` or `1887-05`, never gets a day.
+  `May 12` only gets one if `@years` rules out a year in '12. No date takes its day from another line,
+  except by a ditto for the whole cell.
 - A mark for a year or a month gives that of the date above or nothing, so it stays unknown if that's
-  unknown. If the month above came from a cell that begins with it in letters, a leading mark followed
-  by a day never gives another month. A mark looks past blanks for the date above if the register
-  declares `repeat`, and not otherwise.
-- Otherwise, if the year above came from a cell that begins with it and then a month, a cell that
-  begins with a mark and ends with a possible day has that year and that day, or is wholly unknown.
-- A month or a year that's left out comes from the line that the register declares: the nearest above
-  that isn't blank, or the nearest heading on the page. A borrowed month brings its year. Nothing is
-  lent without a declaration.
-- Unless the register allows it, the date above lends no year to an earlier month, and no month to an
-  earlier day that stands alone. A heading that's the declared source lends until a date steps back as
-  described above, and gives nothing to that date or to any later one that sees it. Either way, a lone
-  day never comes out earlier than the date just above it, where both have a known year and month.
+  unknown. It looks past blanks for that date if the register declares `repeat`, and not otherwise.
+- If the month above is known, and came from a cell like `May 3`, then a mark followed by a day never
+  gives another month.
+- Otherwise, if the year above is known, and came from a cell like `1905 May 3`, then a cell that begins
+  with a mark and ends with a possible day has that year and that day, or is wholly unknown.
+- A month that's borrowed or repeated brings its year. Any other month or year that's left out comes
+  from where the register declares: the nearest line above that isn't blank, or the nearest heading on
+  the page. Without a declaration, it's unknown.
 
-Only tested: that the splitting drops and repeats nothing; that a well-formed date is read at all,
-including `" 6` beneath `May 3` and `" June 14` beneath `1905 May 3`; querying `" June 14` elsewhere;
-which of two figures is the day; with `above`, seeing a step back past a date whose month or day is
-unknown; which line a query cites; and the check against the calendar.
+Unless `@backward-dates` is `complete`, it's also proved that:
+
+- A date with a known month lends no year to an earlier month. One with a known day lends no month to
+  an earlier day that stands alone.
+- A heading lends until a date steps back from it, as described above. It lends nothing to that date,
+  or to any later one that sees that date.
+- A lone day never comes out earlier than the date just above it, if both have a known year and month.
+
+Only tested:
+
+- That the splitting drops and repeats nothing, and that a well-formed date is read at all, including
+  `" 6` beneath `May 3` and `" June 14` beneath `1905 May 3`.
+- Whether a number is the day, the month or the year, where the rules above don't say. That includes
+  querying `5/12`, `5 "` beneath `4 1887`, and `" June 14` beneath other dates.
+- Noticing a step back when the month or day just above is unknown, if parts are taken from `above`.
+- Which line a query cites, and the check against the calendar.
+
+Some of those are known to go wrong, as [REVIEWS.md](REVIEWS.md) shows. Beneath a blank or an unknown
+date, `" 14` can be read as 1914, and two smudged dates in a row can hide a new year.
 
 **Numbers and records.** It's proved that:
 
-- Each row that isn't crossed out has one entry, in order, with the runs that were read from its cell.
+- Each row that isn't crossed out gets exactly one record for each number that was read from its cell,
+  in order, and all with that row's values. If no number was read, it gets one record. There are no
+  other records.
 - A single number keeps its spelling. A range goes from the number before its dash to the one after
-  it, which may leave off leading digits. A list has a run for each item, and no number is in two.
-- Each run of each entry is written once. The row writer is called once for each of its numbers, in
-  order, with that number and the entry's cells. An entry without a number gets one row, and the only
-  other row is the header.
+  it, which may leave off leading digits. A list has the numbers of all its items, and none twice.
 
-Only tested: that a well-formed range is accepted, and one that's too long is refused; splitting a list
-into items, and the spellings of a dash; telling a prefix from a word; putting each value under its
-column; `(how)`; the queries; and the text of the CSV.
+Only tested: that a well-formed range is read as a range, and not queried or taken for one number; that
+one that's too long is refused; splitting a list into items, and the spellings of a dash; telling a
+prefix from a word; putting each value under its column; `(how)`; and the queries.
 
 **Answers.** In all of the above, an answered cell stands for its reading. It's also proved that:
 
 - Every reading that's applied is from an answer that names that line and column, and has the row's
   number and the cell as they're typed. None is applied to a blank outside the column of numbers, and
   applying them leaves the transcript's text alone.
-- Each row gets the numbers, and each cell is recognized, just as if the readings had been put in the
-  transcript's cells.
-- The answers that are recorded for a value are exactly those to the cells that supplied a known word
-  or part of it.
+- Each cell, including a row's number, is read just as if its reading had been typed in the transcript.
+- A value cites every answer that supplied a known word or part of it, and no other answer.
 
 Only tested: splitting the answers into cells; that one which fits is applied, and each mistake is
-listed; that the whole sheet agrees with a retyped transcript's; the wording of `(source)`;
-`(answered)`; leaving answers out after a correction; and the worksheet.
+listed; that the finished records have the same values as a retyped transcript's; `(answered)`; leaving
+answers out after a correction; and the worksheet.
 
-**Corrections.** Given the entries before and after a correction, it's proved that every record whose
-row would come, go or change is reported, and no other.
+**Corrections.** Given the records before and after a correction, it's proved that every one that would
+come, go or change is reported, and no other.
 
-Only tested: applying the correction, that no record is listed twice, and the text that's printed.
+Only tested: applying the correction, and that no record is listed twice.
 
-**The transcript.** It's proved that no two of its lines get the same number. The rest of reading it
+**The transcript.** It's proved that a line number names just one line. The rest of reading it
 is only tested.
 
 Generated registers are compared with a slow model, which has places, numbered notes, words, dates with
