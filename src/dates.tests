@@ -1,4 +1,4 @@
-import ./helpers { queries_of, traced, values_of }
+import ./helpers { queries_of, traced, values_of, worksheet_of }
 
 const from_above: [Str; 2] = ["@missing-year above", "@missing-month above"]
 const from_heading: [Str; 2] = ["@missing-year heading", "@missing-month heading"]
@@ -425,4 +425,68 @@ test "a date with no mark isn't read by what's beyond the blank" {
   expect values_of("date", ["3 May 1887", "[?] 6 1887"], repeating)[1] == "1887-06-XX"
   expect traced("date", ["3 May 1887", "", "[?] 6 1887"], repeating)[2]
     == "<unknown, line 3: illegible>"
+}
+
+const day_first_in_the_1900s: List<Str> = in_the_1900s[..] + ["@date-order day-first"]
+
+test "the day after a mark doesn't become the year beneath an unknown date" {
+  lines: List<Str> = ["May 3 1905", `" 12`, `" 14`, "June 2", "July 3 1905", `" 25`]
+  expect traced("date", lines, day_first_in_the_1900s) == [
+    "1905-05-03 <written, line 1>",
+    "<unknown, line 2: {two_ways}>",
+    "<unknown, line 3: {two_ways}>",
+    "XXXX-06-02 <partly unknown, year line 3: {two_ways}; month line 4; day line 4>",
+    "1905-07-03 <written, line 5>",
+    "1905-07-25 <partly ditto, year line 5; month line 5; day line 6>",
+  ]
+}
+
+test "nor does the day after a smudged month" {
+  lines: List<Str> = ["May 3 1905", "Ma[?] 14", "June 2", "3.[?].14", "1[?].6"]
+  expect traced("date", lines, day_first_in_the_1900s) == [
+    "1905-05-03 <written, line 1>",
+    "<unknown, line 2: illegible>",
+    "XXXX-06-02 <partly unknown, year line 2: illegible; month line 3; day line 3>",
+    "1914-XX-03 <partly unknown, year line 4; month line 4: illegible; day line 4>",
+    "1914-06-XX <partly unknown, year line 4; month line 5; day line 5: illegible>",
+  ]
+}
+
+test "nor does the last of three parts that begin with a mark, if no month is known above" {
+  expect worksheet_of([
+    "@columns No: number | Date: date",
+    "@date-order month-first",
+    "@years 1900-1920",
+    "@missing-year above",
+    "@missing-month above",
+    "1 | 1905/5/3",
+    "2 | 1905/4/31",
+    `3 | " 6 14`,
+    "4 | July 2",
+  ])
+    == [
+      "@note line 8, Date, 2 records: {two_ways}",
+      `8 | 3 | Date | " 6 14 |`,
+      "@note line 7, Date, 1 record: there's no such date",
+      "7 | 2 | Date | 1905/4/31 |",
+    ]
+}
+
+test "such a date is wholly unknown whatever its century, and illegible only if it begins so" {
+  declarations: List<Str> = ["@date-order day-first", each("@years 1900-1920", "@note")]
+  expect traced(
+    "date",
+    [each("1914", "[?]"), each(`" 14`, `" June 14`, `" [?] 14`)],
+    declarations,
+  )[1] == "<unknown, line 2: {two_ways}>"
+  expect traced("date", ["3 May 1905", each("[?] 14", "May[?] 14", "1[?]/14")], declarations)[1]
+    == "<unknown, line 2: illegible>"
+}
+
+test "a last number that can't be a day is still the year" {
+  declarations: List<Str> = ["@date-order day-first", "@years 1900-1940"]
+  year = each("1932", "32", "'32")
+  expect values_of("date", ["5/1905", "\" {year}", "[?] {year}", "\" June {year}"], declarations)
+    == ["1905-05", "1932-05", "1932-XX", "1932-06-XX"]
+  expect values_of("date", ["5/1905", each(`" 1906`, `" '06`)], declarations)[1] == "1906-05"
 }
