@@ -159,6 +159,37 @@ test "whatever is above it, no cell loses its day to a new year" {
   expect found[found.size - 1].first_bytes(4) is "" | "1905"
 }
 
+// How a clerk who puts the month first writes a later date of the same year.
+table Shorthand | form: Str {
+  month_and_day | "M Dth"
+  mark_and_day  | "_ D"
+  smudged_month | "Ma[?] D"
+  lost_month    | "[?] D"
+  lost          | "[?]"
+  blank         | ""
+  ditto         | "_"
+}
+
+test "a clerk who writes the year only once never gets another" (
+  later: List<(Shorthand, Month, Day, Mark)>,
+  order: Order,
+) {
+  var lines: List<Text> = [each("May 3 1905", "1905 May 3", "1905-05-03", "3 May 1905")]
+  for (shorthand, month, day, mark) in later {
+    lines.push(
+      shorthand.form
+        .replace("D", day.zero_pad(2))
+        .replace("M ", "{time.month_names[month - 1]} ")
+        .replace("_", mark.text)
+    )
+  }
+
+  declarations: List<Str> = [order.declaration, "@years 1900-1920", "@missing-year above"]
+  for date in values_of("date", lines.map(line => line[..]), declarations) {
+    expect date.first_bytes(4) is "" | "XXXX" | "1905"
+  }
+}
+
 test "a number and what follows it read the same after a mark as after the month's name" {
   above = each("May 3 1887", "v.1887")
   rest = each(" 6", " 06", " 12", " 31st", " 32", " 88", " '88", " 1888", "/6", ", 6")

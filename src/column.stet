@@ -409,6 +409,17 @@ pub fn resolve(slots: [Slot], specimens: Catalog, conventions: Conventions) -> L
     }
   }
 
+  // A cell that may end in a day, such as `" 14` or `Ma[?] 14`, gives no year of its own.
+  claim every i in 0..slots.size {
+    if slots[i].cell is :date(cell)
+        and cell.may_end_in_day(
+          month_of(value_at(result, line_above(slots, i, conventions))) is not none
+        )
+        and result[i] is :date(_) {
+      reading(slots, result, i, conventions) is some(written) and written.year is :absent | :ditto
+    }
+  }
+
   // A date's reading has just the parts that its cell's tokens give.
   claim every i in 0..slots.size {
     if slots[i].cell is :date(cell) and result[i] is :date(_) {

@@ -53,6 +53,8 @@ table When   | text: Str    | year: Int = 0 | month: Int = 0 | day: Int = 0 {
   mark_june  | "\" June"    | 0             | 6
   mark_both  | "\" June 14" | 0             | 6              | 14
   mark_six   | "\" 6"       | 0             | 0              | 6
+  mark_late  | "\" 14"      | 0             | 0              | 14
+  lost_month | "Ma[?] 14"
   mark_year  | "\" 1890"    | 1890
   day_mark   | "12 \""      | 0             | 0              | 12
   blank      | ""
@@ -273,9 +275,12 @@ fn When.parts(self, index: Size) -> Parts {
 // `earlier` has the date of each item above this one.
 fn Book.date(self, index: Size, earlier: [Parts]) -> Parts {
   when = @date_cell(index) else return Parts {}
-  if when is :blank | :smudged { return Parts {} }
+  if when is :blank | :smudged | :lost_month { return Parts {} }
   if when is :ditto { return @date_above(index, earlier) }
-  if when is :mark_six | :mark_year | :day_mark { return @marked_date(index, when, earlier) }
+  if when is :mark_six | :mark_late | :mark_year | :day_mark {
+    return @marked_date(index, when, earlier)
+  }
+
   if when is :mark_june | :mark_both { return @marked_june(index, when, earlier) }
 
   own = when.parts(index)
@@ -389,7 +394,8 @@ fn Book.last_day(self, index: Size, earlier: [Parts]) -> Int {
 fn Parts.has_leading_year(self) -> Bool { @year_cell is some(:figures | :year_first) }
 
 // The mark before June is the year beneath a leading year, and otherwise the day. Then a number
-// after June is a year, which has no century, since these registers don't declare their years.
+// after June is a year if a month is known above. It has no century, since these registers don't
+// declare their years.
 fn Book.marked_june(self, index: Size, when: When, earlier: [Parts]) -> Parts {
   above = @date_above(index, earlier)
   own = when.parts(index)
@@ -398,7 +404,10 @@ fn Book.marked_june(self, index: Size, when: When, earlier: [Parts]) -> Parts {
   }
 
   june = Parts { ..own, year: -1, day: -1, month_cell: :day_month }
-  if when is :mark_both { return june }
+  if when is :mark_both {
+    return if above.month > 0 { june } else { Parts {} }
+  }
+
   june.with_year_of(@lent_date(index, june, @year_source, earlier))
 }
 
@@ -420,13 +429,15 @@ fn Book.marked_date(self, index: Size, when: When, earlier: [Parts]) -> Parts {
   }
 
   is_under_name = above.month_cell is some(:name_first | :month_year | :month_only)
-  if when is :mark_six {
-    if is_under_name { return with_day }
-    if above.has_leading_year() {
+  if when is :mark_six | :mark_late {
+    if above.has_leading_year() and not is_under_name {
       is_in_letters = has_month and above.month_cell is some(:full | :day_month | :year_first)
       return if is_in_letters { with_day } else { Parts {} }
     }
 
+    // The 14 may be a year, as it may in `May 14`.
+    if when is :mark_late { return Parts {} }
+    if is_under_name { return with_day }
     if @order == :day_first and has_month {
       june = Parts { month: 6, month_cell: when, month_line: line }
       return june.with_year_of(@lent_date(index, june, @year_source, earlier))

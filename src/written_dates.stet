@@ -75,6 +75,19 @@ pub spec fn DateCell.last_day_after_mark(self) -> Int? {
   }
 }
 
+// Whether its last number could be a day, and nothing before that shows it to be a year.
+pub spec fn DateCell.may_end_in_day(self, is_month_known_above: Bool) -> Bool {
+  match @tokens {
+    [:ditto | :illegible(_), last] => is_possible_day(last)
+    [:ditto, _, last] => is_possible_day(last) and not is_month_known_above
+    else => false
+  }
+}
+
+spec fn is_possible_day(token: Token) -> Bool {
+  token is :one_digit(1..=31) | :two_digits(1..=31) | :ordinal(1..=31)
+}
+
 // As in `May 1887`, `5/87`, `1887-05` or `May '02`.
 pub spec fn DateCell.is_month_and_year(self) -> Bool {
   @tokens is [_, :full_year(_) | :short_year(_)] | [:full_year(_), _]
@@ -190,6 +203,11 @@ pub fn read(cell: DateCell, above: Above, conventions: Conventions) -> WrittenDa
   // Beneath `May 3`, a leading mark is the month, whatever order the register declares.
   claim if succeeds and above.style is some(:letters_first) and cell.is_mark_then_day() {
     result.month is :ditto and result.style is :letters_first
+  }
+
+  // A number that may be the day is never taken for a year, even one without a century.
+  claim if succeeds and cell.may_end_in_day(above.style is not none) {
+    result.year is :absent | :ditto
   }
 
   claim if succeeds { result.is_read_from(cell.tokens, conventions.years) }
