@@ -204,8 +204,14 @@ from `1905 May 3`, `" 6 14` is read as 6 July '14, and not as 14 June 1905. If `
 there's no query.
 
 In any other date, a mark for the month has to be where `@date-order` allows a month in figures. There
-`" June 14` is June 1914, with its day queried, only if the date above is in 1914. If such a cell would
-get a queried day and a year that the date above doesn't have, it's unknown, with the "two ways" query.
+`" June 14` is June 1914, with its day queried, only if the date above is in a known month of 1914. If
+such a cell would get a queried day and a year that the date above doesn't have, it's unknown, with the
+"two ways" query.
+
+A last number that could be a day never becomes the year in two parts that begin with a mark or an
+illegible word (`" 14`, `Ma[?] 14`). Nor does it in three that begin with a mark (`" 6 14`), if no month
+is known above. A date that would be read so is wholly unknown, whatever its century. Its query is
+"illegible" if its first part is, and otherwise "two ways". `3.[?].14` and `" 1906` keep their years.
 
 ### Dates that step back from a heading
 
@@ -293,8 +299,8 @@ Only tested:
 - Noticing a step back when the month or day just above is unknown, if parts are taken from `above`.
 - Which line a query cites, and the check against the calendar.
 
-Some of those are known to go wrong, as [REVIEWS.md](REVIEWS.md) shows. Beneath a blank or an unknown
-date, `" 14` can be read as 1914, and two smudged dates in a row can hide a new year.
+Some of those are known to go wrong, as [REVIEWS.md](REVIEWS.md) shows. Two smudged dates in a row can
+hide a new year.
 
 **Numbers and records.** It's proved that:
 

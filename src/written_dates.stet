@@ -239,7 +239,10 @@ pub fn read(cell: DateCell, above: Above, conventions: Conventions) -> WrittenDa
   }
 
   if may_hide_another_part(tokens, found[0], above.style) { fail Reason.illegible }
-  if may_take_day_for_year(tokens, found[0], above.year) { fail Reason.ambiguous_date }
+  if may_take_day_for_year(tokens, found[0], above) {
+    fail if tokens[0] is :illegible(_) { Reason.illegible } else { Reason.ambiguous_date }
+  }
+
   WrittenDate { ..found[0], style: style_of(tokens) }
 }
 
@@ -271,12 +274,15 @@ fn read_under_year(tokens: [Token], above: MonthStyle?) -> WrittenDate? {
   }
 }
 
-// Whether a cell such as `" June 14` has been read as having no known day, but a new year.
-fn may_take_day_for_year(tokens: [Token], date: WrittenDate, year_above: Int?) -> Bool {
-  tokens is [:ditto, _, :two_digits(1..=31)]
-    and date.day is not :number(_)
-    and date.year is :number(year)
-    and year_above != year
+// Whether the last number of `" 14`, `Ma[?] 14` or `" June 14` has been read as a year, where it
+// may be the day.
+fn may_take_day_for_year(tokens: [Token], date: WrittenDate, above: Above) -> Bool {
+  match tokens {
+    [:ditto | :illegible(_), :two_digits(1..=31)] => date.year is not :absent
+    [:ditto, _, :two_digits(1..=31)] => above.style is none
+      or (date.day is not :number(_) and date.year is :number(year) and above.year != year)
+    else => false
+  }
 }
 
 // Whether a word that was read by its position may be a month in letters or a leading year, which
