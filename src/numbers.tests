@@ -63,3 +63,22 @@ test "a suffix doesn't let a list fall" {
   expect labels(each("101a & 2", "101, 2a")) == "unreadable"
   expect labels("1-3, 2a") == "1 2 3 2a"
 }
+
+test "a list that may have gone back to its plain numbers is refused" {
+  expect labels(each("100, 101/1-3, 102", "301, ZM 5, 302", "100, 101/1, 2")) == "unreadable"
+  expect labels(each("201/1-3, 202-4", "201/1, 201", "ZM 5.1, 2, 5", "7/9/1, 8")) == "unreadable"
+}
+
+test "any other item without a prefix takes that of the item before" {
+  expect labels("401/1, 2") == "401/1 401/2"
+  expect labels("ZM 7, 9") == "ZM 7 ZM 9"
+  expect labels("1887.5.3.1, 5") == "1887.5.3.1 1887.5.3.5"
+  expect labels("4/1, 3-5") == "4/1 4/3 4/4 4/5"
+  expect labels("1/1, 9/1, 2") == "1/1 9/1 9/2"
+  expect labels("99999999999999999999/1, 2") == "99999999999999999999/1 99999999999999999999/2"
+}
+
+test "putting the plain numbers first settles a list" {
+  expect labels("500, 502, 501/1") == "500 502 501/1"
+  expect labels("100, 102, 101/1-2") == "100 102 101/1 101/2"
+}

@@ -175,6 +175,17 @@ test "a number that's used twice gets both records, and a query" {
   expect queries_of("text", lines) == ["line 3, No: 012 is also on line 1"]
 }
 
+test "a list whose prefixes aren't certain gets no number, and a query" {
+  lines: List<Str> = [
+    "100, 101/1-3, 102 | Quercus robur",
+    `201/1-3, 202-4 | "`,
+    `301, ZM 5, 302 | "`,
+  ]
+  expect queries_of("text", lines)
+    == [1, 2, 3].map(line => "line {line}, No: not a number, a range or a rising list of them")
+  expect values_of("text", lines) == ["Quercus robur", "Quercus robur", "Quercus robur"]
+}
+
 test "a ditto or an illegible mark isn't taken for part of a number" {
   expect queries_of(
     "text",
