@@ -453,6 +453,33 @@ test "a list gives the specimens that its clerk meant, or none if it isn't plain
   }
 }
 
+// How a list gives the specimens that a register has under its next number, N. A + is N + 1.
+table Lot      | form: Str | meant: Str {
+  single       | "N"       | "N"
+  range        | "N-+"     | "N,+"
+  parts        | "N/1-2"   | "N/1,N/2"
+  listed_parts | "N.1, 2"  | "N.1,N.2"
+  on_loan      | "ZM N"    | "ZM N"
+}
+
+test "a list that mixes numbers and sub-numbers gives just its specimens, or none" (
+  first: Lot,
+  later: List<Lot>,
+) {
+  begins_plain = first is :single | :range
+  var items = List<Text>(), meant = List<Text>(), has_prefix = false, is_clear = true
+  for index, lot in [first][..] + later {
+    // In any other list, a plain number after `ZM 101` is that collection's.
+    if lot is :on_loan and not begins_plain { continue }
+    number = 100 + 2 * index
+    items.push(lot.form.replace("N", "{number}").replace("+", "{number + 1}"))
+    meant.push(lot.meant.replace("N", "{number}").replace("+", "{number + 1}"))
+    if lot is not :single | :range { has_prefix = true } else if has_prefix { is_clear = false }
+    if lot is :listed_parts and begins_plain { is_clear = false }
+    expect numbers_in(items.join(", ")).join(",") == if is_clear { meant.join(",") } else { "" }
+  }
+}
+
 test "a span is never a single date, however its dash is typed" {
   dash = each("-", "--", "---", "–", "—", " - ", " -- ", " to ")
   span =

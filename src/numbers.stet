@@ -29,6 +29,11 @@ pub fn read(cell: Str) -> List<Run>? {
     }
   }
 
+  // In a list that begins with a plain number, no item gains a prefix.
+  claim if result is some(runs) and runs.first() is some(start) and start.series.prefix.size == 0 {
+    every i in 0..runs.size { read_run(unicode.trim(items_of(cell)[i])) == runs[i] }
+  }
+
   items = items_of(cell)
   var runs = List<Run>(), highest = Map<Series, Int>()
   for index, item in items {
