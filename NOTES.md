@@ -27,6 +27,7 @@
 13. An answer that doesn't fit its cell is never applied.
 14. A register that doesn't declare `@ditto-under-blank repeat` is unaffected by it: no ditto mark or
     plain same-place note repeats anything from beyond a blank.
+15. In a list that begins with a plain number, no item gains a prefix.
 
 ## Other rules
 - A transcript is plain text with `|` between cells, since the commonest ditto mark is CSV's quote.

@@ -136,6 +136,11 @@ The declarations go before the first row. Only `@columns` is required.
   than 1,000,000 numbers makes the transcript malformed, with "the range is too long", unless its row
   is crossed out. Prefixes aren't checked, so `ca. 105` and `101/2` each pass for one number, and
   `No. 3` doesn't clash with `3`.
+
+  An item without a prefix takes that of the item before, as in `ZM 7, 9` and `401/1, 2`. But the cell
+  is queried instead if the list began without a prefix (`101, ZM 5, 102`), or if the item's first number
+  is at least the first number in that prefix (`101/1-3, 102`). Putting the plain numbers first settles
+  it, as in `100, 102, 101/1-3`.
 - **text:** a cell that holds only ditto marks repeats the cell above. Marks among words are queried.
 - **words:** like text, but a mark among words repeats the word in that position, as in `" petraea`.
   Two or more marks alone repeat at most that many words, so `" "` beneath `Ulmus glabra var. minor`

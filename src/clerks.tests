@@ -449,6 +449,7 @@ test "a list gives the specimens that its clerk meant, or none if it isn't plain
     cell.add("{item.joint.text}{if item.is_shortened { number % 10 } else { number }}{suffix}")
     meant.push("{prefix}{number}{suffix}")
     if item.is_shortened or not item.joint.is_plain { is_plain = false }
+    if prefix == "1887.5." and number >= 1887 { is_plain = false }
     if is_plain { expect numbers_in(cell) == meant } else { expect numbers_in(cell) == [] }
   }
 }
@@ -463,12 +464,13 @@ table Lot      | form: Str | meant: Str {
 }
 
 test "a list that mixes numbers and sub-numbers gives just its specimens, or none" (
-  first: Lot,
-  later: List<Lot>,
+  lots: List<Lot>,
 ) {
-  begins_plain = first is :single | :range
+  var begins_plain = false
   var items = List<Text>(), meant = List<Text>(), has_prefix = false, is_clear = true
-  for index, lot in [first][..] + later {
+  for index, lot in lots {
+    if items.is_empty() { begins_plain = lot is :single | :range }
+
     // In any other list, a plain number after `ZM 101` is that collection's.
     if lot is :on_loan and not begins_plain { continue }
     number = 100 + 2 * index

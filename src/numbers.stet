@@ -42,7 +42,11 @@ pub fn read(cell: Str) -> List<Run>? {
 
     var run = try read_run(unicode.trim(item))
     if runs.last() is some(previous) {
-      if run.series.prefix.is_empty() { run.series.prefix = previous.series.prefix }
+      if run.series.prefix.is_empty() and not previous.series.prefix.is_empty() {
+        if may_be_plain(run, previous.series.prefix, runs[0]) { return none }
+        run.series.prefix = previous.series.prefix
+      }
+
       if not can_follow(run, previous) { return none }
     }
 
@@ -53,6 +57,14 @@ pub fn read(cell: Str) -> List<Run>? {
   }
 
   runs
+}
+
+// Whether an item without a prefix may be meant to have none, though the one before has this one.
+// The 102 may in `101, ZM 5, 102` and in `101/1-3, 102`.
+fn may_be_plain(run: Run, prefix: Str, first_run: Run) -> Bool {
+  if first_run.series.prefix.is_empty() { return true }
+  start = prefix.find_in(digits) else return false
+  read_digits(prefix[start..prefix.skip(start, digits)]) is some(number) and run.first >= number
 }
 
 // `101a, 3` mustn't pass for 101a and 3, nor the word in `101-5, except 103` for a collection's
