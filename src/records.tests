@@ -1,4 +1,4 @@
-import ./helpers { queries_of, traced, values_of }
+import ./helpers { queries_of, traced, values_of, worksheet_of }
 
 test "a ditto repeats the value above, and cites the line where it's written" {
   mark = each(`"`, "”", "Do.", "ditto", `"  "`, ",,")
@@ -274,6 +274,65 @@ test "a mark with dashes, brackets or a question mark around it isn't a name" {
   ]
   expect traced("words", ["Ulmus glabra", `" ?`, `"?`]).last_items(2)
     == ["Ulmus ? <partly ditto, Ulmus line 1; ? line 2>", "<unknown, line 3: {unclear}>"]
+}
+
+test "in a column of words, a mark after punctuation makes up no name" {
+  lines: List<Str> = [
+    "Quercus robur",
+    `— " —`,
+    `" petraea`,
+    "Quercus robur",
+    "( do. )",
+    "Rosa alba",
+    `" ?`,
+    `" "Queen Anne"`,
+  ]
+  expect traced("words", lines) == [
+    "Quercus robur <written, line 1>",
+    "<unknown, line 2: {unclear}>",
+    "<unknown, line 2: {unclear}>",
+    "Quercus robur <written, line 4>",
+    "<unknown, line 5: {unclear}>",
+    "Rosa alba <written, line 6>",
+    "Rosa ? <partly ditto, Rosa line 6; ? line 7>",
+    `Rosa "Queen Anne" <partly ditto, Rosa line 6; "Queen line 8; Anne" line 8>`,
+  ]
+}
+
+test "nor does a mark that's joined to a word, and isn't closed" {
+  expect worksheet_of([
+    "@columns No: number | Species: words",
+    "1 | Quercus robur",
+    `2 | Quercus "petraea`,
+    `3 | "`,
+    "4 | Quercus robur",
+    `5 | "petraea "`,
+    "6 | Rosa “Peace”, red",
+    `7 | shell 6" long`,
+  ])
+    == [
+      "@note line 3, Species, 2 records: {unclear}",
+      `3 | 2 | Species | Quercus "petraea |`,
+      "@note line 6, Species, 1 record: {unclear}",
+      `6 | 5 | Species | "petraea " |`,
+    ]
+  cell = each(`" "minor`, `" ""minor`, `" ".`, `" "?`, `"alba "Queen Anne"`, "— do — minor")
+  expect traced("words", ["Ulmus glabra major", cell])[1] == "<unknown, line 2: {unclear}>"
+}
+
+test "such a cell is still called illegible if it is" {
+  expect traced("words", ["Quercus robur", each(`— " [?]`, `Quercus "pet[?]`)])[1]
+    == "<unknown, line 2: illegible>"
+}
+
+test "a dash that's a register's own mark can stand before another" {
+  expect values_of("words", ["Ulmus glabra major", "- - minor"], ["@ditto -"])[1]
+    == "Ulmus glabra minor"
+}
+
+test "one quotation can hold another" {
+  cell = each(`Rosa "the "Queen" rose"`, `Rosa "the "Queen""`, "Rosa “the „Queen“”")
+  expect values_of("words", ["Salix alba", cell])[1] == cell
 }
 
 test "an older note says so if its number is only on an insertion" {
