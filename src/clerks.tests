@@ -290,6 +290,50 @@ test "no mark reaches a value, whatever punctuation is around it" (
   }
 }
 
+// What a name may have next. A _ is a sign, and a ~ is punctuation.
+table NamePart       | form: Str {
+  word               | "alba"
+  sign               | "_"
+  shortened          | "Do."
+  punctuation        | "~"
+  quotation          | "_Queen Anne_,"
+  measure            | "6_"
+  joined_word        | "_alba"
+  joined_punctuation | "_~"
+}
+
+type SignIndex = Int where 0 <= it < 10
+type Punctuation = Int where 0 <= it < 9  // the trimmings that aren't spaces
+
+test "a name has just the words that its clerk meant, or is queried if a mark is unclear" (
+  parts: List<(NamePart, SignIndex, Punctuation)>,
+) {
+  above = List.filled_by(2 * parts.size, position => "w{position}")
+  var cell = List<Text>(), meant = List<Text>(), previous = NamePart.word
+  var has_joined = false, has_stray = false
+  for (part, sign, punctuation) in parts {
+    // `"alba 6"` can't be told from a quotation.
+    if part is :measure and has_joined { continue }
+    text =
+      part.form.replace("_", signs[sign]).replace("~", trimmings[punctuation].repeat(1 + sign % 2))
+    is_mark = part is :sign | :shortened
+    for word in text.words() {
+      meant.push(if is_mark { above[cell.size][..] } else { word })
+      cell.push(word)
+    }
+
+    if part is :joined_word | :joined_punctuation { has_joined = true }
+    if is_mark and previous is :punctuation { has_stray = true }
+    previous = part
+    found = traced("words", [above.join(" "), "{cell.join(" ")} minor"])[1]
+    if has_joined or has_stray {
+      expect found == unclear
+    } else {
+      expect found.starts_with("{meant.join(" ")} minor <")
+    }
+  }
+}
+
 // Hides all but the first or the last few characters of a word.
 fn smudged(word: Str, kept: Size, keeps_start: Bool) -> Text {
   size = min(kept, word.size - 1)

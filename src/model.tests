@@ -36,6 +36,8 @@ table Name    | text: Str {
   blank       | ""
   smudged     | "Quercus [?]"
   run_on      | "\"ilex"
+  late_run_on | "Quercus \"ilex"
+  dashed      | "— \" —"
 }
 
 // A part that's 0 is left out.
@@ -231,7 +233,7 @@ fn Book.name(self, index: Size) -> List<Word>? {
     :third_word => [try (try above).get(0), try (try above).get(1), Word { text: "alba", line }]
     :two_dittos => copy (try above).first_items(2)
     :ditto => above
-    :blank | :smudged | :run_on => none
+    :blank | :smudged | :run_on | :late_run_on | :dashed => none
   }
 }
 
