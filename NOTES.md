@@ -37,7 +37,11 @@
   query on another line stops the search, just as one that's queried itself does.
 - `repeat` doesn't change how a date with no mark is read, so `[?] 6` beneath a blank keeps no parts.
 - In the middle of a cell, a mark that's all letters is an ordinary word (`Serra do Mar`), unless it's
-  `ditto` or is doubled. If the cell has other marks, it's queried.
+  `ditto` or is doubled. If the cell has other marks, it's queried. So it is in a column of words if it
+  follows a word of punctuation (`— do — minor`).
+- A dash that's declared as a mark isn't a word of punctuation, so `- - minor` then repeats two words.
+- A sign at the start of a word closes no quotation, and one elsewhere closes the last that was opened.
+  So `"alba "Queen Anne"` is queried in a column of words.
 - Signs that are typed without spaces between them (`"""`) are queried, unless that's a mark itself.
 - Two entries with the same number both get a record, and the clash is queried.
 - A heading that's inserted or crossed out is treated as such a row would be.

@@ -161,6 +161,14 @@ A cell that would otherwise stay as written gets the same query if it's just one
 any of `-–—()[].?` around it, such as `-do-`, `(do.)` or `"?`. Other marks and notes have to be declared.
 Until they are, `id.`, `the same place` and `same as 103` are ordinary values, with no query.
 
+In a column of words, a cell that isn't illegible also gets that query if:
+
+- A mark directly follows a word made only of `-–—()[].?`, as in `— " —`.
+- A word begins with a mark that has no letters, has more joined to it, and no later mark closes it as
+  a quotation, as in `Quercus "petraea`. A mark that stands alone closes nothing.
+
+So `" ?` and `" "Queen Anne"` still repeat the first word above.
+
 ### Dittos beneath a blank
 
 A blank cell always stays blank, and by default a ditto beneath it is queried. With

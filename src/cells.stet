@@ -131,6 +131,11 @@ fn named_specimen(words: [Str]) -> Run? {
 // `key` is the cell in the normalized form.
 fn read_text(written: Str, key: Str, kind: ColumnKind, conventions: Conventions) -> Cell {
   words = unicode.words(written)
+  if kind is :words
+      and (has_mark_after_punctuation(words, conventions) or has_unclosed_sign(key, conventions)) {
+    return :doubtful(:partial_ditto)
+  }
+
   senses = List.filled_by(words.size, index => sense_of(words, index, conventions))
   if senses.all(sense => sense is :word | :word_or_mark) {
     if is_punctuated_mark(key, conventions) { return :doubtful(:partial_ditto) }
@@ -140,6 +145,36 @@ fn read_text(written: Str, key: Str, kind: ColumnKind, conventions: Conventions)
   is_clear = senses.all(sense => sense is :word | :mark)
   if kind is not :words or not is_clear { return :doubtful(:partial_ditto) }
   :text(words.map(word => if conventions.is_ditto(word) { none } else { some(copy word) }))
+}
+
+// In `— " —`, the mark would repeat the second word, though the dash may not stand for the first.
+fn has_mark_after_punctuation(words: [Str], conventions: Conventions) -> Bool {
+  for index in 1..words.size {
+    before = words[index - 1]
+    is_punctuation = trim_punctuation(before).is_empty() and not conventions.is_ditto(before)
+    if is_punctuation and conventions.is_ditto(words[index]) { return true }
+  }
+
+  false
+}
+
+// Whether a word is like the last of `Quercus "petraea`, with a sign that opens no quotation. A
+// sign further into a word closes one, and a mark that stands alone doesn't.
+fn has_unclosed_sign(key: Str, conventions: Conventions) -> Bool {
+  var unclosed = 0
+  for word in key.words() {
+    if (unclosed == 0 and starts_with_letter(word)) or conventions.is_ditto(word) { continue }
+    signs = conventions.ditto_signs()
+    var rest = word
+    while signs.filter(sign => rest.starts_with(sign)).max_by(sign => sign.size) is some(sign) {
+      rest = rest[sign.size..]
+    }
+
+    if rest.size < word.size { unclosed += 1 }
+    unclosed = max(unclosed - signs.sum(sign => rest.count(sign)), 0)
+  }
+
+  unclosed > 0
 }
 
 // Whether the cell is just one mark with punctuation around it, such as `-do-`, `(do.)` or `"?`.

@@ -249,18 +249,22 @@ test "a sign that runs into an illegible word is called illegible" {
     == "<unknown, line 2: illegible>"
 }
 
-test "a quotation, or a sign that doesn't lead straight into a word, stays as written" {
+test "a quotation, or a sign that doesn't begin a word, stays as written" {
   sign = each(signs)
   cell = each(
     "{sign}The Firs{each(signs)}",
     "{sign}Challenger{sign} Stn 6",
-    "{sign}6 fathoms",
     "shell 6{sign} long",
-    "Quercus {sign}petraea",
     "Dover",
     "do.ver",
   )
   expect values_of(each(kinds_of_text), ["Skye", cell])[1] == cell
+}
+
+test "any other sign that's joined to a word is queried only in a column of words" {
+  cell = each("_6 fathoms", "Quercus _petraea").replace("_", each(signs))
+  expect values_of(each("text", "place"), ["Skye", cell])[1] == cell
+  expect traced("words", ["Skye", cell])[1] == unclear
 }
 
 test "only a register's own signs can run into a word" {
