@@ -490,3 +490,16 @@ test "a last number that can't be a day is still the year" {
     == ["1905-05", "1932-05", "1932-XX", "1932-06-XX"]
   expect values_of("date", ["5/1905", each(`" 1906`, `" '06`)], declarations)[1] == "1906-05"
 }
+
+test "an empty month doesn't turn the day into the month" {
+  lines: List<Str> = ["3/5/1887", "4/ /1887", "6", "7.5.1887", "8.5.", "/7/", "4..1887"]
+  expect traced("date", lines, from_above[..] + ["@date-order day-first"]) == [
+    "1887-05-03 <written, line 1>",
+    "<unknown, line 2: not a single date>",
+    "XXXX-XX-06 <partly unknown, year line 2: not a single date; month line 2: not a single date; day line 3>",
+    "1887-05-07 <written, line 4>",
+    "1887-05-08 <completed, year line 4; month line 5; day line 5>",
+    "<unknown, line 6: not a single date>",
+    "<unknown, line 7: not a single date>",
+  ]
+}

@@ -109,3 +109,28 @@ test "a year can stand alone after an apostrophe" {
   expect parts("'12", ["years 1880-1920"]) == "1912 _ _"
   expect parts("'12") == "no_century _ _"
 }
+
+test "a date with an empty part isn't one, even if another part is illegible" {
+  cell = each("4/ /1887", "4. .1887", "4//", "/7/", ".5.1887", "-7-", "-1887", "4 do...1887")
+  expect parts(cell, ["date-order day-first"]) == "not_a_date"
+  expect parts(each("4//18[?]", "/[?]/1887", "–[?]/5/1887", "—[?] May")) == "not_a_date"
+}
+
+test "the signs of a mark don't leave a part empty" {
+  expect parts(each("4.do..1887", "4/Ditto./1887", "4 do. . 1887", "4. do. .1887"), [
+    "date-order day-first",
+  ]) == "1887 do 4"
+  mark = each("-", "—", "//", "..", "./.")
+  expect parts("{mark} June 1887", ["ditto {mark}"]) == "1887 6 do"
+  expect parts("4 {mark} {mark}", ["ditto {mark}"]) == "do do 4"
+  smudge = each("[...]", "...", "--", "//")
+  expect parts("{smudge}.5.1887", ["illegible {smudge}", "date-order day-first"])
+    == "1887 5 illegible"
+}
+
+test "signs that aren't read as a mark do" {
+  expect parts("4.do..1887", ["ditto do"]) == "not_a_date"
+  expect parts("4//1887", ["ditto //"]) == "not_a_date"
+  expect parts("4..1887", ["ditto ."]) == "not_a_date"
+  expect parts("-7-", ["ditto -"]) == "not_a_date"
+}
