@@ -388,6 +388,32 @@ test "a smudge can lose parts of a date, but never changes one" {
   }
 }
 
+test "a part that's left empty never moves another into its place" (
+  year: Year,
+  month: Month,
+  day: Day,
+  order: Order,
+) {
+  parts = match (each(false, true), order) {
+    (true, _) => [Int(year), month, day]
+    (false, :month_first) => [Int(month), day, year]
+    (false, _) => [Int(day), month, year]
+  }
+
+  is_given = [each(true, false), each(true, false), each(true, false)]
+  empty = each("", " ", " \u{a0}")
+  cell =
+    [0, 1, 2].map(i => if is_given[i] { "{parts[i]}" } else { copy empty }).join(each("/", "."))
+  declarations: List<Str> = [order.declaration, "@missing-year above", "@missing-month above"]
+  if is_given[0] and is_given[1] {
+    found = values_of("date", ["1 Jan {year}", cell], declarations)[1]
+    expect agrees_with(found, iso(year, month, day))
+  } else {
+    expect traced("date", ["1 Jan {year}", cell], declarations)[1]
+      == "<unknown, line 2: not a single date>"
+  }
+}
+
 test "a clerk who writes only months in figures and years never gets a day" (
   months: List<(Month, Mark)>,
   order: Order,

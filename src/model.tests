@@ -57,6 +57,7 @@ table When   | text: Str    | year: Int = 0 | month: Int = 0 | day: Int = 0 {
   mark_six   | "\" 6"       | 0             | 0              | 6
   mark_late  | "\" 14"      | 0             | 0              | 14
   lost_month | "Ma[?] 14"
+  no_month   | "4/ /1887"
   mark_year  | "\" 1890"    | 1890
   day_mark   | "12 \""      | 0             | 0              | 12
   blank      | ""
@@ -277,7 +278,7 @@ fn When.parts(self, index: Size) -> Parts {
 // `earlier` has the date of each item above this one.
 fn Book.date(self, index: Size, earlier: [Parts]) -> Parts {
   when = @date_cell(index) else return Parts {}
-  if when is :blank | :smudged | :lost_month { return Parts {} }
+  if when is :blank | :smudged | :lost_month | :no_month { return Parts {} }
   if when is :ditto { return @date_above(index, earlier) }
   if when is :mark_six | :mark_late | :mark_year | :day_mark {
     return @marked_date(index, when, earlier)
