@@ -73,6 +73,9 @@
 - A row whose cells are all blank is still an entry. It gets a record without a number, and a query.
 - A cell that has an illegible mark is illegible, even if it could be read as ditto marks. But
   `" Ju[?] 14` gets the "two ways" query where it would otherwise lose its day to a new year.
+- A date with an empty part is "not a single date" even if another part is illegible (`4//18[?]`).
+- A sign belongs to a ditto mark only where that's read as a mark, so `-7-` has an empty part even under
+  `@ditto -`.
 - A cell that's only partly legible is unknown, except that a date keeps its legible parts.
 - A date keeps none if its illegible word may be a month in letters or a leading year, and that would
   change what its numbers mean. That goes by what's left of the word (`Ma[?] 6`, `188[?]/5`), and by

@@ -150,6 +150,9 @@ The declarations go before the first row. Only `@columns` is required.
   query is "the number in the note is only on a later insertion".
 - **date:** `3 May 1887`, `3.v.87`, `May 3rd`, `5/1887`, `1887`, `4` or `4 " "`, with English months.
   A span such as `3-5 May` is queried, and so is `May 12` unless `@years` rules out a year in '12.
+  A date with an empty part is "not a single date". That's one that begins with a slash, full stop or
+  dash (`/7/`), or has two slashes or two full stops with at most spaces between them (`4/ /1887`).
+  Signs that belong to a ditto mark or an illegible mark don't count, and `8.5.` is still read.
 
 In a column of text, words or places, a cell such as `"petraea` may be a ditto typed without its
 space, or a quotation. So a cell is unknown if it begins with a ditto mark that has no letters, a

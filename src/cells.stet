@@ -36,6 +36,9 @@ pub fn read(written: Str, kind: ColumnKind, conventions: Conventions) -> Cell {
   claim if not written.is_empty() and conventions.marks_illegible(normalized(written)) {
     result is :doubtful(:illegible)
       or (kind is :date and result is :date(date) and date.has_illegible())
+      or (kind is :date
+        and written_dates.has_empty_part(normalized(written), conventions)
+        and result is :doubtful(:not_a_date))
   }
 
   claim if result is :date(date) { date == written_dates.scan(normalized(written), conventions) }

@@ -152,7 +152,8 @@ spec fn gives_no_number(token: Token?, part: Written) -> Bool {
 
 // `text` is in the normalized form. Fails with the reason that the date is unknown.
 pub fn scan(text: Str, conventions: Conventions) -> DateCell {
-  claim if conventions.marks_illegible(text) {
+  claim if has_empty_part(text, conventions) { fails :not_a_date }
+  claim if conventions.marks_illegible(text) and not has_empty_part(text, conventions) {
     fails :illegible or (succeeds and result.has_illegible())
   }
 
@@ -167,6 +168,7 @@ pub fn scan(text: Str, conventions: Conventions) -> DateCell {
     }
   }
 
+  if has_empty_part(text, conventions) { fail Reason.not_a_date }
   marked = with_illegible_signs(text, conventions)
   is_illegible = conventions.has_illegible(text)
   cell = tokens_of(marked, conventions)
@@ -188,6 +190,42 @@ fn with_illegible_signs(text: Str, conventions: Conventions) -> Text {
   for mark in conventions.illegible_marks { marked = marked.replace(mark, illegible_sign) }
 
   marked
+}
+
+// As in `4/ /1887` or `/7/`, whose other parts would take the empty one's place. `text` is in the
+// normalized form.
+pub fn has_empty_part(text: Str, conventions: Conventions) -> Bool {
+  // The first test spares most dates the search for their marks.
+  has_stray_separator(text) and has_stray_separator(without_marks(text, conventions))
+}
+
+fn has_stray_separator(text: Str) -> Bool {
+  joined = text.replace(" ", "")
+  joined.chars.first() is some('/' | '.' | '-' | '–' | '—')
+    or joined.contains("//")
+    or joined.contains("..")
+}
+
+// The text without the signs that belong to its marks, such as the first stop of `do..1887`.
+fn without_marks(text: Str, conventions: Conventions) -> Text {
+  var bare = ""
+  for word in with_illegible_signs(text, conventions).words() {
+    if conventions.is_ditto(word) {
+      bare.add("_")
+      continue
+    }
+
+    var rest = word
+    while rest.find_in(separators) is some(at) {
+      is_mark = conventions.is_ditto(rest[..at]) and conventions.is_ditto(rest[..at + 1])
+      bare.add(if is_mark { "_" } else { rest[..at + 1] })
+      rest = rest[at + 1..]
+    }
+
+    bare.add(rest)
+  }
+
+  bare
 }
 
 // Fails with the reason that the date is unknown.
