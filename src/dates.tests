@@ -503,3 +503,18 @@ test "an empty month doesn't turn the day into the month" {
     "<unknown, line 7: not a single date>",
   ]
 }
+
+test "the day after a mark doesn't become the month" {
+  lines: List<Str> = ["11 May 1905", `" 6`, "12", "11 May 1905", `" 14`, "5/1905", `" 1906`]
+  expect traced("date", lines, day_first_in_the_1900s) == [
+    "1905-05-11 <written, line 1>",
+    "<unknown, line 2: {two_ways}>",
+    "XXXX-XX-12 <partly unknown, year line 2: {two_ways}; month line 2: {two_ways}; day line 3>",
+    "1905-05-11 <written, line 4>",
+    "<unknown, line 5: {two_ways}>",
+    "1905-05 <written, line 6>",
+    "1906-05 <partly ditto, year line 7; month line 6>",
+  ]
+  month = each(`" 6 1887`, `" June`, `" vi`)
+  expect values_of("date", ["11 May 1887", month], day_first_in_the_1900s)[1] == "1887-06-XX"
+}
