@@ -420,6 +420,15 @@ pub fn resolve(slots: [Slot], specimens: Catalog, conventions: Conventions) -> L
     }
   }
 
+  // A mark followed only by a possible day gives that day, or an unknown date.
+  claim every i in 0..slots.size {
+    if slots[i].cell is :date(cell)
+        and cell.tokens.size == 2
+        and cell.last_day_after_mark() is some(day) {
+      result[i] is :unknown(_) or day_of(result[i]) == some(:known(day, slots[i].at))
+    }
+  }
+
   // A date's reading has just the parts that its cell's tokens give.
   claim every i in 0..slots.size {
     if slots[i].cell is :date(cell) and result[i] is :date(_) {

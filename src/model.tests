@@ -342,7 +342,7 @@ fn Book.yearless_parts(self, index: Size, earlier: [Parts]) -> Parts {
   when = @date_cell(index) else return Parts {}
   match when {
     :day_month | :month_only | :early_day | :late_day => when.parts(index)
-    :mark_six | :mark_june if earlier[index].day < 0 => earlier[index]
+    :mark_june if earlier[index].day < 0 => earlier[index]
     else => Parts {}
   }
 }
@@ -441,11 +441,6 @@ fn Book.marked_date(self, index: Size, when: When, earlier: [Parts]) -> Parts {
     // The 14 may be a year, as it may in `May 14`.
     if when is :mark_late { return Parts {} }
     if is_under_name { return with_day }
-    if @order == :day_first and has_month {
-      june = Parts { month: 6, month_cell: when, month_line: line }
-      return june.with_year_of(@lent_date(index, june, @year_source, earlier))
-    }
-
     if @order != :month_first { return Parts {} }
   } else if @order == :month_first and above.month_cell is not some(:full | :day_month) {
     return Parts {}

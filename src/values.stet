@@ -220,6 +220,9 @@ spec fn Value.fits_date(
   written.is_read_from(cell.tokens, conventions.years)
     and (if written.day is :absent or cell.is_month_and_year() { date.day is :absent })
     and (if cell.has_illegible() { date.is_partly_illegible(at) })
+    and (if cell.tokens.size == 2 and cell.last_day_after_mark() is some(day) {
+      date.day == :known(day, at)
+    })
     and (if cell.may_end_in_day(month_of(context.above) is not none) {
       written.year is :absent | :ditto
     })

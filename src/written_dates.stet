@@ -248,6 +248,11 @@ pub fn read(cell: DateCell, above: Above, conventions: Conventions) -> WrittenDa
     result.year is :absent | :ditto
   }
 
+  // A mark and a possible day give that day, whatever is above them.
+  claim if succeeds and cell.tokens.size == 2 and cell.last_day_after_mark() is some(day) {
+    result.day == :number(day)
+  }
+
   claim if succeeds { result.is_read_from(cell.tokens, conventions.years) }
 
   // A date known only to the month gets no day, and nor does `May 12` if it may mean May 1912.
