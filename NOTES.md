@@ -28,6 +28,7 @@
 14. A register that doesn't declare `@ditto-under-blank repeat` is unaffected by it: no ditto mark or
     plain same-place note repeats anything from beyond a blank.
 15. In a list that begins with a plain number, no item gains a prefix.
+16. A mark followed only by a possible day gives that day, or an unknown date.
 
 ## Other rules
 - A transcript is plain text with `|` between cells, since the commonest ditto mark is CSV's quote.

@@ -198,9 +198,10 @@ up it is.
   written. A year that's left out comes with the month.
 - If it begins with a day and then the month (`11 May 1887`), then `12 "`, `12 " "` and `12 " 1888`
   are read as in a day-first register.
-- If the date above has no known month, or there is none, a number straight after a leading mark is
-  never taken for the month. A date that would be read that way, such as `" 6` in a day-first
-  register, is unknown, with the query that it can be read in two ways.
+- In a date of two parts, a number after a leading mark is never taken for the month, whatever is above.
+  Nor is it in one of three (`" 6 1887`), if the date above has no known month, or there is none. A date
+  that would be read that way, such as `" 6` beneath `11 May 1905` in a day-first register, is unknown,
+  with the query that it can be read in two ways.
 - If the date above has no day, and is in figures (`4 1887`) or begins with its year, then `5 "` may
   be May of that year. So it's unknown and queried, as it is beneath an unknown date, or a blank that
   it may not look past. Beneath `May 1887`, it's read as `14 "` is, with no doubt about its month.

@@ -148,7 +148,8 @@ test "a mark that isn't in the place of a month in letters still follows the dec
   day_first: List<Str> = from_above[..] + ["@date-order day-first"]
   month_first: List<Str> = from_above[..] + ["@date-order month-first"]
   not_letters_first = each("3 May 1887", "5/5/1887")
-  expect values_of("date", [not_letters_first, `" 6`], day_first)[1] == "1887-06-XX"
+  expect values_of("date", [not_letters_first, `" 6 1887`], day_first)[1] == "1887-06-XX"
+  expect traced("date", [not_letters_first, `" 6`], day_first)[1] == "<unknown, line 2: {two_ways}>"
   expect values_of("date", [not_letters_first, `" 6`], month_first)[1] == "1887-05-06"
   expect values_of("date", ["May 3 1887", `12 "`], day_first)[1] == "1887-05-12"
   expect queries_of("date", ["May 3 1887", `12 "`], month_first)

@@ -276,10 +276,10 @@ pub fn read(cell: DateCell, above: Above, conventions: Conventions) -> WrittenDa
     fail if found.is_empty() { Reason.not_a_date } else { Reason.ambiguous_date }
   }
 
-  // The mark in `" 6` may stand under a month that can't be read, and then 6 is the day.
-  if above.style is none and is_mark_then_number(tokens) and found[0].month is :number(_) {
-    fail Reason.ambiguous_date
-  }
+  // The 6 of `" 6` may always be the day. So may that of `" 6 1887`, if the mark may stand under a
+  // month that can't be read.
+  may_be_day = is_mark_then_number(tokens) and (tokens.size == 2 or above.style is none)
+  if may_be_day and found[0].month is :number(_) { fail Reason.ambiguous_date }
 
   if may_hide_another_part(tokens, found[0], above.style) { fail Reason.illegible }
   if may_take_day_for_year(tokens, found[0], above) {
