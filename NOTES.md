@@ -1,10 +1,8 @@
 # Notes
 
 ## Open questions about the spec
-- May a ditto look past an illegible cell? With `@ditto-under-blank repeat`, the ticket has it pass "the
-  cells that have no value", and doesn't list an illegible one among those that stop it. That would give
-  `Skye` to the ditto in `Skye`, `[?]`, a blank, `"`, against rule 2. So the search stops there too: the
-  ditto is unknown and cites the illegible cell, and one answer to that cell settles both.
+- Which query should `4//18[?]` get? It has both an empty part and an illegible one. The rule for an empty
+  part makes no exception, so it's "not a single date", though `3-5 M[?]` is called illegible.
 
 ## Rules that must always hold
 1. A blank cell is never treated as a ditto.
@@ -73,8 +71,7 @@
   (`101-5, except 103`). So is a number whose prefix is a ditto mark (`do. 5` or `do.5`, but not `DO5`).
 - A row whose cells are all blank is still an entry. It gets a record without a number, and a query.
 - A cell that has an illegible mark is illegible, even if it could be read as ditto marks. But
-  `" Ju[?] 14` gets the "two ways" query where it would otherwise lose its day to a new year.
-- A date with an empty part is "not a single date" even if another part is illegible (`4//18[?]`).
+  `" Ju[?] 14` gets the "two ways" query where it would otherwise lose its day to a year.
 - A sign belongs to a ditto mark only where that's read as a mark, so `-7-` has an empty part even under
   `@ditto -`.
 - A cell that's only partly legible is unknown, except that a date keeps its legible parts.

@@ -245,6 +245,33 @@ A month without a year can't show that a new year has begun, and that's a limit.
 `@missing-month heading` and `@missing-year above`, `2 Jan` is queried and has no year. A `4` beneath it
 is then 4 December 1887, with no query. Answering `2 Jan` with `2 Jan 1888` gets the `4` queried too.
 
+## Limits that can mislead
+
+Besides those above, these can give a wrong record that cites no query. [REVIEWS.md](REVIEWS.md) has
+fuller examples.
+
+- **A new year or month can go unnoticed.** After `30 Dec 1887`, `2 Jan "` stays in 1887. So does `2 Jan`
+  if a vaguer date (`1887`) or two smudged ones come between, where parts come from `above`.
+- **A heading can lend the wrong date.** One of 1887 still lends its year after `2 Jan 1888`. An inserted
+  one reaches every insertion further down its page. A mark in one repeats the last row, and not the
+  last heading.
+- **A number can be taken for another part of the date.** `May 10, 11` is in 1911 if `@years` allows it,
+  and `1905-7` and `1905 7 [?]une` are in July. `x/5/1887` is 5 October. A lone `5`, `5/` or `5--` is always
+  a day, even beneath `4/1887`. Without `@date-order`, `6/"/1887` beneath `5/25/1887` is 6 May.
+- **A mark or a note can pass for a value**, which dittos then repeat: `Ditto:`, `do.minor`, `[ibid.]`,
+  `same loc, summit`, `[illeg.]`, and outside a column of words, `"& Todd`. In one, `""` repeats a single
+  word, and `Ulmus do major` keeps its `do`.
+- **A numbered note can be misread.** `same place(?) as 1` loses its doubt, and `same place as No. 3`
+  names `3`, and never `No. 3`.
+- **A list can make up a number.** `101-5, Except 103` and `101; p. 3` give records called `Except 103`
+  and `p. 3`, and `301/1, ZM 5, 302` ends in `ZM 302`.
+- **An answer can land in the wrong place.** Once lines have moved, it fits another row or heading that
+  has the same number and cell, such as `[?]`. If worksheets are joined, and the first has lost its last
+  line break, the next one's note becomes part of a reading.
+
+If standard error can't be written, the queries are lost, and the exit code is still 0. `--spreadsheet`
+puts a `'` before most cells that have a digit, and a spreadsheet may show it.
+
 ## What's proved, and what's only tested
 
 Each stage below is proved for whatever the stage before gives it, provided that it finishes. The proofs
@@ -316,8 +343,7 @@ Only tested:
 - Noticing a step back when the month or day just above is unknown, if parts are taken from `above`.
 - Which line a query cites, and the check against the calendar.
 
-Some of those are known to go wrong, as [REVIEWS.md](REVIEWS.md) shows. Two smudged dates in a row can
-hide a new year.
+Some of those are known to go wrong, as [the limits](#limits-that-can-mislead) say.
 
 **Numbers and records.** It's proved that:
 

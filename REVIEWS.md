@@ -1,5 +1,9 @@
 # Reviews
 
+Each review describes the program at its own commit. Bugs 1, 3 and 4 of the first have been fixed since,
+as has `" 6` becoming June. So have bugs 1, 2 and 4 of the second, apart from `1905 7 [?]une` and
+`do. do.minor`. The owner chose to leave the rest, and README.md gives those that can mislead as limits.
+
 ## 2027-01-08, at 3b5b11e
 
 I read the code, and gave the built program about 70 small registers with odd marks, notes, numbers and
