@@ -285,8 +285,8 @@ are about the values and sources that the program works out. How they're printed
   in splitting it up is checked on every call.
 
 Only tested: trimming a cell and comparing it with marks in any capitals; recognizing ditto marks and
-same-place notes, and querying a mark with punctuation around it; that a cell's words are kept as typed;
-and which part of a date an illegible word stands for.
+same-place notes, and querying a mark that has punctuation beside it or is joined to a word; that a
+cell's words are kept as typed; and which part of a date an illegible word stands for.
 
 **Dittos and notes.** Once the cells have been recognized, it's proved that:
 
@@ -322,6 +322,9 @@ nothing in an older record, except the wording of a numbered note's query.
   gives another month.
 - Otherwise, if the year above is known, and came from a cell like `1905 May 3`, then a cell that begins
   with a mark and ends with a possible day has that year and that day, or is wholly unknown.
+- A mark followed only by a possible day gives that day, or an unknown date, whatever is above.
+- A cell that ends in a possible day gives no year of its own, if it has two parts and the first is a
+  mark or is illegible. Nor does it if it has three, begins with a mark, and has no known month above.
 - A month that's borrowed or repeated brings its year. Any other month or year that's left out comes
   from where the register declares: the nearest line above that isn't blank, or the nearest heading on
   the page. Without a declaration, it's unknown.
@@ -338,10 +341,11 @@ Only tested:
 
 - That the splitting drops and repeats nothing, and that a well-formed date is read at all, including
   `" 6` beneath `May 3` and `" June 14` beneath `1905 May 3`.
+- Noticing an empty part, as in `4/ /1887`.
 - Whether a number is the day, the month or the year, where the rules above don't say. That includes
   querying `5/12`, `5 "` beneath `4 1887`, and `" June 14` beneath other dates.
 - Noticing a step back when the month or day just above is unknown, if parts are taken from `above`.
-- Which line a query cites, and the check against the calendar.
+- Which query a date gets, which line it cites, and the check against the calendar.
 
 Some of those are known to go wrong, as [the limits](#limits-that-can-mislead) say.
 
@@ -352,10 +356,11 @@ Some of those are known to go wrong, as [the limits](#limits-that-can-mislead) s
   other records.
 - A single number keeps its spelling. A range goes from the number before its dash to the one after
   it, which may leave off leading digits. A list has the numbers of all its items, and none twice.
+- In a list that begins with a plain number, no item gains a prefix.
 
 Only tested: that a well-formed range is read as a range, and not queried or taken for one number; that
 one that's too long is refused; splitting a list into items, and the spellings of a dash; telling a
-prefix from a word; putting each value under its column; `(how)`; and the queries.
+prefix from a word; querying `101/1-3, 102`; putting each value under its column; `(how)`; and the queries.
 
 **Answers.** In all of the above, an answered cell stands for its reading. It's also proved that:
 
@@ -380,7 +385,7 @@ is only tested.
 Generated registers are compared with a slow model, which has places, numbered notes, words, dates with
 their sources, and inserted and crossed-out rows and headings. Generated dittos beneath blanks are
 compared with the same lines closed up. Generated corrections are compared with the rows that really
-differ, and dates with what their clerks meant. Generated answers are compared with retyping the
-register, and worksheets with the rows that cite each query. A million records go through the built
-program, and so do 300,000 numbered notes among rows whose numbers overlap, 100,000 dittos beneath
-100,000 blanks, and a worksheet of 200,000 answers.
+differ, and dates, names and lists with what their clerks meant. Generated answers are compared with
+retyping the register, and worksheets with the rows that cite each query. A million records go through
+the built program, and so do 300,000 numbered notes among rows whose numbers overlap, 100,000 dittos
+beneath 100,000 blanks, and a worksheet of 200,000 answers.
