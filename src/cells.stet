@@ -164,20 +164,29 @@ fn has_mark_after_punctuation(words: [Str], conventions: Conventions) -> Bool {
 // Whether a word is like the last of `Quercus "petraea`, with a sign that opens no quotation. A
 // sign further into a word closes one, and a mark that stands alone doesn't.
 fn has_unclosed_sign(key: Str, conventions: Conventions) -> Bool {
-  var unclosed = 0
+  var unclosed = List<Str>()
   for word in key.words() {
-    if (unclosed == 0 and starts_with_letter(word)) or conventions.is_ditto(word) { continue }
+    if (unclosed.is_empty() and starts_with_letter(word)) or conventions.is_ditto(word) { continue }
     signs = conventions.ditto_signs()
     var rest = word
     while signs.filter(sign => rest.starts_with(sign)).max_by(sign => sign.size) is some(sign) {
       rest = rest[sign.size..]
     }
 
-    if rest.size < word.size { unclosed += 1 }
-    unclosed = max(unclosed - signs.sum(sign => rest.count(sign)), 0)
+    if rest.size < word.size { unclosed.push(word[..word.size - rest.size]) }
+    while unclosed.last() is some(opening) and end_of_quotation(rest, opening, signs) is some(end) {
+      rest = rest[end..]
+      _ = unclosed.pop()
+    }
   }
 
-  unclosed > 0
+  not unclosed.is_empty()
+}
+
+// Any sign can close a quotation, but its own comes first, so that `""` closes just one `""`.
+fn end_of_quotation(text: Str, opening: Str, signs: [Text]) -> Int? {
+  if text.find_bytes(opening) is some(at) { return at + opening.size }
+  signs.filter_map(sign => text.find_bytes(sign).map(at => at + sign.size)).min()
 }
 
 // Whether the cell is just one mark with punctuation around it, such as `-do-`, `(do.)` or `"?`.

@@ -330,6 +330,11 @@ test "a dash that's a register's own mark can stand before another" {
     == "Ulmus glabra minor"
 }
 
+test "a doubled sign closes only the quotation that it opened" {
+  expect traced("words", ["Rosa alba", `"alba ""Queen Anne"",`])[1]
+    == "<unknown, line 2: {unclear}>"
+}
+
 test "one quotation can hold another" {
   cell = each(`Rosa "the "Queen" rose"`, `Rosa "the "Queen""`, "Rosa “the „Queen“”")
   expect values_of("words", ["Salix alba", cell])[1] == cell
