@@ -290,7 +290,9 @@ test "no mark reaches a value, whatever punctuation is around it" (
   declarations: List<Str> = ["@ditto (id.)", "@illegible xxx"]
   expect not values_of(kind, ["Skye", form.replace("_", "(Id.)")], declarations)[1].contains("Id")
   for word in ["do", "Id", "Skye(id.)", "(id.)5"] {
-    expect values_of(kind, ["Skye", form.replace("_", word)], declarations)[1].contains(word)
+    cell = form.replace("_", word)
+    spells_mark = word == "Id" and cell.contains("(Id.)")
+    expect values_of(kind, ["Skye", cell], declarations)[1].contains(word) != spells_mark
   }
 }
 
