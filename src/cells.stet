@@ -1,10 +1,10 @@
 // What a cell says by itself, before any other line is consulted.
 import unicode
 import ./conventions { Conventions, normalized }
+import ./date_tokens { DateCell }
 import ./doubts { Reason }
 import ./numbers { Run, Series }
 import ./transcript { ColumnKind }
-import ./written_dates { DateCell }
 
 // Text has a piece for each word in a column of words, where none stands for a ditto mark. In other
 // columns it's all one piece.
@@ -37,11 +37,11 @@ pub fn read(written: Str, kind: ColumnKind, conventions: Conventions) -> Cell {
     result is :doubtful(:illegible)
       or (kind is :date and result is :date(date) and date.has_illegible())
       or (kind is :date
-        and written_dates.has_empty_part(normalized(written), conventions)
+        and date_tokens.has_empty_part(normalized(written), conventions)
         and result is :doubtful(:not_a_date))
   }
 
-  claim if result is :date(date) { date == written_dates.scan(normalized(written), conventions) }
+  claim if result is :date(date) { date == date_tokens.scan(normalized(written), conventions) }
 
   if written.is_empty() { return :blank }
   key = normalized(written)
@@ -52,7 +52,7 @@ pub fn read(written: Str, kind: ColumnKind, conventions: Conventions) -> Cell {
   }
 
   if kind is :date {
-    date = written_dates.scan(key, conventions) catch reason { return :doubtful(reason) }
+    date = date_tokens.scan(key, conventions) catch reason { return :doubtful(reason) }
     return :date(date)
   }
 

@@ -1,9 +1,10 @@
 // Works out a cell's value from the values that it refers to.
 import ./cells { Cell }
 import ./conventions { Conventions, DateSource }
+import ./date_tokens { DateCell }
 import ./dates { Date, Part }
 import ./doubts { Doubt, Reason }
-import ./written_dates { Above, DateCell, WrittenDate }
+import ./written_dates { Above, WrittenDate }
 
 pub data Piece { text: Text, at: Int }
 

@@ -1,4 +1,6 @@
+import time
 import ./conventions { normalized }
+import ./date_tokens { scan }
 
 // Shows year, month and day, with `_` for a part that's absent.
 fn parts(text: Str, declarations: [Str] = []) -> Text {
