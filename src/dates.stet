@@ -151,14 +151,14 @@ fn is_less(written: Written, part: Part) -> Bool {
 
 fn doubted(reason: Reason, at: Int) -> Date { unknown_date(Doubt { reason, at }) }
 
-pub fn Date.known_month_style(self) -> MonthStyle? {
+pub spec fn Date.known_month_style(self) -> MonthStyle? {
   if @month is :known(_, _) { @style } else { none }
 }
 
 pub fn Date.as_above(self) -> Above {
-  style = @known_month_style()
-  :known(year, _) = @year else return Above { style }
-  Above { style, year, is_year_first: @is_year_first }
+  above = Above { month: if @month is :known(_, _) { :known(@style) } else { :unknown } }
+  :known(year, _) = @year else return above
+  Above { ..above, known_year: year, is_year_first: @is_year_first }
 }
 
 pub fn Date.is_in_calendar(self) -> Bool {

@@ -13,11 +13,15 @@ pub type MonthStyle =
   | other_after_year    // 1887-05, or with a mark or a smudge for the month
   | other
 
-// What the date above shows of how to read a cell. A part that isn't known there shows nothing.
+// The month of the date above, with the style of the cell that supplied it. It's also unknown if
+// that date has no month, or there's no date above.
+pub type MonthAbove = unknown | known(MonthStyle)
+
+// What the date above shows of how to read a cell.
 pub data Above {
-  style: MonthStyle? = none,  // that of the cell that supplied its month
-  year: Int? = none,
-  is_year_first: Bool = false,  // whether the cell that supplied its year begins with it
+  month: MonthAbove = :unknown,
+  known_year: Int? = none,
+  is_year_first: Bool = false,  // whether the cell that supplied that year begins with it
 }
 
 pub data WrittenDate {
@@ -88,7 +92,8 @@ spec fn gives_no_number(token: Token?, part: Written) -> Bool {
     | (some(:illegible(_)), :doubtful(:illegible))
 }
 
-// Fails with the reason that the date is unknown.
+// Finds the cell's one meaning, and then asks whether to trust it. Fails with the reason that the
+// date is unknown.
 pub fn read(cell: DateCell, above: Above, conventions: Conventions) -> WrittenDate {
   claim if succeeds and cell.tokens is [:month_name(_) | :roman(_), ..] {
     result.style is :letters_first
@@ -99,12 +104,12 @@ pub fn read(cell: DateCell, above: Above, conventions: Conventions) -> WrittenDa
   }
 
   // Beneath `May 3`, a leading mark is the month, whatever order the register declares.
-  claim if succeeds and above.style is some(:letters_first) and cell.is_mark_then_day() {
+  claim if succeeds and above.month is :known(:letters_first) and cell.is_mark_then_day() {
     result.month is :ditto and result.style is :letters_first
   }
 
   // A number that may be the day is never taken for a year, even one without a century.
-  claim if succeeds and cell.may_end_in_day(above.style is not none) {
+  claim if succeeds and cell.may_end_in_day(above.month is :known(_)) {
     result.year is :absent | :ditto
   }
 
@@ -124,11 +129,35 @@ pub fn read(cell: DateCell, above: Above, conventions: Conventions) -> WrittenDa
       and every year in span.first..=span.last { year % 100 != digits }
   }
 
-  tokens = with_month_ditto(cell.tokens, above.style)
-  is_list = cell.has_comma and not allows_comma(tokens)
-  if above.is_year_first and not is_list and read_under_year(tokens, above.style) is some(date) {
-    return date
+  tokens = with_month_ditto(cell.tokens, above.month)
+  date = only_meaning(cell, tokens, above, conventions)
+  if refusal(tokens, date, above) is some(reason) { fail reason }
+  date
+}
+
+// Picks out the mark that's in the place of the month in letters above, if there is one. No later
+// rule takes that mark for another part.
+fn with_month_ditto(take tokens: List<Token>, above: MonthAbove) -> List<Token> {
+  if above is :known(:letters_first) and is_mark_then_number(tokens) {
+    tokens[0] = :month_ditto
+  } else if above is :known(:letters_after_day)
+      and tokens is [day, :ditto, ..]
+      and is_small_number(day) {
+    tokens[1] = :month_ditto
   }
+
+  tokens
+}
+
+// A leading year above outranks the conventions. Fails if the tokens have no meaning, or several.
+fn only_meaning(
+  cell: DateCell,
+  tokens: [Token],
+  above: Above,
+  conventions: Conventions,
+) -> WrittenDate {
+  is_list = cell.has_comma and not allows_comma(tokens)
+  if above.is_year_first and not is_list and read_under_year(tokens) is some(date) { return date }
 
   found = if is_list { [] } else { readings(tokens, conventions) }
   if found.is_empty() or found.any(date => date != found[0]) {
@@ -136,21 +165,11 @@ pub fn read(cell: DateCell, above: Above, conventions: Conventions) -> WrittenDa
     fail if found.is_empty() { Reason.not_a_date } else { Reason.ambiguous_date }
   }
 
-  // The 6 of `" 6` may always be the day. So may that of `" 6 1887`, if the mark may stand under a
-  // month that can't be read.
-  may_be_day = is_mark_then_number(tokens) and (tokens.size == 2 or above.style is none)
-  if may_be_day and found[0].month is :number(_) { fail Reason.ambiguous_date }
-
-  if may_hide_another_part(tokens, found[0], above.style) { fail Reason.illegible }
-  if may_take_day_for_year(tokens, found[0], above) {
-    fail if tokens[0] is :illegible(_) { Reason.illegible } else { Reason.ambiguous_date }
-  }
-
   WrittenDate { ..found[0], style: style_of(tokens) }
 }
 
 // Reads `" June`, `" June 14` or `" 14` beneath a leading year, or returns none for any other cell.
-fn read_under_year(tokens: [Token], above: MonthStyle?) -> WrittenDate? {
+fn read_under_year(tokens: [Token]) -> WrittenDate? {
   match tokens {
     [:ditto, :month_name(month) | :roman(month)] => WrittenDate {
       year: :ditto,
@@ -159,7 +178,6 @@ fn read_under_year(tokens: [Token], above: MonthStyle?) -> WrittenDate? {
     }
     [:ditto, middle, last] if as_day(last) is some(:number(day)) => {
       month = as_month(middle) else fail Reason.not_a_date
-      if above is none and is_small_number(middle) { fail Reason.ambiguous_date }
       style: MonthStyle = if is_in_letters(middle) {
         :letters_after_year
       } else {
@@ -168,60 +186,80 @@ fn read_under_year(tokens: [Token], above: MonthStyle?) -> WrittenDate? {
 
       WrittenDate { year: :ditto, month, day: :number(day), style }
     }
-    [:ditto, last] if as_day(last) is some(:number(day)) => {
-      // A clerk who writes months in figures may have meant another month.
-      if above is not some(:letters_after_day | :letters_after_year) { fail Reason.ambiguous_date }
-      WrittenDate { month: :ditto, day: :number(day), style: :letters_first }
+    // This mark is the month, and not the year. The cell is refused unless that month is in
+    // letters, so it begins with a month in letters, just as `May 14` does.
+    [:ditto, last] if as_day(last) is some(:number(day)) => WrittenDate {
+      month: :ditto,
+      day: :number(day),
+      style: :letters_first,
     }
     else => none
   }
 }
 
-// Whether the last number of `" 14`, `Ma[?] 14` or `" June 14` has been read as a year, where it
-// may be the day.
-fn may_take_day_for_year(tokens: [Token], date: WrittenDate, above: Above) -> Bool {
-  match tokens {
-    [:ditto | :illegible(_), :two_digits(1..=31)] => date.year is not :absent
-    [:ditto, _, :two_digits(1..=31)] => above.style is none
-      or (date.day is not :number(_) and date.year is :number(year) and above.year != year)
-    else => false
+// Why the clerk may have meant something other than this date, if there's a reason. Every date has
+// to get past these rules, however it was read, and the first that applies gives its query.
+fn refusal(tokens: [Token], date: WrittenDate, above: Above) -> Reason? {
+  if may_take_day_for_month(tokens, date, above) { return :ambiguous_date }
+  if may_take_year_mark_for_month(tokens, date, above) { return :ambiguous_date }
+  if may_hide_another_part(tokens, date, above.month) { return :illegible }
+  if may_take_day_for_year(tokens, date, above) {
+    return if tokens is [:illegible(_), ..] { :illegible } else { :ambiguous_date }
   }
+
+  none
 }
 
-// Whether a word that was read by its position may be a month in letters or a leading year, which
-// would give the numbers beside it another meaning.
-fn may_hide_another_part(tokens: [Token], date: WrittenDate, above: MonthStyle?) -> Bool {
+// The 6 of `" 6` may always be the day. So may that of `" 6 1887` or `" 6 14`, if the mark may
+// stand under a month that can't be read.
+fn may_take_day_for_month(tokens: [Token], date: WrittenDate, above: Above) -> Bool {
+  date.month is :number(_)
+    and is_mark_then_number(tokens)
+    and (tokens.size == 2 or above.month is :unknown)
+}
+
+// Beneath `1905-05-03`, the mark of `" 6` may be the year. Only a month in letters above, as in
+// `1905 May 3`, shows that the clerk wouldn't have written a new month in figures.
+fn may_take_year_mark_for_month(tokens: [Token], date: WrittenDate, above: Above) -> Bool {
+  above.is_year_first
+    and tokens is [:ditto, _]
+    and date.day is :number(_)
+    and above.month is not :known(:letters_after_day | :letters_after_year)
+}
+
+// Whether an illegible word that was read by its position may be a month in letters or a leading
+// year, which would give the numbers beside it another meaning.
+fn may_hide_another_part(tokens: [Token], date: WrittenDate, above: MonthAbove) -> Bool {
   may_hide_month = match tokens {
     [:illegible(:letters), ..] | [_, :illegible(:letters), ..] => true
-    [:illegible(:anything), day, ..] if is_small_number(day) => above is none | some(:letters_first)
+    [:illegible(:anything), day, ..] if is_small_number(day) =>
+      above is :unknown | :known(:letters_first)
     [day, :illegible(:anything), ..] if is_small_number(day) =>
-      above is none | some(:letters_after_day)
+      above is :unknown | :known(:letters_after_day)
     else => false
   }
 
   may_hide_year = match tokens {
     [:illegible(:year), ..] => true
-    [:illegible(_), _] if above is none and date.day is :number(1..=12) => true
+    [:illegible(_), _] if above is :unknown and date.day is :number(1..=12) => true
     [:illegible(smudge), _] | [:illegible(smudge), _, :two_digits(1..=31)] => above
-        is some(:letters_after_year | :other_after_year)
-      or (smudge is :day_or_year and above is not some(:letters_after_day))
+        is :known(:letters_after_year | :other_after_year)
+      or (smudge is :day_or_year and above is not :known(:letters_after_day))
     else => false
   }
 
   may_hide_year or (may_hide_month and date.month is not :doubtful(_))
 }
 
-// Picks out the mark that's in the place of the month in letters above, if there is one.
-fn with_month_ditto(take tokens: List<Token>, above: MonthStyle?) -> List<Token> {
-  if above is some(:letters_first) and is_mark_then_number(tokens) {
-    tokens[0] = :month_ditto
-  } else if above is some(:letters_after_day)
-      and tokens is [day, :ditto, ..]
-      and is_small_number(day) {
-    tokens[1] = :month_ditto
+// Whether the last number of `" 14`, `Ma[?] 14` or `" June 14` has been read as a year, where it
+// may be the day.
+fn may_take_day_for_year(tokens: [Token], date: WrittenDate, above: Above) -> Bool {
+  date.year is :number(_) | :doubtful(_) and match tokens {
+    [:ditto | :illegible(_), :two_digits(1..=31)] => true
+    [:ditto, _, :two_digits(1..=31)] => above.month is :unknown
+      or (date.day is not :number(_) and date.year is :number(year) and above.known_year != year)
+    else => false
   }
-
-  tokens
 }
 
 fn is_mark_then_number(tokens: [Token]) -> Bool {

@@ -10,7 +10,8 @@ fn parts(text: Str, declarations: [Str] = []) -> Text {
     declared.declare(name, argument else "")
   }
 
-  date = read(scan(normalized(text), declared), Above { style: :other }, declared) catch reason {
+  above = Above { month: :known(:other) }
+  date = read(scan(normalized(text), declared), above, declared) catch reason {
     return copy reason.name
   }
 
