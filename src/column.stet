@@ -320,7 +320,7 @@ pub fn resolve(slots: [Slot], specimens: Catalog, conventions: Conventions) -> L
   }
 
   // Each part of a date comes from its cell, or from the line that its mark or the conventions
-  // point to, unless that makes a date that isn't in the calendar, or its day may be a month.
+  // point to, unless that makes a date that isn't in the calendar.
   claim every i in 0..slots.size {
     if reading(slots, result, i, conventions) is some(written) {
       values.is_completed(
@@ -329,14 +329,7 @@ pub fn resolve(slots: [Slot], specimens: Catalog, conventions: Conventions) -> L
         slots[i].at,
         context_of(slots, result, i, conventions),
         conventions,
-      )
-        or result[i] == :unknown(Doubt { reason: :no_such_date, at: slots[i].at })
-        or (slots[i].cell is :date(cell)
-          and values.may_be_month_and_mark(
-            cell,
-            value_at(result, line_above(slots, i, conventions)),
-          )
-          and result[i] is :unknown(_))
+      ) or result[i] == :unknown(Doubt { reason: :no_such_date, at: slots[i].at })
     }
   }
 
@@ -370,7 +363,7 @@ pub fn resolve(slots: [Slot], specimens: Catalog, conventions: Conventions) -> L
   claim every i in 0..slots.size {
     every upper in 0..i {
       if slots[i].cell is :date(cell)
-          and cell.tokens is [:one_digit(1..=12) | :two_digits(1..=12), :ditto]
+          and cell.is_day_or_month_then_mark()
           and is_beneath(slots, i, upper, conventions)
           and result[upper] is :date(over)
           and over.day is :absent

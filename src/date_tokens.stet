@@ -35,6 +35,11 @@ pub spec fn DateCell.is_mark_then_day(self) -> Bool {
   @tokens is [:ditto, :one_digit(_) | :two_digits(_) | :ordinal(_), ..]
 }
 
+// As in `5 "`, whose number could be a day or a month.
+pub spec fn DateCell.is_day_or_month_then_mark(self) -> Bool {
+  @tokens is [:one_digit(1..=12) | :two_digits(1..=12), :ditto]
+}
+
 // The last number of `" 14`, `" June 14` or `" " 14`, if it can be a day.
 pub spec fn DateCell.last_day_after_mark(self) -> Int? {
   match @tokens {

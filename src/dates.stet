@@ -110,15 +110,7 @@ fn lender_of_month(
     return lender(conventions.missing_month, written, at, context, conventions)
   }
 
-  // Beneath `4 1887`, a 5 beside a mark may mean May, and not the fifth of April. It can't beneath
-  // `April 1887`, or where the mark is known to stand for a month in letters.
-  could_be_month = context.above.style is not :letters_first
-    and written.style is not :letters_first
-    and written.year is :absent
-    and written.day is :number(day)
-    and day <= 12
-  if could_be_month and context.above.day is :absent { return doubted(:ambiguous_date, at) }
-  context.above
+  if written.is_month_mark_doubted { doubted(:ambiguous_date, at) } else { context.above }
 }
 
 // The date from which the conventions fill in a part that's left out.
@@ -156,7 +148,12 @@ pub spec fn Date.known_month_style(self) -> MonthStyle? {
 }
 
 pub fn Date.as_above(self) -> Above {
-  above = Above { month: if @month is :known(_, _) { :known(@style) } else { :unknown } }
+  above = Above {
+    is_date: true,
+    has_day: @day is not :absent,
+    month: if @month is :known(_, _) { :known(@style) } else { :unknown },
+  }
+
   :known(year, _) = @year else return above
   Above { ..above, known_year: year, is_year_first: @is_year_first }
 }

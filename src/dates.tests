@@ -393,6 +393,18 @@ test "a small number before a mark is a day beneath May 1916" {
   ]
 }
 
+test "beneath 4 1887, a small number before a mark may be a month, but an ordinal stays a day" {
+  lines: List<Str> = ["4 1887", `5 "`, "4 1887", `5th "`, "4 1887", `14 "`]
+  expect traced("date", lines, ["@date-order day-first", "@missing-year above"]) == [
+    "1887-04 <written, line 1>",
+    "<unknown, line 2: the number before the mark may be a day or a month>",
+    "1887-04 <written, line 3>",
+    "1887-XX-05 <partly unknown, year line 3; month line 4: {two_ways}; day line 4>",
+    "1887-04 <written, line 5>",
+    "1887-04-14 <partly ditto, year line 5; month line 5; day line 6>",
+  ]
+}
+
 const repeating: [Str; 2] = ["@ditto-under-blank repeat", "@date-order day-first"]
 
 test "marks in a date can carry on beneath a blank" {

@@ -28,6 +28,11 @@ pub spec fn reading(cell: Cell, above: Value?, conventions: Conventions) -> Writ
   written_dates.read(date_cell, over, conventions) catch _ { return none }
 }
 
+spec fn refusal_of(cell: DateCell, above: Value?, conventions: Conventions) -> Reason? {
+  _ = read_date(cell, above, conventions) catch reason { return reason }
+  none
+}
+
 spec fn Context.has_date(self, is_wanted: fn(Date) -> Bool) -> Bool {
   (@above is some(:date(above)) and is_wanted(above))
     or (@latest is some(:date(latest)) and is_wanted(latest))
@@ -211,15 +216,12 @@ spec fn Value.fits_date(
   conventions: Conventions,
 ) -> Bool {
   written = reading(:date(cell), context.above, conventions) else return self is :unknown(_)
-  if may_be_month_and_mark(cell, context.above) {
-    return self == :unknown(Doubt { reason: :day_or_month, at })
-  }
-
   if self == :unknown(Doubt { reason: :no_such_date, at }) { return true }
   if not is_completed(self, written, at, context, conventions) { return false }
   :date(date) = self else return self is :unknown(_)
   written.is_read_from(cell.tokens, conventions.years)
     and (if written.day is :absent or cell.is_month_and_year() { date.day is :absent })
+    and (if cell.is_day_or_month_then_mark() { rules_out_month(context.above) })
     and (if cell.has_illegible() { date.is_partly_illegible(at) })
     and (if cell.tokens.size == 2 and cell.last_day_after_mark() is some(day) {
       date.day == :known(day, at)
@@ -296,6 +298,11 @@ fn fill_date(cell: DateCell, at: Int, context: Context, conventions: Conventions
     date.month == over.month
   }
 
+  // A date that can't be read is queried on its own line, with the reason.
+  claim if refusal_of(cell, context.above, conventions) is some(reason) {
+    result == :unknown(Doubt { reason, at })
+  }
+
   claim result.fits_date(cell, at, context, conventions)
 
   lenders = dates.Context {
@@ -306,10 +313,6 @@ fn fill_date(cell: DateCell, at: Int, context: Context, conventions: Conventions
 
   written = read_date(cell, context.above, conventions) catch reason {
     return :unknown(Doubt { reason, at })
-  }
-
-  if may_be_month_and_mark(cell, context.above) {
-    return :unknown(Doubt { reason: :day_or_month, at })
   }
 
   date = dates.complete(written, at, lenders, conventions)
@@ -325,14 +328,6 @@ pub fn read_date(cell: DateCell, above: Value?, conventions: Conventions) -> Wri
     if above is some(:date(date)) { date.as_above() } else { Above {} },
     conventions,
   )
-}
-
-// Beneath `4 1887`, the cell `5 "` may be May 1887. So it may where there's no date to go by.
-pub fn may_be_month_and_mark(cell: DateCell, above: Value?) -> Bool {
-  cell.tokens is [:one_digit(1..=12) | :two_digits(1..=12), :ditto] and match above {
-    some(:date(date)) => date.day is :absent and date.style is not :letters_first
-    else => true
-  }
 }
 
 fn as_date(value: Value?, at: Int) -> Date {

@@ -19,6 +19,8 @@ pub type MonthAbove = unknown | known(MonthStyle)
 
 // What the date above shows of how to read a cell.
 pub data Above {
+  is_date: Bool = false,  // false for a blank, a wholly unknown date or the top of the register
+  has_day: Bool = false,  // even an unknown one
   month: MonthAbove = :unknown,
   known_year: Int? = none,
   is_year_first: Bool = false,  // whether the cell that supplied that year begins with it
@@ -29,6 +31,7 @@ pub data WrittenDate {
   month: Written = :absent,
   day: Written = :absent,
   style: MonthStyle = :other,
+  is_month_mark_doubted: Bool = false,  // if so, that mark repeats nothing
 }
 
 // Whether the cell begins with the full year and then a month.
@@ -129,10 +132,23 @@ pub fn read(cell: DateCell, above: Above, conventions: Conventions) -> WrittenDa
       and every year in span.first..=span.last { year % 100 != digits }
   }
 
+  // Nor does `5 "` if it may mean May. Where it would be read at all, that's the reason given.
+  claim if cell.is_day_or_month_then_mark()
+      and not above.has_day
+      and above.month is not :known(:letters_first) {
+    if cell.has_comma
+        or (conventions.date_order is some(:month_first)
+          and above.month is not :known(:letters_after_day)) {
+      fails :not_a_date
+    } else {
+      fails :day_or_month
+    }
+  }
+
   tokens = with_month_ditto(cell.tokens, above.month)
   date = only_meaning(cell, tokens, above, conventions)
   if refusal(tokens, date, above) is some(reason) { fail reason }
-  date
+  WrittenDate { ..date, is_month_mark_doubted: is_month_mark_doubted(date, above) }
 }
 
 // Picks out the mark that's in the place of the month in letters above, if there is one. No later
@@ -207,6 +223,7 @@ fn refusal(tokens: [Token], date: WrittenDate, above: Above) -> Reason? {
     return if tokens is [:illegible(_), ..] { :illegible } else { :ambiguous_date }
   }
 
+  if may_take_month_for_day(tokens, above) { return :day_or_month }
   none
 }
 
@@ -261,6 +278,26 @@ fn may_take_day_for_year(tokens: [Token], date: WrittenDate, above: Above) -> Bo
     else => false
   }
 }
+
+// Beneath `4 1887`, the cell `5 "` may be May 1887, and not the fifth of April. So it may where
+// there's no date to go by.
+fn may_take_month_for_day(tokens: [Token], above: Above) -> Bool {
+  tokens is [:one_digit(1..=12) | :two_digits(1..=12), :ditto | :month_ditto]
+    and not above.shows_mark_is_month()
+}
+
+// The milder form of that doubt, for `5th "` beneath `4 1887`, or `" 5` in a month-first register.
+// These aren't refused, since the number is plainly a day, but their month is queried. With no date
+// above, the mark has nothing to repeat, and is queried for that instead.
+fn is_month_mark_doubted(date: WrittenDate, above: Above) -> Bool {
+  (date.year, date.month, date.day) is (:absent, :ditto, :number(1..=12))
+    and date.style is not :letters_first  // This spares `" 5` beneath `1905 May`.
+    and above.is_date
+    and not above.shows_mark_is_month()
+}
+
+// A mark beside a small number is the month beneath a date with a day, or one like `April 1887`.
+fn Above.shows_mark_is_month(self) -> Bool { @has_day or @month is :known(:letters_first) }
 
 fn is_mark_then_number(tokens: [Token]) -> Bool {
   tokens is [:ditto, next, ..] and (is_small_number(next) or next is :short_year(_) | :full_year(_))

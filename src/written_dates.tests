@@ -2,7 +2,7 @@ import time
 import ./conventions { normalized }
 import ./date_tokens { scan }
 
-// Shows year, month and day, with `_` for a part that's absent.
+// Shows year, month and day beneath a date in figures, with `_` for a part that's absent.
 fn parts(text: Str, declarations: [Str] = []) -> Text {
   var declared = Conventions {}
   for declaration in declarations {
@@ -10,7 +10,7 @@ fn parts(text: Str, declarations: [Str] = []) -> Text {
     declared.declare(name, argument else "")
   }
 
-  above = Above { month: :known(:other) }
+  above = Above { is_date: true, has_day: true, month: :known(:other) }
   date = read(scan(normalized(text), declared), above, declared) catch reason {
     return copy reason.name
   }
