@@ -98,14 +98,14 @@ spec fn context_of(
   }
 }
 
-// How the date in a slot reads, beneath the nearest value that the slot sees.
-spec fn reading(
+// The date that a slot's cell gives, beneath the nearest value that the slot sees.
+spec fn written_date(
   slots: [Slot],
   resolved: [Value],
   index: Int,
   conventions: Conventions,
 ) -> WrittenDate? {
-  values.reading(
+  values.written_date(
     slots[index].cell,
     value_at(resolved, line_above(slots, index, conventions)),
     conventions,
@@ -131,21 +131,21 @@ spec fn is_traceable(
       any i in 0..slots.size {
         may_cite(slots, index, i)
           and slots[i].at == at
-          and has_year(reading(slots, resolved, i, conventions), n, date.is_year_first)
+          and has_year(written_date(slots, resolved, i, conventions), n, date.is_year_first)
       }
     })
       and (if date.month is :known(n, at) {
         any i in 0..slots.size {
           may_cite(slots, index, i)
             and slots[i].at == at
-            and has_month(reading(slots, resolved, i, conventions), n, date.style)
+            and has_month(written_date(slots, resolved, i, conventions), n, date.style)
         }
       })
       and (if date.day is :known(n, at) {
         any i in 0..slots.size {
           may_cite(slots, index, i)
             and slots[i].at == at
-            and has_day(reading(slots, resolved, i, conventions), n)
+            and has_day(written_date(slots, resolved, i, conventions), n)
         }
       })
   }
@@ -176,7 +176,7 @@ spec fn is_backdated(
   conventions: Conventions,
 ) -> Bool {
   if conventions.backward_dates is :complete { return false }
-  written = reading(slots, resolved, lower, conventions) else return false
+  written = written_date(slots, resolved, lower, conventions) else return false
   (:date(date), :date(over)) = (resolved[lower], resolved[upper]) else return false
   (:known(year, _), :known(over_year, _)) = (date.year, over.year) else return false
   (:known(month, _), :known(over_month, _)) = (date.month, over.month) else return false
@@ -205,7 +205,7 @@ pub fn resolve(slots: [Slot], specimens: Catalog, conventions: Conventions) -> L
   }
 
   claim every i in 0..slots.size {
-    if slots[i].cell is :date(_) and reading(slots, result, i, conventions) is none {
+    if slots[i].cell is :date(_) and written_date(slots, result, i, conventions) is none {
       result[i] is :unknown(_)
     }
   }
@@ -299,7 +299,7 @@ pub fn resolve(slots: [Slot], specimens: Catalog, conventions: Conventions) -> L
   // A mark in a date gives no year or month that the value above lacks, and never gives a day.
   claim every i in 0..slots.size {
     every upper in 0..i {
-      if reading(slots, result, i, conventions) is some(written)
+      if written_date(slots, result, i, conventions) is some(written)
           and is_beneath(slots, i, upper, conventions) {
         (if written.year is :ditto and year_of(result[upper]) is none {
           year_of(result[i]) is none
@@ -322,7 +322,7 @@ pub fn resolve(slots: [Slot], specimens: Catalog, conventions: Conventions) -> L
   // Each part of a date comes from its cell, or from the line that its mark or the conventions
   // point to, unless that makes a date that isn't in the calendar.
   claim every i in 0..slots.size {
-    if reading(slots, result, i, conventions) is some(written) {
+    if written_date(slots, result, i, conventions) is some(written) {
       values.is_completed(
         result[i],
         written,
@@ -352,7 +352,7 @@ pub fn resolve(slots: [Slot], specimens: Catalog, conventions: Conventions) -> L
   }
 
   claim every i in 0..slots.size {
-    if reading(slots, result, i, conventions) is some(written)
+    if written_date(slots, result, i, conventions) is some(written)
         and written.day is :absent
         and result[i] is :date(date) {
       date.day is :absent
@@ -409,7 +409,8 @@ pub fn resolve(slots: [Slot], specimens: Catalog, conventions: Conventions) -> L
           month_of(value_at(result, line_above(slots, i, conventions))) is not none
         )
         and result[i] is :date(_) {
-      reading(slots, result, i, conventions) is some(written) and written.year is :absent | :ditto
+      written_date(slots, result, i, conventions) is some(written)
+        and written.year is :absent | :ditto
     }
   }
 
@@ -422,10 +423,10 @@ pub fn resolve(slots: [Slot], specimens: Catalog, conventions: Conventions) -> L
     }
   }
 
-  // A date's reading has just the parts that its cell's tokens give.
+  // A written date has just the parts that its cell's tokens give.
   claim every i in 0..slots.size {
     if slots[i].cell is :date(cell) and result[i] is :date(_) {
-      reading(slots, result, i, conventions) is some(written)
+      written_date(slots, result, i, conventions) is some(written)
         and written.is_read_from(cell.tokens, conventions.years)
     }
   }
@@ -455,8 +456,8 @@ pub fn resolve(slots: [Slot], specimens: Catalog, conventions: Conventions) -> L
   }
 
   prove every i in 0..slots.size {
-    reading(slots, resolved, i, conventions)
-      == values.reading(slots[i].cell, value_at(resolved, sources[i].above), conventions)
+    written_date(slots, resolved, i, conventions)
+      == values.written_date(slots[i].cell, value_at(resolved, sources[i].above), conventions)
   }
 
   prove every i in 0..slots.size {
@@ -630,7 +631,7 @@ proof fn citations_are_inherited(
   require every i in 0..slots.size {
     resolved[i].is_drawn_from(
       slots[i].cell,
-      reading(slots, resolved, i, conventions),
+      written_date(slots, resolved, i, conventions),
       slots[i].at,
       sources[i].values_in(resolved, heading_stop(slots, resolved, i, conventions)),
     )
@@ -662,7 +663,7 @@ proof fn completion_goes_forward(
   conventions: Conventions,
 ) {
   require resolved.size == slots.size, is_beneath(slots, lower, upper, conventions)
-  require if reading(slots, resolved, lower, conventions) is some(written)
+  require if written_date(slots, resolved, lower, conventions) is some(written)
       and resolved[lower] is :date(_) {
     values.is_completed(
       resolved[lower],

@@ -70,7 +70,7 @@ spec fn is_in_later_month(
 // for an earlier day or after a later month, in a register that doesn't allow that.
 spec fn steps_back(slots: [Slot], resolved: [Value], index: Int, conventions: Conventions) -> Bool {
   heading = heading_line(slots, index) else return false
-  written = reading(slots, resolved, index, conventions) else return false
+  written = written_date(slots, resolved, index, conventions) else return false
   viewer = viewer_of(slots[index])
   conventions.backward_dates is :query and match (written.year, written.month, written.day) {
     (:absent, :number(month), _) => conventions.missing_year is some(:heading)

@@ -19,8 +19,8 @@ pub data Context {
   names_insertion: Bool = false,  // whether a note's number is only on insertions that it can't see
 }
 
-// How a cell's date reads beneath this value, or none if the cell has no date that can be read.
-pub spec fn reading(cell: Cell, above: Value?, conventions: Conventions) -> WrittenDate? {
+// The date that a cell gives beneath this value, or none if it has no date that can be read.
+pub spec fn written_date(cell: Cell, above: Value?, conventions: Conventions) -> WrittenDate? {
   opaque
 
   :date(date_cell) = cell else return none
@@ -39,7 +39,7 @@ spec fn Context.has_date(self, is_wanted: fn(Date) -> Bool) -> Bool {
     or (@heading is some(:date(heading)) and is_wanted(heading))
 }
 
-// Each known part is the cell's own, or is lent as it stands. `written` is the cell's reading.
+// Each known part is the cell's own, or is lent as it stands. `written` is the cell's own date.
 pub spec fn Value.is_drawn_from(
   self,
   cell: Cell,
@@ -205,7 +205,7 @@ pub spec fn Value.fits(
     :date(date_cell) => @fits_date(date_cell, at, context, conventions)
   }
 
-  is_right and @is_drawn_from(cell, reading(cell, context.above, conventions), at, context)
+  is_right and @is_drawn_from(cell, written_date(cell, context.above, conventions), at, context)
 }
 
 spec fn Value.fits_date(
@@ -215,7 +215,7 @@ spec fn Value.fits_date(
   context: Context,
   conventions: Conventions,
 ) -> Bool {
-  written = reading(:date(cell), context.above, conventions) else return self is :unknown(_)
+  written = written_date(:date(cell), context.above, conventions) else return self is :unknown(_)
   if self == :unknown(Doubt { reason: :no_such_date, at }) { return true }
   if not is_completed(self, written, at, context, conventions) { return false }
   :date(date) = self else return self is :unknown(_)
@@ -274,7 +274,7 @@ fn fill_date(cell: DateCell, at: Int, context: Context, conventions: Conventions
 
   // Each known part is the cell's own, or is lent as it stands.
   claim if result is :date(date) {
-    reading(:date(cell), context.above, conventions) is some(written)
+    written_date(:date(cell), context.above, conventions) is some(written)
       and (if written.day is :absent { date.day is :absent })
       and (if date.day is :known(day, line) { line == at and written.day == :number(day) })
       and (if date.month is :known(month, line) {

@@ -175,7 +175,7 @@ fn only_meaning(
   is_list = cell.has_comma and not allows_comma(tokens)
   if above.is_year_first and not is_list and read_under_year(tokens) is some(date) { return date }
 
-  found = if is_list { [] } else { readings(tokens, conventions) }
+  found = if is_list { [] } else { meanings(tokens, conventions) }
   if found.is_empty() or found.any(date => date != found[0]) {
     if cell.has_illegible() { fail Reason.illegible }
     fail if found.is_empty() { Reason.not_a_date } else { Reason.ambiguous_date }
@@ -318,8 +318,8 @@ fn allows_comma(tokens: [Token]) -> Bool {
   tokens is [:month_ditto, ..] or tokens.any(token => token is :month_name(_))
 }
 
-// Every way of reading the tokens that the conventions allow.
-fn readings(tokens: [Token], conventions: Conventions) -> List<WrittenDate> {
+// Every meaning of the tokens that the conventions allow.
+fn meanings(tokens: [Token], conventions: Conventions) -> List<WrittenDate> {
   claim every date in result { date.is_read_from(tokens, conventions.years) }
 
   candidates: List<WrittenDate?> = match tokens {
