@@ -130,20 +130,21 @@ fn pair_by_line(before: [Entry], after: [Entry]) -> Map<Int, (Size?, Size?)> {
   pairs
 }
 
-type Specimen = unnumbered | numbered(series: Series, number: Int)
+// Which of an entry's records is meant.
+type RecordId = unnumbered | numbered(series: Series, number: Int)
 
-// The first cell of the specimen's row in the sheet, or none if the entry gives it no row.
-spec fn label_of(entry: Entry?, specimen: Specimen) -> [u8]? {
+// The first cell of the record's row in the sheet, or none if the entry gives it no row.
+spec fn label_of(entry: Entry?, record: RecordId) -> [u8]? {
   runs = (try entry).runs
-  :numbered(series, number) = specimen else return if runs.size == 0 { "".bytes } else { none }
+  :numbered(series, number) = record else return if runs.size == 0 { "".bytes } else { none }
   run = try runs.first_where(run => run.has(series, number))
   series.prefix.bytes + zero_padded(number, run.width) + series.suffix.bytes
 }
 
-// Whether the specimen's row comes, goes or changes.
-spec fn is_affected(specimen: Specimen, before: Entry?, after: Entry?, cells_differ: Bool) -> Bool {
-  label_of(before, specimen) != label_of(after, specimen)
-    or (cells_differ and label_of(before, specimen) is not none)
+// Whether the record's row comes, goes or changes.
+spec fn is_affected(record: RecordId, before: Entry?, after: Entry?, cells_differ: Bool) -> Bool {
+  label_of(before, record) != label_of(after, record)
+    or (cells_differ and label_of(before, record) is not none)
 }
 
 // Compares what one line gives before and after, and passes `list` each number with its effect.
@@ -152,16 +153,12 @@ fn compare<E>(take before: Entry?, take after: Entry?, header: [Text], list: fn(
     and (old after) is some(now)
     and sheet.cells_after_number(was) != sheet.cells_after_number(now)
 
-  // It lists every specimen whose row would change, and no other.
-  claim before report(specimen, _, _, _) {
-    is_affected(specimen, old before, old after, cells_differ)
-  }
+  // It lists every record whose row would change, and no other.
+  claim before report(record, _, _, _) { is_affected(record, old before, old after, cells_differ) }
 
   claim if succeeds {
-    every specimen: Specimen {
-      if is_affected(specimen, old before, old after, cells_differ) {
-        report(specimen, _, _, _) called
-      }
+    every record: RecordId {
+      if is_affected(record, old before, old after, cells_differ) { report(record, _, _, _) called }
     }
   }
 
@@ -179,26 +176,26 @@ fn compare<E>(take before: Entry?, take after: Entry?, header: [Text], list: fn(
   list_side(pass, list)
 }
 
-// What a line gives before and after, and which of the two is having its specimens listed.
+// What a line gives before and after, and which of the two is having its records listed.
 data Pass { before: Entry?, after: Entry?, change: Text?, side: Side }
 type Side = before | after
 
-// A specimen that's on both sides is listed with those before.
-spec fn is_due(specimen: Specimen, pass: Pass) -> Bool {
-  is_affected(specimen, pass.before, pass.after, pass.change is not none)
-    and (pass.side is :before) == (label_of(pass.before, specimen) is not none)
+// A record that's on both sides is listed with those before.
+spec fn is_due(record: RecordId, pass: Pass) -> Bool {
+  is_affected(record, pass.before, pass.after, pass.change is not none)
+    and (pass.side is :before) == (label_of(pass.before, record) is not none)
 }
 
 fn list_side<E>(pass: Pass, list: fn(Str, Str) fails E) {
-  claim before report(specimen, _, _, _) { is_due(specimen, pass) }
+  claim before report(record, _, _, _) { is_due(record, pass) }
   claim if succeeds {
-    every specimen: Specimen {
-      if is_due(specimen, pass) { report(specimen, _, _, _) called }
+    every record: RecordId {
+      if is_due(record, pass) { report(record, _, _, _) called }
     }
   }
 
   entry = (if pass.side is :before { pass.before } else { pass.after }) else return
-  if entry.runs.is_empty() { list_specimen(:unnumbered, pass, list) }
+  if entry.runs.is_empty() { list_record(:unnumbered, pass, list) }
 
   for done, run in entry.runs {
     invariant if entry.runs.size == 0 and is_due(:unnumbered, pass) {
@@ -208,7 +205,7 @@ fn list_side<E>(pass: Pass, list: fn(Str, Str) fails E) {
     invariant every earlier in entry.runs[..done] {
       every number in earlier.first..earlier.last + 1 {
         if is_due(:numbered(earlier.series, number), pass) {
-          report(Specimen.numbered(earlier.series, number), _, _, _) called
+          report(RecordId.numbered(earlier.series, number), _, _, _) called
         }
       }
     }
@@ -221,50 +218,48 @@ fn list_run<E>(run: Run, pass: Pass, list: fn(Str, Str) fails E) {
   claim if succeeds {
     every number in run.first..run.last + 1 {
       if is_due(:numbered(run.series, number), pass) {
-        report(Specimen.numbered(run.series, number), _, _, _) called
+        report(RecordId.numbered(run.series, number), _, _, _) called
       }
     }
   }
 
-  for number in run.first..run.last + 1 { list_specimen(:numbered(run.series, number), pass, list) }
+  for number in run.first..run.last + 1 { list_record(:numbered(run.series, number), pass, list) }
 }
 
-fn list_specimen<E>(specimen: Specimen, pass: Pass, list: fn(Str, Str) fails E) {
-  claim before report(listed, _, _, _) { listed == specimen and is_due(specimen, pass) }
+fn list_record<E>(record: RecordId, pass: Pass, list: fn(Str, Str) fails E) {
+  claim before report(listed, _, _, _) { listed == record and is_due(record, pass) }
 
-  claim if succeeds and is_due(specimen, pass) { report(specimen, _, _, _) called }
+  claim if succeeds and is_due(record, pass) { report(record, _, _, _) called }
 
-  label = label_in(pass.before, specimen) else {
-    if pass.side is :after and label_in(pass.after, specimen) is some(added) {
-      report(specimen, added, "added", list)
+  label = label_in(pass.before, record) else {
+    if pass.side is :after and label_in(pass.after, record) is some(added) {
+      report(record, added, "added", list)
     }
 
     return
   }
 
   if pass.side is :after { return }
-  new_label = label_in(pass.after, specimen) else return report(specimen, label, "removed", list)
+  new_label = label_in(pass.after, record) else return report(record, label, "removed", list)
   if new_label != label {
-    report(specimen, label, "now {new_label}; {pass.change else "same values"}", list)
+    report(record, label, "now {new_label}; {pass.change else "same values"}", list)
   } else if pass.change is some(effect) {
-    report(specimen, label, effect, list)
+    report(record, label, effect, list)
   }
 }
 
 // Every record is listed through this, so that the claims can name it.
-fn report<E>(_specimen: Specimen, label: Str, effect: Str, list: fn(Str, Str) fails E) {
+fn report<E>(_record: RecordId, label: Str, effect: Str, list: fn(Str, Str) fails E) {
   list(label, effect)
 }
 
-// How the entry labels this specimen, or none if it doesn't cover it.
-fn label_in(entry: Entry?, specimen: Specimen) -> Text? {
-  claim (result is none) == (label_of(entry, specimen) is none)
-  claim if result is some(label) and label_of(entry, specimen) is some(bytes) {
-    label.bytes == bytes
-  }
+// How the entry labels this record, or none if it doesn't cover it.
+fn label_in(entry: Entry?, record: RecordId) -> Text? {
+  claim (result is none) == (label_of(entry, record) is none)
+  claim if result is some(label) and label_of(entry, record) is some(bytes) { label.bytes == bytes }
 
   runs = (try entry).runs
-  :numbered(series, number) = specimen else return if runs.is_empty() { "" } else { none }
+  :numbered(series, number) = record else return if runs.is_empty() { "" } else { none }
   run = try runs.first_where(run => run.first <= number <= run.last and run.series == series)
   run.label(number)
 }

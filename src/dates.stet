@@ -39,13 +39,13 @@ pub fn unknown_date(doubt: Doubt) -> Date {
 }
 
 // The dates that a cell may borrow from. Where there's no such date, its parts are unknown.
-pub data Context {
+pub data Lenders {
   above: Date,    // what a ditto mark would repeat
   latest: Date,   // the nearest above that isn't blank
   heading: Date,  // the nearest heading above on this page
 }
 
-pub fn complete(written: WrittenDate, at: Int, context: Context, conventions: Conventions) -> Date {
+pub fn complete(written: WrittenDate, at: Int, lenders: Lenders, conventions: Conventions) -> Date {
   // A date has a day only if its own cell gives one.
   claim if written.day is :absent { result.day is :absent }
   claim if result.day is :known(day, line) { written.day == :number(day) and line == at }
@@ -53,9 +53,9 @@ pub fn complete(written: WrittenDate, at: Int, context: Context, conventions: Co
   day = own_part(written.day, at)
   var month = own_part(written.month, at), year = own_part(written.year, at)
   var style = written.style, is_year_first = written.is_year_first()
-  var year_lender = lender(conventions.missing_year, written, at, context, conventions)
+  var year_lender = lender(conventions.missing_year, written, at, lenders, conventions)
   if written.month is :ditto or (written.month is :absent and written.day is not :absent) {
-    month_lender = lender_of_month(written, at, context, conventions)
+    month_lender = lender_of_month(written, at, lenders, conventions)
     month = borrowed(month_lender.month, at)
     style = month_lender.style
 
@@ -63,13 +63,13 @@ pub fn complete(written: WrittenDate, at: Int, context: Context, conventions: Co
     if month is :known(_, _) { year_lender = month_lender }
   }
 
-  if written.year is :ditto { year_lender = context.above }
+  if written.year is :ditto { year_lender = lenders.above }
   if written.year is :ditto | :absent {
     year = borrowed(year_lender.year, at)
     is_year_first = year_lender.is_year_first
   }
 
-  latest = context.latest
+  latest = lenders.latest
   is_same_year = is_same(year, latest.year)
   is_same_month = is_same(month, latest.month) and (is_same_year or year is :unknown(_))
   Date {
@@ -103,14 +103,14 @@ fn borrowed(part: Part, at: Int) -> Part {
 fn lender_of_month(
   written: WrittenDate,
   at: Int,
-  context: Context,
+  lenders: Lenders,
   conventions: Conventions,
 ) -> Date {
   if written.month is not :ditto {
-    return lender(conventions.missing_month, written, at, context, conventions)
+    return lender(conventions.missing_month, written, at, lenders, conventions)
   }
 
-  if written.is_month_mark_doubted { doubted(:ambiguous_date, at) } else { context.above }
+  if written.is_month_mark_doubted { doubted(:ambiguous_date, at) } else { lenders.above }
 }
 
 // The date from which the conventions fill in a part that's left out.
@@ -118,15 +118,15 @@ fn lender(
   source: DateSource?,
   written: WrittenDate,
   at: Int,
-  context: Context,
+  lenders: Lenders,
   conventions: Conventions,
 ) -> Date {
   match source {
     none => doubted(:no_convention, at)
-    some(:heading) => context.heading
+    some(:heading) => lenders.heading
     some(:above) => {
-      is_doubted = conventions.backward_dates is :query and steps_back(written, context.latest)
-      if is_doubted { doubted(:backward_date, at) } else { context.latest }
+      is_doubted = conventions.backward_dates is :query and steps_back(written, lenders.latest)
+      if is_doubted { doubted(:backward_date, at) } else { lenders.latest }
     }
   }
 }

@@ -11,20 +11,22 @@ import ./worksheet
 
 // Expands the shortcuts in a transcribed museum register into complete specimen records.
 type Command =
-  | expand(register: cli.FileOrDash, Output)      // print one CSV record for each specimen
-  | queries(register: cli.FileOrDash, Answered)   // print a worksheet of the cells that are queried
-  | affected(register: cli.FileOrDash, Proposal)  // list the records that a correction would change
+  | expand(register: cli.FileOrDash, ExpandOptions)  // print one CSV record for each specimen
+  // print a worksheet of the cells that are queried
+  | queries(register: cli.FileOrDash, QueriesOptions)
+  // list the records that a correction would change
+  | affected(register: cli.FileOrDash, AffectedOptions)
 
-data Output {
+data ExpandOptions {
   spreadsheet: Bool,  // stop a spreadsheet from changing dates and numbers, or running formulas
   answers: cli.FileOrDash?,  // a worksheet with a curator's readings
 }
 
-data Answered {
+data QueriesOptions {
   answers: cli.FileOrDash?,  // a worksheet with a curator's readings
 }
 
-data Proposal {
+data AffectedOptions {
   line: Int,                 // the line of the transcript to correct
   column: Text?,             // correct only this cell, and not the whole line
   to: cli.AnyText,           // what it should say
@@ -32,10 +34,10 @@ data Proposal {
 }
 
 Command is cli.Cli
-Output is cli.Cli { answers as "--answers FILE" }
-Answered is cli.Cli { answers as "--answers FILE" }
+ExpandOptions is cli.Cli { answers as "--answers FILE" }
+QueriesOptions is cli.Cli { answers as "--answers FILE" }
 
-Proposal is cli.Cli {
+AffectedOptions is cli.Cli {
   line as "--line N", column as "--column NAME", to as "--to TEXT", answers as "--answers FILE"
 }
 
@@ -62,21 +64,21 @@ fn read_input(file: cli.FileOrDash, answers_file: cli.FileOrDash?) -> Input {
 
 fn read_all(file: cli.FileOrDash) -> List<u8> { io.reader_or_stdin(file.path()).read_all() }
 
-fn expand(file: cli.FileOrDash, output: Output) {
-  expansion = records.expand(read_input(file, output.answers).register)
-  audience: sheet.Audience = if output.spreadsheet { :spreadsheet } else { :program }
+fn expand(file: cli.FileOrDash, options: ExpandOptions) {
+  expansion = records.expand(read_input(file, options.answers).register)
+  audience: sheet.Audience = if options.spreadsheet { :spreadsheet } else { :program }
   io.with_stdout(add => sheet.write(expansion, audience, add))
   for query in expansion.queries { tell("{query}") }
 }
 
-fn list_queries(file: cli.FileOrDash, answered: Answered) {
-  register = read_input(file, answered.answers).register
+fn list_queries(file: cli.FileOrDash, options: QueriesOptions) {
+  register = read_input(file, options.answers).register
   io.with_stdout(add => worksheet.write(register, records.expand(register), add))
 }
 
-fn list_affected(file: cli.FileOrDash, proposal: Proposal) {
-  input = read_input(file, proposal.answers)
-  proposed = Correction { at: proposal.line, column: proposal.column, text: proposal.to.text() }
+fn list_affected(file: cli.FileOrDash, options: AffectedOptions) {
+  input = read_input(file, options.answers)
+  proposed = Correction { at: options.line, column: options.column, text: options.to.text() }
   after = records.expand(corrected(input, proposed))
   before = records.expand(input.register)
 
@@ -109,9 +111,9 @@ fn tell(message: Str) { Log.line("unditto: {system.unquoted_line(message)}") }
 
 fn run(command: Command) {
   match command {
-    :expand(file, output) => expand(file, output)
-    :queries(file, answered) => list_queries(file, answered)
-    :affected(file, proposal) => list_affected(file, proposal)
+    :expand(file, options) => expand(file, options)
+    :queries(file, options) => list_queries(file, options)
+    :affected(file, options) => list_affected(file, options)
   }
 }
 

@@ -305,7 +305,7 @@ fn fill_date(cell: DateCell, at: Int, context: Context, conventions: Conventions
 
   claim result.fits_date(cell, at, context, conventions)
 
-  lenders = dates.Context {
+  lenders = dates.Lenders {
     above: as_date(repeat(context.above, at), at),
     latest: as_date(context.latest, at),
     heading: as_date(context.heading, at),
