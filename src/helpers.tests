@@ -32,7 +32,8 @@ pub fn values_of(kind: Str, lines: [Str], declarations: [Str] = []) -> List<Text
 }
 
 pub fn queries_of(kind: Str, lines: [Str], declarations: [Str] = []) -> List<Text> {
-  expand_column(kind, lines, declarations).queries.map(query => "{query}")
+  expansion = expand_column(kind, lines, declarations)
+  expansion.queries.map(query => expansion.describe(query))
 }
 
 pub fn worksheet_of(lines: [Str]) -> List<Text> {

@@ -68,7 +68,7 @@ fn expand(file: cli.FileOrDash, options: ExpandOptions) {
   expansion = records.expand(read_input(file, options.answers).register)
   audience: sheet.Audience = if options.spreadsheet { :spreadsheet } else { :program }
   io.with_stdout(add => sheet.write(expansion, audience, add))
-  for query in expansion.queries { tell("{query}") }
+  for query in expansion.queries { tell(expansion.describe(query)) }
 }
 
 fn list_queries(file: cli.FileOrDash, options: QueriesOptions) {
@@ -90,7 +90,7 @@ fn list_affected(file: cli.FileOrDash, options: AffectedOptions) {
 
   old_queries = Set.of(before.queries)
   for query in after.queries {
-    if not old_queries.has(query) { tell("new query: {query}") }
+    if not old_queries.has(query) { tell("new query: {after.describe(query)}") }
   }
 
   tell("{count.with_noun("record", "records")} would be affected")

@@ -6,7 +6,7 @@ import ./conventions { Conventions }
 import ./doubts { Doubt }
 import ./layers { Layer }
 import ./numbers { Run, Series }
-import ./transcript { Address, Column, Line, Register }
+import ./transcript { Address, Line, Register }
 import ./values { Value }
 
 // How a value was arrived at.
@@ -47,19 +47,19 @@ pub data Entry {
 }
 
 // Something that a curator should check against the book.
-pub data Query { at: Int, column: Text, message: Text }
+pub data Query { cell: Address, message: Text }
 
-pub Query is Shown {
-  fn text(self) -> Text { "line {@at}, {@column}: {@message}" }
-}
-
-// `columns` leaves out the column of numbers, and each entry has a field for each of the others.
 pub data Expansion {
-  number_column: Text,
-  columns: List<Column>,
+  column_names: List<Text>,
+  number_index: Size,         // the position of the column of numbers
+  field_columns: List<Size>,  // those of the others, for each of which an entry has a field
   entries: List<Entry>,
   queries: List<Query>,
   has_answers: Bool,  // whether there's a file of them, even an empty one
+}
+
+pub fn Expansion.describe(self, query: Query) -> Text {
+  "line {query.cell.at}, {@column_names[query.cell.column]}: {query.message}"
 }
 
 spec fn gets_records(line: Line) -> Bool { line.kind is :entry and not line.flags.is_crossed_out }
@@ -88,7 +88,6 @@ pub fn expand(register: Register) -> Expansion {
   }
 
   number_index = register.number_index()
-  number_column = register.columns[number_index].name
   var entries =
     specimen_lines(register.lines).map(index => new_entry(register, index, number_index))
 
@@ -107,12 +106,13 @@ pub fn expand(register: Register) -> Expansion {
     for edit entry in entries { entry.answered = answered_columns(entry, register) }
   }
 
-  columns = register.columns.filter(each_column => each_column.kind is not :number)
-  var queries = number_queries(entries, number_column)
-    + clash_queries(specimens, register.lines, number_column)
-    + value_queries(entries, columns)
-  queries.sort_by_int(query => query.at)
-  Expansion { number_column, columns, entries, queries, has_answers }
+  column_names = register.columns.map(each_column => each_column.name)
+  field_columns = List.filled_by(column_names.size, i => Size(i)).filter(i => i != number_index)
+  var queries = number_queries(entries, number_index)
+    + clash_queries(specimens, register.lines, number_index)
+    + value_queries(entries, field_columns)
+  queries.sort_by_int(query => query.cell.at)
+  Expansion { column_names, number_index, field_columns, entries, queries, has_answers }
 }
 
 // The positions of the lines that get records.
@@ -331,32 +331,33 @@ fn how(slot: Slot, value: Value, is_answered: Bool) -> How {
   }
 }
 
-fn number_queries(entries: [Entry], number_column: Str) -> List<Query> {
+fn number_queries(entries: [Entry], number_index: Size) -> List<Query> {
   message = "not a number, a range or a rising list of them"
   entries.filter_map(entry => {
     if entry.runs.is_empty() {
-      Query { at: entry.at, column: number_column, message }
+      Query { cell: Address { at: entry.at, column: number_index }, message }
     } else {
       none
     }
   })
 }
 
-fn clash_queries(specimens: Catalog, lines: [Line], number_column: Str) -> List<Query> {
+fn clash_queries(specimens: Catalog, lines: [Line], number_index: Size) -> List<Query> {
   specimens.clashes().map(clash => {
     message = "{clash.label} is also on line {lines[clash.earlier].at}"
-    Query { at: lines[clash.later].at, column: number_column, message }
+    Query { cell: Address { at: lines[clash.later].at, column: number_index }, message }
   })
 }
 
 // A doubt is queried once, on the line where it arose, however many records it reaches.
-fn value_queries(entries: [Entry], columns: [Column]) -> List<Query> {
+fn value_queries(entries: [Entry], field_columns: [Size]) -> List<Query> {
   var queries = List<Query>()
-  for index, each_column in columns {
+  for index, column_index in field_columns {
     var seen = Set<Doubt>()
     for entry in entries { seen.extend(entry.fields[index].value.doubts()) }
     for doubt in seen {
-      queries.push(Query { at: doubt.at, column: each_column.name, message: doubt.reason.message })
+      cell = Address { at: doubt.at, column: column_index }
+      queries.push(Query { cell, message: doubt.reason.message })
     }
   }
 

@@ -21,7 +21,7 @@ pub fn write<E>(expansion: Expansion, audience: Audience, add: fn([u8]) fails E)
     add("\u{feff}")
   }
 
-  write_row(edit writer, expansion.number_column, header, add)
+  write_row(edit writer, expansion.column_names[expansion.number_index], header, add)
   for done, entry in expansion.entries {
     invariant write_entry.calls.size == done
 
@@ -31,8 +31,9 @@ pub fn write<E>(expansion: Expansion, audience: Audience, add: fn([u8]) fails E)
 
 // The values come first, so that a reader sees a whole record before the columns that trace it.
 pub fn header_after_number(expansion: Expansion) -> List<Text> {
-  names = expansion.columns.map(column => column.name)
-  var header = names + ["(page)", "(line)", "(inserted)", "{expansion.number_column} (written)"]
+  names = expansion.field_columns.map(column => expansion.column_names[column])
+  number_name = expansion.column_names[expansion.number_index]
+  var header = names + ["(page)", "(line)", "(inserted)", "{number_name} (written)"]
   for name in names {
     header.append(["{name} (written)", "{name} (how)", "{name} (source)"])
   }
