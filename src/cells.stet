@@ -67,34 +67,6 @@ pub fn read(written: Str, kind: ColumnKind, conventions: Conventions) -> Cell {
   read_text(written, key, kind, conventions)
 }
 
-// Reads a cell in the column of numbers, which has no runs unless it's plainly written out.
-pub fn read_numbers(written: Str, conventions: Conventions) -> List<Run> {
-  claim if conventions.marks_illegible(normalized(written)) { result.is_empty() }
-  claim result.is_empty() or numbers.read(written) == result
-
-  starts_with_ditto = unicode.words(written).first() is some(word) and conventions.is_ditto(word)
-  if starts_with_ditto or conventions.has_illegible(normalized(written)) { return [] }
-  runs = numbers.read(written) else return []
-  if runs.any(run => is_ditto_prefix(run.series.prefix, conventions)) { return [] }
-  runs
-}
-
-pub fn has_long_range(written: Str, conventions: Conventions) -> Bool {
-  // Such a range has at least seven digits after its start, which spares most cells a second
-  // reading.
-  start = written.find_in(numbers.digits) else return false
-  rest = written.bytes[written.skip(start, numbers.digits)..]
-  rest.count(byte => byte.is_digit()) >= 7
-    and read_numbers(written, conventions).any(run => run.last - run.first + 1 > 1_000_000)
-}
-
-// A mark in letters would otherwise pass for a collection's code, as in `do.5` or `1, Do. 5`.
-fn is_ditto_prefix(prefix: Str, conventions: Conventions) -> Bool {
-  (letters, rest) = unicode.split_prefix_where(prefix, c => unicode.is_letter(c))
-  if rest.starts_with(".") { return conventions.is_ditto("{letters}.") }
-  rest.starts_with(" ") and conventions.is_ditto(letters)
-}
-
 // Reads `same place` or `same place as no. 102`, or returns none if the cell has no such note.
 fn read_note(written: Str, key: Str, conventions: Conventions) -> Cell? {
   words = unicode.words(written)
@@ -130,4 +102,29 @@ fn read_text(written: Str, key: Str, kind: ColumnKind, conventions: Conventions)
   :text(List.filled_by(words.size, index => {
     if senses[index] is :mark { none } else { some(copy words[index]) }
   }))
+}
+
+// Reads a cell in the column of numbers, which has no runs unless it's plainly written out.
+pub fn read_numbers(written: Str, conventions: Conventions) -> List<Run> {
+  claim if conventions.marks_illegible(normalized(written)) { result.is_empty() }
+  claim result.is_empty() or numbers.read(written) == result
+
+  starts_with_ditto = unicode.words(written).first() is some(word) and conventions.is_ditto(word)
+  if starts_with_ditto or conventions.has_illegible(normalized(written)) { return [] }
+  runs = numbers.read(written) else return []
+  if runs.any(run => is_ditto_prefix(run.series.prefix, conventions)) { return [] }
+  runs
+}
+
+// A mark in letters would otherwise pass for a collection's code, as in `do.5` or `1, Do. 5`.
+fn is_ditto_prefix(prefix: Str, conventions: Conventions) -> Bool {
+  (letters, rest) = unicode.split_prefix_where(prefix, c => unicode.is_letter(c))
+  if rest.starts_with(".") { return conventions.is_ditto("{letters}.") }
+  rest.starts_with(" ") and conventions.is_ditto(letters)
+}
+
+pub fn has_long_range(written: Str, conventions: Conventions) -> Bool {
+  // The first test spares most cells from being read twice.
+  numbers.may_have_long_range(written)
+    and read_numbers(written, conventions).any(run => run.is_too_long())
 }

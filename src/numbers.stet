@@ -17,6 +17,17 @@ pub fn Run.label(self, number: Int) -> Text {
   "{@series.prefix}{number.zero_pad(@width)}{@series.suffix}"
 }
 
+const max_range_size = 1_000_000
+const max_range_digits = "{max_range_size}".size
+
+pub fn Run.is_too_long(self) -> Bool { @last - @first + 1 > max_range_size }
+
+// However the end of a range that's too long is shortened, it has as many digits as the limit does.
+pub fn may_have_long_range(cell: Str) -> Bool {
+  start = cell.find_in(digits) else return false
+  cell.bytes[cell.skip(start, digits)..].count(byte => byte.is_digit()) >= max_range_digits
+}
+
 // Reads a cell such as `101-5, 109 & 110a`, or returns none if its numbers aren't certain.
 pub fn read(cell: Str) -> List<Run>? {
   // No number is in two runs.
