@@ -53,19 +53,22 @@ pub spec fn Value.is_drawn_from(
       (piece.at == at and cell is :text(words) and words.has(some(piece.text)))
         or (context.above is some(:text(upper)) and upper.has(piece))
     }
-    :date(date) => written is some(own)
-      and (if date.day is :known(day, line) { line == at and own.day == :number(day) })
-      and (if date.month is :known(month, line) {
-        (line == at and own.month == :number(month) and date.style == own.style)
-          or context.has_date(lent => lent.month == date.month and lent.style == date.style)
-      })
-      and (if date.year is :known(year, line) {
-        (line == at and own.year == :number(year) and date.is_year_first == own.is_year_first())
-          or context.has_date(
-            lent => lent.year == date.year and lent.is_year_first == date.is_year_first
-          )
-      })
+    :date(date) => written is some(own) and is_date_drawn_from(date, own, at, context)
   }
+}
+
+spec fn is_date_drawn_from(date: Date, own: WrittenDate, at: Int, context: Context) -> Bool {
+  (if date.day is :known(day, line) { line == at and own.day == :number(day) })
+    and (if date.month is :known(month, line) {
+      (line == at and own.month == :number(month) and date.style == own.style)
+        or context.has_date(lent => lent.month == date.month and lent.style == date.style)
+    })
+    and (if date.year is :known(year, line) {
+      (line == at and own.year == :number(year) and date.is_year_first == own.is_year_first())
+        or context.has_date(
+          lent => lent.year == date.year and lent.is_year_first == date.is_year_first
+        )
+    })
 }
 
 // The value from which the register lets this date take a part that it leaves out.
@@ -220,25 +223,53 @@ spec fn Value.fits_date(
   if not is_completed(self, written, at, context, conventions) { return false }
   :date(date) = self else return self is :unknown(_)
   written.is_read_from(cell.tokens, conventions.years)
-    and (if written.day is :absent or cell.is_month_and_year() { date.day is :absent })
-    and (if cell.is_day_or_month_then_mark() { rules_out_month(context.above) })
-    and (if cell.has_illegible() { date.is_partly_illegible(at) })
-    and (if cell.tokens.size == 2 and cell.last_day_after_mark() is some(day) {
-      date.day == :known(day, at)
-    })
-    and (if cell.may_end_in_day(month_of(context.above) is not none) {
-      written.year is :absent | :ditto
-    })
-    and (if cell.is_mark_then_day()
-        and context.above is some(:date(over))
-        and over.known_month_style() is some(:letters_first) {
-          date.month == over.month
-        })
-    and (if context.above is some(:date(over))
-        and is_under_year(cell, over)
-        and cell.last_day_after_mark() is some(day) {
-          date.year == over.year and date.day == :known(day, at)
-        })
+    and gains_no_day(date, cell, written, context.above)
+    and keeps_illegible_part(date, cell, at)
+    and keeps_day_after_mark(date, cell, at)
+    and takes_no_day_for_year(written, cell, context.above)
+    and keeps_leading_month(date, cell, context.above)
+    and keeps_leading_year(date, cell, at, context.above)
+}
+
+// `May 1887` gets no day, and `5 "` gives a date only where it can't mean May.
+spec fn gains_no_day(date: Date, cell: DateCell, written: WrittenDate, above: Value?) -> Bool {
+  (if written.day is :absent or cell.is_month_and_year() { date.day is :absent })
+    and (if cell.is_day_or_month_then_mark() { rules_out_month(above) })
+}
+
+// The month of `3 M[?] 1887` isn't filled in from elsewhere.
+spec fn keeps_illegible_part(date: Date, cell: DateCell, at: Int) -> Bool {
+  if cell.has_illegible() { date.is_partly_illegible(at) }
+}
+
+// `" 6` is the sixth, whatever is above it.
+spec fn keeps_day_after_mark(date: Date, cell: DateCell, at: Int) -> Bool {
+  if cell.tokens.size == 2 and cell.last_day_after_mark() is some(day) {
+    date.day == :known(day, at)
+  }
+}
+
+// `" 14` and `Ma[?] 14` give no year of their own.
+spec fn takes_no_day_for_year(written: WrittenDate, cell: DateCell, above: Value?) -> Bool {
+  if cell.may_end_in_day(month_of(above) is not none) { written.year is :absent | :ditto }
+}
+
+// Beneath `May 3`, `" 6 1888` is in May.
+spec fn keeps_leading_month(date: Date, cell: DateCell, above: Value?) -> Bool {
+  if cell.is_mark_then_day()
+      and above is some(:date(over))
+      and over.known_month_style() is some(:letters_first) {
+    date.month == over.month
+  }
+}
+
+// Beneath `1905 May 3`, `" June 14` is a fourteenth in 1905.
+spec fn keeps_leading_year(date: Date, cell: DateCell, at: Int, above: Value?) -> Bool {
+  if above is some(:date(over))
+      and is_under_year(cell, over)
+      and cell.last_day_after_mark() is some(day) {
+    date.year == over.year and date.day == :known(day, at)
+  }
 }
 
 // Whether a mark that begins this cell stands under a leading year, and not under a leading month.
@@ -271,39 +302,16 @@ pub fn resolve(cell: Cell, at: Int, context: Context, conventions: Conventions) 
 
 fn fill_date(cell: DateCell, at: Int, context: Context, conventions: Conventions) -> Value {
   claim result is :unknown(_) | :date(_)
-
-  // Each known part is the cell's own, or is lent as it stands.
+  claim result.fits_date(cell, at, context, conventions)
   claim if result is :date(date) {
     written_date(:date(cell), context.above, conventions) is some(written)
-      and (if written.day is :absent { date.day is :absent })
-      and (if date.day is :known(day, line) { line == at and written.day == :number(day) })
-      and (if date.month is :known(month, line) {
-        (line == at and written.month == :number(month) and date.style == written.style)
-          or context.has_date(lent => lent.month == date.month and lent.style == date.style)
-      })
-      and (if date.year is :known(year, line) {
-        (line == at
-            and written.year == :number(year)
-            and date.is_year_first == written.is_year_first())
-          or context.has_date(
-            lent => lent.year == date.year and lent.is_year_first == date.is_year_first
-          )
-      })
-  }
-
-  claim if cell.is_mark_then_day()
-      and context.above is some(:date(over))
-      and over.known_month_style() is some(:letters_first)
-      and result is :date(date) {
-    date.month == over.month
+      and is_date_drawn_from(date, written, at, context)
   }
 
   // A date that can't be read is queried on its own line, with the reason.
   claim if refusal_of(cell, context.above, conventions) is some(reason) {
     result == :unknown(Doubt { reason, at })
   }
-
-  claim result.fits_date(cell, at, context, conventions)
 
   lenders = dates.Lenders {
     above: as_date(repeat(context.above, at), at),
