@@ -1,5 +1,5 @@
 // Resolves one column of a register from top to bottom. Columns never depend on one another.
-part headings
+part headings, column_rules/dittos
 
 import ./catalog { Catalog, Specimen }
 import ./cells { Cell }
@@ -191,108 +191,19 @@ spec fn is_backdated(
   }
 }
 
+// The rules that this is proved to keep are in column_rules/, with a lemma for each.
 pub fn resolve(slots: [Slot], specimens: Catalog, conventions: Conventions) -> List<Value> {
   claim result.size == slots.size
 
-  // A blank cell is never treated as a ditto.
-  claim every i in 0..slots.size { (slots[i].cell is :blank) == (result[i] is :blank(_)) }
-
-  // A ditto has exactly the value above it, so one beneath an illegible value stays unknown,
-  // however many dittos come between. One beneath a blank is unknown too, unless it may look past
-  // it.
+  // Each value follows from its cell and the lines above. Only a numbered note looks elsewhere.
   claim every i in 0..slots.size {
-    if slots[i].cell is :doubtful(_) { result[i] is :unknown(_) }
-  }
-
-  claim every i in 0..slots.size {
-    if slots[i].cell is :date(_) and written_date(slots, result, i, conventions) is none {
-      result[i] is :unknown(_)
-    }
-  }
-
-  claim every i in 0..slots.size {
-    every upper in 0..i {
-      if slots[i].cell is :ditto | :same_place and is_beneath(slots, i, upper, conventions) {
-        if result[upper] is :blank(_) {
-          result[i] is :unknown(_)
-        } else {
-          result[i] == result[upper]
-        }
-      }
-    }
-  }
-
-  // So is a cell that has a ditto for one of its words.
-  claim every i in 0..slots.size {
-    every upper in 0..i {
-      if slots[i].cell is :text(words)
-          and words.has(none)
-          and is_beneath(slots, i, upper, conventions) {
-        (if result[upper] is :unknown(_) { result[i] == result[upper] })
-          and (if result[upper] is :blank(_) { result[i] is :unknown(_) })
-      }
-    }
-  }
-
-  // Whatever the register declares, blanks never take a ditto past an unknown value, such as an
-  // illegible one or a gap.
-  claim every i in 0..slots.size {
-    every upper in 0..i {
-      if repeats_text(slots[i].cell)
-          and has_only_blanks_between(slots, i, upper)
-          and result[upper] is :unknown(_) {
-        result[i] is :unknown(_)
-      }
-    }
-  }
-
-  // Nor does a ditto get a value where there's nothing but blanks above it.
-  claim every i in 0..slots.size {
-    if repeats_text(slots[i].cell) and latest_line(slots, i) is none { result[i] is :unknown(_) }
-  }
-
-  // Unless the register asks for it, no ditto reaches past a blank.
-  claim every i in 0..slots.size {
-    every upper in 0..i {
-      if conventions.ditto_under_blank is not :repeat
-          and repeats_text(slots[i].cell)
-          and is_just_beneath(slots, i, upper)
-          and slots[upper].cell is :blank {
-        result[i] is :unknown(_)
-      }
-    }
-  }
-
-  // Each mark among words has the word in its position on the line above.
-  claim every i in 0..slots.size {
-    if slots[i].cell is :text(words) {
-      result[i].has_words(words, slots[i].at, value_at(result, line_above(slots, i, conventions)))
-    }
-  }
-
-  // Several marks alone in a column of words repeat at most that many words.
-  claim every i in 0..slots.size {
-    if slots[i].cell is :ditto_words(count) {
-      result[i].has_first_words(count, value_at(result, line_above(slots, i, conventions)))
-    }
-  }
-
-  // A numbered note is unknown, or has the value of the one line in sight that has its number.
-  claim every i in 0..slots.size {
-    if slots[i].cell is :same_place_as(_, _) {
-      result[i] is :unknown(_) or any upper in 0..i { is_named(slots, specimens, i, upper) }
-    }
-  }
-
-  claim every i in 0..slots.size {
-    every upper in 0..i {
-      if slots[i].cell is :same_place_as(series, number) and is_named(slots, specimens, i, upper) {
-        if result[upper] is :blank(_) or specimens.is_shared(series, number, layers_of(slots), i) {
-          result[i] is :unknown(_)
-        } else {
-          result[i] == result[upper]
-        }
-      }
+    if slots[i].cell is not :same_place_as(_, _) {
+      result[i].fits(
+        slots[i].cell,
+        slots[i].at,
+        context_of(slots, result, i, conventions),
+        conventions,
+      )
     }
   }
 
@@ -438,16 +349,7 @@ pub fn resolve(slots: [Slot], specimens: Catalog, conventions: Conventions) -> L
   sources = find_sources(slots, specimens, conventions)
   resolved = fill(slots, sources, conventions)
 
-  // This spares the claims about the line above a long search.
-  prove every i in 0..slots.size {
-    every upper in 0..i {
-      if is_beneath(slots, i, upper, conventions) {
-        line_above(slots, i, conventions) == upper
-          and value_at(resolved, line_above(slots, i, conventions)) == resolved[upper]
-      }
-    }
-  }
-
+  proof beneath_is_line_above(slots, resolved, conventions)
   prove every i in 0..slots.size {
     if slots[i].cell is :date(_) {
       sources[i].values_in(resolved, heading_stop(slots, resolved, i, conventions))
@@ -616,6 +518,19 @@ fn fill(slots: [Slot], sources: [Sources], conventions: Conventions) -> List<Val
   }
 
   resolved
+}
+
+// This spares the rules about the line above a long search.
+proof fn beneath_is_line_above(slots: [Slot], resolved: [Value], conventions: Conventions) {
+  require resolved.size == slots.size
+  claim every i in 0..slots.size {
+    every upper in 0..i {
+      if is_beneath(slots, i, upper, conventions) {
+        line_above(slots, i, conventions) == upper
+          and value_at(resolved, line_above(slots, i, conventions)) == resolved[upper]
+      }
+    }
+  }
 }
 
 // A value's parts are its own or those of its sources, so by induction each is traceable.
