@@ -92,7 +92,7 @@ test "every mistake is listed" {
 }
 
 // Each entry's value, and the columns that trace it, in a register whose first row is on line 2.
-fn traced(kind: Str, lines: [Str], given: [Str]) -> List<Text> {
+fn traced_with_answers(kind: Str, lines: [Str], given: [Str]) -> List<Text> {
   var register = transcript.read("@columns Cell: {kind} | No: number\n{lines.join("\n")}")
   expect apply(given.join("\n"), edit register) == []
   records.expand(register).entries.map(entry => {
@@ -103,9 +103,9 @@ fn traced(kind: Str, lines: [Str], given: [Str]) -> List<Text> {
 
 test "a ditto beneath an illegible value stays unknown until one of the two is answered" {
   lines: List<Str> = ["[?] | 1", "do | 2", "do | 3"]
-  expect traced("text", lines, ["2 | 1 | Cell | [?] | Rum"]).first_items(2)
+  expect traced_with_answers("text", lines, ["2 | 1 | Cell | [?] | Rum"]).first_items(2)
     == ["Rum <[?], answered, answer to line 2, Cell>", "Rum <do, ditto, answer to line 2, Cell>"]
-  expect traced("text", lines, ["3 | 2 | Cell | do | Rum"]) == [
+  expect traced_with_answers("text", lines, ["3 | 2 | Cell | do | Rum"]) == [
     "<[?], unknown, line 2: illegible, >",
     "Rum <do, answered, answer to line 3, Cell>",
     "Rum <do, ditto, answer to line 3, Cell>",
@@ -113,17 +113,21 @@ test "a ditto beneath an illegible value stays unknown until one of the two is a
 }
 
 test "a reading may itself be queried, in the old words" {
-  expect traced("text", ["Rum | 1", "do | 2"], ["2 | 1 | Cell | Rum | R[?]", "2 | 1 | No | 1 | ?"])
-    == ["<Rum, unknown, line 2: illegible, Cell; No>", "<do, unknown, line 2: illegible, >"]
+  expect traced_with_answers(
+    "text",
+    ["Rum | 1", "do | 2"],
+    ["2 | 1 | Cell | Rum | R[?]", "2 | 1 | No | 1 | ?"],
+  ) == ["<Rum, unknown, line 2: illegible, Cell; No>", "<do, unknown, line 2: illegible, >"]
   source = "year line 2: illegible; month answer to line 2"
-  expect traced("date", ["[?] | 1", "do | 2"], ["2 | 1 | Cell | [?] | May 188[?]"]) == [
-    "XXXX-05 <[?], partly unknown, {source}, Cell>",
-    "XXXX-05 <do, partly unknown, {source}, Cell>",
-  ]
+  expect traced_with_answers("date", ["[?] | 1", "do | 2"], ["2 | 1 | Cell | [?] | May 188[?]"])
+    == [
+      "XXXX-05 <[?], partly unknown, {source}, Cell>",
+      "XXXX-05 <do, partly unknown, {source}, Cell>",
+    ]
 }
 
 test "what a mark in a reading repeats isn't cited as that answer" {
-  expect traced(
+  expect traced_with_answers(
     "words",
     ["Ben line 3 | 1", "[?] | 2", "do do | 3"],
     ["3 | 2 | Cell | [?] | do. do. do. N"],
@@ -136,7 +140,11 @@ test "what a mark in a reading repeats isn't cited as that answer" {
 }
 
 test "a note finds a row by its answered number, and cites that row's place as it's typed" {
-  expect traced("place", ["Rum | 1", "ibid as 7 | 2", "ibid as 1 | 3"], ["2 | 1 | No | 1 | 6-8"])
+  expect traced_with_answers(
+    "place",
+    ["Rum | 1", "ibid as 7 | 2", "ibid as 1 | 3"],
+    ["2 | 1 | No | 1 | 6-8"],
+  )
     == [
       "Rum <Rum, written, line 2, No>",
       "Rum <ibid as 7, same place, line 2, >",

@@ -1,3 +1,5 @@
+import ./helpers { labels_of }
+
 type Small = Int where 0 <= it <= 12
 
 fn holdings_of(runs: [(Small, Small, Bool)]) -> List<Holding> {
@@ -11,17 +13,13 @@ fn holdings_of(runs: [(Small, Small, Bool)]) -> List<Holding> {
   holdings
 }
 
-fn labels_of(run: Run) -> List<Text> {
-  List.filled_by(run.last - run.first + 1, offset => run.label(run.first + offset))
-}
-
 test "a number is found only if one earlier line holds it" (
   runs: List<(Small, Small, Bool)>,
   end: Small,
   number: Small,
 ) {
   holdings = holdings_of(runs)
-  holders = holdings.first_items(end).filter(holding => labels_of(holding.run).has("{number}"))
+  holders = holdings.first_items(end).filter(holding => labels_of([holding.run]).has("{number}"))
   expected: Size? = if holders is [only] { only.position } else { none }
   stack = List.filled(max(end + 1, runs.size), Layer.original)
   named = stack.map(_ => some(Specimen { series: Series {}, number }))
@@ -31,7 +29,7 @@ test "a number is found only if one earlier line holds it" (
 test "the clashes are real, and take in every line that shares a number" (
   runs: List<(Small, Small, Bool)>,
 ) {
-  labels = holdings_of(runs).map(holding => labels_of(holding.run))
+  labels = holdings_of(runs).map(holding => labels_of([holding.run]))
   clashes = Catalog(holdings_of(runs)).clashes()
   for clash in clashes {
     expect clash.earlier < clash.later

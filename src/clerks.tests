@@ -1,6 +1,7 @@
 // Writes cells in the many ways that clerks did, and expects the program to give what they meant.
 import time
-import ./helpers { expand_column, traced, values_of }
+import ./helpers { expand_column, labels_of, traced, unclear, values_of }
+import ./numbers { Run }
 
 table Order   | declaration: Str {
   day_first   | "@date-order day-first"
@@ -235,13 +236,13 @@ test "ditto means what a quote does, however it's shortened, stopped or capitali
 // The usual marks that have no letters.
 const signs: [Str; 10] = [`"`, `""`, "“", "”", "„", "\u{3003}", "\u{2033}", "''", "’’", ",,"]
 const kinds_of_text: [Str; 3] = ["text", "words", "place"]
-const unclear = "<unknown, line 2: it isn't clear how much the ditto mark repeats>"
+const unclear_on_line_2 = "<unknown, line 2: {unclear}>"
 
 test "a sign that runs into a word is queried, and nothing beneath repeats it" {
   word = each("petraea", "N. slope", "Ørsted's", "山", "ilex do.", "same place")
   kind = each(kinds_of_text)
   expect traced(kind, ["Quercus robur", each(signs) + word, `"`]).last_items(2)
-    == [unclear, unclear]
+    == [unclear_on_line_2, unclear_on_line_2]
 }
 
 test "a sign that runs into an illegible word is called illegible" {
@@ -264,7 +265,7 @@ test "a quotation, or a sign that doesn't begin a word, stays as written" {
 test "any other sign that's joined to a word is queried only in a column of words" {
   cell = each("_6 fathoms", "Quercus _petraea").replace("_", each(signs))
   expect values_of(each("text", "place"), ["Skye", cell])[1] == cell
-  expect traced("words", ["Skye", cell])[1] == unclear
+  expect traced("words", ["Skye", cell])[1] == unclear_on_line_2
 }
 
 test "only a register's own signs can run into a word" {
@@ -333,7 +334,7 @@ test "a name has just the words that its clerk meant, or is queried if a mark is
     previous = part
     found = traced("words", [above.join(" "), "{cell.join(" ")} minor"])[1]
     if has_joined or has_stray {
-      expect found == unclear
+      expect found == unclear_on_line_2
     } else {
       expect found.starts_with("{meant.join(" ")} minor <")
     }
@@ -489,11 +490,7 @@ test "a clerk who runs on past a heading's month or year gets no date that goes 
   }
 }
 
-fn numbers_in(cell: Str) -> List<Text> {
-  expand_column("text", ["{cell} | Skye"]).entries[0].runs.flat_map(run => {
-    List.filled_by(run.last - run.first + 1, offset => run.label(run.first + offset))
-  })
-}
+fn runs_in(cell: Str) -> List<Run> { expand_column("text", ["{cell} | Skye"]).entries[0].runs }
 
 table Joint | text: Str   | is_plain: Bool = true {
   comma     | ", "
@@ -526,7 +523,7 @@ test "a list gives the specimens that its clerk meant, or none if it isn't plain
     meant.push("{prefix}{number}{suffix}")
     if item.is_shortened or not item.joint.is_plain { is_plain = false }
     if prefix == "1887.5." and number >= 1887 { is_plain = false }
-    if is_plain { expect numbers_in(cell) == meant } else { expect numbers_in(cell) == [] }
+    if is_plain { expect labels_of(runs_in(cell)) == meant } else { expect runs_in(cell) == [] }
   }
 }
 
@@ -554,7 +551,8 @@ test "a list that mixes numbers and sub-numbers gives just its specimens, or non
     meant.push(lot.meant.replace("N", "{number}").replace("+", "{number + 1}"))
     if lot is not :single | :range { has_prefix = true } else if has_prefix { is_clear = false }
     if lot is :listed_parts and begins_plain { is_clear = false }
-    expect numbers_in(items.join(", ")).join(",") == if is_clear { meant.join(",") } else { "" }
+    found = labels_of(runs_in(items.join(", ")))
+    expect found.join(",") == if is_clear { meant.join(",") } else { "" }
   }
 }
 

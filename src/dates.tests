@@ -1,4 +1,4 @@
-import ./helpers { queries_of, traced, values_of, worksheet_of }
+import ./helpers { queries_of, repeating, traced, values_of, worksheet_of }
 
 const from_above: [Str; 2] = ["@missing-year above", "@missing-month above"]
 const from_heading: [Str; 2] = ["@missing-year heading", "@missing-month heading"]
@@ -405,11 +405,11 @@ test "beneath 4 1887, a small number before a mark may be a month, but an ordina
   ]
 }
 
-const repeating: [Str; 2] = ["@ditto-under-blank repeat", "@date-order day-first"]
+const day_first_repeating: List<Str> = repeating[..] + ["@date-order day-first"]
 
 test "marks in a date can carry on beneath a blank" {
   lines: List<Str> = ["3 May 1887", "", `"`, "", `5 "`, "", `2 June "`]
-  expect traced("date", lines, ["@ditto-under-blank repeat"]) == [
+  expect traced("date", lines, repeating) == [
     "1887-05-03 <written, line 1>",
     "<blank, line 2>",
     "1887-05-03 <ditto, line 1>",
@@ -421,22 +421,22 @@ test "marks in a date can carry on beneath a blank" {
 }
 
 test "the date beyond the blank shows what each mark stands for" {
-  expect values_of("date", ["May 3 1887", "", `" 6`], repeating)[2] == "1887-05-06"
-  expect values_of("date", ["1905 May 3", "", `" June 14`], repeating)[2] == "1905-06-14"
-  expect values_of("date", ["4 1887", "", `5 "`], repeating) == ["1887-04", "", ""]
-  expect values_of("date", ["May 1887", "", `"`], repeating)[2] == "1887-05"
+  expect values_of("date", ["May 3 1887", "", `" 6`], day_first_repeating)[2] == "1887-05-06"
+  expect values_of("date", ["1905 May 3", "", `" June 14`], day_first_repeating)[2] == "1905-06-14"
+  expect values_of("date", ["4 1887", "", `5 "`], day_first_repeating) == ["1887-04", "", ""]
+  expect values_of("date", ["May 1887", "", `"`], day_first_repeating)[2] == "1887-05"
 }
 
 test "a mark doesn't look past a date that's queried, in whole or in part" {
-  expect traced("date", ["3 May 1887", "30 Feb 1888", "", `"`], repeating)[3]
+  expect traced("date", ["3 May 1887", "30 Feb 1888", "", `"`], day_first_repeating)[3]
     == "<unknown, line 2: there's no such date>"
-  expect traced("date", ["3 May 1887", "4 June 18[?]", "", `5 " "`], repeating)[3]
+  expect traced("date", ["3 May 1887", "4 June 18[?]", "", `5 " "`], day_first_repeating)[3]
     == "XXXX-06-05 <partly unknown, year line 2: illegible; month line 2; day line 4>"
 }
 
 test "a date with no mark isn't read by what's beyond the blank" {
-  expect values_of("date", ["3 May 1887", "[?] 6 1887"], repeating)[1] == "1887-06-XX"
-  expect traced("date", ["3 May 1887", "", "[?] 6 1887"], repeating)[2]
+  expect values_of("date", ["3 May 1887", "[?] 6 1887"], day_first_repeating)[1] == "1887-06-XX"
+  expect traced("date", ["3 May 1887", "", "[?] 6 1887"], day_first_repeating)[2]
     == "<unknown, line 3: illegible>"
 }
 

@@ -1,6 +1,10 @@
+import ./numbers { Run }
 import ./records { Expansion }
 import ./transcript
 import ./worksheet
+
+pub const repeating: [Str; 1] = ["@ditto-under-blank repeat"]
+pub const unclear = "it isn't clear how much the ditto mark repeats"
 
 // Expands a register with one column besides its numbers. The declarations come first, and take no
 // line numbers from the lines, which count from 1. A row gets its position as its number, unless it
@@ -41,4 +45,10 @@ pub fn worksheet_of(lines: [Str]) -> List<Text> {
   var out = List<u8>()
   worksheet.write(register, records.expand(register), bytes => out.extend(bytes))
   out.utf8_lossy().lines().map(line => copy line)
+}
+
+pub fn labels_of(runs: [Run]) -> List<Text> {
+  runs.flat_map(run => {
+    List.filled_by(run.last - run.first + 1, offset => run.label(run.first + offset))
+  })
 }

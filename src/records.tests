@@ -1,4 +1,4 @@
-import ./helpers { queries_of, traced, values_of, worksheet_of }
+import ./helpers { queries_of, repeating, traced, unclear, values_of, worksheet_of }
 
 test "a ditto repeats the value above, and cites the line where it's written" {
   mark = each(`"`, "”", "Do.", "ditto", `"  "`, ",,")
@@ -212,8 +212,6 @@ test "Ditto. is a mark, and not a name" {
   expect values_of("text", ["A. Ley", "Ditto."], ["@ditto id."]) == ["A. Ley", "Ditto."]
 }
 
-const unclear = "it isn't clear how much the ditto mark repeats"
-
 test "a mark that's typed without its space isn't part of the name" {
   expect traced("words", ["Quercus robur", `"petraea`, `"`, "Salix alba"]) == [
     "Quercus robur <written, line 1>",
@@ -355,8 +353,6 @@ test "an older note says so if its number is only on an insertion" {
     "<unknown, line 6: the number in the note isn't on exactly one line above>",
   ]
 }
-
-const repeating: [Str; 1] = ["@ditto-under-blank repeat"]
 
 test "a register can let a ditto carry on beneath blanks, which stay blank" {
   lines: List<Str> = ["A. Ley", "", "", "@page 2", `"`, "", "do."]

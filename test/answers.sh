@@ -2,10 +2,7 @@
 # Prints a worksheet of 200,000 cells with the built program, fills it in, and applies it. That takes
 # a few seconds, or minutes if each cell or answer searches the whole register.
 set -eu
-
-expect_equal() {
-  [ "$1" = "$2" ] || { echo "expected '$2', but got '$1'"; exit 1; }
-}
+. "$(dirname "$0")/helpers.sh"
 
 awk 'BEGIN {
   print "@columns No: number | Locality: place | Date: date"

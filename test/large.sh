@@ -1,10 +1,7 @@
 #!/bin/sh
 # Runs a register of 200,000 rows, and a range of a million numbers, through the built program.
 set -eu
-
-expect_equal() {
-  [ "$1" = "$2" ] || { echo "expected '$2', but got '$1'"; exit 1; }
-}
+. "$(dirname "$0")/helpers.sh"
 
 # Every row depends on the first, through one unbroken chain of dittos and notes.
 awk 'BEGIN {
