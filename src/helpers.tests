@@ -3,6 +3,7 @@ import ./records { Expansion }
 import ./transcript
 import ./worksheet
 
+pub const from_above: [Str; 2] = ["@missing-year above", "@missing-month above"]
 pub const repeating: [Str; 1] = ["@ditto-under-blank repeat"]
 pub const unclear = "it isn't clear how much the ditto mark repeats"
 
