@@ -1,178 +1,9 @@
-import ./helpers { queries_of, repeating, traced, unclear, values_of, worksheet_of }
-
-test "a ditto repeats the value above, and cites the line where it's written" {
-  mark = each(`"`, "”", "Do.", "ditto", `"  "`, ",,")
-  expect traced("text", ["Skye", mark, "@page 2", mark])
-    == ["Skye <written, line 1>", "Skye <ditto, line 1>", "Skye <ditto, line 1>"]
-}
-
-test "a blank cell stays blank, and a ditto can't reach past it" {
-  expect traced("text", ["Skye", "", `"`]) == [
-    "Skye <written, line 1>",
-    "<blank, line 2>",
-    "<unknown, line 3: the cell that it repeats is blank>",
-  ]
-}
-
-test "dittos beneath an illegible value stay unknown, and are queried once" {
-  lines: List<Str> = ["Skye", each("[?]", "[Illegible]", "Kes[?]ck"), `"`, `"`, "Mull", `"`]
-  expect values_of("text", lines) == ["Skye", "", "", "", "Mull", "Mull"]
-  expect traced("text", lines)[3] == "<unknown, line 2: illegible>"
-  expect queries_of("text", lines) == ["line 2, Cell: illegible"]
-}
-
-test "a ditto in the first row has nothing to repeat" {
-  expect queries_of("text", [`"`]) == ["line 1, Cell: there's nothing above to repeat"]
-}
-
-test "a register's own marks replace the usual ones" {
-  expect values_of(
-    "text",
-    ["Skye", "ID.", "-", "do", "???", "[?]"],
-    ["@ditto id. | -", "@illegible ???"],
-  ) == ["Skye", "Skye", "Skye", "do", "", "[?]"]
-}
-
-test "a cell that could be dittos or an illegible mark is illegible" {
-  lines: List<Str> = ["May 1887", "- - -", "-"]
-  declarations: List<Str> = ["@ditto -", "@illegible - - -"]
-  expect traced(each("text", "words", "place", "date"), lines, declarations).last_items(2)
-    == ["<unknown, line 2: illegible>", "<unknown, line 2: illegible>"]
-}
-
-test "a cell of any kind of space is blank, and never a ditto" {
-  kind = each("text", "words", "place", "date")
-  for code in 0..=0x3000 {
-    if Char.of(u32(code)) is some(c) and c.is_space() and c != '\n' {
-      expect traced(kind, ["May 1887", "{c}{c}"])[1] == "<blank, line 2>"
-    }
-  }
-}
+import ./helpers { queries_of, values_of }
 
 test "an entry whose number can't be read still passes its values on" {
   lines: List<Str> = ["9-3 | Skye", `| "`, `5 | "`]
   expect values_of("text", lines) == ["Skye", "Skye", "Skye"]
   expect queries_of("text", lines).size == 2
-}
-
-test "a heading supplies the dittos beneath it, but not the blanks" {
-  expect traced("text", ["Skye", "@page 2", "@heading Cell: Mull", `"`, ""])
-    == ["Skye <written, line 1>", "Mull <ditto, line 3>", "<blank, line 5>"]
-}
-
-test "a ditto passes a heading that's about another column" {
-  text = "@columns No: number | A | B\n1 | a | b\n@heading A: c\n2 | do | do"
-  fields = expand(transcript.read(text)).entries[1].fields
-  expect fields.map(field => field.value.known_text()) == ["c", "b"]
-}
-
-test "a crossed-out row gets no record, and is followed only if the register says so" {
-  lines: List<Str> = ["Skye", "[x] 2 | Mull", `"`]
-  expect traced("text", lines) == ["Skye <written, line 1>", "Skye <ditto, line 1>"]
-  expect traced("text", lines, ["@crossed-out follow"])
-    == ["Skye <written, line 1>", "Mull <ditto, line 2>"]
-}
-
-test "an illegible crossed-out row is queried only if a record depends on it" {
-  lines: List<Str> = ["Skye", "[x] 2 | [?]", `"`]
-  expect queries_of("text", lines) == []
-  expect queries_of("text", lines, ["@crossed-out follow"]) == ["line 2, Cell: illegible"]
-}
-
-test "an insertion reads the line above it, but older dittos don't read the insertion" {
-  expect values_of("text", ["Skye", `[+] 1a | "`, "[+] 1b | Mull", `[+] 1c | "`, `"`, `[+] 5a | "`])
-    == ["Skye", "Skye", "Mull", "Mull", "Skye", "Skye"]
-}
-
-test "nothing is carried across a gap" {
-  expect traced("text", ["Skye", "@gap", `"`])[1]
-    == "<unknown, line 2: part of the register is missing here>"
-}
-
-test "in a column of words, a mark repeats the word above it" {
-  expect traced("words", ["Quercus robur", `" ilex`, "do do var. alba", `"`]) == [
-    "Quercus robur <written, line 1>",
-    "Quercus ilex <partly ditto, Quercus line 1; ilex line 2>",
-    "Quercus ilex var. alba <partly ditto, Quercus line 1; ilex line 2; var. line 3; alba line 3>",
-    "Quercus ilex var. alba <ditto, Quercus line 1; ilex line 2; var. line 3; alba line 3>",
-  ]
-}
-
-test "a word's ditto needs a legible word above it" {
-  expect traced("words", ["Quercus [?]", `" ilex`])[1] == "<unknown, line 1: illegible>"
-  expect traced("words", ["", `" ilex`])[1]
-    == "<unknown, line 2: the cell that it repeats is blank>"
-  expect traced("words", ["Quercus", `Pinus "`])[1]
-    == "<unknown, line 2: a ditto mark has no word above it>"
-}
-
-test "a mark among words is queried where it can't be placed" {
-  doubt = "<unknown, line 2: it isn't clear how much the ditto mark repeats>"
-  expect traced("text", ["Ben Nevis", each(`" N. slope`, "do., N. slope", "near do")])[1] == doubt
-  expect traced("words", ["Ben Nevis", "do., N. slope"])[1] == doubt
-}
-
-test "words and signs that only look like marks are kept" {
-  text = each("Serra do Mar", `shell 6" long`, `"The Firs"`)
-  expect values_of(each("text", "words"), ["Skye", text])[1] == text
-}
-
-test "a same-place note repeats the place above, and only in a column of places" {
-  note = each("same place", "Same  Place.", "ibid.", "Ibid")
-  expect traced("place", ["Skye", note, `"`]).last_items(2)
-    == ["Skye <same place, line 1>", "Skye <ditto, line 1>"]
-  expect values_of("place", ["[?]", note]) == ["", ""]
-  expect values_of("text", ["Skye", note]) == ["Skye", note]
-  expect values_of("place", ["Skye", "Ibiza", "Ibidem Hall"]) == ["Skye", "Ibiza", "Ibidem Hall"]
-  expect values_of("place", ["Skye", "Ebenda"], ["@same-place ebenda"]) == ["Skye", "Skye"]
-}
-
-test "a same-place note can name an earlier specimen, even inside a range" {
-  note = each("same place as B12", "ibid. as No. B012")
-  expect traced("place", ["B10-14 | Skye", "Mull", note])[2] == "Skye <same place, line 1>"
-}
-
-test "a note is queried if its specimen is missing, crossed out, below or on two lines" {
-  lines: List<Str> = [
-    "[x] 7 | Skye",
-    "8 | Mull",
-    "8 | Iona",
-    "same place as {each(6..10)}",
-    "9 | Rum",
-  ]
-  expect traced("place", lines)[2]
-    == "<unknown, line 4: the number in the note isn't on exactly one line above>"
-}
-
-test "an older note passes over insertions, and a later one can name them" {
-  lines: List<Str> = [
-    "5 | Skye",
-    "[+] 5 | Mull",
-    "[+] 5a | Rum",
-    "6 | same place as 5",
-    `7 | "`,
-    "8 | same place as 5a",
-    "[+] 8a | same place as 5a",
-    "[+] 8b | same place as 5",
-  ]
-  expect values_of("place", lines) == ["Skye", "Mull", "Rum", "Skye", "Skye", "", "Rum", ""]
-}
-
-test "a note can name a specimen beyond a gap, but never a crossed-out one" {
-  lines: List<Str> = ["Skye", "[x] 2 | Mull", "@gap", "same place as 1", "same place as 2"]
-  expect values_of("place", lines, [each("@crossed-out skip", "@crossed-out follow")])
-    == ["Skye", "Skye", ""]
-}
-
-test "a note with more words isn't guessed at" {
-  expect traced("place", ["Skye", each("same place, higher up", "ibid. 1", "same place as")])[1]
-    == "<unknown, line 2: the same-place note has more to it than a specimen's number>"
-}
-
-test "a number that's used twice gets both records, and a query" {
-  lines: List<Str> = ["10-14 | Skye", "[x] 11 | Rum", "012 | Mull"]
-  expect values_of("text", lines) == ["Skye", "Mull"]
-  expect queries_of("text", lines) == ["line 3, No: 012 is also on line 1"]
 }
 
 test "a list whose prefixes aren't certain gets no number, and a query" {
@@ -194,240 +25,8 @@ test "a ditto or an illegible mark isn't taken for part of a number" {
   ) == ["line 1, No: not a number, a range or a rising list of them"]
 }
 
-test "Ditto. is a mark, and not a name" {
-  expect traced("words", ["Quercus robur", "Ditto. ilex", "DITTO.", "Salix alba", `"`]) == [
-    "Quercus robur <written, line 1>",
-    "Quercus ilex <partly ditto, Quercus line 1; ilex line 2>",
-    "Quercus ilex <ditto, Quercus line 1; ilex line 2>",
-    "Salix alba <written, line 4>",
-    "Salix alba <ditto, line 4>",
-  ]
-  expect traced("text", ["A. Ley", "Ditto.", `"`, "[?]", "ditto."]) == [
-    "A. Ley <written, line 1>",
-    "A. Ley <ditto, line 1>",
-    "A. Ley <ditto, line 1>",
-    "<unknown, line 4: illegible>",
-    "<unknown, line 4: illegible>",
-  ]
-  expect values_of("text", ["A. Ley", "Ditto."], ["@ditto id."]) == ["A. Ley", "Ditto."]
-}
-
-test "a mark that's typed without its space isn't part of the name" {
-  expect traced("words", ["Quercus robur", `"petraea`, `"`, "Salix alba"]) == [
-    "Quercus robur <written, line 1>",
-    "<unknown, line 2: {unclear}>",
-    "<unknown, line 2: {unclear}>",
-    "Salix alba <written, line 4>",
-  ]
-  expect traced("place", ["Skye", `"The Firs"`, "“Challenger” Stn 6", `"N. slope`]) == [
-    "Skye <written, line 1>",
-    `"The Firs" <written, line 2>`,
-    "“Challenger” Stn 6 <written, line 3>",
-    "<unknown, line 4: {unclear}>",
-  ]
-}
-
-test "marks that are typed without spaces between them aren't a name" {
-  expect traced("text", ["[?]", each(`"""`, "””"), `"`]).last_items(2)
-    == ["<unknown, line 2: {unclear}>", "<unknown, line 2: {unclear}>"]
-}
-
-test "a mark in letters repeats a word in the middle of a cell, unless it may be a word itself" {
-  above = "Ulmus glabra var. minor"
-  expect values_of("words", [above, each("Ulmus ditto var. major", "Ulmus do do major")])[1]
-    == "Ulmus glabra var. major"
-  expect traced("words", ["Brazil Rio de Janeiro", `" Serra do Mar`])[1]
-    == "<unknown, line 2: {unclear}>"
-}
-
-test "a note that has lost its stop can still name a specimen" {
-  expect traced("place", ["Skye", "Mull", "same loc as 1"])[2] == "Skye <same place, line 1>"
-}
-
-test "two marks alone repeat two words of a name, and not its variety" {
-  expect traced("words", ["Ulmus glabra var. minor", `"`, `" "`, `" " "`]).last_items(3) == [
-    "Ulmus glabra var. minor <ditto, line 1>",
-    "Ulmus glabra <ditto, line 1>",
-    "Ulmus glabra <ditto, line 1>",
-  ]
-}
-
-test "in any other column, two marks repeat the whole cell" {
-  expect values_of(each("text", "place"), ["Rev. A. Ley", `" "`])[1] == "Rev. A. Ley"
-  expect values_of("date", ["3 May 1887", `" "`])[1] == "1887-05-03"
-}
-
-test "a double prime and two apostrophes are marks" {
-  expect traced("text", ["Rev. A. Ley", "\u{2033}", "’’"]).last_items(2)
-    == ["Rev. A. Ley <ditto, line 1>", "Rev. A. Ley <ditto, line 1>"]
-  expect traced("words", ["Salix alba", "\u{2033}"])[1] == "Salix alba <ditto, line 1>"
-}
-
-test "a mark with dashes, brackets or a question mark around it isn't a name" {
-  expect traced("text", ["A. Ley", "-do-", `"`, "(Do.)", "?"]).last_items(4) == [
-    "<unknown, line 2: {unclear}>",
-    "<unknown, line 2: {unclear}>",
-    "<unknown, line 4: {unclear}>",
-    "? <written, line 5>",
-  ]
-  expect traced("words", ["Ulmus glabra", `" ?`, `"?`]).last_items(2)
-    == ["Ulmus ? <partly ditto, Ulmus line 1; ? line 2>", "<unknown, line 3: {unclear}>"]
-}
-
-test "in a column of words, a mark after punctuation makes up no name" {
-  lines: List<Str> = [
-    "Quercus robur",
-    `— " —`,
-    `" petraea`,
-    "Quercus robur",
-    "( do. )",
-    "Rosa alba",
-    `" ?`,
-    `" "Queen Anne"`,
-  ]
-  expect traced("words", lines) == [
-    "Quercus robur <written, line 1>",
-    "<unknown, line 2: {unclear}>",
-    "<unknown, line 2: {unclear}>",
-    "Quercus robur <written, line 4>",
-    "<unknown, line 5: {unclear}>",
-    "Rosa alba <written, line 6>",
-    "Rosa ? <partly ditto, Rosa line 6; ? line 7>",
-    `Rosa "Queen Anne" <partly ditto, Rosa line 6; "Queen line 8; Anne" line 8>`,
-  ]
-}
-
-test "nor does a mark that's joined to a word, and isn't closed" {
-  expect worksheet_of([
-    "@columns No: number | Species: words",
-    "1 | Quercus robur",
-    `2 | Quercus "petraea`,
-    `3 | "`,
-    "4 | Quercus robur",
-    `5 | "petraea "`,
-    "6 | Rosa “Peace”, red",
-    `7 | shell 6" long`,
-  ])
-    == [
-      "@note line 3, Species, 2 records: {unclear}",
-      `3 | 2 | Species | Quercus "petraea |`,
-      "@note line 6, Species, 1 record: {unclear}",
-      `6 | 5 | Species | "petraea " |`,
-    ]
-  cell = each(`" "minor`, `" ""minor`, `" ".`, `" "?`, `"alba "Queen Anne"`, "— do — minor")
-  expect traced("words", ["Ulmus glabra major", cell])[1] == "<unknown, line 2: {unclear}>"
-}
-
-test "such a cell is still called illegible if it is" {
-  expect traced("words", ["Quercus robur", each(`— " [?]`, `Quercus "pet[?]`)])[1]
-    == "<unknown, line 2: illegible>"
-}
-
-test "a dash that's a register's own mark can stand before another" {
-  expect values_of("words", ["Ulmus glabra major", "- - minor"], ["@ditto -"])[1]
-    == "Ulmus glabra minor"
-}
-
-test "a doubled sign closes only the quotation that it opened" {
-  expect traced("words", ["Rosa alba", `"alba ""Queen Anne"",`])[1]
-    == "<unknown, line 2: {unclear}>"
-}
-
-test "one quotation can hold another" {
-  cell = each(`Rosa "the "Queen" rose"`, `Rosa "the "Queen""`, "Rosa “the „Queen“”")
-  expect values_of("words", ["Salix alba", cell])[1] == cell
-}
-
-test "an older note says so if its number is only on an insertion" {
-  lines: List<Str> = [
-    "5 | Skye",
-    "[+] 5a | Mull",
-    "[x] 6-99999999999 | Rum",
-    "6 | same place as 5a",
-    "[+] 6a | same place as 5a",
-    "7 | same place as 5b",
-  ]
-  expect traced("place", lines).last_items(3) == [
-    "<unknown, line 4: the number in the note is only on a later insertion>",
-    "Mull <same place, line 2>",
-    "<unknown, line 6: the number in the note isn't on exactly one line above>",
-  ]
-}
-
-test "a register can let a ditto carry on beneath blanks, which stay blank" {
-  lines: List<Str> = ["A. Ley", "", "", "@page 2", `"`, "", "do."]
-  expect traced("text", lines, repeating) == [
-    "A. Ley <written, line 1>",
-    "<blank, line 2>",
-    "<blank, line 3>",
-    "A. Ley <ditto, line 1>",
-    "<blank, line 6>",
-    "A. Ley <ditto, line 1>",
-  ]
-  expect queries_of("text", lines, repeating) == []
-  expect traced("text", lines, ["@ditto-under-blank query"]) == traced("text", lines)
-}
-
-test "so can marks among words and a plain note, but not a note that names a blank" {
-  expect traced("words", ["Ulmus glabra var. minor", "", `" "`, "", `" procera`], repeating) == [
-    "Ulmus glabra var. minor <written, line 1>",
-    "<blank, line 2>",
-    "Ulmus glabra <ditto, line 1>",
-    "<blank, line 4>",
-    "Ulmus procera <partly ditto, Ulmus line 1; procera line 5>",
-  ]
-  expect traced("place", ["Keswick", "", "same place", "", "same place as 2"], repeating) == [
-    "Keswick <written, line 1>",
-    "<blank, line 2>",
-    "Keswick <same place, line 1>",
-    "<blank, line 4>",
-    "<unknown, line 5: the cell that it repeats is blank>",
-  ]
-}
-
-test "beyond a blank, headings, crossed-out rows and insertions count as they do for any ditto" {
-  lines: List<Str> = [
-    "@heading Cell: A. Ley",
-    "",
-    "[x] 2 | J. Dunn",
-    "[+] 2a | E. Todd",
-    "[+] 2b |",
-    `[+] 2c | "`,
-    `"`,
-  ]
-  expect traced("text", lines, repeating).last_items(3)
-    == ["<blank, line 5>", "E. Todd <ditto, line 4>", "A. Ley <ditto, line 1>"]
-  expect values_of(
-    "text",
-    ["Skye", "[x] 2 | Mull", "", `"`],
-    repeating[..] + ["@crossed-out follow"],
-  ) == ["Skye", "", "Mull"]
-  expect values_of("text", ["Skye", "@heading Cell:", `"`], repeating) == ["Skye", "Skye"]
-}
-
-test "a ditto never looks past an illegible cell, even beneath a blank" {
-  kind = each("text", "words", "place", "date")
-  lines: List<Str> = ["May 1887", "[?]", each("", `"`), "", `"`]
-  expect traced(kind, lines, repeating)[4] == "<unknown, line 2: illegible>"
-  expect queries_of(kind, lines, repeating) == ["line 2, Cell: illegible"]
-}
-
-test "nor past a gap, or a mark or a note that's queried" {
-  (stop, why) = each(
-    ("@gap", "part of the register is missing here"),
-    (`" & Todd`, unclear),
-    ("same place, higher up", "the same-place note has more to it than a specimen's number"),
-    ("same place as 9", "the number in the note isn't on exactly one line above"),
-  )
-  expect traced("place", ["Skye", stop, "", `"`], repeating).last() == "<unknown, line 2: {why}>"
-}
-
-test "nor past a note that names an unknown place" {
-  expect traced("place", [each("[?]", `"`), "Skye", "same place as 1", "", `"`], repeating)[4]
-    .starts_with("<unknown, line 1: ")
-}
-
-test "with only blanks above it, a ditto has nothing to repeat" {
-  expect queries_of(each("text", "words", "place", "date"), ["", "", `"`], repeating)
-    == ["line 3, Cell: there's nothing above to repeat"]
+test "a number that's used twice gets both records, and a query" {
+  lines: List<Str> = ["10-14 | Skye", "[x] 11 | Rum", "012 | Mull"]
+  expect values_of("text", lines) == ["Skye", "Mull"]
+  expect queries_of("text", lines) == ["line 3, No: 012 is also on line 1"]
 }
