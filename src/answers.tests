@@ -49,7 +49,7 @@ test "an answer no longer fits if its line has no such cell" {
   expect outcome(["2 | | {column} | | 1"]) == ["1: no longer fits: line 2 has no cell for {column}"]
 }
 
-test "nor does it if the number or the cell differs at all" {
+test "an answer no longer fits if the number or the cell differs at all" {
   expect outcome(["3 | {each("12", "13", "")} | Place | [?] | Rum"])
     == ["1: no longer fits: the number on line 3 is now `012`"]
   expect outcome(["7 | 14 | Place | Mull | Rum"])
@@ -66,7 +66,7 @@ test "an answer goes by the number as typed, even where that's answered too" {
   ]) == ["3/1 = 17", "3/2 = Rum", "3: no longer fits: the number on line 3 is now `012`"]
 }
 
-test "every mistake is listed" {
+test "every mistake in the answers is listed" {
   expect outcome([
     "3 | 012 | Place | [?] | Rum",
     "03 | 012 | place | [?] | Rum",
@@ -112,7 +112,7 @@ test "a ditto beneath an illegible value stays unknown until one of the two is a
   ]
 }
 
-test "a reading may itself be queried, in the old words" {
+test "a reading may itself be queried, in the same words as any cell" {
   expect traced_with_answers(
     "text",
     ["Rum | 1", "do | 2"],

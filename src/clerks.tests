@@ -262,7 +262,7 @@ test "a quotation, or a sign that doesn't begin a word, stays as written" {
   expect values_of(each(kinds_of_text), ["Skye", cell])[1] == cell
 }
 
-test "any other sign that's joined to a word is queried only in a column of words" {
+test "a sign that's joined to a number or a later word is queried only in a column of words" {
   cell = each("_6 fathoms", "Quercus _petraea").replace("_", each(signs))
   expect values_of(each("text", "place"), ["Skye", cell])[1] == cell
   expect traced("words", ["Skye", cell])[1] == unclear_on_line_2

@@ -288,7 +288,8 @@ test "affected leaves out the answer to a cell that's corrected, and keeps the o
   })
 }
 
-test "so it does an answer whose reading the correction would have refused" with scenarios {
+test "affected leaves out an answer whose reading the correction would have refused"
+    with scenarios {
   with_answers("@columns No: number\n[x] 1", "2 | 1 | No | 1 | 1-9999999", () => {
     expect run_command("affected r --answers a --line 2 --to 1") == CommandResult {
       stdout: "1 (line 2): added\n",

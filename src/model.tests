@@ -521,7 +521,10 @@ fn Book.found(self) -> List<Text> {
 
 test "the sheet matches the model" (book: Book) { expect book.found() == book.expected() }
 
-test "so it does where most dates borrow from a heading" (book: Book, heading: Heading) {
+test "the sheet matches the model where most dates borrow from a heading" (
+  book: Book,
+  heading: Heading,
+) {
   when = each(When.full, When.year_first, When.year_only, When.month_only)
   var headed = Book { ..book, completes_backward: false }
   if each(true, false) { headed.year_source = :heading } else { headed.month_source = :heading }
@@ -536,7 +539,7 @@ fn Book.spaced(self, mark: Mark) -> Book {
   Book { ..self, items: @items.flat_map(item => [Item.row(blanks), item]) }
 }
 
-test "so it does where every ditto is beneath a blank" (book: Book, mark: Mark) {
+test "the sheet matches the model where every ditto is beneath a blank" (book: Book, mark: Mark) {
   spaced = Book { ..book.spaced(mark), under_blank: :repeat }
   expect spaced.found() == spaced.expected()
 }
@@ -661,7 +664,7 @@ table Declaration | text: Str {
   withdrawn       | "@note"
 }
 
-test "so they are when a declaration is corrected" (
+test "a corrected declaration affects just the records whose rows differ" (
   book: Book,
   was: Declaration,
   now: Declaration,

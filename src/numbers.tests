@@ -34,7 +34,11 @@ test "a range reads back as its two ends" (first: u32, extra: u16) {
   expect runs.map(run => "{run.first} {run.last}") == ["{first} {last}"]
 }
 
-test "so does one that's abbreviated, padded or prefixed" (first: u32, extra: u8, kept: u8) {
+test "a range that's abbreviated, padded or prefixed gives each of its numbers" (
+  first: u32,
+  extra: u8,
+  kept: u8,
+) {
   last = Int(first) + extra
   prefix = each("", "ZM-", "1887.5.")
   start = Int(first).zero_pad(11)
@@ -63,7 +67,7 @@ test "a list that may have gone back to its plain numbers is refused" {
   expect expanded(each("201/1-3, 202-4", "201/1, 201", "ZM 5.1, 2, 5", "7/9/1, 8")) == "unreadable"
 }
 
-test "any other item without a prefix takes that of the item before" {
+test "an item that can't be a plain number takes the prefix of the item before" {
   expect expanded("401/1, 2") == "401/1 401/2"
   expect expanded("ZM 7, 9") == "ZM 7 ZM 9"
   expect expanded("1887.5.3.1, 5") == "1887.5.3.1 1887.5.3.5"

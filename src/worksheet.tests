@@ -68,7 +68,7 @@ test "a ditto that looks past blanks counts toward the cell where it stops" {
     ]
 }
 
-test "one that may not look past them is listed itself" {
+test "a ditto that may not look past a blank is listed itself" {
   expect worksheet_of([
     "@columns No: number | Collector",
     "@ditto-under-blank query",

@@ -131,7 +131,7 @@ test "the signs of a mark don't leave a part empty" {
     == "1887 5 illegible"
 }
 
-test "signs that aren't read as a mark do" {
+test "signs that aren't read as a mark leave a part empty" {
   expect parts("4.do..1887", ["ditto do"]) == "not_a_date"
   expect parts("4//1887", ["ditto //"]) == "not_a_date"
   expect parts("4..1887", ["ditto ."]) == "not_a_date"
