@@ -497,6 +497,19 @@ fn Book.expected(self) -> List<Text> {
   rows
 }
 
+const column_names: [Str; 4] = ["No", "Place", "Date", "Name"]
+
+const sheet_header: List<Str> = [
+  "No", "Place", "Date", "Name", "(page)", "(line)", "(inserted)", "No (written)",
+  "Place (written)", "Place (how)", "Place (source)", "Date (written)", "Date (how)",
+  "Date (source)", "Name (written)", "Name (how)", "Name (source)", "(answered)",
+]
+
+// The position of this column in a row of a book's sheet.
+fn sheet_column(name: Str) -> Size {
+  sheet_header.find(name) else panic("the sheet has the column")
+}
+
 fn sheet_rows(text: Str) -> List<List<Text>> { rows_of(transcript.read(text)) }
 
 fn rows_of(register: Register) -> List<List<Text>> {
@@ -505,18 +518,18 @@ fn rows_of(register: Register) -> List<List<Text>> {
   csv.rows(out.utf8() else panic("the sheet is text"), ',').split_off(1)
 }
 
-const line_column = 5
-const inserted_column = 6
-
-// The value in one of the sheet's first columns, with the sources of what's known of it.
-fn cited(row: [Text], column: Size) -> Text {
-  if row[column].is_empty() { return "" }
-  known = row[7 + 3 * column].split_text("; ").filter(source => not source.contains(":"))
-  "{row[column]} {known.join("; ")}"
+// The value in this column, with the sources of what's known of it.
+fn cited(row: [Text], name: Str) -> Text {
+  value = row[sheet_column(name)]
+  if value.is_empty() { return "" }
+  sources = row[sheet_column("{name} (source)")].split_text("; ")
+  "{value} {sources.filter(source => not source.contains(":")).join("; ")}"
 }
 
 fn Book.found(self) -> List<Text> {
-  sheet_rows(@text()).map(row => "{row[0]} / {cited(row, 1)} / {cited(row, 2)} / {cited(row, 3)}")
+  sheet_rows(@text()).map(row => {
+    "{row[0]} / {cited(row, "Place")} / {cited(row, "Date")} / {cited(row, "Name")}"
+  })
 }
 
 test "the sheet matches the model" (book: Book) { expect book.found() == book.expected() }
@@ -585,7 +598,8 @@ test "a note that finds no line says why" (book: Book) {
     }
 
     line = "{index + first_line}"
-    row = rows.first_where(cells => cells[line_column] == line) else panic("the row has a record")
+    row = rows.first_where(cells => cells[sheet_column("(line)")] == line)
+      else panic("the row has a record")
     expect row.has("line {line}: the number in the note {why}")
   }
 }
@@ -593,7 +607,7 @@ test "a note that finds no line says why" (book: Book) {
 // The rows that aren't insertions. An insertion may change the wording of just one of their
 // queries.
 fn older_rows(text: Str) -> List<List<Text>> {
-  sheet_rows(text).filter(cells => cells[inserted_column] == "no").map(cells => {
+  sheet_rows(text).filter(cells => cells[sheet_column("(inserted)")] == "no").map(cells => {
     cells.map(
       cell => cell.replace("is only on a later insertion", "isn't on exactly one line above")
     )
@@ -627,7 +641,7 @@ fn differing_records(text: Str, at: Size, retyped: Str) -> List<Text> {
 fn records_between(before: [List<Text>], after: [List<Text>]) -> List<Text> {
   differing = (before + after).filter(row => not before.has(row) or not after.has(row))
   names = differing.map(row => {
-    "{if row[0].is_empty() { "no number" } else { row[0][..] }} (line {row[line_column]})"
+    "{if row[0].is_empty() { "no number" } else { row[0][..] }} (line {row[sheet_column("(line)")]})"
   })
 
   Set.of(names).keys().sorted()
@@ -693,8 +707,6 @@ test "a corrected cell affects what retyping its row would" (book: Book, at: u8,
     == differing_records(book.text(), proposed.at, mark.text + cells.join("|"))
 }
 
-const column_names: [Str; 4] = ["No", "Place", "Date", "Name"]
-
 test "the worksheet counts the rows of the sheet that cite a query on each cell" (book: Book) {
   rows = sheet_rows(book.text())
   var expected = List<(Int, Text)>()
@@ -702,7 +714,8 @@ test "the worksheet counts the rows of the sheet that cite a query on each cell"
     line = "line {index + first_line}"
     page = if book.items[..index].has(:page) { "page p, " } else { "" }
     for column in 1..4 {
-      count = rows.count(row => row[7 + 3 * column].contains("{line}:"))
+      source = sheet_column("{column_names[column]} (source)")
+      count = rows.count(row => row[source].contains("{line}:"))
       note = "@note {page}{line}, {column_names[column]}, {count.with_noun("record", "records")}"
       if count > 0 { expected.push((count, note)) }
     }
@@ -776,21 +789,23 @@ fn Review.recited(self, source: Str, column: Int) -> Text {
 
 // The same for a whole row.
 fn Review.expected_row(self, book: Book, take row: List<Text>) -> List<Text> {
-  line = row[line_column].to_int() else panic("a record has a line")
+  line = row[sheet_column("(line)")].to_int() else panic("a record has a line")
   var names = List<Str>()
   for column in 0..4 {
+    name = column_names[column]
     is_answered = @answers.has((line, column))
-    written = book.cell(line - first_line, column) else panic("a row has every cell")
-    last = 7 + 3 * column
-    if column == 0 {
-      row[last] = written
-    } else {
-      row[last - 2] = written
-      if is_answered and not row[last - 1].contains("unknown") { row[last - 1] = "answered" }
-      row[last] = @recited(row[last], column)
+    row[sheet_column("{name} (written)")] =
+      book.cell(line - first_line, column) else panic("a row has every cell")
+    var cites_answer = false
+    if name != "No" {
+      how = sheet_column("{name} (how)")
+      source = sheet_column("{name} (source)")
+      if is_answered and not row[how].contains("unknown") { row[how] = "answered" }
+      row[source] = @recited(row[source], column)
+      cites_answer = row[source].contains("answer")
     }
 
-    if is_answered or row[last].contains("answer") { names.push(column_names[column]) }
+    if is_answered or cites_answer { names.push(name) }
   }
 
   row + [names.join("; ")]
