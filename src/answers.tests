@@ -1,3 +1,8 @@
+import ./books {
+  Book, Heading, Item, Row, column_names, first_line, listed_between, records_between, rows_of,
+  sheet_column, sheet_rows,
+}
+import ./helpers { worksheet_of }
 import ./records
 import ./sheet
 
@@ -150,4 +155,143 @@ test "a note finds a row by its answered number, and cites that row's place as i
       "Rum <ibid as 7, same place, line 2, >",
       "<ibid as 1, unknown, line 4: the number in the note isn't on exactly one line above, >",
     ]
+}
+
+type ColumnIndex = Int where 0 <= it <= 3
+
+fn Book.cell(self, index: Size, column: ColumnIndex) -> Text? {
+  match column {
+    0 => @items[index].as_row().map(row => row.numbers(index))
+    1 => @place_cell(index)?.text
+    2 => @date_cell(index)?.text
+    else => @name_cell(index)?.text
+  }
+}
+
+// A curator finds that a cell says what `row` has in that column.
+data Finding { at: u8, column: ColumnIndex, row: Row }
+
+fn Item.retyped(self, finding: Finding) -> Item {
+  found = finding.row
+  match (self, @as_row(), finding.column) {
+    (_, some(row), 0) => :row(Row { ..row, numbering: found.numbering, count: found.count })
+    (_, some(row), 1) => :row(Row { ..row, place: found.place })
+    (_, some(row), 2) => :row(Row { ..row, when: found.when })
+    (_, some(row), 3) => :row(Row { ..row, name: found.name })
+    (:heading(heading), _, 1) => :heading(Heading { ..heading, place: found.place })
+    (:heading(heading), _, 2) => :heading(Heading { ..heading, when: found.when })
+    (:heading(heading), _, 3) => :heading(Heading { ..heading, name: found.name })
+    else => panic("the item has the cell")
+  }
+}
+
+// The same findings in two forms: typed into the book, and as answers, by their line and column.
+data Review { retyped: Book, answers: Map<(Int, Int), Text> = Map() }
+
+fn Book.review(self, findings: [Finding]) -> Review {
+  var review = Review { retyped: self }
+  if @items.is_empty() { return review }
+  for finding in findings {
+    index = Int(finding.at) % @items.size
+    line = index + first_line
+    written = @cell(index, finding.column) else continue
+    var retyped = copy review.retyped
+    retyped.items[index] = retyped.items[index].retyped(finding)
+    reading = retyped.cell(index, finding.column) else panic("it still has the cell")
+    if written.is_empty() or reading.is_empty() { continue }
+
+    review.retyped = retyped
+    review.answers[(line, finding.column)] =
+      "{line}|{@cell(index, 0) else ""}|{column_names[finding.column]}|{written}|{reading}"
+  }
+
+  review
+}
+
+// A source from the retyped book's sheet, as it should be with answers. A query ends in its reason.
+fn Review.recited(self, source: Str, column: Int) -> Text {
+  parts = source.split_text("; ").map(part => {
+    is_answered = part.cut_last(' ').1?.to_int() is some(line) and @answers.has((line, column))
+    if is_answered { part.replace("line", "answer to line") } else { copy part }
+  })
+
+  parts.join("; ")
+}
+
+// The same for a whole row.
+fn Review.expected_row(self, book: Book, take row: List<Text>) -> List<Text> {
+  line = row[sheet_column("(line)")].to_int() else panic("a record has a line")
+  var names = List<Str>()
+  for column in 0..4 {
+    name = column_names[column]
+    is_answered = @answers.has((line, column))
+    row[sheet_column("{name} (written)")] =
+      book.cell(line - first_line, column) else panic("a row has every cell")
+    var cites_answer = false
+    if name != "No" {
+      how = sheet_column("{name} (how)")
+      source = sheet_column("{name} (source)")
+      if is_answered and not row[how].contains("unknown") { row[how] = "answered" }
+      row[source] = @recited(row[source], column)
+      cites_answer = row[source].contains("answer")
+    }
+
+    if is_answered or cites_answer { names.push(name) }
+  }
+
+  row + [names.join("; ")]
+}
+
+// The register, and how many of the answers were left out.
+fn answered_register(text: Str, given: [Text]) -> (Register, Int) {
+  var register = transcript.read(text)
+  mistakes = apply(given.join("\n"), edit register)
+  (register, mistakes.size)
+}
+
+test "answers give the sheet that retyping would, but for how it's traced" (
+  book: Book,
+  findings: List<Finding>,
+) {
+  review = book.review(findings)
+  (register, left_out) = answered_register(book.text(), review.answers.values())
+  expect left_out == 0
+  expect rows_of(register)
+    == sheet_rows(review.retyped.text()).map(row => review.expected_row(book, row))
+  expect records.expand(register).queries
+    == records.expand(transcript.read(review.retyped.text())).queries
+}
+
+test "every cell on a worksheet can be answered where it stands" (book: Book) {
+  filled = worksheet_of([book.text()]).map(line => "{line} 7")
+  (register, left_out) = answered_register(book.text(), filled)
+  expect left_out == 0
+  expect register.readings?.size == filled.count(line => line.has('|'))
+}
+
+test "a correction loses just the answers whose cell or number it changes" (
+  book: Book,
+  findings: List<Finding>,
+  change: Finding,
+  item: Item,
+) {
+  if book.items.is_empty() { return }
+  index = Int(findings.first()?.at else change.at) % book.items.size
+  var edited = copy book
+  is_one_cell = each(true, false) and book.cell(index, change.column) is not none
+  edited.items[index] = if is_one_cell { book.items[index].retyped(change) } else { item }
+
+  given = book.review(findings).answers
+  var kept = copy given
+  kept.retain(((line, column), _) => {
+    [0, column].all(
+      part => edited.cell(line - first_line, part) == book.cell(line - first_line, part)
+    )
+  })
+
+  before = answered_register(book.text(), given.values()).0
+  (after, left_out) = answered_register(edited.text(), given.values())
+  expect left_out == given.size - kept.size
+  expect listed_between(before, after)
+    == records_between(rows_of(before), rows_of(answered_register(edited.text(), kept.values()).0))
 }

@@ -1,3 +1,6 @@
+import ./books {
+  Book, Heading, Item, Mark, Name, Place, Row, When, first_line, sheet_column, sheet_rows,
+}
 import ./helpers { queries_of, repeating, traced, unclear, values_of }
 import ./records
 import ./transcript
@@ -87,6 +90,33 @@ test "an insertion reads the line above it, but older dittos don't read the inse
 test "nothing is carried across a gap" {
   expect traced("text", ["Skye", "@gap", `"`])[1]
     == "<unknown, line 2: part of the register is missing here>"
+}
+
+// The rows that aren't insertions. An insertion may change the wording of just one of their
+// queries.
+fn older_rows(text: Str) -> List<List<Text>> {
+  sheet_rows(text).filter(cells => cells[sheet_column("(inserted)")] == "no").map(cells => {
+    cells.map(
+      cell => cell.replace("is only on a later insertion", "isn't on exactly one line above")
+    )
+  })
+}
+
+test "an insertion or a skipped line changes no older record" (
+  book: Book,
+  at: u8,
+  row: Row,
+  heading: Heading,
+) {
+  var with_row = Book { ..book, follows_crossed: false }
+  index = Int(at) % (book.items.size + 1)
+  mark = each(Mark.inserted, Mark.crossed)
+  added = each(Item.row(Row { ..row, mark }), Item.heading(Heading { ..heading, mark }))
+  with_row.items.insert(index, added)
+  var lines = with_row.text().lines().map(line => copy line)
+  lines[index + first_line - 1] = "@note"
+
+  expect older_rows(with_row.text()) == older_rows(lines.join("\n"))
 }
 
 // Blanks, and the dittos beneath them
@@ -184,6 +214,31 @@ test "a ditto beneath a blank never looks past a note that names an unknown plac
 test "with only blanks above it, a ditto has nothing to repeat" {
   expect queries_of(each("text", "words", "place", "date"), ["", "", `"`], repeating)
     == ["line 3, Cell: there's nothing above to repeat"]
+}
+
+data Cells { mark: Mark, place: Place, when: When, name: Name }
+
+// Unlike model.tests, this also compares `(how)` and the reason that a value is unknown.
+test "a ditto beneath blanks is read just as if they weren't there" (rows: List<Cells>) {
+  kind = each("place", "date", "words")
+  source = each("above", "heading")
+  var spaced: List<Text> = ["@heading Cell: May 1887"], closed_up = copy spaced
+  for index, row in rows {
+    cell = match kind {
+      "place" => row.place.text
+      "date" => row.when.text
+      else => row.name.text
+    }
+
+    line = if cell.is_empty() { "@note" } else { "{row.mark.text}{index} | {cell}" }
+    spaced.append(["B{index} |", line])
+    closed_up.append(["@note", line])
+  }
+
+  declared: List<Str> = ["@missing-year {source}", "@missing-month {source}"]
+  repeated = traced(kind, spaced.map(line => line[..]), declared + ["@ditto-under-blank repeat"])
+  expect repeated.filter(value => not value.starts_with("<blank"))
+    == traced(kind, closed_up.map(line => line[..]), declared)
 }
 
 // Same-place notes

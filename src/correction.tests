@@ -1,4 +1,6 @@
-const register = """
+import ./books { Book, Item, Row, first_line, listed_between, records_between, sheet_rows }
+
+const typed = """
   @columns No: number | Locality: place | Date: date
   @missing-year above
   1   | Keswik           | 3 May 1887
@@ -8,8 +10,8 @@ const register = """
   """
 
 fn affected(at: Int, column: Text?, text: Str) -> List<Text> {
-  original = transcript.read(register)
-  corrected = apply(Correction { at, column, text }, register, original)
+  original = transcript.read(typed)
+  corrected = apply(Correction { at, column, text }, typed, original)
   var found = List<Text>()
   each_affected(records.expand(original), records.expand(corrected), line => found.push(line))
   found
@@ -116,4 +118,62 @@ test "no transcript or correction lets in a range that's too long, or refuses a 
     expect message
       == if is_too_long { "with the correction, line 2: the range is too long" } else { "accepted" }
   }
+}
+
+// The records whose rows come, go or change if this line of the transcript is retyped.
+fn differing_records(text: Str, at: Size, retyped: Str) -> List<Text> {
+  var lines = text.lines()
+  lines[at - 1] = retyped
+  records_between(sheet_rows(text), sheet_rows(lines.join("\n")))
+}
+
+fn listed_records(text: Str, proposed: Correction) -> List<Text> {
+  register = transcript.read(text)
+  listed_between(register, apply(proposed, text, register))
+}
+
+test "the affected records are those whose rows differ" (book: Book, at: u8, item: Item) {
+  if book.items.is_empty() { return }
+  index = Int(at) % book.items.size
+  proposed = Correction { at: index + first_line, column: none, text: item.text(index) }
+  expect listed_records(book.text(), proposed)
+    == differing_records(book.text(), proposed.at, proposed.text)
+}
+
+// The first two of these make some numbers unreadable.
+table Declaration | text: Str {
+  illegible       | "@illegible 1"
+  ditto           | "@ditto 0-0 | 10-11 | skye"
+  same_place      | "@same-place mull"
+  years           | "@years 1900-1920"
+  withdrawn       | "@note"
+}
+
+test "a corrected declaration affects just the records whose rows differ" (
+  book: Book,
+  was: Declaration,
+  now: Declaration,
+) {
+  text = book.text().replace("@crossed-out skip", was.text)
+  expect listed_records(text, Correction { at: 2, column: none, text: now.text })
+    == differing_records(text, 2, now.text)
+}
+
+test "a corrected cell affects what retyping its row would" (book: Book, at: u8, row: Row) {
+  if book.items.is_empty() { return }
+  index = Int(at) % book.items.size
+  mark = book.items[index].as_row()?.mark else return
+  (position, column, text) = each(
+    (0, "No", "11-12, 21"),
+    (0, "No", "[?]"),
+    (1, "Place", row.place.text),
+    (2, "Date", row.when.text),
+    (3, "Name", row.name.text),
+  )
+
+  var cells = book.items[index].text(index).trim_prefix(mark.text).split('|').map(cell => copy cell)
+  cells[position] = text
+  proposed = Correction { at: index + first_line, column: copy column, text }
+  expect listed_records(book.text(), proposed)
+    == differing_records(book.text(), proposed.at, mark.text + cells.join("|"))
 }

@@ -1,3 +1,4 @@
+import ./books { Book, column_names, first_line, sheet_column, sheet_rows }
 import ./helpers { worksheet_of }
 
 test "a heading has no number, a gap has only a note, and a cell's reasons are sorted" {
@@ -81,4 +82,23 @@ test "a ditto that may not look past a blank is listed itself" {
       "@note line 5, Collector, 2 records: the cell that it repeats is blank",
       `5 | 3 | Collector | " |`,
     ]
+}
+
+test "the worksheet counts the rows of the sheet that cite a query on each cell" (book: Book) {
+  rows = sheet_rows(book.text())
+  var expected = List<(Int, Text)>()
+  for index in 0..book.items.size {
+    line = "line {index + first_line}"
+    page = if book.items[..index].has(:page) { "page p, " } else { "" }
+    for column in 1..4 {
+      source = sheet_column("{column_names[column]} (source)")
+      count = rows.count(row => row[source].contains("{line}:"))
+      note = "@note {page}{line}, {column_names[column]}, {count.with_noun("record", "records")}"
+      if count > 0 { expected.push((count, note)) }
+    }
+  }
+
+  notes = worksheet_of([book.text()]).filter(line => line.has('@') and not line.contains(", No,"))
+  expect notes.map(note => copy note.cut(':').0)
+    == expected.sorted_by(((count, _)) => -count).map(((_, note)) => note)
 }
