@@ -62,7 +62,7 @@ pub table When | text: Str    | year: Int = 0 | month: Int = 0 | day: Int = 0 {
   ditto        | "\""
 }
 
-pub table Mark | text: Str {
+pub table Flag | text: Str {
   plain        | ""
   also_plain   | ""
   crossed      | "[x] "
@@ -75,7 +75,7 @@ pub type Count = Int where 1 <= it <= 3
 pub type Numbering = own | also_own | third_own | reused
 
 pub data Row {
-  mark: Mark,
+  flag: Flag,
   numbering: Numbering,
   count: Count,
   place: Place,
@@ -83,7 +83,7 @@ pub data Row {
   name: Name,
 }
 
-pub data Heading { mark: Mark, place: Place?, when: When?, name: Name? }
+pub data Heading { flag: Flag, place: Place?, when: When?, name: Name? }
   where place is not none or when is not none or name is not none
 
 pub type Item = row(Row) | another_row(Row) | third_row(Row) | heading(Heading) | page | gap
@@ -115,22 +115,22 @@ pub fn Item.as_row(self) -> Row? {
   if self is :row(row) | :another_row(row) | :third_row(row) { row } else { none }
 }
 
-pub fn Item.mark(self) -> Mark {
-  if self is :heading(heading) { heading.mark } else { @as_row()?.mark else :plain }
+pub fn Item.flag(self) -> Flag {
+  if self is :heading(heading) { heading.flag } else { @as_row()?.flag else :plain }
 }
 
 pub fn Item.text(self, index: Int) -> Text {
   match self {
     :row(row) | :another_row(row) | :third_row(row) => {
       numbers = row.numbers(index)
-      "{row.mark.text}{numbers} | {row.place.text} | {row.when.text} | {row.name.text}"
+      "{row.flag.text}{numbers} | {row.place.text} | {row.when.text} | {row.name.text}"
     }
     :heading(heading) => {
       var parts = List<Text>()
       if heading.place is some(place) { parts.push("Place: {place.text}") }
       if heading.when is some(when) { parts.push("Date: {when.text}") }
       if heading.name is some(name) { parts.push("Name: {name.text}") }
-      "{heading.mark.text}@heading {parts.join(" | ")}"
+      "{heading.flag.text}@heading {parts.join(" | ")}"
     }
     :page => "@page p"
     :gap => "@gap"

@@ -1,5 +1,5 @@
 import ./books {
-  Book, Heading, Item, Mark, Name, Place, Row, When, first_line, sheet_column, sheet_rows,
+  Book, Flag, Heading, Item, Name, Place, Row, When, first_line, sheet_column, sheet_rows,
 }
 import ./helpers { queries_of, repeating, traced, unclear, values_of }
 import ./records
@@ -110,8 +110,8 @@ test "an insertion or a skipped line changes no older record" (
 ) {
   var with_row = Book { ..book, follows_crossed: false }
   index = Int(at) % (book.items.size + 1)
-  mark = each(Mark.inserted, Mark.crossed)
-  added = each(Item.row(Row { ..row, mark }), Item.heading(Heading { ..heading, mark }))
+  flag = each(Flag.inserted, Flag.crossed)
+  added = each(Item.row(Row { ..row, flag }), Item.heading(Heading { ..heading, flag }))
   with_row.items.insert(index, added)
   var lines = with_row.text().lines().map(line => copy line)
   lines[index + first_line - 1] = "@note"
@@ -216,7 +216,7 @@ test "with only blanks above it, a ditto has nothing to repeat" {
     == ["line 3, Cell: there's nothing above to repeat"]
 }
 
-data Cells { mark: Mark, place: Place, when: When, name: Name }
+data Cells { flag: Flag, place: Place, when: When, name: Name }
 
 // Unlike model.tests, this also compares `(how)` and the reason that a value is unknown.
 test "a ditto beneath blanks is read just as if they weren't there" (rows: List<Cells>) {
@@ -230,7 +230,7 @@ test "a ditto beneath blanks is read just as if they weren't there" (rows: List<
       else => row.name.text
     }
 
-    line = if cell.is_empty() { "@note" } else { "{row.mark.text}{index} | {cell}" }
+    line = if cell.is_empty() { "@note" } else { "{row.flag.text}{index} | {cell}" }
     spaced.append(["B{index} |", line])
     closed_up.append(["@note", line])
   }

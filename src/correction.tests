@@ -162,7 +162,7 @@ test "a corrected declaration affects just the records whose rows differ" (
 test "a corrected cell affects what retyping its row would" (book: Book, at: u8, row: Row) {
   if book.items.is_empty() { return }
   index = Int(at) % book.items.size
-  mark = book.items[index].as_row()?.mark else return
+  flag = book.items[index].as_row()?.flag else return
   (position, column, text) = each(
     (0, "No", "11-12, 21"),
     (0, "No", "[?]"),
@@ -171,9 +171,9 @@ test "a corrected cell affects what retyping its row would" (book: Book, at: u8,
     (3, "Name", row.name.text),
   )
 
-  var cells = book.items[index].text(index).trim_prefix(mark.text).split('|').map(cell => copy cell)
+  var cells = book.items[index].text(index).trim_prefix(flag.text).split('|').map(cell => copy cell)
   cells[position] = text
   proposed = Correction { at: index + first_line, column: copy column, text }
   expect listed_records(book.text(), proposed)
-    == differing_records(book.text(), proposed.at, mark.text + cells.join("|"))
+    == differing_records(book.text(), proposed.at, flag.text + cells.join("|"))
 }

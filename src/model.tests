@@ -1,18 +1,18 @@
 // Compares the program with a slow model of README.md, on generated registers. The model never
 // parses anything. It works out each cell by looking back up the page, as a curator would.
 import ./books {
-  Book, Heading, Item, Mark, Row, Source, When, first_line, sheet_column, sheet_rows,
+  Book, Flag, Heading, Item, Row, Source, When, first_line, sheet_column, sheet_rows,
 }
 
 // The items that the writer of this one could have meant, nearest first, as far as any gap.
 fn Book.visible(self, index: Size) -> List<Size> {
-  is_inserted = @items[index].mark() is :inserted
+  is_inserted = @items[index].flag() is :inserted
   var found = List<Size>()
   for upper in reverse 0..index {
     if @items[upper] is :gap { break }
-    mark = @items[upper].mark()
-    if mark is :crossed and not @follows_crossed { continue }
-    if mark is :inserted and not is_inserted { continue }
+    flag = @items[upper].flag()
+    if flag is :crossed and not @follows_crossed { continue }
+    if flag is :inserted and not is_inserted { continue }
     found.push(upper)
   }
 
@@ -47,14 +47,14 @@ fn Book.rows_with(self, index: Size, number: Int) -> List<Size> {
   List.filled_by(index, upper => Size(upper)).filter(upper => {
     @items[upper].as_row() is some(row)
       and row.first_number(upper) <= number < row.first_number(upper) + row.count
-      and row.mark is not :crossed
+      and row.flag is not :crossed
   })
 }
 
 // The only one of those that this item's writer could have meant.
 fn Book.holder(self, index: Size, number: Int) -> Size? {
   holders = @rows_with(index, number).filter(upper => {
-    @items[upper].mark() is not :inserted or @items[index].mark() is :inserted
+    @items[upper].flag() is not :inserted or @items[index].flag() is :inserted
   })
 
   if holders is [only] { only } else { none }
@@ -323,7 +323,7 @@ fn Book.expected(self) -> List<Text> {
   for index, item in @items {
     dates.push(@date(index, dates))
     row = item.as_row() else continue
-    if row.mark is :crossed { continue }
+    if row.flag is :crossed { continue }
     place = @place_source(index).map(source => {
       "{@place_cell(source)?.text else ""} line {source + first_line}"
     })
@@ -363,18 +363,18 @@ test "the sheet matches the model where most dates borrow from a heading" (
   var headed = Book { ..book, completes_backward: false }
   if each(true, false) { headed.year_source = :heading } else { headed.month_source = :heading }
   headed.items.retain(item => item is not :page | :gap)
-  headed.items.insert(0, :heading(Heading { ..heading, mark: :plain, when }))
+  headed.items.insert(0, :heading(Heading { ..heading, flag: :plain, when }))
   expect headed.found() == headed.expected()
 }
 
 // The book with a row of blanks above each item.
-fn Book.spaced(self, mark: Mark) -> Book {
-  blanks = Row { mark, numbering: :own, count: 1, place: :blank, when: :blank, name: :blank }
+fn Book.spaced(self, flag: Flag) -> Book {
+  blanks = Row { flag, numbering: :own, count: 1, place: :blank, when: :blank, name: :blank }
   Book { ..self, items: @items.flat_map(item => [Item.row(blanks), item]) }
 }
 
-test "the sheet matches the model where every ditto is beneath a blank" (book: Book, mark: Mark) {
-  spaced = Book { ..book.spaced(mark), under_blank: :repeat }
+test "the sheet matches the model where every ditto is beneath a blank" (book: Book, flag: Flag) {
+  spaced = Book { ..book.spaced(flag), under_blank: :repeat }
   expect spaced.found() == spaced.expected()
 }
 
@@ -382,11 +382,11 @@ test "a note that finds no line says why" (book: Book) {
   rows = sheet_rows(book.text())
   for index, item in book.items {
     number = item.as_row()?.place.named else continue
-    if item.mark() is :crossed or book.holder(index, number) is not none { continue }
+    if item.flag() is :crossed or book.holder(index, number) is not none { continue }
     above = book.rows_with(index, number)
-    is_only_inserted = item.mark() is not :inserted
+    is_only_inserted = item.flag() is not :inserted
       and not above.is_empty()
-      and above.all(upper => book.items[upper].mark() is :inserted)
+      and above.all(upper => book.items[upper].flag() is :inserted)
     why = if is_only_inserted {
       "is only on a later insertion"
     } else {
