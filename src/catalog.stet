@@ -220,10 +220,6 @@ fn find_holders(holdings: [Holding], named: [Specimen?], stack: [Layer]) -> Map<
   numbers.sort()
   numbers.dedup()
   for at, holding in holdings {
-    invariant every each in named {
-      if each is some(specimen) { found.has(specimen) }
-    }
-
     // Each specimen has its highest holders among the runs so far.
     invariant every specimen, holders in found {
       numbers.has(specimen.number) and holders.are_of(holdings[..at], specimen, stack)

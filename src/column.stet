@@ -124,17 +124,7 @@ pub fn resolve(slots: [Slot], specimens: Catalog, conventions: Conventions) -> L
     }
   }
 
-  sources = find_sources(slots, specimens, conventions)
-  resolved = fill(slots, sources, conventions)
-
-  prove every i in 0..slots.size {
-    if slots[i].cell is not :same_place_as(_, _) {
-      sources[i].values_in(resolved, heading_stop(slots, resolved, i, conventions))
-        == context_of(slots, resolved, i, conventions)
-    }
-  }
-
-  resolved
+  fill(slots, find_sources(slots, specimens, conventions), conventions)
 }
 
 // The positions of the lines whose values make up a cell's context.
@@ -276,17 +266,4 @@ fn fill(slots: [Slot], sources: [Sources], conventions: Conventions) -> List<Val
   }
 
   resolved
-}
-
-// This spares the rules about the line above a long search.
-proof fn beneath_is_line_above(slots: [Slot], resolved: [Value], conventions: Conventions) {
-  require resolved.size == slots.size
-  claim every i in 0..slots.size {
-    every upper in 0..i {
-      if is_beneath(slots, i, upper, conventions) {
-        line_above(slots, i, conventions) == upper
-          and value_at(resolved, line_above(slots, i, conventions)) == resolved[upper]
-      }
-    }
-  }
 }

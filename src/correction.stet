@@ -198,10 +198,6 @@ fn list_side<E>(pass: Pass, list: fn(Str, Str) fails E) {
   if entry.runs.is_empty() { list_record(:unnumbered, pass, list) }
 
   for done, run in entry.runs {
-    invariant if entry.runs.size == 0 and is_due(:unnumbered, pass) {
-      report(:unnumbered, _, _, _) called
-    }
-
     invariant every earlier in entry.runs[..done] {
       every number in earlier.first..earlier.last + 1 {
         if is_due(:numbered(earlier.series, number), pass) {

@@ -94,6 +94,7 @@ pub fn expand(register: Register) -> Expansion {
   specimens = catalog_of(entries)
   spec bare = entries
   for index in 0..register.columns.size {
+    // Only the entries' fields change.
     invariant every i in 0..bare.size {
       entries[i] == Entry { ..bare[i], fields: entries[i].fields }
     }
@@ -191,6 +192,7 @@ fn add_fields(
   slots = slots_of(register, column_index)
   resolved = column.resolve(slots, specimens, register.conventions)
   for done, edit entry in entries {
+    // Each entry so far has gained its own line's value.
     invariant every i in 0..done { entries[i].extends((old entries)[i], resolved) }
 
     index = entry.position

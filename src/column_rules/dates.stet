@@ -93,8 +93,6 @@ pub proof fn months_gain_no_day(slots: [Slot], specimens: Catalog, conventions: 
       }
     }
   }
-
-  beneath_is_line_above(slots, resolved, conventions)
 }
 
 pub proof fn days_stay_days(slots: [Slot], specimens: Catalog, conventions: Conventions) {
@@ -151,8 +149,6 @@ pub proof fn days_stay_days(slots: [Slot], specimens: Catalog, conventions: Conv
         and written.year is :absent | :ditto
     }
   }
-
-  beneath_is_line_above(slots, resolved, conventions)
 }
 
 // Unless the register allows it, `2 Jan` beneath `30 Dec` never stays in the old year, nor `2`
@@ -238,6 +234,19 @@ proof fn completion_goes_forward(
     prove every end in upper + 1..lower + 1 {
       is_in_later_month(slots, resolved, viewer, heading, end)
         == is_in_later_month(slots, resolved, viewer, heading, upper + 1)
+    }
+  }
+}
+
+// This spares the rule about a mark beneath a doubt a long search.
+proof fn beneath_is_line_above(slots: [Slot], resolved: [Value], conventions: Conventions) {
+  require resolved.size == slots.size
+  claim every i in 0..slots.size {
+    every upper in 0..i {
+      if is_beneath(slots, i, upper, conventions) {
+        line_above(slots, i, conventions) == upper
+          and value_at(resolved, line_above(slots, i, conventions)) == resolved[upper]
+      }
     }
   }
 }

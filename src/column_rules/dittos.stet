@@ -45,8 +45,6 @@ pub proof fn dittos_repeat_above(slots: [Slot], specimens: Catalog, conventions:
       }
     }
   }
-
-  beneath_is_line_above(slots, resolved, conventions)
 }
 
 pub proof fn marks_repeat_words(slots: [Slot], specimens: Catalog, conventions: Conventions) {
@@ -83,8 +81,6 @@ pub proof fn marks_repeat_words(slots: [Slot], specimens: Catalog, conventions: 
       }
     }
   }
-
-  beneath_is_line_above(slots, resolved, conventions)
 }
 
 pub proof fn dittos_beneath_blanks(slots: [Slot], specimens: Catalog, conventions: Conventions) {
@@ -120,8 +116,6 @@ pub proof fn dittos_beneath_blanks(slots: [Slot], specimens: Catalog, convention
   claim every i in 0..slots.size {
     if repeats_text(slots[i].cell) and latest_line(slots, i) is none { resolved[i] is :unknown(_) }
   }
-
-  beneath_is_line_above(slots, resolved, conventions)
 }
 
 // A numbered note is unknown, or has the value of the one line in sight that has its number.
