@@ -1,5 +1,5 @@
 // Dates that are partial, illegible or out of order. date_marks.tests has those with ditto marks.
-import ./helpers { from_above, queries_of, traced, values_of }
+import ./helpers { from_above, queries_of, traced, values_of, worksheet_of }
 
 const from_heading: [Str; 2] = ["@missing-year heading", "@missing-month heading"]
 const stepped_back = "the date steps back, so a new month or year may have begun"
@@ -78,6 +78,38 @@ test "an empty month doesn't turn the day into the month" {
     "<unknown, line 6: not a single date>",
     "<unknown, line 7: not a single date>",
   ]
+}
+
+test "each kind of doubtful date gets its own query" {
+  expect worksheet_of([
+    "@columns No: number | Date: date",
+    "@date-order day-first",
+    "@years 1900-1920",
+    "1 | 4//18[?]",
+    "2 | 3-5 M[?]",
+    "3 | 3 May 1905",
+    `4 | " Ju[?] 14`,
+    "5 | Ma[?] 6 1905",
+    "6 | 29 Feb 1900",
+    "7 | 3 May 87",
+    "8 | 4 June",
+  ])
+    == [
+      "@note line 4, Date, 1 record: not a single date",
+      "4 | 1 | Date | 4//18[?] |",
+      "@note line 5, Date, 1 record: illegible",
+      "5 | 2 | Date | 3-5 M[?] |",
+      "@note line 7, Date, 1 record: the date can be read in two ways (see @date-order and @years)",
+      `7 | 4 | Date | " Ju[?] 14 |`,
+      "@note line 8, Date, 1 record: illegible",
+      "8 | 5 | Date | Ma[?] 6 1905 |",
+      "@note line 9, Date, 1 record: there's no such date",
+      "9 | 6 | Date | 29 Feb 1900 |",
+      "@note line 10, Date, 1 record: the century isn't certain (see @years)",
+      "10 | 7 | Date | 3 May 87 |",
+      "@note line 11, Date, 1 record: part of the date is left out (see @missing-month and @missing-year)",
+      "11 | 8 | Date | 4 June |",
+    ]
 }
 
 // Illegible parts

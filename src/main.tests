@@ -55,6 +55,63 @@ test "a query goes to standard error, and doesn't stop the run" with scenarios {
   })
 }
 
+test "ranges and lists get a record for each number, and a clash is queried" with scenarios {
+  typed = "@columns No: number\nZM-0099 to ZM-0101\n7, 9-11 & 12a\n010\n105-101\n"
+  records = """
+    No,(page),(line),(inserted),No (written)
+    ZM-0099,,2,no,ZM-0099 to ZM-0101
+    ZM-0100,,2,no,ZM-0099 to ZM-0101
+    ZM-0101,,2,no,ZM-0099 to ZM-0101
+    7,,3,no,"7, 9-11 & 12a"
+    9,,3,no,"7, 9-11 & 12a"
+    10,,3,no,"7, 9-11 & 12a"
+    11,,3,no,"7, 9-11 & 12a"
+    12a,,3,no,"7, 9-11 & 12a"
+    010,,4,no,010
+    ,,5,no,105-101
+
+    """
+  queries = """
+    unditto: line 4, No: 010 is also on line 3
+    unditto: line 5, No: not a number, a range or a rising list of them
+
+    """
+  with_tool(() => {
+    expect run_command("expand -", input: typed)
+      == CommandResult { stdout: records, stderr: queries }
+  })
+}
+
+test "affected can cross out or renumber a range, but can't make it too long" with scenarios {
+  typed = """
+    @columns No: number | Locality: place
+    1 | Skye
+    2-3 | Mull
+    4 | "
+    5 | same place as 3
+    """
+  with_tool(() => {
+    expect run_command(`affected - --line 3 --to "[x] 2-3 | Mull"`, input: typed).stdout.lines()
+      == [
+        "2 (line 3): removed",
+        "3 (line 3): removed",
+        "4 (line 4): Locality: Mull -> Skye",
+        "5 (line 5): Locality: Mull -> (empty)",
+      ]
+    expect run_command(`affected - --line 3 --column No --to "03, 6"`, input: typed).stdout.lines()
+      == [
+        "2 (line 3): removed",
+        "3 (line 3): now 03; same values; No (written): 2-3 -> 03, 6",
+        "6 (line 3): added",
+      ]
+    expect run_command("affected - --line 3 --column No --to 2-1000002", input: typed)
+      == CommandResult {
+        exit_code: 2,
+        stderr: "unditto: with the correction, line 3: the range is too long\n",
+      }
+  })
+}
+
 test "affected lists the records and the new queries, and leaves the file alone" with scenarios {
   with_tool(() => {
     result = run_command("affected register --line 4 --column Locality --to [?]")

@@ -46,7 +46,43 @@ test "words and signs that only look like marks are kept" {
   expect values_of(each("text", "words"), ["Skye", text])[1] == text
 }
 
+test "a register's own marks and notes work together, even through a crossed-out row" {
+  lines: List<Str> = ["Harz", "[x] 2 | Brocken", "Id.", "Ebenda", "do.", "Gos[...]", "-"]
+  declarations: List<Str> = [
+    "@ditto id. | -",
+    "@same-place ebenda",
+    "@illegible [...]",
+    "@crossed-out follow",
+  ]
+  expect traced("place", lines, declarations) == [
+    "Harz <written, line 1>",
+    "Brocken <ditto, line 2>",
+    "Brocken <same place, line 2>",
+    "do. <written, line 5>",
+    "<unknown, line 6: illegible>",
+    "<unknown, line 6: illegible>",
+  ]
+}
+
 // Marks among words
+
+test "a column of words queries some cells that a column of text keeps" {
+  (cell, kept_in) = each(
+    ("Serra do Mar", "words and text"),
+    (`Quercus "petraea`, "text"),
+    (`"6 fathoms`, "text"),
+    ("— do — minor", "text"),
+    (`" Serra do Mar`, "neither"),
+    (`"""`, "neither"),
+  )
+  kind = each("words", "text")
+  expect traced(kind, ["Ulmus glabra", cell])[1]
+    == if kept_in.contains(kind) {
+      "{cell} <written, line 2>"
+    } else {
+      "<unknown, line 2: {unclear}>"
+    }
+}
 
 test "a mark among words is queried where it can't be placed" {
   doubt = "<unknown, line 2: it isn't clear how much the ditto mark repeats>"
@@ -118,6 +154,12 @@ test "a doubled sign closes only the quotation that it opened" {
 test "one quotation can hold another" {
   cell = each(`Rosa "the "Queen" rose"`, `Rosa "the "Queen""`, "Rosa “the „Queen“”")
   expect values_of("words", ["Salix alba", cell])[1] == cell
+}
+
+test "a same-place note outranks an unclear mark, unless it begins with a sign and a letter" {
+  declarations: List<Str> = [`@same-place -do- | "loc`]
+  expect traced("place", ["Skye", "-do-", `"loc`], declarations).last_items(2)
+    == ["Skye <same place, line 1>", "<unknown, line 3: {unclear}>"]
 }
 
 // Marks beside punctuation
