@@ -1,28 +1,35 @@
 # unditto
 
-Expands the ditto marks, same-place notes, number ranges and partial dates in a transcribed museum
-register. It prints one record per specimen, with the line that supplied each value, and lists the
-records that a proposed correction would affect. What it can't be sure of, it leaves unknown and
-queries, and a curator can answer the queries without touching the transcript.
+Volunteers type a museum's old registers exactly as the clerks wrote them, with ditto marks, same-place
+notes, ranges of numbers and partial dates. unditto turns such a transcript into one complete record for
+each specimen, and shows which line supplied each value. Where it can't tell what a clerk meant, it leaves
+the value unknown and raises a query, which a curator can answer without touching the transcript.
 
-## Running it
+## Expanding a register
 
-Build it with `stet build`, which writes tmp/main. These examples use
-[examples/herbarium.txt](examples/herbarium.txt):
+Build the program with `stet build`, which writes tmp/main. The examples here run from the project's top
+folder, and use [examples/herbarium.txt](examples/herbarium.txt), which begins like this:
 
+    @note An invented register, typed exactly as written.
     @columns No: number | Species: words | Locality: place | Collector | Date: date
-    ...
+    @date-order day-first
+    @years 1880-1899
+    @missing-year above
+    @missing-month above
+
     @page 12
     @heading Collector: A. Ley | Date: 1887
     101      | Quercus robur    | Keswik            | "        | 3 May
     102-4    | " petraea        | same place        | "        | 4
     [x] 105  | Betula nana      | Ben Lawers        | J. Dunn  | 9 June
     105      | " "              | "                 |          | June
-    ...
 
-`expand` prints CSV, and puts its queries on standard error:
+The lines at the top declare the columns and the clerks' habits. Each row has `|` between its cells, and
+`[x]` marks one that's crossed out. `expand` prints the records as CSV, and its queries on standard error:
 
-    $ tmp/main expand examples/herbarium.txt | cut -d, -f1-5
+    $ tmp/main expand examples/herbarium.txt > tmp/records.csv
+    unditto: line 17, Locality: illegible
+    $ cut -d, -f1-5 tmp/records.csv
     No,Species,Locality,Collector,Date
     101,Quercus robur,Keswik,A. Ley,1887-05-03
     102,Quercus petraea,Keswik,A. Ley,1887-05-04
@@ -33,22 +40,29 @@ Build it with `stet build`, which writes tmp/main. These examples use
     106,Quercus cerris,,J. Dunn,1887-06
     107,Ulmus glabra,,J. Dunn,1887-07-12
     108,Ulmus glabra,Keswik,J. Dunn,1887-07-14
-    unditto: line 17, Locality: illegible
 
-After the values come the entry's `(page)`, `(line)`, `(inserted)` and its number as written. Each
-value then has three more columns:
+The later columns show how each cell was typed, and where its value came from. Add `--spreadsheet` if the
+file will be opened in one, or it may turn 1912-05 into the first of May.
 
-- `(written)` is the cell as it was typed.
-- `(how)` is written, ditto, partly ditto, same place, completed, answered, blank, unknown or partly
-  unknown.
-- `(source)` is the line of the transcript where the value is actually written, as in `line 10` or
-  `year line 9; month line 10; day line 11`. For an unknown value, it says where and why.
+## Answering the queries
 
-An unknown value is empty, and an unknown part of a date is a run of Xs, as in `XXXX-05-03`. Add
-`--spreadsheet` if the file will be opened in one, or it may turn 1912-05 into the first of May.
+`queries` prints a worksheet of the cells that need a look at the book:
 
-`affected` tries a correction, and doesn't change the file. Without `--column`, `--to` replaces the
-whole line, so it can also cross out a row, or change a heading or a convention.
+    $ tmp/main queries examples/herbarium.txt
+    @note page 13, line 17, Locality, 2 records: illegible
+    17 | 106 | Locality | [illegible] |
+
+A curator types what the book says after the last `|`, and gives that file to any command. Here the answer
+fills in both specimen 106 and the ditto beneath it:
+
+    $ echo '17 | 106 | Locality | [illegible] | Borrowdale' > tmp/answers.txt
+    $ tmp/main expand examples/herbarium.txt --answers tmp/answers.txt | grep Borrowdale | cut -d, -f1,3,14,15
+    106,Borrowdale,answered,answer to line 17
+    107,Borrowdale,ditto,answer to line 17
+
+## Trying a correction
+
+`affected` lists the records that a correction would change, and leaves the transcript as it is:
 
     $ tmp/main affected examples/herbarium.txt --line 10 --column Locality --to Keswick
     101 (line 10): Locality: Keswik -> Keswick
@@ -59,59 +73,48 @@ whole line, so it can also cross out a row, or change a heading or a convention.
     108 (line 19): Locality: Keswik -> Keswick
     unditto: 6 records would be affected
 
-Each command reads standard input if a file is `-`, which only one can be. The exit code is 0 even if
-there are queries, 1 if the transcript or the answers have mistakes (every one is listed, and nothing
-else is printed), and 2 for a wrong argument or a failure to read or write.
+## What's proved, and what's only tested
 
-## Answering the queries
+The compiler proves these rules for every register, once its cells have been recognized as words, marks,
+notes, numbers and months:
 
-`queries` prints a worksheet, with two lines for each cell that `expand` queries:
+- A blank cell stays blank, and is never treated as a ditto.
+- A ditto has exactly the value that it stands beneath, so one beneath an illegible value stays unknown.
+- A range gives exactly one record for each number, and a crossed-out row gives none.
+- A date that's written as a month and a year, such as `May 1887`, never gets a day.
+- Every known word or part of a date is written on the line, or in the answer, that's cited for it.
+- An answer is never applied to a cell that it doesn't fit.
+- Given the records before and after a correction, every one that changes is listed, and no other.
 
-    $ tmp/main queries examples/herbarium.txt | tee answers.txt
-    @note page 13, line 17, Locality, 2 records: illegible
-    17 | 106 | Locality | [illegible] |
+Recognizing the cells is only tested. That includes spotting a ditto mark or a range, and most of deciding
+whether a number is a day, a month or a year. Reading the files, applying a correction, choosing the
+wording of a query and printing the results are only tested too.
 
-The note counts the records whose source cites a query on that cell, or for a number, its row's
-records. The cells with most come first, then by line and by column. The second line has the line, the
-row's number as typed (empty for a heading), the column and the cell as typed. A gap gets only a note.
+Some odd cells are known to give a wrong record with no query, so read [the limits](#limits-that-can-mislead)
+before you rely on a register's records. [The proofs in detail](#the-proofs-in-detail) says exactly what
+each proof covers.
 
-Check the book, type what it says after the last `|`, and give the file to any of the three commands:
+# Reference
 
-    17 | 106 | Locality | [illegible] | Borrowdale
+You don't need the rest of this page to get started. It has the exact rules for:
 
-    $ tmp/main expand examples/herbarium.txt --answers answers.txt | grep Borrowdale | cut -d, -f1,3,14,15,22
-    106,Borrowdale,answered,answer to line 17,Locality
-    107,Borrowdale,ditto,answer to line 17,Locality
-
-The cell is read as though the reading were typed there, and the lines beneath follow from it. So a
-reading may be a range, a partial date or a ditto, and may itself be queried. Any cell of a row or a
-heading can be answered, queried or not, except a blank outside the column of numbers. Empty lines,
-notes and lines without a reading are ignored, so worksheets can be joined.
-
-- `(written)` keeps the transcript's text.
-- An answered cell's `(how)` is `answered`, unless it's unknown or partly unknown.
-- `(source)` says `answer to line 17` for whatever is known from that answer. Queries keep their wording.
-- A last column, `(answered)`, names each column whose cell is answered or whose source cites an answer.
-
-An answer "no longer fits" if its line has no such cell, or if the number or the cell as typed differs,
-as it may once the transcript is edited. That's a mistake, which is listed as `answers line N: ...`. So
-is a line without five cells, a second answer to a cell, an answer to a forbidden blank, and a reading
-that `affected --column` would refuse. A malformed transcript is reported in place of these.
-
-`affected` applies the answers before and after its correction. It leaves out afterwards any that the
-correction would turn into a mistake, and says so on standard error. So correcting a row's number
-leaves out all of that row's answers.
+- [The transcript](#the-transcript)
+- [The commands](#the-commands), and [worksheets and answers](#worksheets-and-answers)
+- [Fine rules for marks and dates](#fine-rules-for-marks-and-dates)
+- [Limits that can mislead](#limits-that-can-mislead)
+- [The proofs in detail](#the-proofs-in-detail)
 
 ## The transcript
 
-It's UTF-8 text, with one row to a line and `|` between the cells. Lines end in LF or CR LF.
+A transcript is UTF-8 text, with one row to a line and `|` between the cells. It isn't CSV, since the
+commonest ditto mark is CSV's quote. Lines end in LF or CR LF.
 
 | Line | Meaning |
 |-|-|
 | `@page 12` | A new page. Dittos carry on from the last one. |
 | `@heading Locality: Skye \| Date: 1887` | A heading. For the columns that it names, it's the line above. |
 | `[x] ...` | A crossed-out row or heading. It gets no record. |
-| `[+] ...` | A later insertion. It reads the line above it, but original lines pass over it. |
+| `[+] ...` | A row or heading that was inserted later. It reads the line above it, but original lines pass over it. |
 | `@gap` | Lost or untranscribed lines. Nothing is carried across. |
 | `@note ...` | The typist's comment. |
 
@@ -154,6 +157,57 @@ The declarations go before the first row. Only `@columns` is required.
   dash (`/7/`), or has two slashes or two full stops with at most spaces between them (`4/ /1887`).
   Signs that belong to a ditto mark or an illegible mark don't count, and `8.5.` is still read.
 
+## The commands
+
+A record from `expand` begins with its number and values. After those come the entry's `(page)`, `(line)`,
+`(inserted)` and its number as written. Each value then has three more columns:
+
+- `(written)` is the cell as it was typed.
+- `(how)` is written, ditto, partly ditto, same place, completed, answered, blank, unknown or partly
+  unknown.
+- `(source)` is the line of the transcript where the value is actually written, as in `line 10` or
+  `year line 9; month line 10; day line 11`. For an unknown value, it says where and why.
+
+An unknown value is empty, and an unknown part of a date is a run of Xs, as in `XXXX-05-03`.
+
+Without `--column`, the `--to` of `affected` replaces the whole line. So it can also cross out a row, or
+change a heading or a convention.
+
+Each command reads standard input if a file is `-`, which only one can be. The exit code is 0 even if
+there are queries, 1 if the transcript or the answers have mistakes (every one is listed, and nothing
+else is printed), and 2 for a wrong argument or a failure to read or write.
+
+## Worksheets and answers
+
+A worksheet has two lines for each cell that `expand` queries, and the first is a note. The note counts
+the records whose source cites a query on that cell, or for a number, its row's records. The cells with
+most come first, then by line and by column. The second line has the line, the row's number as typed
+(empty for a heading), the column and the cell as typed. A gap gets only a note.
+
+What the curator types after the last `|` is called a reading. The cell is read as though that were typed
+there, and the lines beneath follow from it. So a reading may be a range, a partial date or a ditto, and
+may itself be queried. Any cell of a row or a heading can be answered, queried or not, except a blank
+outside the column of numbers. Empty lines, notes and lines without a reading are ignored, so worksheets
+can be joined.
+
+- `(written)` keeps the transcript's text.
+- An answered cell's `(how)` is `answered`, unless it's unknown or partly unknown.
+- `(source)` says `answer to line 17` for whatever is known from that answer. Queries keep their wording.
+- A last column, `(answered)`, names each column whose cell is answered or whose source cites an answer.
+
+An answer "no longer fits" if its line has no such cell, or if the number or the cell as typed differs,
+as it may once the transcript is edited. That's a mistake, which is listed as `answers line N: ...`. So
+is a line without five cells, a second answer to a cell, an answer to a forbidden blank, and a reading
+that `affected --column` would refuse. A malformed transcript is reported in place of these.
+
+`affected` applies the answers before and after its correction. It leaves out afterwards any that the
+correction would turn into a mistake, and says so on standard error. So correcting a row's number
+leaves out all of that row's answers.
+
+## Fine rules for marks and dates
+
+### Unclear marks
+
 In a column of text, words or places, a cell such as `"petraea` may be a ditto typed without its
 space, or a quotation. So a cell is unknown if it begins with a ditto mark that has no letters, a
 letter follows that directly, and no other such mark is in the cell. Its query is "it isn't clear how
@@ -182,7 +236,8 @@ that isn't blank, with the usual `(how)` and `(source)`.
   that names a blank cell stays unknown.
 - Pages, headings, crossed-out rows and insertions count as they do for any ditto.
 - Only blanks are passed. So the search stops at a gap, at an illegible cell, and at a mark, note or
-  date that's queried, such as `" & Todd`. Whatever is unknown there stays unknown, under the same query.
+  date that's queried, such as `" & Todd`, or is unknown through a query on another line. Whatever is
+  unknown there stays unknown, under the same query.
 - With only blanks above it, the query is "there's nothing above to repeat".
 
 ### Marks in dates
@@ -205,6 +260,7 @@ up it is.
 - If the date above has no day, and is in figures (`4 1887`) or begins with its year, then `5 "` may
   be May of that year. So it's unknown and queried, as it is beneath an unknown date, or a blank that
   it may not look past. Beneath `May 1887`, it's read as `14 "` is, with no doubt about its month.
+  Beneath `4 1887`, `5th "` keeps its day, but its month gets the "two ways" query.
 
 Where none of those rules applies, what counts is the cell that supplied the year of the date above,
 however far up it is. If it begins with the full year and then a month (`1905 May 3`, `1905-05`), then
@@ -247,8 +303,8 @@ is then 4 December 1887, with no query. Answering `2 Jan` with `2 Jan 1888` gets
 
 ## Limits that can mislead
 
-Besides those above, these can give a wrong record that cites no query. [REVIEWS.md](REVIEWS.md) has
-fuller examples.
+These can give a wrong record that cites no query. Two more limits are under [Marks in dates](#marks-in-dates)
+and [Dates that step back from a heading](#dates-that-step-back-from-a-heading).
 
 - **A new year or month can go unnoticed.** After `30 Dec 1887`, `2 Jan "` stays in 1887. So does `2 Jan`
   if a vaguer date (`1887`) or two smudged ones come between, where parts come from `above`.
@@ -272,7 +328,7 @@ fuller examples.
 If standard error can't be written, the queries are lost, and the exit code is still 0. `--spreadsheet`
 puts a `'` before most cells that have a digit, and a spreadsheet may show it.
 
-## What's proved, and what's only tested
+## The proofs in detail
 
 Each stage below is proved for whatever the stage before gives it, provided that it finishes. The proofs
 are about the values and sources that the program works out. How they're printed is only tested.
@@ -284,9 +340,9 @@ are about the values and sources that the program works out. How they're printed
   A date may keep some parts, but at least one stays illegible. That a date's mark hasn't been lost
   in splitting it up is checked on every call.
 
-Only tested: trimming a cell and comparing it with marks in any capitals; recognizing ditto marks and
-same-place notes, and querying a mark that has punctuation beside it or is joined to a word; that a
-cell's words are kept as typed; and which part of a date an illegible word stands for.
+These jobs are only tested: trimming a cell and comparing it with marks in any capitals; recognizing
+ditto marks and same-place notes, and querying a mark that has punctuation beside it or is joined to a
+word; that a cell's words are kept as typed; and which part of a date an illegible word stands for.
 
 **Dittos and notes.** Once the cells have been recognized, it's proved that:
 
@@ -306,8 +362,8 @@ cell's words are kept as typed; and which part of a date an illegible word stand
 - Every known word, year, month and day was read from the line that's cited for it. That's the
   value's own line or one that it sees, so an original line never cites an insertion.
 
-Only tested: counting the marks; which query an unknown ditto or note gets; and that an insertion changes
-nothing in an older record, except the wording of a numbered note's query.
+These jobs are only tested: counting the marks; which query an unknown ditto or note gets; and that an
+insertion changes nothing in an older record, except the wording of a numbered note's query.
 
 **Dates.** Once a cell has been split into numbers, months and marks, it's proved that:
 
@@ -337,7 +393,7 @@ Unless `@backward-dates` is `complete`, it's also proved that:
   or to any later one that sees that date.
 - A lone day never comes out earlier than the date just above it, if both have a known year and month.
 
-Only tested:
+These jobs are only tested:
 
 - That the splitting drops and repeats nothing, and that a well-formed date is read at all, including
   `" 6` beneath `May 3` and `" June 14` beneath `1905 May 3`.
@@ -358,9 +414,10 @@ Some of those are known to go wrong, as [the limits](#limits-that-can-mislead) s
   it, which may leave off leading digits. A list has the numbers of all its items, and none twice.
 - In a list that begins with a plain number, no item gains a prefix.
 
-Only tested: that a well-formed range is read as a range, and not queried or taken for one number; that
-one that's too long is refused; splitting a list into items, and the spellings of a dash; telling a
-prefix from a word; querying `101/1-3, 102`; putting each value under its column; `(how)`; and the queries.
+These jobs are only tested: that a well-formed range is read as a range, and not queried or taken for one
+number; that one that's too long is refused; splitting a list into items, and the spellings of a dash;
+telling a prefix from a word; querying `101/1-3, 102`; putting each value under its column; `(how)`; and
+the queries.
 
 **Answers.** In all of the above, an answered cell stands for its reading. It's also proved that:
 
@@ -370,14 +427,14 @@ prefix from a word; querying `101/1-3, 102`; putting each value under its column
 - Each cell, including a row's number, is read just as if its reading had been typed in the transcript.
 - A value cites every answer that supplied a known word or part of it, and no other answer.
 
-Only tested: splitting the answers into cells; that one which fits is applied, and each mistake is
-listed; that the finished records have the same values as a retyped transcript's; `(answered)`; leaving
-answers out after a correction; and the worksheet.
+These jobs are only tested: splitting the answers into cells; that one which fits is applied, and each
+mistake is listed; that the finished records have the same values as a retyped transcript's;
+`(answered)`; leaving answers out after a correction; and the worksheet.
 
 **Corrections.** Given the records before and after a correction, it's proved that every one that would
 come, go or change is reported, and no other.
 
-Only tested: applying the correction, and that no record is listed twice.
+These jobs are only tested: applying the correction, and that no record is listed twice.
 
 **The transcript.** It's proved that a line number names just one line. The rest of reading it
 is only tested.

@@ -136,7 +136,7 @@ test "a spreadsheet can't give a month a day, drop zeros or run a cell" with sce
 
 const herbarium: [u8] = embed "../examples/herbarium.txt"
 
-test "the example in README.md" with scenarios {
+test "README.md's example of expand gives the records that it shows" with scenarios {
   with_tool(() => {
     result = run_command("expand -", input: herbarium)
     expect csv.rows(result.stdout, ',').map(row => row.first_items(5).join(",")) == [
@@ -152,6 +152,21 @@ test "the example in README.md" with scenarios {
       "108,Ulmus glabra,Keswik,J. Dunn,1887-07-14",
     ]
     expect result.stderr == "unditto: line 17, Locality: illegible\n"
+  })
+}
+
+test "README.md's example of an answer fills in its cell and the ditto beneath" with scenarios {
+  with_tool(() => {
+    scenarios.write_file("answers", "17 | 106 | Locality | [illegible] | Borrowdale\n")
+    result = run_command("expand - --answers answers", input: herbarium)
+    rows = csv.rows(result.stdout, ',')
+    shown = ["No", "Locality", "Locality (how)", "Locality (source)"].filter_map(
+      name => rows[0].find(name)
+    )
+    answered = rows.filter(row => row.has("Borrowdale"))
+    expect answered.map(row => shown.map(column => row[column]).join(","))
+      == ["106,Borrowdale,answered,answer to line 17", "107,Borrowdale,ditto,answer to line 17"]
+    expect result.stderr == ""
   })
 }
 
