@@ -66,10 +66,10 @@
   the date above: `[?] 6` is never June beneath `May 3`, `1887 May` or a date with no known month.
 
 ### Completing a date
-- Where parts come from `above`, a date whose month is unknown passes on the last known month of its
-  year, and one whose day is unknown passes on the last known day of its month. So `2 Jan` steps back
-  after `30 Dec 1887` and `31 D[?]`. A wholly unknown date breaks that chain, and for days, so does an
-  unknown month.
+- Where parts come from `above`, a date with an unknown month keeps the month reached by the date above
+  it, if both are known to be in one year. One with an unknown day keeps the day reached, if both have
+  the same known month, and its year is the same or unknown. So `2 Jan` steps back after `30 Dec 1887`
+  and `31 D[?]`, but two smudged dates, such as `[?]` and `31 D[?] 1887`, can hide that.
 - A date that gives its own month steps back only by that month. So `3 May` beneath `20 May` doesn't,
   and `20 Ja[?]` beneath `30 Dec 1887` is only called illegible, and stays in 1887.
 - A day counts as one of its heading's month if the months agree and the years aren't known to differ.

@@ -79,7 +79,8 @@ The compiler proves these rules for every register, once its cells have been rec
 notes, numbers and months:
 
 - A blank cell stays blank, and is never treated as a ditto.
-- A ditto has exactly the value that it stands beneath, so one beneath an illegible value stays unknown.
+- A ditto for a whole cell has exactly the value of the cell that it repeats. It's unknown if that cell is
+  blank, and what's illegible there stays unknown.
 - A range gives exactly one record for each number, and a crossed-out row gives none.
 - A date that's written as a month and a year, such as `May 1887`, never gets a day.
 - Every known word or part of a date is written on the line, or in the answer, that's cited for it.
