@@ -69,7 +69,11 @@ pub fn read(written: Str, kind: ColumnKind, conventions: Conventions) -> Cell {
 
 // Reads `same place` or `same place as no. 102`, or returns none if the cell has no such note.
 fn read_note(written: Str, key: Str, conventions: Conventions) -> Cell? {
-  words = unicode.words(written)
+  // This spares most places the tests below.
+  if not conventions.same_place_notes.any(note => key.starts_with(note.trim_suffix("."))) {
+    return none
+  }
+
   if conventions.same_place_notes.any(note => key.trim_suffix(".") == note.trim_suffix(".")) {
     return :same_place
   }
@@ -79,6 +83,7 @@ fn read_note(written: Str, key: Str, conventions: Conventions) -> Cell? {
       note => starts_with_words(key, note) or starts_with_words(key, "{note.trim_suffix(".")} as")
     )
     .max_by(note => note.size)
+  words = unicode.words(written)
   reference = named_specimen(words[note.words().count()..]) else return :doubtful(:unclear_note)
   :same_place_as(reference.series, reference.first)
 }

@@ -18,23 +18,22 @@ pub fn senses_of(
   kind: ColumnKind,
   conventions: Conventions,
 ) -> List<Sense>? {
-  // These checks apply to every kind of column.
+  // These two checks apply only to a column of words.
+  if kind is :words {
+    if has_mark_after_punctuation(words, conventions) { return none }  // — " —
+    if has_unclosed_sign(key, conventions) { return none }             // Quercus "petraea
+  }
+
+  // These apply to every kind of column.
   if starts_with_joined_mark(key, conventions) { return none }  // "petraea
   senses = List.filled_by(words.size, index => sense_of(words, index, conventions))
   has_mark = senses.has(:mark)
   if senses.has(:unclear_mark) { return none }                              // do., N. slope
+  if has_mark and senses.has(:word_or_mark) { return none }                 // " Serra do Mar
   if not has_mark and is_punctuated_mark(key, conventions) { return none }  // -do-
 
-  // In text or a place, no mark can stand among words, as in `" N. slope`.
-  if kind is not :words {
-    return if has_mark { none } else { senses }
-  }
-
-  // In a column of words it can, so these checks apply only there.
-  if has_unclosed_sign(key, conventions) { return none }             // Quercus "petraea
-  if has_mark_after_punctuation(words, conventions) { return none }  // — " —
-  if has_mark and senses.has(:word_or_mark) { return none }          // " Serra do Mar
-  senses
+  // In text or a place, no mark at all can stand among words, as in `" N. slope`.
+  if has_mark and kind is not :words { none } else { senses }
 }
 
 // In a column of places, a same-place note outranks all of those checks but this one.
